@@ -1,0 +1,17 @@
+# Notes
+
+## Open questions about the spec
+- **How do votes fade?** The spec only says "less as it ages". A vote here halves in worth every half-life, since that's the curve under which time alone never changes the order.
+- **Is the margin a share or an amount?** It's a share of the holder's score, so it means the same on a busy day and a quiet one. Any story with a vote beats one with none.
+- **Do pinned stories count toward the limits?** They do. Editors may pin past a limit, and then no other story of that publisher or topic is shown.
+- **May a reader retract and vote again?** Yes, and the new vote is fresh. So a reader can keep one vote young, but never has two. A server that minds can send the first vote's time again.
+- **Can a story have several topics?** No. It has one publisher and one topic.
+
+## Rules that must always hold
+1. My vote for a story counts once, however often it's sent.
+2. Retracting my vote removes exactly what it added, however long ago I cast it.
+3. An older vote counts for less, and time passing never reorders stories by itself.
+4. A story that I pinned is in the slot that I chose.
+5. No story that isn't pinned takes a publisher or a topic over its limit.
+6. A story on the page is only pushed off it, or passed on it, by a rival that's ahead by more than the margin.
+7. The moves and the reasons that I'm given are true of the page that I'm given.
