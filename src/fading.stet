@@ -1,0 +1,50 @@
+// What a vote is worth, and how scores compare.
+//
+// A vote halves in worth every half-life. Shrinking old votes would mean rescoring everything, so
+// new votes grow instead: one that's cast at time t weighs 2^(t / half_life) for good. That gives
+// the same order, and the same ratio between any two scores. These numbers soon outgrow any
+// machine type, so each is kept as an integer and a power of two.
+
+pub type HalfLife = Duration where it > 0s
+
+// A vote that's cast at the very start of an era weighs 2^weight_bits.
+const weight_bits = 30
+
+// The number of whole half-lives since 1970.
+pub type Era = Int where -(1 << 59) <= it <= 1 << 59
+
+// A vote weighs `units` times 2^era.
+pub data Weight { era: Era, units: Int } where 1 << weight_bits <= units <= 2 << weight_bits
+
+// Returns the weight of a vote that's cast at this time.
+pub fn weight_at(time: Moment, half_life: HalfLife) -> Weight {
+  period = half_life.micros()
+  fraction = F64(time.micros().floor_mod(period)) / F64(period)
+  units = fraction.exp2().ldexp(weight_bits).to_int() else panic("a fraction is from 0 to 1")
+  Weight { era: time.micros().floor_div(period), units }
+}
+
+const mantissa_bits = 63
+
+// A sum of weights, which is `mantissa` times 2^exponent. The mantissa's top bit is always set,
+// except in zero, whose exponent is the least. So comparing the fields in order compares the
+// values.
+pub data Score { exponent: Int, mantissa: Int } where mantissa >= 0
+
+Score is Ordered
+
+pub const no_votes = Score { exponent: Int.min_value(), mantissa: 0 }
+
+// Returns the score for `units` times 2^era.
+pub fn Score.of(units: Int, era: Era) -> Score {
+  require units > 0
+
+  shift = mantissa_bits - units.bit_width()
+  Score { exponent: era - shift, mantissa: units << shift }
+}
+
+// Returns how many fresh votes this score is worth, given what a fresh vote weighs.
+pub fn Score.in_votes(self, fresh: Weight) -> F64 {
+  if @mantissa == 0 { return 0.0 }
+  (F64(@mantissa) / F64(fresh.units)).ldexp(@exponent - fresh.era)
+}

@@ -1,0 +1,37 @@
+const noon = Moment.from_seconds(1_800_000_000)
+
+fn one_vote(time: Moment, half_life: HalfLife) -> Score {
+  weight = weight_at(time, half_life)
+  Score.of(weight.units, weight.era)
+}
+
+test "a vote is worth one when it's cast, and half as much after each half-life" {
+  cast = noon + 17m
+  vote = one_vote(cast, 6h)
+  expect vote.in_votes(weight_at(cast, 6h)) == 1.0
+  expect vote.in_votes(weight_at(cast + 3h, 6h)).is_near(0.5.sqrt(), 1e-8)
+  expect vote.in_votes(weight_at(cast + 6h, 6h)) == 0.5
+  expect vote.in_votes(weight_at(cast + 60h, 6h)) == 1.0 / 1024.0
+}
+
+test "a later vote never weighs less" (a: Moment, b: Moment, half_life: HalfLife) {
+  expect one_vote(min(a, b), half_life) <= one_vote(max(a, b), half_life)
+}
+
+test "a second makes a difference, even across the start of an era or of 1970" {
+  time = each(noon, Moment.epoch(), Moment.epoch() - 6h) + each(-1s, 0s, 1s)
+  expect one_vote(time, 6h) < one_vote(time + 1s, 6h)
+}
+
+test "the oldest vote is worth nothing at the end of time, but still beats having none" {
+  first = Moment.from_seconds(-576_460_752_303)
+  last = Moment.from_seconds(576_460_752_303)
+  expect one_vote(first, 1us).in_votes(weight_at(last, 1us)) == 0.0
+  expect one_vote(first, 1us) > no_votes
+}
+
+test "scores compare by their values" (a: u32, b: u32) {
+  expect (Score.of(Int(a) + 1, 5) < Score.of(Int(b) + 1, 7)) == (Int(a) + 1 < (Int(b) + 1) * 4)
+}
+
+expect no_votes.in_votes(weight_at(noon, 1h)) == 0.0
