@@ -1,0 +1,112 @@
+// The votes for one story.
+//
+// Weights are added up as integers, with a separate total for each era. One running total would
+// have to round old votes away as it grew, and retracting a new vote couldn't bring them back.
+
+import ./fading { Era, Score, Weight, no_votes }
+
+pub type ReaderId = Int
+
+data EraTotal { era: Era, units: Int }
+
+pub type Tally { pub readonly votes: Map<ReaderId, Weight> = Map(), totals: List<EraTotal> = [] }
+  // The totals hold each standing vote once, and nothing else.
+  claim every total in @totals {
+    total.units > 0 and total.units == units_in(@votes, total.era)
+  }
+  claim every _, vote in @votes {
+    any total in @totals { total.era == vote.era }
+  }
+  claim every j in 0..@totals.size {
+    every i in 0..j { @totals[i].era < @totals[j].era }
+  }
+
+spec fn units_in(votes: Map<ReaderId, Weight>, era: Int) -> Int {
+  votes.values().sum(vote => if vote.era == era { vote.units } else { 0 })
+}
+
+pub fn Tally.new() -> Tally {
+  claim result.votes.is_empty()
+
+  Tally {}
+}
+
+// Counts a reader's vote. Returns false, and keeps the first vote, if they already have one.
+pub fn Tally.add(edit self, reader: ReaderId, vote: Weight) -> Bool {
+  claim result == not (old @votes).has(reader)
+  claim if result { @votes.get(reader) == vote } else { identical(self, old self) }
+  claim every other: ReaderId {
+    other == reader or @votes.get(other) == (old @votes).get(other)
+  }
+
+  if @votes.has(reader) { return false }
+
+  at = @totals.partition_point(total => total.era < vote.era)
+  if at < @totals.size and @totals[at].era == vote.era {
+    @totals[at].units += vote.units
+  } else {
+    @totals.insert(at, EraTotal { era: vote.era, units: vote.units })
+  }
+
+  @votes[reader] = vote
+  true
+}
+
+// Takes back a reader's vote. Returns false if they have none.
+pub fn Tally.retract(edit self, reader: ReaderId) -> Bool {
+  claim result == (old @votes).has(reader)
+  claim if result { not @votes.has(reader) } else { identical(self, old self) }
+  claim every other: ReaderId {
+    other == reader or @votes.get(other) == (old @votes).get(other)
+  }
+
+  if not @votes.has(reader) { return false }
+
+  vote = @votes[reader]
+  at = @totals.partition_point(total => total.era < vote.era)
+  @totals[at].units -= vote.units
+  if @totals[at].units == 0 { _ = @totals.remove(at) }
+
+  @votes.swap_remove(reader)
+  true
+}
+
+// Returns the sum of the votes' weights, to within a billionth of the newest one.
+pub fn Tally.score(self) -> Score { add_up(@totals) }
+
+// An Int that has been halved this often is 0.
+const halvings_to_zero = 63
+
+fn add_up(totals: [EraTotal]) -> Score {
+  // Any totals before these would be halved to nothing.
+  recent = totals.last_items(halvings_to_zero + 1)
+  var sum = recent.first() else return no_votes
+  for total in recent[1..] {
+    carried = sum.units >> min(total.era - sum.era, halvings_to_zero)
+    sum = EraTotal { era: total.era, units: total.units + carried }
+  }
+
+  Score.of(sum.units, sum.era)
+}
+
+// A score depends only on the votes that stand. So a vote that was retracted leaves no trace, and
+// nor does the order in which votes arrived.
+pub proof fn same_votes_same_score(a: Tally, b: Tally) {
+  require a.votes == b.votes
+
+  claim a.score() == b.score()
+
+  totals_are_shared(a, b)
+  totals_are_shared(b, a)
+  same_members_sorted(a.totals, b.totals, (x, y) => x.era < y.era)
+}
+
+proof fn totals_are_shared(a: Tally, b: Tally) {
+  require a.votes == b.votes
+
+  claim every total in a.totals { b.totals.has(total) } by {
+    permutation_of_equal_maps(a.votes, b.votes)
+    prove units_in(a.votes, total.era) == units_in(b.votes, total.era)
+    prove any vote in b.votes.values() { vote.era == total.era }
+  }
+}
