@@ -1,1 +1,103 @@
 // Ranks stories by votes that fade, and fills a front page with them.
+//
+// The caller passes the time in, and sends plain numbers, whose ranges are checked here. A value
+// that broke a parameter's type would stop the call, and that would cost the Go server all of its
+// votes.
+
+import ./src/contest { Contest }
+import ./src/fading { HalfLife, weight_at }
+import ./src/limits { Limits, Natural, Quota }
+import ./src/problem { Problem }
+import ./src/ranking { Ranking, StoryId }
+import ./src/tally { ReaderId }
+
+pub data Settings {
+  half_life: Duration,  // How long a vote takes to lose half of its worth.
+  slots: Int,           // How many stories the page holds.
+  per_publisher: Int,   // How many of those may have the same publisher.
+  per_topic: Int,       // How many may have the same topic.
+}
+
+pub data Entry {
+  slot: Int,  // The top slot is 0.
+  story: StoryId,
+  publisher: Text,
+  topic: Text,
+  score: F64,  // How many fresh votes the story's votes are worth.
+}
+
+pub data Page { entries: List<Entry> }
+
+pub type FrontPage { half_life: HalfLife, contest: Contest }
+
+export fn FrontPage.new(settings: Settings) -> FrontPage fails Problem {
+  half_life = HalfLife.of(settings.half_life) else fail Problem.half_life_not_positive
+  limits = Limits {
+    slots: setting(settings.slots),
+    publishers: Quota { usual: setting(settings.per_publisher) },
+    topics: Quota { usual: setting(settings.per_topic) },
+  }
+
+  FrontPage { half_life, contest: Contest { ranking: Ranking.new(), limits } }
+}
+
+fn setting(number: Int) -> Natural { Natural.of(number) else fail Problem.negative_setting }
+
+// Gives one publisher a limit of its own. With 0, only its pinned stories are shown.
+export fn FrontPage.limit_publisher(edit self, publisher: Str, limit: Int) fails Problem {
+  @contest.limits.publishers.exceptions[publisher] = setting(limit)
+}
+
+// Gives one topic a limit of its own. With 0, only its pinned stories are shown.
+export fn FrontPage.limit_topic(edit self, topic: Str, limit: Int) fails Problem {
+  @contest.limits.topics.exceptions[topic] = setting(limit)
+}
+
+// Adds a story. If it's already there, this sets its publisher and topic, and it keeps its votes.
+export fn FrontPage.put_story(edit self, story: StoryId, publisher: Str, topic: Str) {
+  @contest.ranking.put(story, publisher, topic)
+}
+
+// Forgets a story and its votes. Returns false if it isn't there.
+export fn FrontPage.remove_story(edit self, story: StoryId) -> Bool {
+  @contest.ranking.remove(story)
+}
+
+// Counts a reader's vote. Returns false, and keeps the first, if they already have one for this
+// story.
+export fn FrontPage.vote(
+  edit self,
+  story: StoryId,
+  reader: ReaderId,
+  cast_at: Moment,
+  now: Moment,
+) -> Bool fails Problem {
+  if not @contest.ranking.stories.has(story) { fail Problem.unknown_story }
+
+  // A vote that's dated ten half-lives ahead would count as a thousand.
+  if cast_at > now { fail Problem.vote_in_future }
+  @contest.ranking.vote(story, reader, weight_at(cast_at, @half_life))
+}
+
+// Takes back a reader's vote. Returns false if they have none for this story.
+export fn FrontPage.retract(edit self, story: StoryId, reader: ReaderId) -> Bool fails Problem {
+  if not @contest.ranking.stories.has(story) { fail Problem.unknown_story }
+  @contest.ranking.retract(story, reader)
+}
+
+// Fills the page. The time only sets the scale of the scores that are reported.
+export fn FrontPage.refresh(edit self, now: Moment) -> Page {
+  fresh = weight_at(now, @half_life)
+  var entries = List<Entry>()
+  for slot, story in @contest.winners() {
+    entries.push(Entry {
+      slot,
+      story: story.id,
+      publisher: story.publisher,
+      topic: story.topic,
+      score: story.score.in_votes(fresh),
+    })
+  }
+
+  Page { entries }
+}

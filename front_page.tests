@@ -1,0 +1,96 @@
+const noon = Moment.from_seconds(1_800_000_000)
+const usual = Settings { half_life: 6h, slots: 3, per_publisher: 2, per_topic: 2 }
+
+// Adds a story, with this many votes that were cast at noon.
+fn FrontPage.add(edit self, story: StoryId, publisher: Str, topic: Str, votes: Int) {
+  @put_story(story, publisher, topic)
+  @raise(story, votes)
+}
+
+// Brings a story up to this many votes.
+fn FrontPage.raise(edit self, story: StoryId, votes: Int) {
+  for reader in 0..votes { _ = @vote(story, reader, noon, noon) }
+}
+
+// Returns a front page whose stories, from 1 up, have these votes and nothing in common.
+fn unrelated(votes: [Int], settings: Settings = usual) -> FrontPage {
+  var front = FrontPage.new(settings)
+  for at, count in votes {
+    front.add(at + 1, "publisher {at + 1}", "topic {at + 1}", count)
+  }
+
+  front
+}
+
+fn FrontPage.ids(edit self) -> List<StoryId> { @refresh(noon).entries.map(entry => entry.story) }
+
+test "the page has the best stories, with their scores as of now" {
+  var front = unrelated([2, 8, 1, 4])
+  entries = front.refresh(noon + 6h).entries
+  expect entries.map(entry => (entry.slot, entry.story, entry.score))
+    == [(0, 2, 4.0), (1, 4, 2.0), (2, 1, 1.0)]
+  expect entries[0].publisher == "publisher 2" and entries[0].topic == "topic 2"
+}
+
+test "a vote counts once, and can be retracted" {
+  var front = unrelated([1, 1])
+  expect front.vote(1, 50, noon, noon) and not front.vote(1, 50, noon, noon)
+  expect front.ids() == [1, 2]
+  expect front.retract(1, 50) and not front.retract(1, 50)
+  expect front.refresh(noon).entries.map(entry => entry.score) == [1.0, 1.0]
+}
+
+test "a vote from the future, or for an unknown story, is refused" {
+  var front = unrelated([0])
+  expect front.vote(1, 50, noon + 1us, noon) fails :vote_in_future
+  expect front.vote(2, 50, noon, noon) fails :unknown_story
+  expect front.retract(2, 50) fails :unknown_story
+  expect front.refresh(noon).entries[0].score == 0.0
+}
+
+test "settings that make no sense are refused" {
+  expect FrontPage.new(Settings { ..usual, half_life: 0s }) fails :half_life_not_positive
+  expect FrontPage.new(Settings { ..usual, slots: -1 }) fails :negative_setting
+  expect FrontPage.new(Settings { ..usual, per_publisher: -1 }) fails :negative_setting
+  expect FrontPage.new(Settings { ..usual, per_topic: -1 }) fails :negative_setting
+
+  var front = FrontPage.new(usual)
+  expect front.limit_publisher("post", -1) fails :negative_setting
+  expect front.limit_topic("news", -1) fails :negative_setting
+}
+
+test "a story is skipped once its publisher or its topic is full" {
+  var front = FrontPage.new(Settings { ..usual, slots: 5 })
+  front.add(1, "post", "news", 60)
+  front.add(2, "post", "sport", 50)
+  front.add(3, "post", "arts", 40)
+  front.add(4, "times", "news", 30)
+  front.add(5, "herald", "news", 20)
+  front.add(6, "herald", "arts", 10)
+
+  // A slot stays empty rather than break a limit.
+  expect front.ids() == [1, 2, 4, 6]
+}
+
+test "a publisher or a topic can have a limit of its own" {
+  var front = FrontPage.new(usual)
+  front.add(1, "post", "news", 30)
+  front.add(2, "post", "sport", 20)
+  front.add(3, "post", "arts", 10)
+  front.limit_publisher("post", 3)
+  expect front.ids() == [1, 2, 3]
+  front.limit_topic("sport", 0)
+  expect front.ids() == [1, 3]
+}
+
+test "a story that's removed leaves the page" {
+  var front = unrelated([40, 30, 20, 10])
+  expect front.remove_story(1) and not front.remove_story(1)
+  expect front.ids() == [2, 3, 4]
+}
+
+test "a page may have no slots, or more than could ever be filled" {
+  var none_wanted = unrelated([2, 1], Settings { ..usual, slots: 0 })
+  var all_wanted = unrelated([2, 1], Settings { ..usual, slots: Int.max_value() })
+  expect none_wanted.ids().is_empty() and all_wanted.ids() == [1, 2]
+}
