@@ -6,7 +6,9 @@
 
 import ./src/contest { Contest }
 import ./src/fading { HalfLife, weight_at }
+import ./src/layout
 import ./src/limits { Limits, Natural, Quota }
+import ./src/pins { Pins }
 import ./src/problem { Problem }
 import ./src/ranking { Ranking, StoryId }
 import ./src/tally { ReaderId }
@@ -24,6 +26,7 @@ pub data Entry {
   publisher: Text,
   topic: Text,
   score: F64,  // How many fresh votes the story's votes are worth.
+  is_pinned: Bool,
 }
 
 pub data Page { entries: List<Entry> }
@@ -38,7 +41,7 @@ export fn FrontPage.new(settings: Settings) -> FrontPage fails Problem {
     topics: Quota { usual: setting(settings.per_topic) },
   }
 
-  FrontPage { half_life, contest: Contest { ranking: Ranking.new(), limits } }
+  FrontPage { half_life, contest: Contest { ranking: Ranking.new(), limits, pins: Pins.new() } }
 }
 
 fn setting(number: Int) -> Natural { Natural.of(number) else fail Problem.negative_setting }
@@ -58,8 +61,9 @@ export fn FrontPage.put_story(edit self, story: StoryId, publisher: Str, topic: 
   @contest.ranking.put(story, publisher, topic)
 }
 
-// Forgets a story and its votes. Returns false if it isn't there.
+// Forgets a story, its votes and its pin. Returns false if it isn't there.
 export fn FrontPage.remove_story(edit self, story: StoryId) -> Bool {
+  _ = @contest.pins.unpin(story)
   @contest.ranking.remove(story)
 }
 
@@ -85,17 +89,30 @@ export fn FrontPage.retract(edit self, story: StoryId, reader: ReaderId) -> Bool
   @contest.ranking.retract(story, reader)
 }
 
+// Pins a story to a slot, or moves its pin. Another story's pin has to be taken off that slot
+// first.
+export fn FrontPage.pin(edit self, story: StoryId, slot: Int) fails Problem {
+  if not @contest.ranking.stories.has(story) { fail Problem.unknown_story }
+  if not 0 <= slot < @contest.limits.slots { fail Problem.no_such_slot }
+  if not @contest.pins.pin(story, slot) { fail Problem.slot_taken }
+}
+
+// Leaves a story to compete like any other. Returns false if it wasn't pinned.
+export fn FrontPage.unpin(edit self, story: StoryId) -> Bool { @contest.pins.unpin(story) }
+
 // Fills the page. The time only sets the scale of the scores that are reported.
 export fn FrontPage.refresh(edit self, now: Moment) -> Page {
   fresh = weight_at(now, @half_life)
+  page = layout.arrange(@contest.winners())
   var entries = List<Entry>()
-  for slot, story in @contest.winners() {
+  for at, story in page {
     entries.push(Entry {
-      slot,
+      slot: layout.slot_at(page, at),
       story: story.id,
       publisher: story.publisher,
       topic: story.topic,
       score: story.score.in_votes(fresh),
+      is_pinned: story.pin is not none,
     })
   }
 

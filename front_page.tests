@@ -94,3 +94,51 @@ test "a page may have no slots, or more than could ever be filled" {
   var all_wanted = unrelated([2, 1], Settings { ..usual, slots: Int.max_value() })
   expect none_wanted.ids().is_empty() and all_wanted.ids() == [1, 2]
 }
+
+test "a pinned story holds its slot with no votes, and the others go around it" {
+  var front = unrelated([40, 30, 20, 0])
+  front.pin(4, 1)
+  expect front.refresh(noon).entries.map(entry => (entry.slot, entry.story, entry.is_pinned))
+    == [(0, 1, false), (1, 4, true), (2, 2, false)]
+
+  front.pin(4, 0)
+  expect front.ids() == [4, 1, 2]
+  expect front.unpin(4) and not front.unpin(4)
+  expect front.ids() == [1, 2, 3]
+}
+
+test "a pin holds its slot when there are too few stories to fill those above it" {
+  var front = unrelated([40, 30, 20], Settings { ..usual, slots: 9 })
+  front.pin(1, 8)
+  front.pin(2, 4)
+  expect front.refresh(noon).entries.map(entry => (entry.slot, entry.story))
+    == [(0, 3), (4, 2), (8, 1)]
+}
+
+test "pins may go over a limit, and then nothing else joins them" {
+  var front = FrontPage.new(Settings { ..usual, slots: 5, per_publisher: 1, per_topic: 5 })
+  for story in 1..=3 { front.add(story, "post", "news", 10 * story) }
+  front.add(4, "times", "news", 1)
+  front.pin(1, 0)
+  expect front.ids() == [1, 4]
+  front.pin(2, 1)
+  expect front.ids() == [1, 2, 4]
+}
+
+test "a pin needs a known story and a free slot on the page" {
+  var front = unrelated([20, 10])
+  front.pin(2, 0)
+  front.pin(2, 0)
+  expect front.pin(1, 0) fails :slot_taken
+  expect front.pin(2, each(-1, 3)) fails :no_such_slot
+  expect front.pin(9, 1) fails :unknown_story
+  expect front.ids() == [2, 1]
+}
+
+test "removing a pinned story frees its slot" {
+  var front = unrelated([20, 10, 5])
+  front.pin(2, 0)
+  expect front.remove_story(2)
+  front.pin(3, 0)
+  expect front.ids() == [3, 1]
+}

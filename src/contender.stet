@@ -2,9 +2,10 @@
 
 import ./fading { Score }
 import ./limits { Limits, Natural }
+import ./pins { Slot }
 import ./ranking { StoryId }
 
-pub data Contender { id: StoryId, publisher: Str, topic: Str, score: Score }
+pub data Contender { id: StoryId, publisher: Str, topic: Str, score: Score, pin: Slot? }
 
 // A story competes for room in three groups: the whole page, its publisher and its topic.
 pub type Group = page | publisher | topic

@@ -9,7 +9,12 @@ pub type Lineup {
   per_topic: Map<Str, Int> = Map(),
 }
 
-pub fn Lineup.new() -> Lineup { Lineup {} }
+// Starts with the pinned stories. No limit keeps them out, but they use up room like any other.
+pub fn Lineup.new(pinned: [Contender]) -> Lineup {
+  var lineup = Lineup {}
+  for story in pinned { lineup.add(story) }
+  lineup
+}
 
 pub fn Lineup.is_full(self, limits: Limits) -> Bool { @chosen.size >= limits.slots }
 

@@ -1,2 +1,8 @@
 // Why a call was refused. A call that's refused changes nothing.
-pub type Problem = half_life_not_positive | negative_setting | unknown_story | vote_in_future
+pub type Problem =
+  | half_life_not_positive
+  | negative_setting
+  | unknown_story
+  | vote_in_future
+  | no_such_slot
+  | slot_taken
