@@ -15,3 +15,12 @@
 5. No story that isn't pinned takes a publisher or a topic over its limit.
 6. A story on the page is only pushed off it, or passed on it, by a rival that's ahead by more than the margin.
 7. The moves and the reasons that I'm given are true of the page that I'm given.
+
+## Other rules that a user would notice
+- Of two stories with the same score, the one that's already on the page comes first, or the one that was higher on it. Otherwise the greater id does.
+- A story with no votes can be shown. A slot stays empty if every story that's left would break a limit.
+- A story that joins the page starts at the bottom. A story climbs only while it beats the one just above it, so it can sit below a story that it beats, with a close rival between them.
+- A story that's unpinned counts as being on the page, so the margin protects it.
+- A pin, a lowered limit or a change of publisher or topic can push a story off the page whatever the margin. The lowest score in the overfull group goes.
+- Publishers and topics are compared byte for byte, so the server should send one spelling of each.
+- A retraction that arrives before its vote does nothing, so the server has to send each reader's actions in order.

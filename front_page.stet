@@ -18,6 +18,8 @@ pub data Settings {
   slots: Int,           // How many stories the page holds.
   per_publisher: Int,   // How many of those may have the same publisher.
   per_topic: Int,       // How many may have the same topic.
+  // How far ahead a rival has to be, in hundredths of a percent of the holder's score.
+  margin: Int,
 }
 
 pub data Entry {
@@ -41,7 +43,9 @@ export fn FrontPage.new(settings: Settings) -> FrontPage fails Problem {
     topics: Quota { usual: setting(settings.per_topic) },
   }
 
-  FrontPage { half_life, contest: Contest { ranking: Ranking.new(), limits, pins: Pins.new() } }
+  margin = setting(settings.margin)
+  contest = Contest { ranking: Ranking.new(), limits, margin, pins: Pins.new() }
+  FrontPage { half_life, contest }
 }
 
 fn setting(number: Int) -> Natural { Natural.of(number) else fail Problem.negative_setting }
@@ -100,7 +104,8 @@ export fn FrontPage.pin(edit self, story: StoryId, slot: Int) fails Problem {
 // Leaves a story to compete like any other. Returns false if it wasn't pinned.
 export fn FrontPage.unpin(edit self, story: StoryId) -> Bool { @contest.pins.unpin(story) }
 
-// Fills the page. The time only sets the scale of the scores that are reported.
+// Fills the page, and remembers it for next time. The time only sets the scale of the scores that
+// are reported.
 export fn FrontPage.refresh(edit self, now: Moment) -> Page {
   fresh = weight_at(now, @half_life)
   page = layout.arrange(@contest.winners())
@@ -116,5 +121,6 @@ export fn FrontPage.refresh(edit self, now: Moment) -> Page {
     })
   }
 
+  @contest.previous = Map.of(entries, entry => (entry.story, entry.slot))
   Page { entries }
 }

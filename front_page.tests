@@ -1,5 +1,5 @@
 const noon = Moment.from_seconds(1_800_000_000)
-const usual = Settings { half_life: 6h, slots: 3, per_publisher: 2, per_topic: 2 }
+const usual = Settings { half_life: 6h, slots: 3, per_publisher: 2, per_topic: 2, margin: 10_00 }
 
 // Adds a story, with this many votes that were cast at noon.
 fn FrontPage.add(edit self, story: StoryId, publisher: Str, topic: Str, votes: Int) {
@@ -53,6 +53,7 @@ test "settings that make no sense are refused" {
   expect FrontPage.new(Settings { ..usual, slots: -1 }) fails :negative_setting
   expect FrontPage.new(Settings { ..usual, per_publisher: -1 }) fails :negative_setting
   expect FrontPage.new(Settings { ..usual, per_topic: -1 }) fails :negative_setting
+  expect FrontPage.new(Settings { ..usual, margin: -1 }) fails :negative_setting
 
   var front = FrontPage.new(usual)
   expect front.limit_publisher("post", -1) fails :negative_setting
@@ -141,4 +142,72 @@ test "removing a pinned story frees its slot" {
   expect front.remove_story(2)
   front.pin(3, 0)
   expect front.ids() == [3, 1]
+}
+
+test "a rival takes the last slot beyond the margin, and not at it" {
+  var front = unrelated([300, 200, 100, 99])
+  expect front.ids() == [1, 2, 3]
+  front.raise(4, 110)
+  expect front.ids() == [1, 2, 3]
+  front.raise(4, 111)
+  expect front.ids() == [1, 2, 4]
+
+  // Now the margin protects the new holder.
+  front.raise(3, 122)
+  expect front.ids() == [1, 2, 4]
+}
+
+test "a story passes the one above it beyond the margin, and not at it" {
+  var front = unrelated([200, 100, 90])
+  expect front.ids() == [1, 2, 3]
+  front.raise(3, 110)
+  expect front.ids() == [1, 2, 3]
+  front.raise(3, 220)
+  expect front.ids() == [1, 3, 2]
+  front.raise(3, 221)
+  expect front.ids() == [3, 1, 2]
+}
+
+test "the margin protects a place under a publisher's or a topic's limit" {
+  var front = FrontPage.new(Settings { ..usual, per_publisher: 1, per_topic: 1 })
+  (publisher, topic) = each(("post", "sport"), ("times", "news"))
+  front.add(1, "post", "news", 100)
+  expect front.ids() == [1]
+  front.add(2, publisher, topic, 110)
+  expect front.ids() == [1]
+  front.raise(2, 111)
+  expect front.ids() == [2]
+}
+
+test "a story doesn't pass one that it fails to beat, even to reach one that it beats" {
+  var front = unrelated([100, 90, 80])
+  expect front.ids() == [1, 2, 3]
+  front.raise(2, 106)
+  front.raise(3, 112)
+  expect front.ids() == [1, 2, 3]
+}
+
+test "with no margin, a tie still leaves the page alone" {
+  var front = unrelated([5, 4, 3, 2], Settings { ..usual, margin: 0 })
+  expect front.ids() == [1, 2, 3]
+  for story in 1..=4 { front.raise(story, 5) }
+  expect front.ids() == [1, 2, 3]
+  front.raise(4, 6)
+  expect front.ids() == [4, 1, 2]
+}
+
+test "a story that's unpinned keeps its place until it's beaten" {
+  var front = unrelated([105, 104, 103, 100])
+  front.pin(4, 0)
+  expect front.ids() == [4, 1, 2]
+  expect front.unpin(4)
+  expect front.ids() == [4, 1, 2]
+}
+
+test "time alone changes nothing but the scores" {
+  var front = unrelated([100, 90, 80, 70])
+  expect front.ids() == [1, 2, 3]
+  front.raise(4, 88)
+  later = noon + each(-1h, 1s, 6h, 24h * 365_000)
+  expect front.refresh(later).entries.map(entry => entry.story) == [1, 2, 3]
 }

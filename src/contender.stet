@@ -5,7 +5,25 @@ import ./limits { Limits, Natural }
 import ./pins { Slot }
 import ./ranking { StoryId }
 
-pub data Contender { id: StoryId, publisher: Str, topic: Str, score: Score, pin: Slot? }
+pub data Contender {
+  id: StoryId,
+  publisher: Str,
+  topic: Str,
+  score: Score,
+  bar: Score,  // Its score plus the margin.
+  pin: Slot?,
+  previous_slot: Slot?,  // Where it was on the last page. A story that was there is an incumbent.
+}
+
+// Returns true if this story is ahead of the other by more than the margin.
+pub fn Contender.beats(self, other: Contender) -> Bool { @score > other.bar }
+
+// Room goes to the stories with the greatest standing. Pins come first. An incumbent counts with
+// the margin added, and wins a tie, so a newcomer only comes before one that it beats.
+pub fn Contender.standing(self) -> (Bool, Score, Bool) {
+  is_incumbent = @previous_slot is not none
+  (@pin is not none, if is_incumbent { @bar } else { @score }, is_incumbent)
+}
 
 // A story competes for room in three groups: the whole page, its publisher and its topic.
 pub type Group = page | publisher | topic

@@ -1,13 +1,20 @@
 // Decides which stories are on the page.
 
 import ./contender { Contender }
+import ./fading { Margin }
 import ./limits { Limits }
 import ./lineup { Lineup }
-import ./pins { Pins }
+import ./pins { Pins, Slot }
 import ./ranking { Ranking, StoryId }
 
 // All that the next page depends on.
-pub data Contest { ranking: Ranking, limits: Limits, pins: Pins }
+pub data Contest {
+  ranking: Ranking,
+  limits: Limits,
+  margin: Margin,
+  pins: Pins,
+  previous: Map<StoryId, Slot> = Map(),  // The last page, from the top down.
+}
 
 pub fn Contest.contender(self, id: StoryId) -> Contender {
   story = @ranking.stories[id]
@@ -16,18 +23,39 @@ pub fn Contest.contender(self, id: StoryId) -> Contender {
     publisher: story.publisher,
     topic: story.topic,
     score: story.score,
+    bar: story.score.plus_margin(@margin),
     pin: @pins.slots.get(id),
+    previous_slot: @previous.get(id),
   }
 }
 
-// Takes the pinned stories, and then each story down the ranking that there's room for.
+// Takes the pinned stories, and then each other story that there's room for, in order of standing.
+// The ranking already has the newcomers in that order, so only the incumbents are sorted.
 pub fn Contest.winners(self) -> List<Contender> {
   var lineup = Lineup.new(@pins.slots.keys().map(id => @contender(id)))
+  incumbents = @unpinned_incumbents()
+  var next = 0
   for entry in @ranking.best_first() {
     if lineup.is_full(@limits) { break }
     story = @contender(entry.key.1)
-    if story.pin is none { lineup.offer(story, @limits) }
+    if story.pin is not none or story.previous_slot is not none { continue }
+
+    while next < incumbents.size and not story.beats(incumbents[next]) {
+      lineup.offer(incumbents[next], @limits)
+      next += 1
+    }
+
+    lineup.offer(story, @limits)
   }
 
+  for story in incumbents[next..] { lineup.offer(story, @limits) }
   lineup.chosen
+}
+
+// Returns them with the best first. Of two that tie, the one that was higher on the page is first.
+fn Contest.unpinned_incumbents(self) -> List<Contender> {
+  ids = @previous.keys().filter(id => @ranking.stories.has(id) and not @pins.slots.has(id))
+  var stories = ids.map(id => @contender(id))
+  stories.sort_with((a, b) => a.bar > b.bar)
+  stories
 }

@@ -48,3 +48,21 @@ pub fn Score.in_votes(self, fresh: Weight) -> F64 {
   if @mantissa == 0 { return 0.0 }
   (F64(@mantissa) / F64(fresh.units)).ldexp(@exponent - fresh.era)
 }
+
+// A share of a score, in hundredths of a percent.
+pub type Margin = Int where it >= 0
+
+const whole_margin = 10_000
+
+// Returns this score plus the margin. It's rounded down, so another score exceeds the result
+// exactly when it exceeds the true sum.
+pub fn Score.plus_margin(self, margin: Margin) -> Score {
+  var exponent = @exponent
+  var mantissa = i128(@mantissa) * (i128(margin) + whole_margin) / whole_margin
+  while mantissa > Int.max_value() {
+    mantissa /= 2
+    exponent += 1
+  }
+
+  Score { exponent, mantissa: Int(mantissa) }
+}

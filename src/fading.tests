@@ -35,3 +35,20 @@ test "scores compare by their values" (a: u32, b: u32) {
 }
 
 expect no_votes.in_votes(weight_at(noon, 1h)) == 0.0
+
+test "a score exceeds another plus the margin just when plain arithmetic says so" (
+  votes: u16,
+  margin: u16,
+) {
+  holder = Int(votes) + 1
+  needed = holder * (10_000 + Int(margin))
+  rival = max(needed / 10_000 + each(-1..=1), 1)
+  expect (Score.of(rival, 9) > Score.of(holder, 9).plus_margin(margin)) == (rival * 10_000 > needed)
+}
+
+test "the largest margin fits the largest score" {
+  score = Score.of(Int.max_value(), 1 << 59)
+  expect score.plus_margin(Int.max_value()) > score
+}
+
+expect no_votes.plus_margin(Int.max_value()) == no_votes

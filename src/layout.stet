@@ -5,12 +5,29 @@ import ./pins { Slot }
 
 // Returns the stories from the top of the page down. Those that aren't pinned fill the free slots.
 pub fn arrange(chosen: [Contender]) -> List<Contender> {
-  var page = chosen.filter(story => story.pin is none)
+  var page = settle(chosen.filter(story => story.pin is none))
   for story in chosen.filter(story => story.pin is not none).sorted_by(pinned_slot) {
     page.insert(min(pinned_slot(story), page.size), story)
   }
 
   page
+}
+
+// Starts from the last page's order, with the newcomers below. Each story then climbs for as long
+// as it beats the one above it.
+fn settle(stories: [Contender]) -> List<Contender> {
+  var order = List<Contender>()
+  for story in stories.sorted_by(starting_place) {
+    var at = order.size
+    while at > 0 and story.beats(order[at - 1]) { at -= 1 }
+    order.insert(at, story)
+  }
+
+  order
+}
+
+fn starting_place(story: Contender) -> (Bool, Slot) {
+  if story.previous_slot is some(slot) { (false, slot) } else { (true, 0) }
 }
 
 fn pinned_slot(story: Contender) -> Slot { story.pin else panic("only pinned stories get here") }
