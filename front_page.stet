@@ -4,13 +4,16 @@
 // that broke a parameter's type would stop the call, and that would cost the Go server all of its
 // votes.
 
+import ./src/contender { Contender }
 import ./src/contest { Contest }
-import ./src/fading { HalfLife, weight_at }
+import ./src/fading { HalfLife, Weight, weight_at }
 import ./src/layout
 import ./src/limits { Limits, Natural, Quota }
-import ./src/pins { Pins }
+import ./src/moves { Move }
+import ./src/pins { Pins, Slot }
 import ./src/problem { Problem }
 import ./src/ranking { Ranking, StoryId }
+import ./src/reasons { Reason, why_left_off }
 import ./src/tally { ReaderId }
 
 pub data Settings {
@@ -20,10 +23,11 @@ pub data Settings {
   per_topic: Int,       // How many may have the same topic.
   // How far ahead a rival has to be, in hundredths of a percent of the holder's score.
   margin: Int,
+  explain_top: Int,  // How many of the highest-scoring stories get a reason if they're left off.
 }
 
 pub data Entry {
-  slot: Int,  // The top slot is 0.
+  slot: Slot,  // The top slot is 0.
   story: StoryId,
   publisher: Text,
   topic: Text,
@@ -31,9 +35,16 @@ pub data Entry {
   is_pinned: Bool,
 }
 
-pub data Page { entries: List<Entry> }
+pub data LeftOff { story: StoryId, score: F64, reason: Reason }
 
-pub type FrontPage { half_life: HalfLife, contest: Contest }
+pub data Page {
+  entries: List<Entry>,  // From the top down. An empty slot has no entry.
+  moves: List<Move>,     // What changed since the last refresh.
+  // The high scorers that aren't shown, and the stories that just dropped off.
+  left_off: List<LeftOff>,
+}
+
+pub type FrontPage { half_life: HalfLife, explain_top: Natural, contest: Contest }
 
 export fn FrontPage.new(settings: Settings) -> FrontPage fails Problem {
   half_life = HalfLife.of(settings.half_life) else fail Problem.half_life_not_positive
@@ -45,7 +56,7 @@ export fn FrontPage.new(settings: Settings) -> FrontPage fails Problem {
 
   margin = setting(settings.margin)
   contest = Contest { ranking: Ranking.new(), limits, margin, pins: Pins.new() }
-  FrontPage { half_life, contest }
+  FrontPage { half_life, explain_top: setting(settings.explain_top), contest }
 }
 
 fn setting(number: Int) -> Natural { Natural.of(number) else fail Problem.negative_setting }
@@ -109,18 +120,26 @@ export fn FrontPage.unpin(edit self, story: StoryId) -> Bool { @contest.pins.unp
 export fn FrontPage.refresh(edit self, now: Moment) -> Page {
   fresh = weight_at(now, @half_life)
   page = layout.arrange(@contest.winners())
-  var entries = List<Entry>()
-  for at, story in page {
-    entries.push(Entry {
-      slot: layout.slot_at(page, at),
-      story: story.id,
-      publisher: story.publisher,
-      topic: story.topic,
-      score: story.score.in_votes(fresh),
-      is_pinned: story.pin is not none,
-    })
-  }
+  entries = List.filled_by(page.size, at => Entry.of(page[at], layout.slot_at(page, at), fresh))
+  slots = Map.of(entries, entry => (entry.story, entry.slot))
+  moved = moves.between(@contest.previous, slots)
+  left_off = @contest.passed_over(slots, @explain_top).map(story => LeftOff {
+    story: story.id,
+    score: story.score.in_votes(fresh),
+    reason: why_left_off(story, page, @contest.limits),
+  })
 
-  @contest.previous = Map.of(entries, entry => (entry.story, entry.slot))
-  Page { entries }
+  @contest.previous = slots
+  Page { entries, moves: moved, left_off }
+}
+
+fn Entry.of(story: Contender, slot: Slot, fresh: Weight) -> Entry {
+  Entry {
+    slot,
+    story: story.id,
+    publisher: story.publisher,
+    topic: story.topic,
+    score: story.score.in_votes(fresh),
+    is_pinned: story.pin is not none,
+  }
 }

@@ -1,5 +1,13 @@
 const noon = Moment.from_seconds(1_800_000_000)
-const usual = Settings { half_life: 6h, slots: 3, per_publisher: 2, per_topic: 2, margin: 10_00 }
+
+const usual = Settings {
+  half_life: 6h,
+  slots: 3,
+  per_publisher: 2,
+  per_topic: 2,
+  margin: 10_00,
+  explain_top: 3,
+}
 
 // Adds a story, with this many votes that were cast at noon.
 fn FrontPage.add(edit self, story: StoryId, publisher: Str, topic: Str, votes: Int) {
@@ -54,6 +62,7 @@ test "settings that make no sense are refused" {
   expect FrontPage.new(Settings { ..usual, per_publisher: -1 }) fails :negative_setting
   expect FrontPage.new(Settings { ..usual, per_topic: -1 }) fails :negative_setting
   expect FrontPage.new(Settings { ..usual, margin: -1 }) fails :negative_setting
+  expect FrontPage.new(Settings { ..usual, explain_top: -1 }) fails :negative_setting
 
   var front = FrontPage.new(usual)
   expect front.limit_publisher("post", -1) fails :negative_setting
@@ -210,4 +219,59 @@ test "time alone changes nothing but the scores" {
   front.raise(4, 88)
   later = noon + each(-1h, 1s, 6h, 24h * 365_000)
   expect front.refresh(later).entries.map(entry => entry.story) == [1, 2, 3]
+}
+
+fn Page.moved(self) -> List<(StoryId, Slot?, Slot?)> {
+  @moves.map(move => (move.story, move.from, move.to))
+}
+
+fn Page.reasons(self) -> List<(StoryId, Reason)> { @left_off.map(off => (off.story, off.reason)) }
+
+test "a page says what joined, moved and left" {
+  var front = unrelated([40, 30, 20, 10])
+  expect front.refresh(noon).moved() == [(1, none, 0), (2, none, 1), (3, none, 2)]
+  expect front.refresh(noon).moved().is_empty()
+
+  front.raise(4, 35)
+  page = front.refresh(noon)
+  expect page.moved() == [(4, none, 1), (2, 1, 2), (3, 2, none)]
+  expect page.left_off == [LeftOff { story: 3, score: 20.0, reason: :outscored }]
+}
+
+test "a story that was removed has a move, and needs no reason" {
+  var front = unrelated([40, 30])
+  expect front.ids() == [1, 2] and front.remove_story(2)
+  page = front.refresh(noon)
+  expect page.moved() == [(2, 1, none)] and page.left_off.is_empty()
+}
+
+test "a high scorer is told which limit kept it off" {
+  var front = FrontPage.new(Settings { ..usual, per_publisher: 1, per_topic: 1 })
+  front.add(1, "post", "news", 40)
+  front.add(2, "post", "sport", 30)
+  front.add(3, "times", "news", 20)
+  front.add(4, "post", "news", 10)
+  expect front.refresh(noon).reasons() == [(2, :publisher_limit), (3, :topic_limit)]
+}
+
+test "a high scorer is told that a pin took the room" {
+  var front = unrelated([40, 30, 20, 10, 0], Settings { ..usual, explain_top: 9 })
+  front.pin(5, 0)
+  expect front.refresh(noon).reasons() == [(3, :crowded_by_pins), (4, :crowded_by_pins)]
+}
+
+test "a high scorer is told which story the margin protects" {
+  var front = unrelated([104, 102, 100, 0])
+  expect front.ids() == [1, 2, 3]
+  front.raise(4, 110)
+  expect front.refresh(noon).reasons() == [(4, :within_margin(3))]
+}
+
+test "under a limit, the story that the margin protects is the one in the same group" {
+  var front = FrontPage.new(Settings { ..usual, slots: 2, per_publisher: 1 })
+  front.add(1, "post", "news", 100)
+  front.add(2, "times", "news", 10)
+  expect front.ids() == [1, 2]
+  front.add(3, "post", "sport", 105)
+  expect front.refresh(noon).reasons() == [(3, :within_margin(1))]
 }

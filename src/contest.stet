@@ -2,7 +2,7 @@
 
 import ./contender { Contender }
 import ./fading { Margin }
-import ./limits { Limits }
+import ./limits { Limits, Natural }
 import ./lineup { Lineup }
 import ./pins { Pins, Slot }
 import ./ranking { Ranking, StoryId }
@@ -57,5 +57,20 @@ fn Contest.unpinned_incumbents(self) -> List<Contender> {
   ids = @previous.keys().filter(id => @ranking.stories.has(id) and not @pins.slots.has(id))
   var stories = ids.map(id => @contender(id))
   stories.sort_with((a, b) => a.bar > b.bar)
+  stories
+}
+
+// Returns the stories that are owed a reason for not being on this page, with the best first.
+// They're those among the `top` highest scores, and those that have just lost their place.
+pub fn Contest.passed_over(self, page: Map<StoryId, Slot>, top: Natural) -> List<Contender> {
+  var ids = Set<StoryId>()
+  for entry in @ranking.best_first() {
+    if ids.size >= top { break }
+    ids.add(entry.key.1)
+  }
+
+  ids.extend(@previous.keys().filter(id => @ranking.stories.has(id)))
+  var stories = ids.keys().filter(id => not page.has(id)).map(id => @contender(id))
+  stories.sort_with((a, b) => (a.score, a.id) > (b.score, b.id))
   stories
 }
