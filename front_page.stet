@@ -115,6 +115,20 @@ export fn FrontPage.pin(edit self, story: StoryId, slot: Int) fails Problem {
 // Leaves a story to compete like any other. Returns false if it wasn't pinned.
 export fn FrontPage.unpin(edit self, story: StoryId) -> Bool { @contest.pins.unpin(story) }
 
+pub data Place { slot: Int, story: StoryId }
+
+// Says what the last page was, so that the margin still protects its stories after a restart. This
+// doesn't pin them.
+export fn FrontPage.restore(edit self, last_page: [Place]) fails Problem {
+  var previous = Map<StoryId, Slot>()
+  for place in last_page.sorted_by(place => place.slot) {
+    slot = Slot.of(place.slot) else fail Problem.no_such_slot
+    if previous.put(place.story, slot) is not none { fail Problem.story_repeated }
+  }
+
+  @contest.previous = previous
+}
+
 // Fills the page, and remembers it for next time. The time only sets the scale of the scores that
 // are reported.
 export fn FrontPage.refresh(edit self, now: Moment) -> Page {

@@ -275,3 +275,29 @@ test "under a limit, the story that the margin protects is the one in the same g
   front.add(3, "post", "sport", 105)
   expect front.refresh(noon).reasons() == [(3, :within_margin(1))]
 }
+
+fn places(pairs: [(Int, StoryId)]) -> List<Place> {
+  pairs.map(((slot, story)) => Place { slot, story })
+}
+
+test "a restart needn't reshuffle the page" {
+  var front = unrelated([100, 102, 104, 106])
+  front.restore(places([(2, 3), (0, 1), (1, 2)]))
+  page = front.refresh(noon)
+  expect page.entries.map(entry => entry.story) == [1, 2, 3] and page.moves.is_empty()
+}
+
+test "a restored page may be longer than this one, or have stories that are gone" {
+  var front = unrelated([100, 100, 100, 100])
+  front.restore(places([(0, 99), (1, 1), (2, 2), (3, 3), (4, 4)]))
+  expect front.refresh(noon).moved()
+    == [(1, 1, 0), (2, 2, 1), (3, 3, 2), (99, 0, none), (4, 4, none)]
+}
+
+test "a page that can't have been shown isn't restored" {
+  var front = unrelated([20, 10])
+  expect front.ids() == [1, 2]
+  expect front.restore(places([(-1, 1)])) fails :no_such_slot
+  expect front.restore(places([(0, 2), (1, 2)])) fails :story_repeated
+  expect front.refresh(noon).moves.is_empty()
+}

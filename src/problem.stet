@@ -6,3 +6,4 @@ pub type Problem =
   | vote_in_future
   | no_such_slot
   | slot_taken
+  | story_repeated
