@@ -1,0 +1,274 @@
+// Runs the library beside a plain version that rescores and sorts everything for each page.
+
+import random
+
+import ../front_page { FrontPage, Page, Settings }
+
+// Votes are cast on the hour, and an hour is the half-life. So the model's scores are exact
+// integers.
+const start = Moment.from_seconds(1_800_000_000)
+const last_hour = 3
+const now = start + 1h * last_hour
+
+type Id = Int where 0 <= it < 10
+type Reader = Int where 0 <= it < 8
+type Few = Int where 0 <= it <= last_hour
+type Slots = Int where 0 <= it <= 6
+type Percent = Int where 0 <= it <= 100
+
+type Step =
+  | put(Id, Few, Few)
+  | remove(Id)
+  | vote(Id, Reader, Few)
+  | retract(Id, Reader)
+  | pin(Id, Slots)
+  | unpin(Id)
+  | limit_publisher(Few, Few)
+  | limit_topic(Few, Few)
+  | refresh
+
+data Rules { slots: Slots, per_publisher: Few, per_topic: Few, percent: Percent, top: Slots }
+data Story { publisher: Int, topic: Int, hours: Map<Int, Int> = Map(), pin: Int? = none }
+
+data Model {
+  rules: Rules,
+  stories: Map<Int, Story> = Map(),
+  publisher_limits: Map<Int, Int> = Map(),
+  topic_limits: Map<Int, Int> = Map(),
+  shown: List<Int?> = [],  // The story in each slot of the last page.
+}
+
+fn Model.score(self, id: Int) -> Int { @stories[id].hours.values().sum(hour => 1 << hour) }
+fn Model.is_pinned(self, id: Int) -> Bool { @stories[id].pin is not none }
+fn Model.was_at(self, id: Int) -> Int? { @shown.find(some(id)) }
+
+fn Model.beats(self, rival: Int, holder: Int) -> Bool {
+  @score(rival) * 100 > @score(holder) * (100 + @rules.percent)
+}
+
+fn Model.is_publisher_full(self, id: Int, others: [Int]) -> Bool {
+  publisher = @stories[id].publisher
+  limit = @publisher_limits.get(publisher) else @rules.per_publisher
+  others.count(other => @stories[other].publisher == publisher) >= limit
+}
+
+fn Model.is_topic_full(self, id: Int, others: [Int]) -> Bool {
+  topic = @stories[id].topic
+  limit = @topic_limits.get(topic) else @rules.per_topic
+  others.count(other => @stories[other].topic == topic) >= limit
+}
+
+fn Model.has_room(self, id: Int, others: [Int]) -> Bool {
+  others.size < @rules.slots
+    and not @is_publisher_full(id, others)
+    and not @is_topic_full(id, others)
+}
+
+fn Model.best_first(self) -> List<Int> { @stories.keys().sorted_by(id => (-@score(id), -id)) }
+
+fn Model.first_climber(self, order: [Int]) -> Int? {
+  for at in 1..order.size {
+    if @beats(order[at], order[at - 1]) { return at }
+  }
+
+  none
+}
+
+fn Model.next_page(self) -> List<Int?> {
+  var chosen = @stories.keys().filter(id => @is_pinned(id))
+  queue = @best_first().filter(id => not @is_pinned(id)).sorted_by(id => match @was_at(id) {
+    some(slot) => (-@score(id) * (100 + @rules.percent), slot)
+    none => (-@score(id) * 100, @rules.slots)
+  })
+
+  for id in queue {
+    if @has_room(id, chosen) { chosen.push(id) }
+  }
+
+  var order = chosen.filter(id => not @is_pinned(id)).sorted_by(id => @was_at(id) else @rules.slots)
+  while @first_climber(order) is some(at) { order.swap(at, at - 1) }
+
+  var page = List<Int?>()
+  for slot in 0..@rules.slots {
+    pinned = chosen.first_where(id => @stories[id].pin == slot)
+    page.push(if pinned is none and not order.is_empty() { some(order.remove(0)) } else { pinned })
+  }
+
+  page
+}
+
+// Checks the rules in NOTES.md on a page, without asking how it was filled.
+fn Model.expect_fair(self, page: Page) {
+  ids = page.entries.map(entry => entry.story)
+  for id, story in @stories {
+    if story.pin is some(slot) {
+      expect page.entries.any(e => e.story == id and e.slot == slot)
+    }
+
+    if ids.has(id) and not @is_pinned(id) { expect @has_room(id, ids.filter(other => other != id)) }
+    if ids.has(id) { continue }
+
+    // It's only off if there's no room, and it was only pushed off by pins or by clear winners.
+    expect not @has_room(id, ids)
+    if @was_at(id) is none { continue }
+    entitled =
+      ids.filter(other => @is_pinned(other) or @was_at(other) is not none or @beats(other, id))
+    expect not @has_room(id, entitled)
+  }
+
+  unpinned = ids.filter(id => not @is_pinned(id))
+  for at, lower in unpinned {
+    was_at = @was_at(lower) else continue
+    for upper in unpinned[..at] {
+      expect (@was_at(upper) is some(slot) and slot < was_at) or @beats(upper, lower)
+    }
+  }
+}
+
+fn Model.expect_true_moves(self, page: Page, next: [Int?]) {
+  changed = List.filled_by(10, id => id).filter(id => @was_at(id) != next.find(some(id)))
+  expect page.moves.map(move => move.story).sorted() == changed
+  for move in page.moves {
+    expect move.from == @was_at(move.story) and move.to == next.find(some(move.story))
+  }
+}
+
+fn Model.expect_true_reasons(self, page: Page) {
+  ids = page.entries.map(entry => entry.story)
+  ranked = @best_first()
+  top = ranked.first_items(@rules.top)
+  owed = ranked.filter(id => not ids.has(id) and (top.has(id) or @was_at(id) is not none))
+  expect page.left_off.map(off => off.story) == owed
+
+  for off in page.left_off {
+    id = off.story
+    expect off.score * 8.0 == F64(@score(id))
+    ahead = ids.filter(other => @is_pinned(other) or @score(other) >= @score(id))
+    if ids.count(other => @score(other) >= @score(id)) == @rules.slots {
+      expect off.reason == :outscored
+    } else if ahead.size == @rules.slots {
+      expect off.reason == :crowded_by_pins
+    } else if @is_publisher_full(id, ahead) {
+      expect off.reason == :publisher_limit
+    } else if @is_topic_full(id, ahead) {
+      expect off.reason == :topic_limit
+    } else {
+      :within_margin(holder) = off.reason else panic("nothing but the margin keeps {id} off")
+      expect ids.has(holder) and @was_at(holder) is not none and not @is_pinned(holder)
+      expect @score(id) > @score(holder) and not @beats(id, holder)
+    }
+  }
+}
+
+fn refresh_both(edit front: FrontPage, edit model: Model) {
+  page = front.refresh(now)
+  next = model.next_page()
+  expect page.entries.size == next.count(id => id is not none)
+  for entry in page.entries {
+    expect next[entry.slot] == entry.story and entry.is_pinned == model.is_pinned(entry.story)
+    expect entry.score * 8.0 == F64(model.score(entry.story))
+  }
+
+  model.expect_fair(page)
+  model.expect_true_moves(page, next)
+  model.expect_true_reasons(page)
+  model.shown = next
+
+  // With nothing new to go on, nothing moves.
+  expect front.refresh(now + 100h).moves.is_empty()
+}
+
+fn take_step(edit front: FrontPage, edit model: Model, step: Step) {
+  match step {
+    :put(id, publisher, topic) => {
+      front.put_story(id, "{publisher}", "{topic}")
+      edit story = model.stories.get_or_insert(id, Story { publisher, topic })
+      story.publisher = publisher
+      story.topic = topic
+    }
+    :remove(id) => expect front.remove_story(id) == (model.stories.swap_remove(id) is not none)
+    :vote(id, _, _) | :retract(id, _) | :pin(id, _) if not model.stories.has(id) => {
+      expect front.vote(id, 0, now, now) fails :unknown_story
+      expect front.retract(id, 0) fails :unknown_story
+      expect front.pin(id, 0) fails :unknown_story
+    }
+    :vote(id, reader, hour) => {
+      edit hours = model.stories[id].hours
+      expect front.vote(id, reader, start + 1h * hour, now) == not hours.has(reader)
+      if not hours.has(reader) { hours[reader] = hour }
+    }
+    :retract(id, reader) => {
+      had_voted = model.stories[id].hours.swap_remove(reader) is not none
+      expect front.retract(id, reader) == had_voted
+    }
+    :pin(id, slot) if slot >= model.rules.slots => expect front.pin(id, slot) fails :no_such_slot
+    :pin(id, slot) if model.stories.any((other, story) => other != id and story.pin == slot) => {
+      expect front.pin(id, slot) fails :slot_taken
+    }
+    :pin(id, slot) => {
+      front.pin(id, slot)
+      model.stories[id].pin = slot
+    }
+    :unpin(id) => {
+      expect front.unpin(id) == (model.stories.has(id) and model.is_pinned(id))
+      if edit model.stories.get(id) is some(story) { story.pin = none }
+    }
+    :limit_publisher(publisher, limit) => {
+      front.limit_publisher("{publisher}", limit)
+      model.publisher_limits[publisher] = limit
+    }
+    :limit_topic(topic, limit) => {
+      front.limit_topic("{topic}", limit)
+      model.topic_limits[topic] = limit
+    }
+    :refresh => refresh_both(edit front, edit model)
+  }
+}
+
+fn run_both(rules: Rules, steps: [Step]) {
+  var model = Model { rules }
+  var front = FrontPage.new(Settings {
+    half_life: 1h,
+    slots: rules.slots,
+    per_publisher: rules.per_publisher,
+    per_topic: rules.per_topic,
+    margin: rules.percent * 100,
+    explain_top: rules.top,
+  })
+
+  for step in steps { take_step(edit front, edit model, step) }
+  refresh_both(edit front, edit model)
+}
+
+test "the library agrees with the model" (rules: Rules, steps: List<Step>) {
+  run_both(rules, steps)
+}
+
+// Generated lists seldom fill a page, so this draws mostly votes, as a real day does.
+fn busy_step(edit rng: random.Rng) -> Step {
+  id = rng.below(10)
+  match rng.below(100) {
+    0..=7 => :put(id, rng.below(4), rng.below(4))
+    8 => :remove(id)
+    9..=10 => :pin(id, rng.below(7))
+    11..=16 => :unpin(id)
+    17 => :limit_publisher(rng.below(4), rng.below(4))
+    18 => :limit_topic(rng.below(4), rng.below(4))
+    19..=39 => :retract(id, rng.below(8))
+    40..=54 => :refresh
+    else => :vote(id, rng.below(8), rng.below(4))
+  }
+}
+
+test "the library agrees with the model through a busy day" {
+  var rng = random.new(each(0..10))
+  rules = Rules {
+    slots: each(3, 6),
+    per_publisher: each(1, 3),
+    per_topic: 2,
+    percent: each(0, 25, 100),
+    top: 6,
+  }
+
+  run_both(rules, List.filled_by(600, _ => busy_step(edit rng)))
+}
