@@ -1,0 +1,3 @@
+module example.com/fading
+
+go 1.22
