@@ -1,0 +1,139 @@
+package frontpage_test
+
+import (
+	"reflect"
+	"sync"
+	"sync/atomic"
+	"testing"
+	"time"
+
+	"example.com/fading/frontpage"
+)
+
+// add adds a story, with this many votes that were cast at noon.
+func add(t testing.TB, front *frontpage.FrontPage, story frontpage.StoryID, publisher, topic string, votes int) {
+	t.Helper()
+	wantErr(t, front.PutStory(story, publisher, topic), nil)
+	for reader := range frontpage.ReaderID(votes) {
+		_, err := front.Vote(story, reader, noon)
+		wantErr(t, err, nil)
+	}
+}
+
+func refresh(t testing.TB, front *frontpage.FrontPage) frontpage.Page {
+	t.Helper()
+	page, err := front.Refresh()
+	wantErr(t, err, nil)
+	return page
+}
+
+func wantEqual[T any](t testing.TB, got, want T) {
+	t.Helper()
+	if !reflect.DeepEqual(got, want) {
+		t.Fatalf("got  %+v\nwant %+v", got, want)
+	}
+}
+
+func TestAPageArrivesWhole(t *testing.T) {
+	front := open(t, usual())
+	wantErr(t, front.LimitPublisher("post", 1), nil)
+	wantErr(t, front.LimitTopic("sport", 0), nil)
+	add(t, front, 1, "post", "news", 100)
+	add(t, front, 2, "Zürich", "arts", 50)
+	add(t, front, 3, "times", "news", 20)
+	refresh(t, front)
+
+	add(t, front, 4, "post", "arts", 90)
+	add(t, front, 5, "times", "sport", 80)
+	add(t, front, 6, "times", "arts", 55)
+	add(t, front, 7, "", "", 1)
+	add(t, front, 8, "herald", "arts", 0)
+	wantErr(t, front.Pin(7, 0), nil)
+
+	wantEqual(t, refresh(t, front), frontpage.Page{
+		Entries: []frontpage.Entry{
+			{Slot: 0, Story: 7, Score: 1, Pinned: true},
+			{Slot: 1, Story: 1, Publisher: "post", Topic: "news", Score: 100},
+			{Slot: 2, Story: 2, Publisher: "Zürich", Topic: "arts", Score: 50},
+		},
+		Moves: []frontpage.Move{
+			{Story: 7, From: frontpage.OffPage, To: 0},
+			{Story: 1, From: 0, To: 1},
+			{Story: 2, From: 1, To: 2},
+			{Story: 3, From: 2, To: frontpage.OffPage},
+		},
+		LeftOff: []frontpage.LeftOff{
+			{Story: 4, Score: 90, Reason: frontpage.PublisherLimit},
+			{Story: 5, Score: 80, Reason: frontpage.TopicLimit},
+			{Story: 6, Score: 55, Reason: frontpage.WithinMargin, Holder: 2},
+			{Story: 3, Score: 20, Reason: frontpage.CrowdedByPins},
+			{Story: 8, Score: 0, Reason: frontpage.Outscored},
+		},
+	})
+}
+
+func TestAnEmptyPage(t *testing.T) {
+	front := open(t, usual())
+	wantErr(t, front.Restore(nil), nil)
+	page := refresh(t, front)
+	wantEqual(t, len(page.Entries)+len(page.Moves)+len(page.LeftOff), 0)
+}
+
+func TestScoresFadeByTheClock(t *testing.T) {
+	now := noon
+	settings := usual()
+	settings.Now = func() time.Time { return now }
+	front := open(t, settings)
+	add(t, front, 1, "post", "news", 8)
+	now = noon.Add(2 * time.Hour)
+	wantEqual(t, refresh(t, front).Entries[0].Score, 2)
+}
+
+func TestARestartKeepsThePage(t *testing.T) {
+	before, after := open(t, usual()), open(t, usual())
+	add(t, before, 1, "post", "news", 100)
+	refresh(t, before)
+	for _, front := range []*frontpage.FrontPage{before, after} {
+		add(t, front, 1, "post", "news", 100)
+		add(t, front, 2, "times", "arts", 105)
+	}
+
+	last := refresh(t, before).Entries
+	wantErr(t, after.Restore(append(last, last[0])), frontpage.ErrRepeated)
+	wantErr(t, after.Restore(last), nil)
+	wantEqual(t, refresh(t, after).Entries, last)
+}
+
+func TestVotesFromManyGoroutinesCountOnce(t *testing.T) {
+	const readers = 2000
+	front := open(t, usual())
+	add(t, front, 1, "post", "news", 0)
+	add(t, front, 2, "times", "arts", 0)
+
+	// Every goroutine sends the same votes for story 1. Each casts and retracts its own for story 2.
+	var counted atomic.Int64
+	var group sync.WaitGroup
+	for worker := range frontpage.ReaderID(8) {
+		group.Add(1)
+		go func() {
+			defer group.Done()
+			for reader := range frontpage.ReaderID(readers) {
+				if isNew, _ := front.Vote(1, reader, noon); isNew {
+					counted.Add(1)
+				}
+				cast, _ := front.Vote(2, worker, noon)
+				_, err := front.Refresh()
+				retracted, _ := front.Retract(2, worker)
+				if !cast || !retracted || err != nil {
+					t.Errorf("cast: %v, retracted: %v, refreshed: %v", cast, retracted, err)
+					return
+				}
+			}
+		}()
+	}
+	group.Wait()
+
+	entries := refresh(t, front).Entries
+	wantEqual(t, counted.Load(), readers)
+	wantEqual(t, []float64{entries[0].Score, entries[1].Score}, []float64{readers, 0})
+}
