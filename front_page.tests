@@ -260,6 +260,15 @@ test "a high scorer is told that a pin took the room" {
   expect front.refresh(noon).reasons() == [(3, :crowded_by_pins), (4, :crowded_by_pins)]
 }
 
+test "a pin isn't blamed for a story that a limit would keep off anyway" {
+  var front = FrontPage.new(Settings { ..usual, slots: 2, per_publisher: 1 })
+  front.add(1, "post", "news", 40)
+  front.add(2, "post", "sport", 30)
+  front.add(3, "times", "arts", 0)
+  front.pin(3, 0)
+  expect front.refresh(noon).reasons() == [(2, :publisher_limit)]
+}
+
 test "a high scorer is told which story the margin protects" {
   var front = unrelated([104, 102, 100, 0])
   expect front.ids() == [1, 2, 3]

@@ -7,16 +7,16 @@ import ./ranking { StoryId }
 // If several of these are true, the first is given.
 pub type Reason =
   | outscored               // Every slot has a story that scores at least as much.
-  | crowded_by_pins         // Every slot has such a story or a pinned one.
   | publisher_limit         // Such stories and pinned ones use up its publisher's limit.
   | topic_limit             // They use up its topic's limit.
+  | crowded_by_pins         // They fill every slot.
   | within_margin(StoryId)  // It outscores this story, which has its place, but not by enough.
 
 pub fn why_left_off(story: Contender, page: [Contender], limits: Limits) -> Reason {
   if page.count(other => other.score >= story.score) >= limits.slots { return :outscored }
-  if is_shut_out(story, :page, page, limits) { return :crowded_by_pins }
   if is_shut_out(story, :publisher, page, limits) { return :publisher_limit }
   if is_shut_out(story, :topic, page, limits) { return :topic_limit }
+  if is_shut_out(story, :page, page, limits) { return :crowded_by_pins }
 
   // Scores and pins leave room for it, so some group is only full because of the margin.
   for group in Group.all {

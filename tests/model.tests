@@ -146,12 +146,12 @@ fn Model.expect_true_reasons(self, page: Page) {
     ahead = ids.filter(other => @is_pinned(other) or @score(other) >= @score(id))
     if ids.count(other => @score(other) >= @score(id)) == @rules.slots {
       expect off.reason == :outscored
-    } else if ahead.size == @rules.slots {
-      expect off.reason == :crowded_by_pins
     } else if @is_publisher_full(id, ahead) {
       expect off.reason == :publisher_limit
     } else if @is_topic_full(id, ahead) {
       expect off.reason == :topic_limit
+    } else if ahead.size == @rules.slots {
+      expect off.reason == :crowded_by_pins
     } else {
       :within_margin(holder) = off.reason else panic("nothing but the margin keeps {id} off")
       expect ids.has(holder) and @was_at(holder) is not none and not @is_pinned(holder)

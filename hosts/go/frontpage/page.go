@@ -48,12 +48,12 @@ type Reason int
 const (
 	// Outscored means that every slot has a story that scores at least as much.
 	Outscored Reason = C.front_page_Reason_outscored
-	// CrowdedByPins means that every slot has such a story or a pinned one.
-	CrowdedByPins Reason = C.front_page_Reason_crowded_by_pins
 	// PublisherLimit means that such stories and pinned ones use up its publisher's limit.
 	PublisherLimit Reason = C.front_page_Reason_publisher_limit
 	// TopicLimit means that they use up its topic's limit.
 	TopicLimit Reason = C.front_page_Reason_topic_limit
+	// CrowdedByPins means that they fill every slot.
+	CrowdedByPins Reason = C.front_page_Reason_crowded_by_pins
 	// WithinMargin means that it outscores the story that has its place, but not by enough.
 	WithinMargin Reason = C.front_page_Reason_within_margin
 )
@@ -62,12 +62,12 @@ func (r Reason) String() string {
 	switch r {
 	case Outscored:
 		return "outscored"
-	case CrowdedByPins:
-		return "crowded out by pins"
 	case PublisherLimit:
 		return "its publisher is at its limit"
 	case TopicLimit:
 		return "its topic is at its limit"
+	case CrowdedByPins:
+		return "crowded out by pins"
 	case WithinMargin:
 		return "ahead, but within the margin"
 	}
