@@ -132,9 +132,12 @@ export fn FrontPage.restore(edit self, last_page: [Place]) fails Problem {
 // Fills the page, and remembers it for next time. The time only sets the scale of the scores that
 // are reported.
 export fn FrontPage.refresh(edit self, now: Moment) -> Page {
+  // The caller gets just the page that `next_page`'s claims describe.
+  claim shows(result.entries, (old @contest).next_page())
+
   fresh = weight_at(now, @half_life)
-  page = layout.arrange(@contest.winners())
-  entries = List.filled_by(page.size, at => Entry.of(page[at], layout.slot_at(page, at), fresh))
+  page = @contest.next_page()
+  entries = entries_for(page, fresh)
   slots = Map.of(entries, entry => (entry.story, entry.slot))
   moved = moves.between(@contest.previous, slots)
   left_off = @contest.passed_over(slots, @explain_top).map(story => LeftOff {
@@ -147,13 +150,32 @@ export fn FrontPage.refresh(edit self, now: Moment) -> Page {
   Page { entries, moves: moved, left_off }
 }
 
-fn Entry.of(story: Contender, slot: Slot, fresh: Weight) -> Entry {
-  Entry {
-    slot,
-    story: story.id,
-    publisher: story.publisher,
-    topic: story.topic,
-    score: story.score.in_votes(fresh),
-    is_pinned: story.pin is not none,
+spec fn shows(entries: [Entry], page: [Contender]) -> Bool {
+  entries.size == page.size and every at, entry in entries {
+    entry.slot == (page[at].pin else at)
+      and entry.story == page[at].id
+      and entry.publisher == page[at].publisher
+      and entry.topic == page[at].topic
+      and entry.is_pinned == (page[at].pin is not none)
   }
+}
+
+fn entries_for(page: [Contender], fresh: Weight) -> List<Entry> {
+  claim shows(result, page)
+
+  var entries = List<Entry>()
+  for at, story in page {
+    invariant shows(entries, page[..at])
+
+    entries.push(Entry {
+      slot: layout.slot_at(page, at),
+      story: story.id,
+      publisher: story.publisher,
+      topic: story.topic,
+      score: story.score.in_votes(fresh),
+      is_pinned: story.pin is not none,
+    })
+  }
+
+  entries
 }

@@ -1,9 +1,10 @@
 // Decides which stories are on the page.
 
 import ./contender { Contender }
-import ./fading { Margin }
+import ./fading { Margin, bar_for }
+import ./layout { arrange }
 import ./limits { Limits, Natural }
-import ./lineup { Lineup }
+import ./lineup { Lineup, keeps_limits }
 import ./pins { Pins, Slot }
 import ./ranking { Ranking, StoryId }
 
@@ -17,6 +18,8 @@ pub data Contest {
 }
 
 pub fn Contest.contender(self, id: StoryId) -> Contender {
+  claim result.id == id and @is_current(result)
+
   story = @ranking.stories[id]
   Contender {
     id,
@@ -29,34 +32,78 @@ pub fn Contest.contender(self, id: StoryId) -> Contender {
   }
 }
 
+// The contender stands for one of the ranking's stories, and has the facts about it right.
+pub spec fn Contest.is_current(self, contender: Contender) -> Bool {
+  @ranking.stories.get(contender.id) is some(story)
+    and contender.publisher == story.publisher
+    and contender.topic == story.topic
+    and contender.score == story.score
+    and (contender.bar.exponent, contender.bar.mantissa) == bar_for(story.score, @margin)
+    and contender.pin == @pins.slots.get(contender.id)
+    and contender.previous_slot == @previous.get(contender.id)
+}
+
+// Returns the stories of the next page, from the top down.
+pub fn Contest.next_page(self) -> List<Contender> {
+  claim every story in result { @is_current(story) }
+  claim keeps_limits(result, @limits)
+
+  arrange(@winners())
+}
+
 // Takes the pinned stories, and then each other story that there's room for, in order of standing.
 // The ranking already has the newcomers in that order, so only the incumbents are sorted.
-pub fn Contest.winners(self) -> List<Contender> {
-  var lineup = Lineup.new(@pins.slots.keys().map(id => @contender(id)))
+fn Contest.winners(self) -> List<Contender> {
+  claim every story in result { @is_current(story) }
+  claim keeps_limits(result, @limits)
+
+  var lineup = Lineup.new(@contenders(@pins.slots.keys()), @limits)
   incumbents = @unpinned_incumbents()
   var next = 0
   for entry in @ranking.best_first() {
-    if lineup.is_full(@limits) { break }
+    invariant every story in lineup.chosen { @is_current(story) }
+
+    if lineup.is_full() { break }
     story = @contender(entry.key.1)
     if story.pin is not none or story.previous_slot is not none { continue }
 
     while next < incumbents.size and not story.beats(incumbents[next]) {
-      lineup.offer(incumbents[next], @limits)
+      invariant every other in lineup.chosen { @is_current(other) }
+
+      lineup.offer(incumbents[next])
       next += 1
     }
 
-    lineup.offer(story, @limits)
+    lineup.offer(story)
   }
 
-  for story in incumbents[next..] { lineup.offer(story, @limits) }
+  for story in incumbents[next..] {
+    invariant every other in lineup.chosen { @is_current(other) }
+
+    lineup.offer(story)
+  }
+
   lineup.chosen
 }
 
 // Returns them with the best first. Of two that tie, the one that was higher on the page is first.
 fn Contest.unpinned_incumbents(self) -> List<Contender> {
+  claim every story in result { @is_current(story) }
+
   ids = @previous.keys().filter(id => @ranking.stories.has(id) and not @pins.slots.has(id))
-  var stories = ids.map(id => @contender(id))
+  var stories = @contenders(ids)
   stories.sort_with((a, b) => a.bar > b.bar)
+  stories
+}
+
+fn Contest.contenders(self, ids: [StoryId]) -> List<Contender> {
+  from self
+
+  claim result.size == ids.size
+  claim every at, story in result { story.id == ids[at] and @is_current(story) }
+
+  var stories = List<Contender>()
+  for id in ids { stories.push(@contender(id)) }
   stories
 }
 
@@ -70,7 +117,7 @@ pub fn Contest.passed_over(self, page: Map<StoryId, Slot>, top: Natural) -> List
   }
 
   ids.extend(@previous.keys().filter(id => @ranking.stories.has(id)))
-  var stories = ids.keys().filter(id => not page.has(id)).map(id => @contender(id))
+  var stories = @contenders(ids.keys().filter(id => not page.has(id)))
   stories.sort_with((a, b) => (a.score, a.id) > (b.score, b.id))
   stories
 }

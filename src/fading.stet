@@ -29,7 +29,8 @@ const mantissa_bits = 63
 // A sum of weights, which is `mantissa` times 2^exponent. The mantissa's top bit is always set,
 // except in zero, whose exponent is the least. So comparing the fields in order compares the
 // values.
-pub data Score { exponent: Int, mantissa: Int } where mantissa >= 0
+pub data Score { exponent: Int, mantissa: Int }
+  where mantissa == 0 or mantissa >= 1 << (mantissa_bits - 1)
 
 Score is Ordered
 
@@ -57,12 +58,32 @@ const whole_margin = 10_000
 // Returns this score plus the margin. It's rounded down, so another score exceeds the result
 // exactly when it exceeds the true sum.
 pub fn Score.plus_margin(self, margin: Margin) -> Score {
+  claim (result.exponent, result.mantissa) == bar_for(self, margin)
+
   var exponent = @exponent
   var mantissa = i128(@mantissa) * (i128(margin) + whole_margin) / whole_margin
   while mantissa > Int.max_value() {
+    invariant rounded(exponent, mantissa) == bar_for(self, margin)
+
     mantissa /= 2
     exponent += 1
   }
 
   Score { exponent, mantissa: Int(mantissa) }
+}
+
+// The exponent and the mantissa of a score plus the margin.
+pub spec fn bar_for(score: Score, margin: Margin) -> (Int, Int) {
+  rounded(score.exponent, score.mantissa * (margin + whole_margin) / whole_margin)
+}
+
+spec fn rounded(exponent: Int, mantissa: Int) -> (Int, Int) {
+  decreases mantissa
+  claim result.0 >= exponent
+
+  if mantissa <= Int.max_value() {
+    (exponent, mantissa)
+  } else {
+    rounded(exponent + 1, mantissa / 2)
+  }
 }

@@ -5,8 +5,15 @@ import ./pins { Slot }
 
 // Returns the stories from the top of the page down. Those that aren't pinned fill the free slots.
 pub fn arrange(chosen: [Contender]) -> List<Contender> {
+  claim is_permutation(result, chosen)
+
   var page = settle(chosen.filter(story => story.pin is none))
-  for story in chosen.filter(story => story.pin is not none).sorted_by(pinned_slot) {
+  pinned = chosen.filter(story => story.pin is not none).sorted_by(pinned_slot)
+  spec unpinned = page
+  proof permutation_partition(chosen, story => story.pin is none, story => story.pin is not none)
+  for done, story in pinned {
+    invariant is_permutation(page, unpinned + pinned[..done])
+
     page.insert(min(pinned_slot(story), page.size), story)
   }
 
@@ -16,8 +23,13 @@ pub fn arrange(chosen: [Contender]) -> List<Contender> {
 // Starts from the last page's order, with the newcomers below. Each story then climbs for as long
 // as it beats the one above it.
 fn settle(stories: [Contender]) -> List<Contender> {
+  claim is_permutation(result, stories)
+
   var order = List<Contender>()
-  for story in stories.sorted_by(starting_place) {
+  queue = stories.sorted_by(starting_place)
+  for done, story in queue {
+    invariant is_permutation(order, queue[..done])
+
     var at = order.size
     while at > 0 and story.beats(order[at - 1]) { at -= 1 }
     order.insert(at, story)

@@ -1,35 +1,73 @@
 // The stories that have been chosen for a page so far.
 
-import ./contender { Contender }
+import ./contender { Contender, Group }
 import ./limits { Limits }
 
+// Each story that isn't pinned is within the limits of its groups, counting the pinned ones too.
+pub spec fn keeps_limits(stories: [Contender], limits: Limits) -> Bool {
+  every story in stories {
+    every group: Group {
+      story.pin is not none
+        or stories.count(other => story.shares(group, other)) <= story.limit(group, limits)
+    }
+  }
+}
+
 pub type Lineup {
+  pub readonly limits: read Limits,
   pub readonly chosen: List<Contender> = [],
   per_publisher: Map<Str, Int> = Map(),
   per_topic: Map<Str, Int> = Map(),
 }
+  claim keeps_limits(@chosen, @limits)
+  claim every name: Str {
+    (@per_publisher.get(name) else 0) == @chosen.count(story => story.publisher == name)
+  }
+  claim every name: Str {
+    (@per_topic.get(name) else 0) == @chosen.count(story => story.topic == name)
+  }
 
 // Starts with the pinned stories. No limit keeps them out, but they use up room like any other.
-pub fn Lineup.new(pinned: [Contender]) -> Lineup {
-  var lineup = Lineup {}
-  for story in pinned { lineup.add(story) }
-  lineup
+pub fn Lineup.new(pinned: [Contender], limits: Limits) -> Lineup {
+  proved require every story in pinned { story.pin is not none }
+
+  claim result.chosen == pinned and identical(result.limits, limits)
+
+  var per_publisher = Map<Str, Int>(), per_topic = Map<Str, Int>()
+  for at, story in pinned {
+    invariant every name: Str {
+      (per_publisher.get(name) else 0) == pinned[..at].count(other => other.publisher == name)
+    }
+
+    invariant every name: Str {
+      (per_topic.get(name) else 0) == pinned[..at].count(other => other.topic == name)
+    }
+
+    per_publisher.increment(story.publisher)
+    per_topic.increment(story.topic)
+  }
+
+  Lineup { limits, chosen: copy pinned, per_publisher, per_topic }
 }
 
-pub fn Lineup.is_full(self, limits: Limits) -> Bool { @chosen.size >= limits.slots }
+pub fn Lineup.is_full(self) -> Bool { @chosen.size >= @limits.slots }
 
 // Adds a story if there's room for it in all three of its groups.
-pub fn Lineup.offer(edit self, story: Contender, limits: Limits) {
+pub fn Lineup.offer(edit self, story: Contender) {
   from story
 
-  has_room = not @is_full(limits)
-    and (@per_publisher.get(story.publisher) else 0) < limits.publishers.of(story.publisher)
-    and (@per_topic.get(story.topic) else 0) < limits.topics.of(story.topic)
-  if has_room { @add(story) }
-}
+  spec before = old @chosen
+  spec fits = every group: Group {
+    before.count(other => story.shares(group, other)) < story.limit(group, old @limits)
+  }
 
-fn Lineup.add(edit self, story: Contender) {
-  from story
+  claim @chosen == if fits { before + [story] } else { before }
+  claim identical(@limits, old @limits)
+
+  has_room = not @is_full()
+    and (@per_publisher.get(story.publisher) else 0) < @limits.publishers.of(story.publisher)
+    and (@per_topic.get(story.topic) else 0) < @limits.topics.of(story.topic)
+  if not has_room { return }
 
   @chosen.push(story)
   @per_publisher.increment(story.publisher)
