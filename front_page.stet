@@ -45,6 +45,13 @@ pub data Page {
 }
 
 pub type FrontPage { half_life: HalfLife, explain_top: Natural, contest: Contest }
+  // A pin stays until an editor moves it or takes it off, or its story is removed.
+  claim every method except [pin, unpin, remove_story] {
+    identical(@contest.pins, old @contest.pins)
+  }
+  claim every story, slot in @contest.pins.slots {
+    @contest.ranking.stories.has(story) and slot < @contest.limits.slots
+  }
 
 export fn FrontPage.new(settings: Settings) -> FrontPage fails Problem {
   half_life = HalfLife.of(settings.half_life) else fail Problem.half_life_not_positive
@@ -78,6 +85,8 @@ export fn FrontPage.put_story(edit self, story: StoryId, publisher: Str, topic: 
 
 // Forgets a story, its votes and its pin. Returns false if it isn't there.
 export fn FrontPage.remove_story(edit self, story: StoryId) -> Bool {
+  claim keeps_other_pins(@contest.pins, old @contest.pins, story)
+
   _ = @contest.pins.unpin(story)
   @contest.ranking.remove(story)
 }
@@ -107,13 +116,30 @@ export fn FrontPage.retract(edit self, story: StoryId, reader: ReaderId) -> Bool
 // Pins a story to a slot, or moves its pin. Another story's pin has to be taken off that slot
 // first.
 export fn FrontPage.pin(edit self, story: StoryId, slot: Int) fails Problem {
+  claim if succeeds {
+    @contest.pins.slots.get(story) is some(pinned) and pinned == slot
+  }
+
+  claim if fails { identical(self, old self) }
+  claim keeps_other_pins(@contest.pins, old @contest.pins, story)
+
   if not @contest.ranking.stories.has(story) { fail Problem.unknown_story }
   if not 0 <= slot < @contest.limits.slots { fail Problem.no_such_slot }
   if not @contest.pins.pin(story, slot) { fail Problem.slot_taken }
 }
 
 // Leaves a story to compete like any other. Returns false if it wasn't pinned.
-export fn FrontPage.unpin(edit self, story: StoryId) -> Bool { @contest.pins.unpin(story) }
+export fn FrontPage.unpin(edit self, story: StoryId) -> Bool {
+  claim keeps_other_pins(@contest.pins, old @contest.pins, story)
+
+  @contest.pins.unpin(story)
+}
+
+spec fn keeps_other_pins(pins: Pins, before: Pins, story: StoryId) -> Bool {
+  every other: StoryId {
+    other == story or pins.slots.get(other) == before.slots.get(other)
+  }
+}
 
 pub data Place { slot: Int, story: StoryId }
 

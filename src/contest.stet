@@ -2,7 +2,7 @@
 
 import ./contender { Contender }
 import ./fading { Margin, bar_for }
-import ./layout { arrange }
+import ./layout { arrange, has_distinct_pins, has_rising_slots }
 import ./limits { Limits, Natural }
 import ./lineup { Lineup, keeps_limits }
 import ./pins { Pins, Slot }
@@ -47,8 +47,18 @@ pub spec fn Contest.is_current(self, contender: Contender) -> Bool {
 pub fn Contest.next_page(self) -> List<Contender> {
   claim every story in result { @is_current(story) }
   claim keeps_limits(result, @limits)
+  claim result.all_distinct(story => story.id)
 
-  arrange(@winners())
+  // Every pinned story is there, and `slot_at` gives it its own slot.
+  claim every id, slot in @pins.slots {
+    any story in result { story.id == id and story.pin == slot }
+  }
+
+  claim has_rising_slots(result)
+
+  chosen = @winners()
+  prove has_distinct_pins(chosen)
+  arrange(chosen)
 }
 
 // Takes the pinned stories, and then each other story that there's room for, in order of standing.
@@ -56,19 +66,40 @@ pub fn Contest.next_page(self) -> List<Contender> {
 fn Contest.winners(self) -> List<Contender> {
   claim every story in result { @is_current(story) }
   claim keeps_limits(result, @limits)
+  claim result.all_distinct(story => story.id)
+  claim every id, _ in @pins.slots {
+    any story in result { story.id == id }
+  }
 
   var lineup = Lineup.new(@contenders(@pins.slots.keys()), @limits)
   incumbents = @unpinned_incumbents()
   var next = 0
-  for entry in @ranking.best_first() {
+  walk = @ranking.best_first()
+  spec ranks = walk.remaining()
+  spec var seen = 0
+  for entry in walk {
     invariant every story in lineup.chosen { @is_current(story) }
+    invariant 0 <= next <= incumbents.size and @has_chosen_once(lineup.chosen, incumbents[next..])
+    invariant 0 <= seen <= ranks.size and identical(_rest.remaining(), ranks[seen..])
+    invariant every story in lineup.chosen {
+      story.pin is not none
+        or story.previous_slot is not none
+        or every at in seen..ranks.size { ranks[at].key.1 != story.id }
+    }
 
+    prove entry.key == ranks[seen].key
     if lineup.is_full() { break }
     story = @contender(entry.key.1)
+    spec seen += 1
     if story.pin is not none or story.previous_slot is not none { continue }
 
+    spec before = lineup.chosen
     while next < incumbents.size and not story.beats(incumbents[next]) {
       invariant every other in lineup.chosen { @is_current(other) }
+      invariant 0 <= next <= incumbents.size and @has_chosen_once(lineup.chosen, incumbents[next..])
+      invariant every other in lineup.chosen {
+        other.previous_slot is not none or before.has(other)
+      }
 
       lineup.offer(incumbents[next])
       next += 1
@@ -77,18 +108,31 @@ fn Contest.winners(self) -> List<Contender> {
     lineup.offer(story)
   }
 
-  for story in incumbents[next..] {
+  for at in next..incumbents.size {
     invariant every other in lineup.chosen { @is_current(other) }
+    invariant @has_chosen_once(lineup.chosen, incumbents[at..])
 
-    lineup.offer(story)
+    lineup.offer(incumbents[at])
   }
 
   lineup.chosen
 }
 
+spec fn Contest.has_chosen_once(self, chosen: [Contender], waiting: [Contender]) -> Bool {
+  chosen.all_distinct(story => story.id)
+    and every id, _ in @pins.slots {
+      any story in chosen { story.id == id }
+    }
+    and every story in chosen {
+      every other in waiting { story.id != other.id }
+    }
+}
+
 // Returns them with the best first. Of two that tie, the one that was higher on the page is first.
 fn Contest.unpinned_incumbents(self) -> List<Contender> {
   claim every story in result { @is_current(story) }
+  claim every story in result { story.pin is none and story.previous_slot is not none }
+  claim result.all_distinct(story => story.id)
 
   ids = @previous.keys().filter(id => @ranking.stories.has(id) and not @pins.slots.has(id))
   var stories = @contenders(ids)

@@ -6,13 +6,32 @@ import ./pins { Slot }
 // Returns the stories from the top of the page down. Those that aren't pinned fill the free slots.
 pub fn arrange(chosen: [Contender]) -> List<Contender> {
   claim is_permutation(result, chosen)
+  claim if has_distinct_pins(chosen) { has_rising_slots(result) }
 
   var page = settle(chosen.filter(story => story.pin is none))
   pinned = chosen.filter(story => story.pin is not none).sorted_by(pinned_slot)
   spec unpinned = page
   proof permutation_partition(chosen, story => story.pin is none, story => story.pin is not none)
+  prove every story in pinned { story.pin is not none }
+  prove if has_distinct_pins(chosen) { has_distinct_pins(pinned) }
+  prove if has_distinct_pins(chosen) {
+    every j in 0..pinned.size {
+      every i in 0..j { (pinned[i].pin else 0) < (pinned[j].pin else 0) }
+    }
+  }
+
+  prove every story in page { story.pin is none }
   for done, story in pinned {
     invariant is_permutation(page, unpinned + pinned[..done])
+    invariant if has_distinct_pins(chosen) {
+      every at, placed in page {
+        if placed.pin is some(slot) {
+          slot >= at and every later in pinned[done..] { later.pin is some(other) and other > slot }
+        }
+      }
+    }
+
+    invariant if has_distinct_pins(chosen) { has_rising_slots(page) }
 
     page.insert(min(pinned_slot(story), page.size), story)
   }
@@ -47,3 +66,16 @@ fn pinned_slot(story: Contender) -> Slot { story.pin else panic("only pinned sto
 // Returns the slot of the story at this position in an arranged page. The two only differ when
 // there are too few stories to fill the slots above a pin.
 pub fn slot_at(page: [Contender], at: Slot) -> Slot { page[at].pin else at }
+
+pub spec fn has_distinct_pins(stories: [Contender]) -> Bool {
+  every j in 0..stories.size {
+    every i in 0..j { stories[i].pin is none or stories[i].pin != stories[j].pin }
+  }
+}
+
+// Each story's slot is below the one before it, so no two have the same slot.
+pub spec fn has_rising_slots(page: [Contender]) -> Bool {
+  every j in 0..page.size {
+    every i in 0..j { (page[i].pin else i) < (page[j].pin else j) }
+  }
+}

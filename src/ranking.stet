@@ -77,4 +77,44 @@ fn rescore(edit story: Story, id: StoryId, edit order: sorted.SortedMap<Rank, ()
 }
 
 // Returns the stories' ranks, from the highest score to the lowest.
-pub fn Ranking.best_first(self) -> sorted.Iter<Rank, ()> { @order.iter().descending() }
+pub fn Ranking.best_first(self) -> sorted.Iter<Rank, ()> {
+  claim result.is_valid() and @is_listed_by(result.remaining())
+
+  walk = @order.iter().descending()
+  spec all = @order.entries()
+  spec ranks = walk.remaining()
+  prove ranks.size == all.size
+  prove every at in 0..all.size { ranks[at].key == all[all.size - 1 - at].key }
+  prove every j in 0..all.size {
+    every i in 0..j { all[i].key < all[j].key }
+  }
+
+  prove every rank in ranks { @stories.get(rank.key.1)?.score == rank.key.0 }
+  prove every id, _ in @stories {
+    any entry in all { entry.key.1 == id }
+  }
+
+  prove every at in 0..all.size { all[at].key == ranks[all.size - 1 - at].key }
+  prove every id, _ in @stories {
+    any rank in ranks { rank.key.1 == id }
+  }
+
+  prove every j in 0..ranks.size {
+    every i in 0..j { ranks[i].key > ranks[j].key }
+  }
+
+  walk
+}
+
+// The list has each story once, under its score, and no score is above an earlier one.
+pub spec fn Ranking.is_listed_by(self, ranks: [sorted.Entry<Rank, ()>]) -> Bool {
+  every rank in ranks { @stories.get(rank.key.1)?.score == rank.key.0 }
+    and every id, _ in @stories {
+      any rank in ranks { rank.key.1 == id }
+    }
+    and every j in 0..ranks.size {
+      every i in 0..j {
+        ranks[i].key.1 != ranks[j].key.1 and ranks[i].key.0 >= ranks[j].key.0
+      }
+    }
+}
