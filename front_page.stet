@@ -161,6 +161,12 @@ export fn FrontPage.refresh(edit self, now: Moment) -> Page {
   // The caller gets just the page that `next_page`'s claims describe.
   claim shows(result.entries, (old @contest).next_page())
 
+  // The next call's incumbents are this page's stories.
+  claim every entry in result.entries { @contest.previous.get(entry.story) == entry.slot }
+  claim every story, _ in @contest.previous {
+    any entry in result.entries { entry.story == story }
+  }
+
   fresh = weight_at(now, @half_life)
   page = @contest.next_page()
   entries = entries_for(page, fresh)

@@ -15,6 +15,8 @@ pub data Contender {
   previous_slot: Slot?,  // Where it was on the last page. A story that was there is an incumbent.
 }
 
+pub fn Contender.is_newcomer(self) -> Bool { @pin is none and @previous_slot is none }
+
 // Returns true if this story is ahead of the other by more than the margin.
 pub fn Contender.beats(self, other: Contender) -> Bool { @score > other.bar }
 

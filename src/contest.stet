@@ -1,12 +1,16 @@
 // Decides which stories are on the page.
 
-import ./contender { Contender }
+part proofs/contest
+
+import sorted
+
+import ./contender { Contender, Group }
 import ./fading { Margin, bar_for }
-import ./layout { arrange, has_distinct_pins, has_rising_slots }
+import ./layout { arrange, has_distinct_pins, has_no_unfair_pass, has_rising_slots }
 import ./limits { Limits, Natural }
-import ./lineup { Lineup, keeps_limits }
+import ./lineup { Lineup, is_settled, keeps_limits }
 import ./pins { Pins, Slot }
-import ./ranking { Ranking, StoryId }
+import ./ranking { Rank, Ranking, StoryId }
 
 // All that the next page depends on.
 pub data Contest {
@@ -56,9 +60,47 @@ pub fn Contest.next_page(self) -> List<Contender> {
 
   claim has_rising_slots(result)
 
+  // No story is left off while there's room for it, and the margin protects those that were there.
+  claim every story: Contender {
+    if @is_current(story) { is_settled(story, result, @limits) }
+  }
+
+  claim every story: Contender {
+    if @is_current(story) and story.previous_slot is not none {
+      is_kept_or_fairly_dropped(story, result, @limits)
+    }
+  }
+
+  claim has_no_unfair_pass(result)
+
   chosen = @winners()
   prove has_distinct_pins(chosen)
-  arrange(chosen)
+  page = arrange(chosen)
+  prove every story: Contender {
+    if @is_current(story) { is_settled(story, page, @limits) }
+  } by {
+    order_is_ignored(story, chosen, page, @limits)
+  }
+
+  prove every story: Contender {
+    if @is_current(story) and story.previous_slot is not none {
+      is_kept_or_fairly_dropped(story, page, @limits)
+    }
+  } by {
+    settling_is_fair(story, page, @limits)
+  }
+
+  page
+}
+
+// The incumbent is still there. Or else one of its groups is full, even counting only the pinned
+// stories, the other incumbents and the rivals that beat it.
+pub spec fn is_kept_or_fairly_dropped(story: Contender, page: [Contender], limits: Limits) -> Bool {
+  page.any(other => other.id == story.id) or any group: Group {
+    page.count(
+      other => story.shares(group, other) and (not other.is_newcomer() or other.beats(story))
+    ) >= story.limit(group, limits)
+  }
 }
 
 // Takes the pinned stories, and then each other story that there's room for, in order of standing.
@@ -71,6 +113,10 @@ fn Contest.winners(self) -> List<Contender> {
     any story in result { story.id == id }
   }
 
+  claim every story: Contender {
+    if @is_current(story) { is_settled(story, result, @limits) }
+  }
+
   var lineup = Lineup.new(@contenders(@pins.slots.keys()), @limits)
   incumbents = @unpinned_incumbents()
   var next = 0
@@ -78,39 +124,32 @@ fn Contest.winners(self) -> List<Contender> {
   spec ranks = walk.remaining()
   spec var seen = 0
   for entry in walk {
-    invariant every story in lineup.chosen { @is_current(story) }
-    invariant 0 <= next <= incumbents.size and @has_chosen_once(lineup.chosen, incumbents[next..])
-    invariant 0 <= seen <= ranks.size and identical(_rest.remaining(), ranks[seen..])
-    invariant every story in lineup.chosen {
-      story.pin is not none
-        or story.previous_slot is not none
-        or every at in seen..ranks.size { ranks[at].key.1 != story.id }
+    invariant @is_under_way(lineup.chosen, incumbents, next, ranks, seen)
+    invariant identical(_rest.remaining(), ranks[seen..])
+
+    if lineup.is_full() {
+      prove @has_served_newcomers(lineup.chosen, ranks, ranks.size)
+      break
     }
 
     prove entry.key == ranks[seen].key
-    if lineup.is_full() { break }
     story = @contender(entry.key.1)
-    spec seen += 1
-    if story.pin is not none or story.previous_slot is not none { continue }
+    if story.is_newcomer() {
+      while next < incumbents.size and not story.beats(incumbents[next]) {
+        invariant @is_under_way(lineup.chosen, incumbents, next, ranks, seen)
 
-    spec before = lineup.chosen
-    while next < incumbents.size and not story.beats(incumbents[next]) {
-      invariant every other in lineup.chosen { @is_current(other) }
-      invariant 0 <= next <= incumbents.size and @has_chosen_once(lineup.chosen, incumbents[next..])
-      invariant every other in lineup.chosen {
-        other.previous_slot is not none or before.has(other)
+        lineup.offer(incumbents[next])
+        next += 1
       }
 
-      lineup.offer(incumbents[next])
-      next += 1
+      lineup.offer(story)
     }
 
-    lineup.offer(story)
+    spec seen += 1
   }
 
   for at in next..incumbents.size {
-    invariant every other in lineup.chosen { @is_current(other) }
-    invariant @has_chosen_once(lineup.chosen, incumbents[at..])
+    invariant @is_under_way(lineup.chosen, incumbents, at, ranks, ranks.size)
 
     lineup.offer(incumbents[at])
   }
@@ -118,21 +157,20 @@ fn Contest.winners(self) -> List<Contender> {
   lineup.chosen
 }
 
-spec fn Contest.has_chosen_once(self, chosen: [Contender], waiting: [Contender]) -> Bool {
-  chosen.all_distinct(story => story.id)
-    and every id, _ in @pins.slots {
-      any story in chosen { story.id == id }
-    }
-    and every story in chosen {
-      every other in waiting { story.id != other.id }
-    }
-}
-
 // Returns them with the best first. Of two that tie, the one that was higher on the page is first.
 fn Contest.unpinned_incumbents(self) -> List<Contender> {
   claim every story in result { @is_current(story) }
   claim every story in result { story.pin is none and story.previous_slot is not none }
   claim result.all_distinct(story => story.id)
+  claim every j in 0..result.size {
+    every i in 0..j { result[i].bar >= result[j].bar }
+  }
+
+  claim every story: Contender {
+    if @is_current(story) and story.pin is none and story.previous_slot is not none {
+      result.has(story)
+    }
+  }
 
   ids = @previous.keys().filter(id => @ranking.stories.has(id) and not @pins.slots.has(id))
   var stories = @contenders(ids)

@@ -87,3 +87,39 @@ spec fn rounded(exponent: Int, mantissa: Int) -> (Int, Int) {
     rounded(exponent + 1, mantissa / 2)
   }
 }
+
+// A score is above another's bar exactly when its value is more than the other's plus the margin.
+pub proof fn bar_is_exact(rival: Score, holder: Score, margin: Margin) {
+  require rival.mantissa > 0
+
+  spec lead = rival.exponent - holder.exponent
+
+  claim ((rival.exponent, rival.mantissa) > bar_for(holder, margin))
+    == (lead >= 0 and doubled(rival.mantissa, lead) * 10_000 > holder.mantissa * (10_000 + margin))
+
+  if lead >= 0 {
+    rounding_is_exact(
+      rival,
+      holder.exponent,
+      holder.mantissa * (margin + whole_margin) / whole_margin,
+    )
+  }
+}
+
+spec fn doubled(number: Int, times: Int) -> Int {
+  claim if number >= 0 { result >= number }
+
+  if times <= 0 { number } else { 2 * doubled(number, times - 1) }
+}
+
+proof fn rounding_is_exact(rival: Score, exponent: Int, mantissa: Int) {
+  require rival.mantissa > 0, rival.exponent >= exponent
+  decreases mantissa
+
+  claim ((rival.exponent, rival.mantissa) > rounded(exponent, mantissa))
+    == (doubled(rival.mantissa, rival.exponent - exponent) > mantissa)
+
+  if mantissa > Int.max_value() and rival.exponent > exponent {
+    rounding_is_exact(rival, exponent + 1, mantissa / 2)
+  }
+}

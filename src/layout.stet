@@ -7,6 +7,7 @@ import ./pins { Slot }
 pub fn arrange(chosen: [Contender]) -> List<Contender> {
   claim is_permutation(result, chosen)
   claim if has_distinct_pins(chosen) { has_rising_slots(result) }
+  claim has_no_unfair_pass(result)
 
   var page = settle(chosen.filter(story => story.pin is none))
   pinned = chosen.filter(story => story.pin is not none).sorted_by(pinned_slot)
@@ -32,6 +33,7 @@ pub fn arrange(chosen: [Contender]) -> List<Contender> {
     }
 
     invariant if has_distinct_pins(chosen) { has_rising_slots(page) }
+    invariant has_no_unfair_pass(page)
 
     page.insert(min(pinned_slot(story), page.size), story)
   }
@@ -43,14 +45,25 @@ pub fn arrange(chosen: [Contender]) -> List<Contender> {
 // as it beats the one above it.
 fn settle(stories: [Contender]) -> List<Contender> {
   claim is_permutation(result, stories)
+  claim has_no_unfair_pass(result)
 
   var order = List<Contender>()
   queue = stories.sorted_by(starting_place)
   for done, story in queue {
     invariant is_permutation(order, queue[..done])
+    invariant has_no_unfair_pass(order)
+    invariant every placed in order {
+      every later in queue[done..] { starting_place(placed) <= starting_place(later) }
+    }
 
     var at = order.size
-    while at > 0 and story.beats(order[at - 1]) { at -= 1 }
+    while at > 0 and story.beats(order[at - 1]) {
+      invariant 0 <= at <= order.size
+        and every passed in at..order.size { story.beats(order[passed]) }
+
+      at -= 1
+    }
+
     order.insert(at, story)
   }
 
@@ -78,4 +91,19 @@ pub spec fn has_rising_slots(page: [Contender]) -> Bool {
   every j in 0..page.size {
     every i in 0..j { (page[i].pin else i) < (page[j].pin else j) }
   }
+}
+
+// Pins apart, a story that's above an incumbent was either above it on the last page, or beats it.
+pub spec fn has_no_unfair_pass(page: [Contender]) -> Bool {
+  every j in 0..page.size {
+    every i in 0..j { may_be_above(page[i], page[j]) }
+  }
+}
+
+spec fn may_be_above(upper: Contender, lower: Contender) -> Bool {
+  lower_was_at = lower.previous_slot else return true
+  upper.pin is not none
+    or lower.pin is not none
+    or upper.previous_slot is some(slot) and slot <= lower_was_at
+    or upper.beats(lower)
 }

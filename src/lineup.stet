@@ -13,6 +13,16 @@ pub spec fn keeps_limits(stories: [Contender], limits: Limits) -> Bool {
   }
 }
 
+// The story was chosen, or one of its groups is full of stories that have as much standing.
+pub spec fn is_settled(story: Contender, chosen: [Contender], limits: Limits) -> Bool {
+  opaque
+
+  chosen.any(other => other.id == story.id) or any group: Group {
+    chosen.count(other => story.shares(group, other) and other.standing() >= story.standing())
+      >= story.limit(group, limits)
+  }
+}
+
 pub type Lineup {
   pub readonly limits: read Limits,
   pub readonly chosen: List<Contender> = [],
@@ -50,7 +60,15 @@ pub fn Lineup.new(pinned: [Contender], limits: Limits) -> Lineup {
   Lineup { limits, chosen: copy pinned, per_publisher, per_topic }
 }
 
-pub fn Lineup.is_full(self) -> Bool { @chosen.size >= @limits.slots }
+pub fn Lineup.is_full(self) -> Bool {
+  claim every story: Contender {
+    if result and @chosen.all(other => other.standing() >= story.standing()) {
+      is_settled(story, @chosen, @limits)
+    }
+  }
+
+  @chosen.size >= @limits.slots
+}
 
 // Adds a story if there's room for it in all three of its groups.
 pub fn Lineup.offer(edit self, story: Contender) {
@@ -63,6 +81,13 @@ pub fn Lineup.offer(edit self, story: Contender) {
 
   claim @chosen == if fits { before + [story] } else { before }
   claim identical(@limits, old @limits)
+  claim if before.all(other => other.standing() >= story.standing()) {
+    is_settled(story, @chosen, @limits)
+  }
+
+  claim every other: Contender {
+    if is_settled(other, before, @limits) { is_settled(other, @chosen, @limits) }
+  }
 
   has_room = not @is_full()
     and (@per_publisher.get(story.publisher) else 0) < @limits.publishers.of(story.publisher)
