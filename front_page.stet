@@ -9,7 +9,7 @@ import ./src/contest { Contest }
 import ./src/fading { HalfLife, Weight, weight_at }
 import ./src/layout
 import ./src/limits { Limits, Natural, Quota }
-import ./src/moves { Move }
+import ./src/moves { Move, lists_changes }
 import ./src/pins { Pins, Slot }
 import ./src/problem { Problem }
 import ./src/ranking { Ranking, StoryId }
@@ -100,6 +100,15 @@ export fn FrontPage.vote(
   cast_at: Moment,
   now: Moment,
 ) -> Bool fails Problem {
+  spec before = old @contest.ranking
+  spec first = before.vote_of(story, reader)
+
+  claim succeeds == (before.stories.has(story) and cast_at <= now)
+  claim if succeeds { result == (first is none) }
+  claim @contest.ranking.vote_of(story, reader)
+    == if succeeds and result { some(weight_at(cast_at, @half_life)) } else { first }
+  claim @contest.ranking.keeps_other_votes(before, story, reader)
+
   if not @contest.ranking.stories.has(story) { fail Problem.unknown_story }
 
   // A vote that's dated ten half-lives ahead would count as a thousand.
@@ -109,6 +118,13 @@ export fn FrontPage.vote(
 
 // Takes back a reader's vote. Returns false if they have none for this story.
 export fn FrontPage.retract(edit self, story: StoryId, reader: ReaderId) -> Bool fails Problem {
+  spec before = old @contest.ranking
+
+  claim succeeds == before.stories.has(story)
+  claim if succeeds { result == (before.vote_of(story, reader) is not none) }
+  claim @contest.ranking.vote_of(story, reader) is none
+  claim @contest.ranking.keeps_other_votes(before, story, reader)
+
   if not @contest.ranking.stories.has(story) { fail Problem.unknown_story }
   @contest.ranking.retract(story, reader)
 }
@@ -160,6 +176,8 @@ export fn FrontPage.restore(edit self, last_page: [Place]) fails Problem {
 export fn FrontPage.refresh(edit self, now: Moment) -> Page {
   // The caller gets just the page that `next_page`'s claims describe.
   claim shows(result.entries, (old @contest).next_page())
+  claim identical(@contest.ranking, old @contest.ranking)
+  claim lists_changes(result.moves, old @contest.previous, @contest.previous)
 
   // The next call's incumbents are this page's stories.
   claim every entry in result.entries { @contest.previous.get(entry.story) == entry.slot }

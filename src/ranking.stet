@@ -29,8 +29,31 @@ pub type Ranking {
 
 pub fn Ranking.new() -> Ranking { Ranking { stories: Map(), order: sorted.SortedMap.new() } }
 
+pub spec fn Ranking.vote_of(self, id: StoryId, reader: ReaderId) -> Weight? {
+  story = @stories.get(id) else return none
+  story.tally.votes.get(reader)
+}
+
+// No vote differs between the two rankings, unless it's this reader's for this story.
+pub spec fn Ranking.keeps_other_votes(
+  self,
+  before: Ranking,
+  id: StoryId,
+  reader: ReaderId,
+) -> Bool {
+  every story: StoryId {
+    every voter: ReaderId {
+      (story == id and voter == reader) or @vote_of(story, voter) == before.vote_of(story, voter)
+    }
+  }
+}
+
 // Adds a story with no votes, or refiles one that's already there and keeps its votes.
 pub fn Ranking.put(edit self, id: StoryId, publisher: Str, topic: Str) {
+  claim every story: StoryId {
+    every voter: ReaderId { @vote_of(story, voter) == (old self).vote_of(story, voter) }
+  }
+
   if edit @stories.get(id) is some(story) {
     story.publisher = publisher
     story.topic = topic
