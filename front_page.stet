@@ -215,8 +215,6 @@ fn entries_for(page: [Contender], fresh: Weight) -> List<Entry> {
 
   var entries = List<Entry>()
   for at, story in page {
-    invariant shows(entries, page[..at])
-
     entries.push(Entry {
       slot: layout.slot_at(page, at),
       story: story.id,

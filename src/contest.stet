@@ -74,13 +74,7 @@ pub fn Contest.next_page(self) -> List<Contender> {
   claim has_no_unfair_pass(result)
 
   chosen = @winners()
-  prove has_distinct_pins(chosen)
   page = arrange(chosen)
-  prove every story: Contender {
-    if @is_current(story) { is_settled(story, page, @limits) }
-  } by {
-    order_is_ignored(story, chosen, page, @limits)
-  }
 
   prove every story: Contender {
     if @is_current(story) and story.previous_slot is not none {

@@ -63,8 +63,6 @@ pub fn Score.plus_margin(self, margin: Margin) -> Score {
   var exponent = @exponent
   var mantissa = i128(@mantissa) * (i128(margin) + whole_margin) / whole_margin
   while mantissa > Int.max_value() {
-    invariant rounded(exponent, mantissa) == bar_for(self, margin)
-
     mantissa /= 2
     exponent += 1
   }

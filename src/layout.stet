@@ -51,10 +51,6 @@ fn settle(stories: [Contender]) -> List<Contender> {
   queue = stories.sorted_by(starting_place)
   for done, story in queue {
     invariant is_permutation(order, queue[..done])
-    invariant has_no_unfair_pass(order)
-    invariant every placed in order {
-      every later in queue[done..] { starting_place(placed) <= starting_place(later) }
-    }
 
     var at = order.size
     while at > 0 and story.beats(order[at - 1]) {

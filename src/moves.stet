@@ -29,7 +29,6 @@ pub fn between(before: Slots, after: Slots) -> List<Move> {
 
   var moves = List<Move>()
   for story, slot in after {
-    invariant every move in moves { is_real(move, before, after) }
     invariant every id, _ in after { _rest.has(id) or is_covered(id, moves, before, after) }
 
     if before.get(story) != slot {

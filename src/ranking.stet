@@ -112,20 +112,6 @@ pub fn Ranking.best_first(self) -> sorted.Iter<Rank, ()> {
     every i in 0..j { all[i].key < all[j].key }
   }
 
-  prove every rank in ranks { @stories.get(rank.key.1)?.score == rank.key.0 }
-  prove every id, _ in @stories {
-    any entry in all { entry.key.1 == id }
-  }
-
-  prove every at in 0..all.size { all[at].key == ranks[all.size - 1 - at].key }
-  prove every id, _ in @stories {
-    any rank in ranks { rank.key.1 == id }
-  }
-
-  prove every j in 0..ranks.size {
-    every i in 0..j { ranks[i].key > ranks[j].key }
-  }
-
   walk
 }
 

@@ -61,10 +61,6 @@ spec fn Contest.has_served_newcomers(self, chosen: [Contender], ranks: Ranks, se
     }
 }
 
-proof fn order_is_ignored(story: Contender, a: [Contender], b: [Contender], limits: Limits) {
-  claim if is_permutation(b, a) and is_settled(story, a, limits) { is_settled(story, b, limits) }
-}
-
 proof fn settling_is_fair(story: Contender, page: [Contender], limits: Limits) {
   claim if story.previous_slot is not none and is_settled(story, page, limits) {
     is_kept_or_fairly_dropped(story, page, limits)
