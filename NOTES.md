@@ -24,3 +24,7 @@
 - A pin, a lowered limit or a change of publisher or topic can push a story off the page whatever the margin. The lowest score in the overfull group goes.
 - Publishers and topics are compared byte for byte, so the server should send one spelling of each.
 - A retraction that arrives before its vote does nothing, so the server has to send each reader's actions in order.
+- A vote that's dated after the library's `now` is refused, even by a microsecond, so a server whose clocks differ should send the earlier of the two times. A clock that's set back makes the reported scores read high, and changes nothing else.
+- A pin to a slot that another story is pinned to is refused. Removing a story takes its pin off.
+- A reason says what fills the room on this page. It doesn't promise that the story would be shown without that, since another might be ahead of it.
+- A story that drops off the page gets a reason however low it scores, unless it was removed.
