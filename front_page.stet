@@ -162,13 +162,34 @@ pub data Place { slot: Int, story: StoryId }
 // Says what the last page was, so that the margin still protects its stories after a restart. This
 // doesn't pin them.
 export fn FrontPage.restore(edit self, last_page: [Place]) fails Problem {
+  claim succeeds == could_be_shown(last_page)
+  claim if succeeds { has_just(@contest.previous, last_page) }
+
   var previous = Map<StoryId, Slot>()
-  for place in last_page.sorted_by(place => place.slot) {
+  places = last_page.sorted_by(place => place.slot)
+  for at, place in places {
+    invariant could_be_shown(places[..at]) and has_just(previous, places[..at])
+
     slot = Slot.of(place.slot) else fail Problem.no_such_slot
     if previous.put(place.story, slot) is not none { fail Problem.story_repeated }
+    if at > 0 and places[at - 1].slot == slot { fail Problem.slot_repeated }
   }
 
   @contest.previous = previous
+}
+
+spec fn could_be_shown(places: [Place]) -> Bool {
+  places.all(place => place.slot >= 0)
+    and places.all_distinct(place => place.story)
+    and places.all_distinct(place => place.slot)
+}
+
+// The map has these stories in these slots, and no others.
+spec fn has_just(slots: Map<StoryId, Slot>, places: [Place]) -> Bool {
+  every place in places { slots.get(place.story) is some(slot) and slot == place.slot }
+    and every story, _ in slots {
+      any place in places { place.story == story }
+    }
 }
 
 // Fills the page, and remembers it for next time. The time only sets the scale of the scores that

@@ -308,5 +308,7 @@ test "a page that can't have been shown isn't restored" {
   expect front.ids() == [1, 2]
   expect front.restore(places([(-1, 1)])) fails :no_such_slot
   expect front.restore(places([(0, 2), (1, 2)])) fails :story_repeated
+  expect front.restore(places([(0, 2), (0, 1)])) fails :slot_repeated
+  expect front.restore(places([(1, 2), (0, 1), (1, 99)])) fails :slot_repeated
   expect front.refresh(noon).moves.is_empty()
 }

@@ -7,3 +7,4 @@ pub type Problem =
   | no_such_slot
   | slot_taken
   | story_repeated
+  | slot_repeated

@@ -29,6 +29,7 @@ var (
 	ErrNoSuchSlot   = errors.New("frontpage: the page has no such slot")
 	ErrSlotTaken    = errors.New("frontpage: another story is pinned to that slot")
 	ErrRepeated     = errors.New("frontpage: a story is on the page twice")
+	ErrSlotRepeated = errors.New("frontpage: two stories have the same slot")
 	ErrName         = errors.New("frontpage: a publisher or a topic isn't valid UTF-8")
 	ErrTime         = errors.New("frontpage: the time is over 18,000 years from 1970")
 	ErrClosed       = errors.New("frontpage: it's closed")
@@ -46,6 +47,7 @@ var problems = [...]error{
 	C.front_page_Problem_no_such_slot:           ErrNoSuchSlot,
 	C.front_page_Problem_slot_taken:             ErrSlotTaken,
 	C.front_page_Problem_story_repeated:         ErrRepeated,
+	C.front_page_Problem_slot_repeated:          ErrSlotRepeated,
 }
 
 // state lives in C's memory, because the library keeps pointers to its heap.

@@ -100,6 +100,7 @@ func TestARestartKeepsThePage(t *testing.T) {
 
 	last := refresh(t, before).Entries
 	wantErr(t, after.Restore(append(last, last[0])), frontpage.ErrRepeated)
+	wantErr(t, after.Restore([]frontpage.Entry{{Story: 1}, {Story: 2}}), frontpage.ErrSlotRepeated)
 	wantErr(t, after.Restore(last), nil)
 	wantEqual(t, refresh(t, after).Entries, last)
 }
