@@ -4,22 +4,24 @@ import random
 
 import ../front_page { FrontPage, Page, Settings }
 
-// Votes are cast on the hour, and an hour is the half-life. So the model's scores are exact
-// integers.
+// An hour is the half-life, and the votes are cast in the four hours before `now`.
 const start = Moment.from_seconds(1_800_000_000)
-const last_hour = 3
-const now = start + 1h * last_hour
+const now = start + 4h
+
+// The model's scores are integers, in which a vote that's cast at `start` weighs this much.
+const first_weight = 1 << 30
 
 type Id = Int where 0 <= it < 10
 type Reader = Int where 0 <= it < 8
-type Few = Int where 0 <= it <= last_hour
+type Few = Int where 0 <= it <= 3
+type Minute = Int where 0 <= it < 60
 type Slots = Int where 0 <= it <= 6
 type Percent = Int where 0 <= it <= 100
 
 type Step =
   | put(Id, Few, Few)
   | remove(Id)
-  | vote(Id, Reader, Few)
+  | vote(Id, Reader, Few, Minute)
   | retract(Id, Reader)
   | pin(Id, Slots)
   | unpin(Id)
@@ -28,7 +30,8 @@ type Step =
   | refresh
 
 data Rules { slots: Slots, per_publisher: Few, per_topic: Few, percent: Percent, top: Slots }
-data Story { publisher: Int, topic: Int, hours: Map<Int, Int> = Map(), pin: Int? = none }
+data Vote { hour: Few, minute: Minute }
+data Story { publisher: Int, topic: Int, votes: Map<Int, Vote> = Map(), pin: Int? = none }
 
 data Model {
   rules: Rules,
@@ -38,7 +41,34 @@ data Model {
   shown: List<Int?> = [],  // The story in each slot of the last page.
 }
 
-fn Model.score(self, id: Int) -> Int { @stories[id].hours.values().sum(hour => 1 << hour) }
+fn Vote.time(self) -> Moment { start + 1h * @hour + 1m * @minute }
+
+fn Vote.weight(self) -> Int {
+  growth = 2.0.pow(F64(@minute) / 60.0)
+  ((growth * F64(first_weight)).to_int() else panic("it's at most doubled")) << @hour
+}
+
+// The margin is applied to a rounded score, so the model rounds too: each weight, and then their
+// sum, is cut to as many bits as a weight from the newest vote's hour has.
+fn Model.score(self, id: Int) -> Int {
+  votes = @stories[id].votes.values()
+  newest = votes.map(vote => vote.hour).max() else 0
+  (votes.sum(vote => vote.weight()) >> newest) << newest
+}
+
+// Checks a reported score against the rule for fading, with no rounding.
+fn Model.expect_faded(self, id: Int, score: F64, time: Moment) {
+  var expected = 0.0
+  for _, vote in @stories[id].votes {
+    expected += 0.5.pow((time - vote.time()).float_seconds() / 3600.0)
+  }
+
+  expect (score - expected).abs() <= expected * 4e-9
+}
+
+// Returns the score that's reported at `now`.
+fn Model.in_votes(self, id: Int) -> F64 { F64(@score(id)) / F64(first_weight * 16) }
+
 fn Model.is_pinned(self, id: Int) -> Bool { @stories[id].pin is not none }
 fn Model.was_at(self, id: Int) -> Int? { @shown.find(some(id)) }
 
@@ -142,7 +172,7 @@ fn Model.expect_true_reasons(self, page: Page) {
 
   for off in page.left_off {
     id = off.story
-    expect off.score * 8.0 == F64(@score(id))
+    expect off.score == @in_votes(id)
     ahead = ids.filter(other => @is_pinned(other) or @score(other) >= @score(id))
     if ids.count(other => @score(other) >= @score(id)) == @rules.slots {
       expect off.reason == :outscored
@@ -166,7 +196,7 @@ fn refresh_both(edit front: FrontPage, edit model: Model) {
   expect page.entries.size == next.count(id => id is not none)
   for entry in page.entries {
     expect next[entry.slot] == entry.story and entry.is_pinned == model.is_pinned(entry.story)
-    expect entry.score * 8.0 == F64(model.score(entry.story))
+    expect entry.score == model.in_votes(entry.story)
   }
 
   model.expect_fair(page)
@@ -175,7 +205,11 @@ fn refresh_both(edit front: FrontPage, edit model: Model) {
   model.shown = next
 
   // With nothing new to go on, nothing moves.
-  expect front.refresh(now + 100h).moves.is_empty()
+  later = now + 100h + 17m
+  again = front.refresh(later)
+  expect again.moves.is_empty()
+  for entry in again.entries { model.expect_faded(entry.story, entry.score, later) }
+  for off in again.left_off { model.expect_faded(off.story, off.score, later) }
 }
 
 fn take_step(edit front: FrontPage, edit model: Model, step: Step) {
@@ -187,18 +221,19 @@ fn take_step(edit front: FrontPage, edit model: Model, step: Step) {
       story.topic = topic
     }
     :remove(id) => expect front.remove_story(id) == (model.stories.swap_remove(id) is not none)
-    :vote(id, _, _) | :retract(id, _) | :pin(id, _) if not model.stories.has(id) => {
+    :vote(id, _, _, _) | :retract(id, _) | :pin(id, _) if not model.stories.has(id) => {
       expect front.vote(id, 0, now, now) fails :unknown_story
       expect front.retract(id, 0) fails :unknown_story
       expect front.pin(id, 0) fails :unknown_story
     }
-    :vote(id, reader, hour) => {
-      edit hours = model.stories[id].hours
-      expect front.vote(id, reader, start + 1h * hour, now) == not hours.has(reader)
-      if not hours.has(reader) { hours[reader] = hour }
+    :vote(id, reader, hour, minute) => {
+      vote = Vote { hour, minute }
+      edit votes = model.stories[id].votes
+      expect front.vote(id, reader, vote.time(), now) == not votes.has(reader)
+      if not votes.has(reader) { votes[reader] = vote }
     }
     :retract(id, reader) => {
-      had_voted = model.stories[id].hours.swap_remove(reader) is not none
+      had_voted = model.stories[id].votes.swap_remove(reader) is not none
       expect front.retract(id, reader) == had_voted
     }
     :pin(id, slot) if slot >= model.rules.slots => expect front.pin(id, slot) fails :no_such_slot
@@ -245,7 +280,7 @@ test "the library agrees with the model" (rules: Rules, steps: List<Step>) {
 }
 
 // Generated lists seldom fill a page, so this draws mostly votes, as a real day does.
-fn busy_step(edit rng: random.Rng) -> Step {
+fn busy_step(edit rng: random.Rng, minutes_apart: Int) -> Step {
   id = rng.below(10)
   match rng.below(100) {
     0..=7 => :put(id, rng.below(4), rng.below(4))
@@ -256,7 +291,7 @@ fn busy_step(edit rng: random.Rng) -> Step {
     18 => :limit_topic(rng.below(4), rng.below(4))
     19..=39 => :retract(id, rng.below(8))
     40..=54 => :refresh
-    else => :vote(id, rng.below(8), rng.below(4))
+    else => :vote(id, rng.below(8), rng.below(4), rng.below(60 / minutes_apart) * minutes_apart)
   }
 }
 
@@ -270,5 +305,7 @@ test "the library agrees with the model through a busy day" {
     top: 6,
   }
 
-  run_both(rules, List.filled_by(600, _ => busy_step(edit rng)))
+  // Votes that are cast on the hour often tie, or land exactly on the margin.
+  minutes_apart = each(60, 30, 1)
+  run_both(rules, List.filled_by(600, _ => busy_step(edit rng, minutes_apart)))
 }
