@@ -2,7 +2,7 @@
 
 import random
 
-import ../front_page { FrontPage, Page, Settings }
+import ../front_page { FrontPage, Page, Place, Settings }
 
 // An hour is the half-life, and the votes are cast in the four hours before `now`.
 const start = Moment.from_seconds(1_800_000_000)
@@ -16,6 +16,7 @@ type Reader = Int where 0 <= it < 8
 type Few = Int where 0 <= it <= 3
 type Minute = Int where 0 <= it < 60
 type Slots = Int where 0 <= it <= 6
+type AnySlot = Int where -1 <= it <= 8  // This may be off the page at either end.
 type Percent = Int where 0 <= it <= 100
 
 type Step =
@@ -28,6 +29,8 @@ type Step =
   | limit_publisher(Few, Few)
   | limit_topic(Few, Few)
   | refresh
+  | restore(List<(AnySlot, Id)>)
+  | restart
 
 data Rules { slots: Slots, per_publisher: Few, per_topic: Few, percent: Percent, top: Slots }
 data Vote { hour: Few, minute: Minute }
@@ -108,14 +111,14 @@ fn Model.next_page(self) -> List<Int?> {
   var chosen = @stories.keys().filter(id => @is_pinned(id))
   queue = @best_first().filter(id => not @is_pinned(id)).sorted_by(id => match @was_at(id) {
     some(slot) => (-@score(id) * (100 + @rules.percent), slot)
-    none => (-@score(id) * 100, @rules.slots)
+    none => (-@score(id) * 100, @shown.size)
   })
 
   for id in queue {
     if @has_room(id, chosen) { chosen.push(id) }
   }
 
-  var order = chosen.filter(id => not @is_pinned(id)).sorted_by(id => @was_at(id) else @rules.slots)
+  var order = chosen.filter(id => not @is_pinned(id)).sorted_by(id => @was_at(id) else @shown.size)
   while @first_climber(order) is some(at) { order.swap(at, at - 1) }
 
   var page = List<Int?>()
@@ -212,6 +215,56 @@ fn refresh_both(edit front: FrontPage, edit model: Model) {
   for off in again.left_off { model.expect_faded(off.story, off.score, later) }
 }
 
+fn restore_both(edit front: FrontPage, edit model: Model, pairs: [(AnySlot, Id)]) {
+  places = pairs.map(((slot, story)) => Place { slot, story })
+  var shown = List<Int?>()
+  for place in places {
+    shown.grow_to(max(place.slot + 1, shown.size), none)
+    if place.slot < 0 or shown[place.slot] is not none or shown.has(some(place.story)) {
+      expect front.restore(places) fails :no_such_slot | :story_repeated | :slot_repeated
+      return
+    }
+
+    shown[place.slot] = place.story
+  }
+
+  front.restore(places)
+  model.shown = shown
+}
+
+// Loads a new library as README.md tells a server to, though not in the order that things happened.
+fn Model.load(self) -> FrontPage {
+  var front = FrontPage.new(Settings {
+    half_life: 1h,
+    slots: @rules.slots,
+    per_publisher: @rules.per_publisher,
+    per_topic: @rules.per_topic,
+    margin: @rules.percent * 100,
+    explain_top: @rules.top,
+  })
+
+  for id in @stories.keys().reversed() {
+    story = @stories[id]
+    front.put_story(id, "{story.publisher}", "{story.topic}")
+    for reader in story.votes.keys().reversed() {
+      expect front.vote(id, reader, story.votes[reader].time(), now)
+    }
+
+    if story.pin is some(slot) { front.pin(id, slot) }
+  }
+
+  for publisher, limit in @publisher_limits { front.limit_publisher("{publisher}", limit) }
+  for topic, limit in @topic_limits { front.limit_topic("{topic}", limit) }
+
+  var last_page = List<Place>()
+  for slot, id in reverse @shown {
+    if id is some(story) { last_page.push(Place { slot, story }) }
+  }
+
+  front.restore(last_page)
+  front
+}
+
 fn take_step(edit front: FrontPage, edit model: Model, step: Step) {
   match step {
     :put(id, publisher, topic) => {
@@ -257,20 +310,14 @@ fn take_step(edit front: FrontPage, edit model: Model, step: Step) {
       model.topic_limits[topic] = limit
     }
     :refresh => refresh_both(edit front, edit model)
+    :restore(pairs) => restore_both(edit front, edit model, pairs)
+    :restart => front = model.load()
   }
 }
 
 fn run_both(rules: Rules, steps: [Step]) {
   var model = Model { rules }
-  var front = FrontPage.new(Settings {
-    half_life: 1h,
-    slots: rules.slots,
-    per_publisher: rules.per_publisher,
-    per_topic: rules.per_topic,
-    margin: rules.percent * 100,
-    explain_top: rules.top,
-  })
-
+  var front = model.load()
   for step in steps { take_step(edit front, edit model, step) }
   refresh_both(edit front, edit model)
 }
@@ -291,6 +338,8 @@ fn busy_step(edit rng: random.Rng, minutes_apart: Int) -> Step {
     18 => :limit_topic(rng.below(4), rng.below(4))
     19..=39 => :retract(id, rng.below(8))
     40..=54 => :refresh
+    55..=56 => :restore(List.filled_by(rng.below(5), _ => (rng.below(10) - 1, rng.below(10))))
+    57 => :restart
     else => :vote(id, rng.below(8), rng.below(4), rng.below(60 / minutes_apart) * minutes_apart)
   }
 }
