@@ -89,4 +89,4 @@ These hold for every call of the Stet library that returns.
 - That settings and restored pages are stored as given, which limit applies to a name, and when a pin is refused.
 - The Go package, including calls from many goroutines.
 
-tests/model.tests runs the library beside a plain version that rescores and sorts everything. Overflow and lookups are checked at run time. If a check fails or memory runs out, the call returns `ErrLost` and the server has to load a new `FrontPage`. No test reaches that path.
+tests/model.tests runs the library beside a plain version that rescores and sorts everything. Overflow and lookups are checked at run time. If a check fails or memory runs out, the call returns `ErrLost` and the server has to load a new `FrontPage`. The Go tests reach that by running out of memory.
