@@ -45,6 +45,22 @@ pub data Page {
 }
 
 pub type FrontPage { half_life: HalfLife, explain_top: Natural, contest: Contest }
+  // A call that's refused changes nothing.
+  claim every method {
+    if fails { identical(self, old self) }
+  }
+  // The settings never change, and a limit only changes when it's set.
+  claim every method { @settings() == (old self).settings() }
+  claim every method except [limit_publisher] {
+    identical(@contest.limits.publishers, old @contest.limits.publishers)
+  }
+  claim every method except [limit_topic] {
+    identical(@contest.limits.topics, old @contest.limits.topics)
+  }
+  // The page that the margin protects is the one that was last shown or restored.
+  claim every method except [refresh, restore] {
+    identical(@contest.previous, old @contest.previous)
+  }
   // A pin stays until an editor moves it or takes it off, or its story is removed.
   claim every method except [pin, unpin, remove_story] {
     identical(@contest.pins, old @contest.pins)
@@ -53,7 +69,29 @@ pub type FrontPage { half_life: HalfLife, explain_top: Natural, contest: Contest
     @contest.ranking.stories.has(story) and slot < @contest.limits.slots
   }
 
+spec fn FrontPage.settings(self) -> Settings {
+  Settings {
+    half_life: @half_life,
+    slots: @contest.limits.slots,
+    per_publisher: @contest.limits.publishers.usual,
+    per_topic: @contest.limits.topics.usual,
+    margin: @contest.margin,
+    explain_top: @explain_top,
+  }
+}
+
 export fn FrontPage.new(settings: Settings) -> FrontPage fails Problem {
+  spec numbers = [
+    settings.slots,
+    settings.per_publisher,
+    settings.per_topic,
+    settings.margin,
+    settings.explain_top,
+  ]
+
+  claim succeeds == (settings.half_life > 0s and numbers.all(number => number >= 0))
+  claim if succeeds { result.settings() == settings and result.is_blank() }
+
   half_life = HalfLife.of(settings.half_life) else fail Problem.half_life_not_positive
   limits = Limits {
     slots: setting(settings.slots),
@@ -66,16 +104,41 @@ export fn FrontPage.new(settings: Settings) -> FrontPage fails Problem {
   FrontPage { half_life, explain_top: setting(settings.explain_top), contest }
 }
 
+spec fn FrontPage.is_blank(self) -> Bool {
+  @contest.ranking.stories.is_empty()
+    and @contest.pins.slots.is_empty()
+    and @contest.previous.is_empty()
+    and @contest.limits.publishers.exceptions.is_empty()
+    and @contest.limits.topics.exceptions.is_empty()
+}
+
 fn setting(number: Int) -> Natural { Natural.of(number) else fail Problem.negative_setting }
 
 // Gives one publisher a limit of its own. With 0, only its pinned stories are shown.
 export fn FrontPage.limit_publisher(edit self, publisher: Str, limit: Int) fails Problem {
+  claim succeeds == (limit >= 0)
+  claim if succeeds {
+    sets_limit(@contest.limits.publishers, old @contest.limits.publishers, publisher, limit)
+  }
+
   @contest.limits.publishers.exceptions[publisher] = setting(limit)
 }
 
 // Gives one topic a limit of its own. With 0, only its pinned stories are shown.
 export fn FrontPage.limit_topic(edit self, topic: Str, limit: Int) fails Problem {
+  claim succeeds == (limit >= 0)
+  claim if succeeds {
+    sets_limit(@contest.limits.topics, old @contest.limits.topics, topic, limit)
+  }
+
   @contest.limits.topics.exceptions[topic] = setting(limit)
+}
+
+// This name now has this limit, and every other name has the one that it had.
+spec fn sets_limit(quota: Quota, before: Quota, name: Str, limit: Int) -> Bool {
+  quota.exceptions.get(name) is some(own) and own == limit and every other: Str {
+    other == name or quota.exceptions.get(other) == before.exceptions.get(other)
+  }
 }
 
 // Adds a story. If it's already there, this sets its publisher and topic, and it keeps its votes.
@@ -136,7 +199,6 @@ export fn FrontPage.pin(edit self, story: StoryId, slot: Int) fails Problem {
     @contest.pins.slots.get(story) is some(pinned) and pinned == slot
   }
 
-  claim if fails { identical(self, old self) }
   claim keeps_other_pins(@contest.pins, old @contest.pins, story)
 
   if not @contest.ranking.stories.has(story) { fail Problem.unknown_story }
