@@ -61,6 +61,14 @@ pub type FrontPage { half_life: HalfLife, explain_top: Natural, contest: Contest
   claim every method except [refresh, restore] {
     identical(@contest.previous, old @contest.previous)
   }
+  // A vote stays until it's retracted or its story is removed, and only `vote` adds one.
+  claim every method except [vote, retract, remove_story] {
+    @contest.ranking.keeps_votes(old @contest.ranking)
+  }
+  // A story stays, with its publisher and its topic, until it's put again or removed.
+  claim every method except [put_story, remove_story] {
+    @contest.ranking.keeps_filing(old @contest.ranking)
+  }
   // A pin stays until an editor moves it or takes it off, or its story is removed.
   claim every method except [pin, unpin, remove_story] {
     identical(@contest.pins, old @contest.pins)
@@ -143,11 +151,19 @@ spec fn sets_limit(quota: Quota, before: Quota, name: Str, limit: Int) -> Bool {
 
 // Adds a story. If it's already there, this sets its publisher and topic, and it keeps its votes.
 export fn FrontPage.put_story(edit self, story: StoryId, publisher: Str, topic: Str) {
+  claim @contest.ranking.stories.get(story) is some(filed)
+    and filed.publisher == publisher
+    and filed.topic == topic
+  claim @contest.ranking.keeps_other_stories(old @contest.ranking, story)
+
   @contest.ranking.put(story, publisher, topic)
 }
 
 // Forgets a story, its votes and its pin. Returns false if it isn't there.
 export fn FrontPage.remove_story(edit self, story: StoryId) -> Bool {
+  claim result == (old @contest.ranking).stories.has(story)
+  claim not @contest.ranking.stories.has(story) and not @contest.pins.slots.has(story)
+  claim @contest.ranking.keeps_other_stories(old @contest.ranking, story)
   claim keeps_other_pins(@contest.pins, old @contest.pins, story)
 
   _ = @contest.pins.unpin(story)
@@ -195,6 +211,10 @@ export fn FrontPage.retract(edit self, story: StoryId, reader: ReaderId) -> Bool
 // Pins a story to a slot, or moves its pin. Another story's pin has to be taken off that slot
 // first.
 export fn FrontPage.pin(edit self, story: StoryId, slot: Int) fails Problem {
+  spec is_free = every other, taken in old @contest.pins.slots { other == story or taken != slot }
+
+  claim succeeds
+    == (@contest.ranking.stories.has(story) and 0 <= slot < @contest.limits.slots and is_free)
   claim if succeeds {
     @contest.pins.slots.get(story) is some(pinned) and pinned == slot
   }
@@ -208,6 +228,7 @@ export fn FrontPage.pin(edit self, story: StoryId, slot: Int) fails Problem {
 
 // Leaves a story to compete like any other. Returns false if it wasn't pinned.
 export fn FrontPage.unpin(edit self, story: StoryId) -> Bool {
+  claim result == (old @contest.pins).slots.has(story) and not @contest.pins.slots.has(story)
   claim keeps_other_pins(@contest.pins, old @contest.pins, story)
 
   @contest.pins.unpin(story)

@@ -34,6 +34,13 @@ pub spec fn Ranking.vote_of(self, id: StoryId, reader: ReaderId) -> Weight? {
   story.tally.votes.get(reader)
 }
 
+// No vote differs between the two rankings.
+pub spec fn Ranking.keeps_votes(self, before: Ranking) -> Bool {
+  every story: StoryId {
+    every voter: ReaderId { @vote_of(story, voter) == before.vote_of(story, voter) }
+  }
+}
+
 // No vote differs between the two rankings, unless it's this reader's for this story.
 pub spec fn Ranking.keeps_other_votes(
   self,
@@ -48,11 +55,24 @@ pub spec fn Ranking.keeps_other_votes(
   }
 }
 
+// The two rankings have the same stories, each with the same publisher and topic.
+pub spec fn Ranking.keeps_filing(self, before: Ranking) -> Bool {
+  every id: StoryId {
+    @stories.get(id)?.publisher == before.stories.get(id)?.publisher
+      and @stories.get(id)?.topic == before.stories.get(id)?.topic
+  }
+}
+
+// Nothing about any story but this one differs between the two rankings, including its votes.
+pub spec fn Ranking.keeps_other_stories(self, before: Ranking, id: StoryId) -> Bool {
+  every other: StoryId {
+    other == id or identical(@stories.get(other), before.stories.get(other))
+  }
+}
+
 // Adds a story with no votes, or refiles one that's already there and keeps its votes.
 pub fn Ranking.put(edit self, id: StoryId, publisher: Str, topic: Str) {
-  claim every story: StoryId {
-    every voter: ReaderId { @vote_of(story, voter) == (old self).vote_of(story, voter) }
-  }
+  claim @keeps_votes(old self)
 
   if edit @stories.get(id) is some(story) {
     story.publisher = publisher
