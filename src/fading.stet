@@ -5,6 +5,8 @@
 // the same order, and the same ratio between any two scores. These numbers soon outgrow any
 // machine type, so each is kept as an integer and a power of two.
 
+import ./exact { scaled, scaled_shifts }
+
 pub type HalfLife = Duration where it > 0s
 
 // A vote that's cast at the very start of an era weighs 2^weight_bits.
@@ -15,6 +17,8 @@ pub type Era = Int where -(1 << 59) <= it <= 1 << 59
 
 // A vote weighs `units` times 2^era.
 pub data Weight { era: Era, units: Int } where 1 << weight_bits <= units <= 2 << weight_bits
+
+pub spec fn Weight.value(self) -> Int { scaled(@units, @era) }
 
 // Returns the weight of a vote that's cast at this time.
 pub fn weight_at(time: Moment, half_life: HalfLife) -> Weight {
@@ -34,13 +38,19 @@ pub data Score { exponent: Int, mantissa: Int }
 
 Score is Ordered
 
+pub spec fn Score.value(self) -> Int { scaled(@mantissa, @exponent) }
+
 pub const no_votes = Score { exponent: Int.min_value(), mantissa: 0 }
 
 // Returns the score for `units` times 2^era.
 pub fn Score.of(units: Int, era: Era) -> Score {
   require units > 0
 
+  claim result.value() == scaled(units, era)
+
   shift = mantissa_bits - units.bit_width()
+  proof pow2_is_shift(shift)
+  proof scaled_shifts(units, era, era - shift)
   Score { exponent: era - shift, mantissa: units << shift }
 }
 

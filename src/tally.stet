@@ -3,6 +3,9 @@
 // Weights are added up as integers, with a separate total for each era. One running total would
 // have to round old votes away as it grew, and retracting a new vote couldn't bring them back.
 
+part proofs/tally
+
+import ./exact { scaled, scaled_adds, scaled_compares, scaled_multiplies, scaled_shifts }
 import ./fading { Era, Score, Weight, no_votes }
 
 pub type ReaderId = Int
@@ -71,21 +74,42 @@ pub fn Tally.retract(edit self, reader: ReaderId) -> Bool {
   true
 }
 
-// Returns the sum of the votes' weights, to within a billionth of the newest one.
-pub fn Tally.score(self) -> Score { add_up(@totals) }
+// Returns the sum of the votes' weights.
+pub fn Tally.score(self) -> Score {
+  claim is_nearly(result.value(), @votes.values().sum(vote => vote.value()))
+
+  prove every total in @totals { total.units == units_of(@votes.values(), total.era) }
+  proof totals_add_up(@totals, @votes.values(), Int.max_value())
+  add_up(@totals)
+}
+
+// It's never more than the exact value, and it's short by at most two parts in a billion.
+pub spec fn is_nearly(rounded: Int, exact: Int) -> Bool {
+  rounded <= exact and (exact - rounded) * 1_000_000_000 <= 2 * rounded
+}
 
 // An Int that has been halved this often is 0.
 const halvings_to_zero = 63
 
 fn add_up(totals: [EraTotal]) -> Score {
+  proved require is_rising(totals) and every total in totals { total.units >= 1_000_000_000 }
+
+  claim is_nearly(result.value(), value_of(totals))
+
   // Any totals before these would be halved to nothing.
   recent = totals.last_items(halvings_to_zero + 1)
   var sum = recent.first() else return no_votes
-  for total in recent[1..] {
+  for done, total in recent[1..] {
+    invariant sum.era == recent[done].era and sum.units >= recent[done].units
+    invariant is_within(1, sum, recent[..done + 1])
+
     carried = sum.units >> min(total.era - sum.era, halvings_to_zero)
+    proof carry_is_exact(recent[..done + 1], sum, total, carried)
     sum = EraTotal { era: total.era, units: total.units + carried }
   }
 
+  proof skipping_is_harmless(totals, totals.size - recent.size, sum)
+  proof two_units_are_small(sum, totals)
   Score.of(sum.units, sum.era)
 }
 
