@@ -279,7 +279,7 @@ spec fn has_just(slots: Map<StoryId, Slot>, places: [Place]) -> Bool {
 // are reported.
 export fn FrontPage.refresh(edit self, now: Moment) -> Page {
   // The caller gets just the page that `next_page`'s claims describe.
-  claim shows(result.entries, (old @contest).next_page())
+  claim shows(result.entries, (old @contest).next_page(), weight_at(now, @half_life))
   claim identical(@contest.ranking, old @contest.ranking)
   claim lists_changes(result.moves, old @contest.previous, @contest.previous)
 
@@ -304,18 +304,19 @@ export fn FrontPage.refresh(edit self, now: Moment) -> Page {
   Page { entries, moves: moved, left_off }
 }
 
-spec fn shows(entries: [Entry], page: [Contender]) -> Bool {
+spec fn shows(entries: [Entry], page: [Contender], fresh: Weight) -> Bool {
   entries.size == page.size and every at, entry in entries {
     entry.slot == (page[at].pin else at)
       and entry.story == page[at].id
       and entry.publisher == page[at].publisher
       and entry.topic == page[at].topic
+      and identical(entry.score, page[at].score.in_votes(fresh))
       and entry.is_pinned == (page[at].pin is not none)
   }
 }
 
 fn entries_for(page: [Contender], fresh: Weight) -> List<Entry> {
-  claim shows(result, page)
+  claim shows(result, page, fresh)
 
   var entries = List<Entry>()
   for at, story in page {

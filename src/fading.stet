@@ -5,7 +5,7 @@
 // the same order, and the same ratio between any two scores. These numbers soon outgrow any
 // machine type, so each is kept as an integer and a power of two.
 
-import ./exact { scaled, scaled_shifts }
+import ./exact { scaled, scaled_multiplies, scaled_shifts }
 
 pub type HalfLife = Duration where it > 0s
 
@@ -26,6 +26,35 @@ pub fn weight_at(time: Moment, half_life: HalfLife) -> Weight {
   fraction = F64(time.micros().floor_mod(period)) / F64(period)
   units = fraction.exp2().ldexp(weight_bits).to_int() else panic("a fraction is from 0 to 1")
   Weight { era: time.micros().floor_div(period), units }
+}
+
+// A vote is worth exactly half as much as one that's cast a half-life after it.
+pub proof fn a_half_life_halves(older: Moment, newer: Moment, half_life: HalfLife) {
+  require newer.micros() - older.micros() == half_life.micros()
+
+  claim if weight_at(older, half_life) returns first
+      and weight_at(newer, half_life) returns second {
+    second.value() == 2 * first.value()
+  }
+
+  one_period_later(older.micros(), newer.micros(), half_life.micros())
+  if weight_at(older, half_life) returns first {
+    scaled_shifts(first.units, first.era + 1, first.era)
+    scaled_multiplies(first.units, 2, first.era)
+  }
+}
+
+proof fn one_period_later(older: Int, newer: Int, period: Int) {
+  require period > 0, newer == older + period
+
+  claim newer.floor_div(period) == older.floor_div(period) + 1
+  claim newer.floor_mod(period) == older.floor_mod(period)
+
+  spec eras = newer.floor_div(period) - older.floor_div(period)
+  prove older == older.floor_div(period) * period + older.floor_mod(period)
+  prove newer == newer.floor_div(period) * period + newer.floor_mod(period)
+  prove 0 < eras * period < 2 * period
+  prove eras == 1
 }
 
 const mantissa_bits = 63

@@ -18,6 +18,21 @@ test "a later vote never weighs less" (a: Moment, b: Moment, half_life: HalfLife
   expect one_vote(min(a, b), half_life) <= one_vote(max(a, b), half_life)
 }
 
+test "a vote fades smoothly under any half-life" (cast: Moment, half_life: HalfLife, age: u16) {
+  period = half_life.micros()
+  elapsed = period.mul_div(age, 1000, :half_even) else return
+  now = Moment.checked_from_micros(cast.micros().checked_add(elapsed) else return) else return
+  expected = 0.5.pow(F64(elapsed) / F64(period))
+  worth = one_vote(cast, half_life).in_votes(weight_at(now, half_life))
+  expect (worth - expected).abs() <= expected * 2e-9
+}
+
+// Under a very long half-life, the last moment's share of its era is rounded up to 1.
+test "the last vote of an era weighs no more than the first of the next" {
+  half_life = each(1us, 2us, 6h, 24h * 365 * 292, Duration.from_ms(Int.max_value()))
+  expect one_vote(Moment.epoch() - 1us, half_life) <= one_vote(Moment.epoch(), half_life)
+}
+
 test "a second makes a difference, even across the start of an era or of 1970" {
   time = each(noon, Moment.epoch(), Moment.epoch() - 6h) + each(-1s, 0s, 1s)
   expect one_vote(time, 6h) < one_vote(time + 1s, 6h)
