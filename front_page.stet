@@ -280,6 +280,7 @@ spec fn has_just(slots: Map<StoryId, Slot>, places: [Place]) -> Bool {
 export fn FrontPage.refresh(edit self, now: Moment) -> Page {
   // The caller gets just the page that `next_page`'s claims describe.
   claim shows(result.entries, (old @contest).next_page(), weight_at(now, @half_life))
+  claim every entry in result.entries { entry.slot < @contest.limits.slots }
   claim identical(@contest.ranking, old @contest.ranking)
   claim lists_changes(result.moves, old @contest.previous, @contest.previous)
 

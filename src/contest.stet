@@ -5,12 +5,13 @@ part proofs/contest
 import sorted
 
 import ./contender { Contender, Group }
-import ./fading { Margin, bar_for }
+import ./fading { Margin, bar_for, bar_is_exact, is_beyond_margin, order_is_exact }
 import ./layout { arrange, has_distinct_pins, has_no_unfair_pass, has_rising_slots }
 import ./limits { Limits, Natural }
 import ./lineup { Lineup, is_settled, keeps_limits }
 import ./pins { Pins, Slot }
 import ./ranking { Rank, Ranking, StoryId }
+import ./rules { is_fairly_ordered, is_shown_or_fairly_left_off, is_within_limits, may_come_first }
 
 // All that the next page depends on.
 pub data Contest {
@@ -50,7 +51,7 @@ pub spec fn Contest.is_current(self, contender: Contender) -> Bool {
 // Returns the stories of the next page, from the top down.
 pub fn Contest.next_page(self) -> List<Contender> {
   claim every story in result { @is_current(story) }
-  claim keeps_limits(result, @limits)
+  claim is_within_limits(result, @limits)
   claim result.all_distinct(story => story.id)
 
   // Every pinned story is there, and `slot_at` gives it its own slot.
@@ -62,39 +63,28 @@ pub fn Contest.next_page(self) -> List<Contender> {
 
   // No story is left off while there's room for it, and the margin protects those that were there.
   claim every story: Contender {
+    if @is_current(story) { is_shown_or_fairly_left_off(story, result, @limits, @margin) }
+  }
+
+  claim is_fairly_ordered(result, @margin)
+
+  // The room went to the stories with the greatest standing.
+  claim every story: Contender {
     if @is_current(story) { is_settled(story, result, @limits) }
   }
-
-  claim every story: Contender {
-    if @is_current(story) and story.previous_slot is not none {
-      is_kept_or_fairly_dropped(story, result, @limits)
-    }
-  }
-
-  claim has_no_unfair_pass(result)
 
   chosen = @winners()
   page = arrange(chosen)
 
+  proof limits_agree(page, @limits)
+  proof passes_are_fair(self, page)
   prove every story: Contender {
-    if @is_current(story) and story.previous_slot is not none {
-      is_kept_or_fairly_dropped(story, page, @limits)
-    }
+    if @is_current(story) { is_shown_or_fairly_left_off(story, page, @limits, @margin) }
   } by {
-    settling_is_fair(story, page, @limits)
+    settling_is_fair(self, story, page)
   }
 
   page
-}
-
-// The incumbent is still there. Or else one of its groups is full, even counting only the pinned
-// stories, the other incumbents and the rivals that beat it.
-pub spec fn is_kept_or_fairly_dropped(story: Contender, page: [Contender], limits: Limits) -> Bool {
-  page.any(other => other.id == story.id) or any group: Group {
-    page.count(
-      other => story.shares(group, other) and (not other.is_newcomer() or other.beats(story))
-    ) >= story.limit(group, limits)
-  }
 }
 
 // Takes the pinned stories, and then each other story that there's room for, in order of standing.

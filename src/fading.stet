@@ -5,7 +5,9 @@
 // the same order, and the same ratio between any two scores. These numbers soon outgrow any
 // machine type, so each is kept as an integer and a power of two.
 
-import ./exact { scaled, scaled_multiplies, scaled_shifts }
+part proofs/fading
+
+import ./exact { scaled, scaled_compares, scaled_multiplies, scaled_shifts }
 
 pub type HalfLife = Duration where it > 0s
 
@@ -44,26 +46,13 @@ pub proof fn a_half_life_halves(older: Moment, newer: Moment, half_life: HalfLif
   }
 }
 
-proof fn one_period_later(older: Int, newer: Int, period: Int) {
-  require period > 0, newer == older + period
-
-  claim newer.floor_div(period) == older.floor_div(period) + 1
-  claim newer.floor_mod(period) == older.floor_mod(period)
-
-  spec eras = newer.floor_div(period) - older.floor_div(period)
-  prove older == older.floor_div(period) * period + older.floor_mod(period)
-  prove newer == newer.floor_div(period) * period + newer.floor_mod(period)
-  prove 0 < eras * period < 2 * period
-  prove eras == 1
-}
-
 const mantissa_bits = 63
 
 // A sum of weights, which is `mantissa` times 2^exponent. The mantissa's top bit is always set,
 // except in zero, whose exponent is the least. So comparing the fields in order compares the
 // values.
 pub data Score { exponent: Int, mantissa: Int }
-  where mantissa == 0 or mantissa >= 1 << (mantissa_bits - 1)
+  where mantissa >= 1 << (mantissa_bits - 1) or mantissa == 0 and exponent == Int.min_value()
 
 Score is Ordered
 
@@ -117,6 +106,7 @@ pub spec fn bar_for(score: Score, margin: Margin) -> (Int, Int) {
 spec fn rounded(exponent: Int, mantissa: Int) -> (Int, Int) {
   decreases mantissa
   claim result.0 >= exponent
+  claim if mantissa >= 0 { result.1 >= 0 }
 
   if mantissa <= Int.max_value() {
     (exponent, mantissa)
@@ -125,38 +115,37 @@ spec fn rounded(exponent: Int, mantissa: Int) -> (Int, Int) {
   }
 }
 
-// A score is above another's bar exactly when its value is more than the other's plus the margin.
+// The rival is ahead of the holder by more than the margin, with no rounding.
+pub spec fn is_beyond_margin(rival: Score, holder: Score, margin: Margin) -> Bool {
+  opaque
+
+  rival.value() * 10_000 > holder.value() * (10_000 + margin)
+}
+
+// Comparing a score with another's bar gives the exact answer.
 pub proof fn bar_is_exact(rival: Score, holder: Score, margin: Margin) {
-  require rival.mantissa > 0
+  claim ((rival.exponent, rival.mantissa) > bar_for(holder, margin))
+    == is_beyond_margin(rival, holder, margin)
+  claim if is_beyond_margin(rival, holder, margin) { rival.value() > holder.value() }
 
   spec lead = rival.exponent - holder.exponent
-
-  claim ((rival.exponent, rival.mantissa) > bar_for(holder, margin))
-    == (lead >= 0 and doubled(rival.mantissa, lead) * 10_000 > holder.mantissa * (10_000 + margin))
-
-  if lead >= 0 {
-    rounding_is_exact(
-      rival,
-      holder.exponent,
-      holder.mantissa * (margin + whole_margin) / whole_margin,
-    )
+  spec raised = holder.mantissa * (10_000 + margin)
+  scaled_multiplies(holder.mantissa, 10_000 + margin, holder.exponent)
+  if rival.mantissa > 0 and lead >= 0 {
+    rounding_is_exact(rival, holder.exponent, raised / 10_000)
+    scaled_shifts(rival.mantissa, rival.exponent, holder.exponent)
+    scaled_multiplies(rival.mantissa * pow2(lead), 10_000, holder.exponent)
+    scaled_compares(raised, rival.mantissa * pow2(lead) * 10_000, holder.exponent)
+  } else if lead < 0 {
+    pow2_grows(1, -lead)
+    scaled_shifts(holder.mantissa, holder.exponent, rival.exponent)
+    scaled_compares(rival.mantissa, holder.mantissa * pow2(-lead), rival.exponent)
   }
 }
 
-spec fn doubled(number: Int, times: Int) -> Int {
-  claim if number >= 0 { result >= number }
+// So does comparing two scores.
+pub proof fn order_is_exact(a: Score, b: Score) {
+  claim (a > b) == (a.value() > b.value())
 
-  if times <= 0 { number } else { 2 * doubled(number, times - 1) }
-}
-
-proof fn rounding_is_exact(rival: Score, exponent: Int, mantissa: Int) {
-  require rival.mantissa > 0, rival.exponent >= exponent
-  decreases mantissa
-
-  claim ((rival.exponent, rival.mantissa) > rounded(exponent, mantissa))
-    == (doubled(rival.mantissa, rival.exponent - exponent) > mantissa)
-
-  if mantissa > Int.max_value() and rival.exponent > exponent {
-    rounding_is_exact(rival, exponent + 1, mantissa / 2)
-  }
+  bar_is_exact(a, b, 0)
 }

@@ -1,4 +1,4 @@
-// What `Contest.winners` keeps true as it goes.
+// What `Contest.winners` keeps true as it goes, and why that meets the rules.
 
 part of contest
 
@@ -61,8 +61,71 @@ spec fn Contest.has_served_newcomers(self, chosen: [Contender], ranks: Ranks, se
     }
 }
 
-proof fn settling_is_fair(story: Contender, page: [Contender], limits: Limits) {
-  claim if story.previous_slot is not none and is_settled(story, page, limits) {
-    is_kept_or_fairly_dropped(story, page, limits)
+proof fn limits_agree(page: [Contender], limits: Limits) {
+  require keeps_limits(page, limits)
+
+  claim is_within_limits(page, limits)
+
+  prove every story in page {
+    if story.pin is none {
+      page.count(other => story.shares(:page, other)) <= story.limit(:page, limits)
+        and page.count(other => story.shares(:publisher, other)) <= story.limit(:publisher, limits)
+        and page.count(other => story.shares(:topic, other)) <= story.limit(:topic, limits)
+    }
   }
+}
+
+proof fn passes_are_fair(contest: Contest, page: [Contender]) {
+  require has_no_unfair_pass(page), every story in page { contest.is_current(story) }
+
+  claim is_fairly_ordered(page, contest.margin)
+
+  prove every lower in page {
+    every upper in page {
+      upper.beats(lower) == is_beyond_margin(upper.score, lower.score, contest.margin)
+    }
+  } by {
+    bar_is_exact(upper.score, lower.score, contest.margin)
+  }
+}
+
+proof fn standing_is_fair(contest: Contest, other: Contender, story: Contender) {
+  require contest.is_current(other), contest.is_current(story)
+
+  claim if other.standing() >= story.standing() { may_come_first(other, story, contest.margin) }
+
+  bar_is_exact(other.score, story.score, contest.margin)
+  bar_is_exact(story.score, other.score, contest.margin)
+  bar_is_exact(story.score, story.score, contest.margin)
+  order_is_exact(story.score, other.score)
+}
+
+proof fn holders_come_first(contest: Contest, story: Contender, page: [Contender], group: Group) {
+  require contest.is_current(story), every other in page { contest.is_current(other) }
+
+  spec ahead = page.filter(other => may_come_first(other, story, contest.margin))
+
+  claim page.count(other => story.shares(group, other) and other.standing() >= story.standing())
+    <= ahead.count(other => story.shares(group, other))
+
+  prove every other in page {
+    if other.standing() >= story.standing() { may_come_first(other, story, contest.margin) }
+  } by {
+    standing_is_fair(contest, other, story)
+  }
+
+  prove ahead.count(other => story.shares(group, other)) == page.count(
+    other => story.shares(group, other) and may_come_first(other, story, contest.margin)
+  )
+}
+
+proof fn settling_is_fair(contest: Contest, story: Contender, page: [Contender]) {
+  require contest.is_current(story), every other in page { contest.is_current(other) }
+  require is_settled(story, page, contest.limits)
+
+  claim is_shown_or_fairly_left_off(story, page, contest.limits, contest.margin)
+
+  holders_come_first(contest, story, page, :page)
+  holders_come_first(contest, story, page, :publisher)
+  holders_come_first(contest, story, page, :topic)
 }
