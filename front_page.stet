@@ -13,7 +13,7 @@ import ./src/moves { Move, lists_changes }
 import ./src/pins { Pins, Slot }
 import ./src/problem { Problem }
 import ./src/ranking { Ranking, StoryId }
-import ./src/reasons { Reason, why_left_off }
+import ./src/reasons { Reason, is_first_true_reason, is_left_off, why_left_off }
 import ./src/tally { ReaderId }
 
 pub data Settings {
@@ -278,8 +278,18 @@ spec fn has_just(slots: Map<StoryId, Slot>, places: [Place]) -> Bool {
 // Fills the page, and remembers it for next time. The time only sets the scale of the scores that
 // are reported.
 export fn FrontPage.refresh(edit self, now: Moment) -> Page {
-  // The caller gets just the page that `next_page`'s claims describe.
-  claim shows(result.entries, (old @contest).next_page(), weight_at(now, @half_life))
+  spec before = old @contest
+
+  // The caller gets just the page that `next_page`'s claims describe, and a true reason for just
+  // the stories that `passed_over`'s do.
+  claim shows(result.entries, before.next_page(), weight_at(now, @half_life))
+  claim explains(
+    result.left_off,
+    before.passed_over(@contest.previous, @explain_top),
+    before.next_page(),
+    before,
+    weight_at(now, @half_life),
+  )
   claim every entry in result.entries { entry.slot < @contest.limits.slots }
   claim identical(@contest.ranking, old @contest.ranking)
   claim lists_changes(result.moves, old @contest.previous, @contest.previous)
@@ -295,11 +305,7 @@ export fn FrontPage.refresh(edit self, now: Moment) -> Page {
   entries = entries_for(page, fresh)
   slots = Map.of(entries, entry => (entry.story, entry.slot))
   moved = moves.between(@contest.previous, slots)
-  left_off = @contest.passed_over(slots, @explain_top).map(story => LeftOff {
-    story: story.id,
-    score: story.score.in_votes(fresh),
-    reason: why_left_off(story, page, @contest.limits),
-  })
+  left_off = reasons_for(@contest.passed_over(slots, @explain_top), page, @contest, fresh)
 
   @contest.previous = slots
   Page { entries, moves: moved, left_off }
@@ -332,4 +338,35 @@ fn entries_for(page: [Contender], fresh: Weight) -> List<Entry> {
   }
 
   entries
+}
+
+spec fn explains(
+  left_off: [LeftOff],
+  owed: [Contender],
+  page: [Contender],
+  contest: Contest,
+  fresh: Weight,
+) -> Bool {
+  left_off.size == owed.size and every at, off in left_off {
+    off.story == owed[at].id
+      and identical(off.score, owed[at].score.in_votes(fresh))
+      and is_first_true_reason(off.reason, owed[at], page, contest)
+  }
+}
+
+fn reasons_for(
+  owed: [Contender],
+  page: [Contender],
+  contest: Contest,
+  fresh: Weight,
+) -> List<LeftOff> {
+  proved require every story in owed { is_left_off(story, page, contest) }
+
+  claim explains(result, owed, page, contest, fresh)
+
+  owed.map(story => LeftOff {
+    story: story.id,
+    score: story.score.in_votes(fresh),
+    reason: why_left_off(story, page, contest),
+  })
 }

@@ -1,8 +1,14 @@
 // Why a story isn't on the page.
 
+part proofs/reasons
+
 import ./contender { Contender, Group }
+import ./contest { Contest }
+import ./fading { Margin, bar_is_exact, is_beyond_margin, order_is_exact }
 import ./limits { Limits }
+import ./lineup { is_settled }
 import ./ranking { StoryId }
+import ./rules { publisher_room, topic_room }
 
 // If several of these are true, the first is given.
 pub type Reason =
@@ -12,18 +18,94 @@ pub type Reason =
   | crowded_by_pins         // They fill every slot.
   | within_margin(StoryId)  // It outscores this story, which has its place, but not by enough.
 
-pub fn why_left_off(story: Contender, page: [Contender], limits: Limits) -> Reason {
+// The reason is true of this page, and no earlier one is. Like rules.stet, this calls none of the
+// code that it judges.
+pub spec fn is_first_true_reason(
+  reason: Reason,
+  story: Contender,
+  page: [Contender],
+  contest: Contest,
+) -> Bool {
+  opaque
+
+  limits = contest.limits
+  ahead = ahead_of(story, page)
+  if scoring_as_much(story, page).size >= limits.slots { return reason is :outscored }
+  if publisher_room(story, ahead, limits) <= 0 { return reason is :publisher_limit }
+  if topic_room(story, ahead, limits) <= 0 { return reason is :topic_limit }
+  if ahead.size >= limits.slots { return reason is :crowded_by_pins }
+
+  reason is :within_margin(id) and any holder in page {
+    holder.id == id
+      and is_within_margin(story, holder, contest.margin)
+      and has_its_place(holder, story, page, limits)
+  }
+}
+
+spec fn scoring_as_much(story: Contender, page: [Contender]) -> [Contender] {
+  page.filter(other => other.score.value() >= story.score.value())
+}
+
+spec fn ahead_of(story: Contender, page: [Contender]) -> [Contender] {
+  page.filter(other => other.pin is not none or other.score.value() >= story.score.value())
+}
+
+// The holder was on the last page and isn't pinned, and the story outscores it, but not by enough.
+spec fn is_within_margin(story: Contender, holder: Contender, margin: Margin) -> Bool {
+  holder.previous_slot is not none
+    and holder.pin is none
+    and story.score.value() > holder.score.value()
+    and not is_beyond_margin(story.score, holder.score, margin)
+}
+
+// The two compete for room on a full page, or under a limit that has been reached.
+spec fn has_its_place(
+  holder: Contender,
+  story: Contender,
+  page: [Contender],
+  limits: Limits,
+) -> Bool {
+  page.size >= limits.slots
+    or holder.publisher == story.publisher and publisher_room(story, page, limits) <= 0
+    or holder.topic == story.topic and topic_room(story, page, limits) <= 0
+}
+
+// The story competed for this page, and lost.
+pub spec fn is_left_off(story: Contender, page: [Contender], contest: Contest) -> Bool {
+  contest.is_current(story)
+    and is_settled(story, page, contest.limits)
+    and every other in page { contest.is_current(other) and other.id != story.id }
+}
+
+pub fn why_left_off(story: Contender, page: [Contender], contest: Contest) -> Reason {
+  proved require is_left_off(story, page, contest)
+
+  claim is_first_true_reason(result, story, page, contest)
+  claim never panics
+
+  proof scores_agree(story, page)
+  limits = contest.limits
   if page.count(other => other.score >= story.score) >= limits.slots { return :outscored }
   if is_shut_out(story, :publisher, page, limits) { return :publisher_limit }
   if is_shut_out(story, :topic, page, limits) { return :topic_limit }
   if is_shut_out(story, :page, page, limits) { return :crowded_by_pins }
 
   // Scores and pins leave room for it, so some group is only full because of the margin.
-  for group in Group.all {
+  for done, group in Group.all {
+    invariant every earlier in Group.all[..done] {
+      page.count(other => story.shares(earlier, other) and other.standing() >= story.standing())
+        < story.limit(earlier, limits)
+    }
+
     holders =
       page.filter(other => story.shares(group, other) and other.standing() >= story.standing())
     if holders.size < story.limit(group, limits) { continue }
+    proof a_holder_is_outscored(story, page, group)
     weakest = holders.min_by(holder => (holder.pin is not none, holder.score)) else continue
+    proof the_margin_protects(contest, weakest, story)
+    proof room_agrees(story, group, page, limits)
+    prove has_its_place(weakest, story, page, limits)
+    prove page.has(weakest)
     return :within_margin(weakest.id)
   }
 
@@ -32,6 +114,10 @@ pub fn why_left_off(story: Contender, page: [Contender], limits: Limits) -> Reas
 
 // Returns true if the group would have no room for the story even without a margin.
 fn is_shut_out(story: Contender, group: Group, page: [Contender], limits: Limits) -> Bool {
+  claim result == leave_no_room(story, group, ahead_of(story, page), limits)
+
+  proof groups_agree(story, page, group)
+  proof room_agrees(story, group, ahead_of(story, page), limits)
   ahead = page.count(
     other => story.shares(group, other) and (other.pin is not none or other.score >= story.score)
   )
