@@ -4,6 +4,11 @@
 // that broke a parameter's type would stop the call, and that would cost the Go server all of its
 // votes.
 
+// A panic would cost the server its votes too, so each export also says just where it could panic.
+must only panic explicitly
+
+import sorted
+
 import ./src/contender { Contender }
 import ./src/contest { Contest }
 import ./src/fading { HalfLife, Weight, weight_at }
@@ -97,6 +102,7 @@ export fn FrontPage.new(settings: Settings) -> FrontPage fails Problem {
     settings.explain_top,
   ]
 
+  claim never panics
   claim succeeds == (settings.half_life > 0s and numbers.all(number => number >= 0))
   claim if succeeds { result.settings() == settings and result.is_blank() }
 
@@ -124,6 +130,7 @@ fn setting(number: Int) -> Natural { Natural.of(number) else fail Problem.negati
 
 // Gives one publisher a limit of its own. With 0, only its pinned stories are shown.
 export fn FrontPage.limit_publisher(edit self, publisher: Str, limit: Int) fails Problem {
+  claim never panics
   claim succeeds == (limit >= 0)
   claim if succeeds {
     sets_limit(@contest.limits.publishers, old @contest.limits.publishers, publisher, limit)
@@ -134,6 +141,7 @@ export fn FrontPage.limit_publisher(edit self, publisher: Str, limit: Int) fails
 
 // Gives one topic a limit of its own. With 0, only its pinned stories are shown.
 export fn FrontPage.limit_topic(edit self, topic: Str, limit: Int) fails Problem {
+  claim never panics
   claim succeeds == (limit >= 0)
   claim if succeeds {
     sets_limit(@contest.limits.topics, old @contest.limits.topics, topic, limit)
@@ -151,6 +159,7 @@ spec fn sets_limit(quota: Quota, before: Quota, name: Str, limit: Int) -> Bool {
 
 // Adds a story. If it's already there, this sets its publisher and topic, and it keeps its votes.
 export fn FrontPage.put_story(edit self, story: StoryId, publisher: Str, topic: Str) {
+  claim never panics except [sorted.SortedMap.count_one_more]  // That takes 2^48 stories.
   claim @contest.ranking.stories.get(story) is some(filed)
     and filed.publisher == publisher
     and filed.topic == topic
@@ -161,6 +170,7 @@ export fn FrontPage.put_story(edit self, story: StoryId, publisher: Str, topic: 
 
 // Forgets a story, its votes and its pin. Returns false if it isn't there.
 export fn FrontPage.remove_story(edit self, story: StoryId) -> Bool {
+  claim never panics
   claim result == (old @contest.ranking).stories.has(story)
   claim not @contest.ranking.stories.has(story) and not @contest.pins.slots.has(story)
   claim @contest.ranking.keeps_other_stories(old @contest.ranking, story)
@@ -182,6 +192,7 @@ export fn FrontPage.vote(
   spec before = old @contest.ranking
   spec first = before.vote_of(story, reader)
 
+  claim never panics except [weight_at]
   claim succeeds == (before.stories.has(story) and cast_at <= now)
   claim if succeeds { result == (first is none) }
   claim @contest.ranking.vote_of(story, reader)
@@ -199,6 +210,7 @@ export fn FrontPage.vote(
 export fn FrontPage.retract(edit self, story: StoryId, reader: ReaderId) -> Bool fails Problem {
   spec before = old @contest.ranking
 
+  claim never panics
   claim succeeds == before.stories.has(story)
   claim if succeeds { result == (before.vote_of(story, reader) is not none) }
   claim @contest.ranking.vote_of(story, reader) is none
@@ -213,6 +225,7 @@ export fn FrontPage.retract(edit self, story: StoryId, reader: ReaderId) -> Bool
 export fn FrontPage.pin(edit self, story: StoryId, slot: Int) fails Problem {
   spec is_free = every other, taken in old @contest.pins.slots { other == story or taken != slot }
 
+  claim never panics
   claim succeeds
     == (@contest.ranking.stories.has(story) and 0 <= slot < @contest.limits.slots and is_free)
   claim if succeeds {
@@ -228,6 +241,7 @@ export fn FrontPage.pin(edit self, story: StoryId, slot: Int) fails Problem {
 
 // Leaves a story to compete like any other. Returns false if it wasn't pinned.
 export fn FrontPage.unpin(edit self, story: StoryId) -> Bool {
+  claim never panics
   claim result == (old @contest.pins).slots.has(story) and not @contest.pins.slots.has(story)
   claim keeps_other_pins(@contest.pins, old @contest.pins, story)
 
@@ -245,6 +259,7 @@ pub data Place { slot: Int, story: StoryId }
 // Says what the last page was, so that the margin still protects its stories after a restart. This
 // doesn't pin them.
 export fn FrontPage.restore(edit self, last_page: [Place]) fails Problem {
+  claim never panics
   claim succeeds == could_be_shown(last_page)
   claim if succeeds { has_just(@contest.previous, last_page) }
 
@@ -279,6 +294,8 @@ spec fn has_just(slots: Map<StoryId, Slot>, places: [Place]) -> Bool {
 // are reported.
 export fn FrontPage.refresh(edit self, now: Moment) -> Page {
   spec before = old @contest
+
+  claim never panics except [weight_at]
 
   // The caller gets just the page that `next_page`'s claims describe, and a true reason for just
   // the stories that `passed_over`'s do.
@@ -323,6 +340,8 @@ spec fn shows(entries: [Entry], page: [Contender], fresh: Weight) -> Bool {
 }
 
 fn entries_for(page: [Contender], fresh: Weight) -> List<Entry> {
+  proved require every story in page { story.score.is_in_range() }
+
   claim shows(result, page, fresh)
 
   var entries = List<Entry>()

@@ -23,6 +23,8 @@ pub data Contest {
 }
 
 pub fn Contest.contender(self, id: StoryId) -> Contender {
+  proved require @ranking.stories.has(id)
+
   claim result.id == id and @is_current(result)
 
   story = @ranking.stories[id]
@@ -50,6 +52,8 @@ pub spec fn Contest.is_current(self, contender: Contender) -> Bool {
 
 // Returns the stories of the next page, from the top down.
 pub fn Contest.next_page(self) -> List<Contender> {
+  proved require every id, _ in @pins.slots { @ranking.stories.has(id) }
+
   claim every story in result { @is_current(story) }
   claim is_within_limits(result, @limits)
   claim result.all_distinct(story => story.id)
@@ -90,6 +94,8 @@ pub fn Contest.next_page(self) -> List<Contender> {
 // Takes the pinned stories, and then each other story that there's room for, in order of standing.
 // The ranking already has the newcomers in that order, so only the incumbents are sorted.
 fn Contest.winners(self) -> List<Contender> {
+  proved require every id, _ in @pins.slots { @ranking.stories.has(id) }
+
   claim every story in result { @is_current(story) }
   claim keeps_limits(result, @limits)
   claim result.all_distinct(story => story.id)
@@ -164,6 +170,7 @@ fn Contest.unpinned_incumbents(self) -> List<Contender> {
 
 fn Contest.contenders(self, ids: [StoryId]) -> List<Contender> {
   from self
+  proved require every id in ids { @ranking.stories.has(id) }
 
   claim result.size == ids.size
   claim every at, story in result { story.id == ids[at] and @is_current(story) }

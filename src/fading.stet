@@ -26,7 +26,8 @@ pub spec fn Weight.value(self) -> Int { scaled(@units, @era) }
 pub fn weight_at(time: Moment, half_life: HalfLife) -> Weight {
   period = half_life.micros()
   fraction = F64(time.micros().floor_mod(period)) / F64(period)
-  units = fraction.exp2().ldexp(weight_bits).to_int() else panic("a fraction is from 0 to 1")
+  units = fraction.exp2().ldexp(weight_bits).to_int(1 << weight_bits, 2 << weight_bits)
+    else panic("2 to the power of a fraction is from 1 to 2")
   Weight { era: time.micros().floor_div(period), units }
 }
 
@@ -58,13 +59,16 @@ Score is Ordered
 
 pub spec fn Score.value(self) -> Int { scaled(@mantissa, @exponent) }
 
+// It's a sum of weights, so there's room to add to its exponent.
+pub spec fn Score.is_in_range(self) -> Bool { @mantissa == 0 or @exponent.abs() <= 1 << 60 }
+
 pub const no_votes = Score { exponent: Int.min_value(), mantissa: 0 }
 
 // Returns the score for `units` times 2^era.
 pub fn Score.of(units: Int, era: Era) -> Score {
   require units > 0
 
-  claim result.value() == scaled(units, era)
+  claim result.value() == scaled(units, era) and result.is_in_range()
 
   shift = mantissa_bits - units.bit_width()
   proof pow2_is_shift(shift)
@@ -74,6 +78,8 @@ pub fn Score.of(units: Int, era: Era) -> Score {
 
 // Returns how many fresh votes this score is worth, given what a fresh vote weighs.
 pub fn Score.in_votes(self, fresh: Weight) -> F64 {
+  proved require @is_in_range()
+
   if @mantissa == 0 { return 0.0 }
   (F64(@mantissa) / F64(fresh.units)).ldexp(@exponent - fresh.era)
 }
@@ -86,6 +92,8 @@ const whole_margin = 10_000
 // Returns this score plus the margin. It's rounded down, so another score exceeds the result
 // exactly when it exceeds the true sum.
 pub fn Score.plus_margin(self, margin: Margin) -> Score {
+  proved require @is_in_range()
+
   claim (result.exponent, result.mantissa) == bar_for(self, margin)
 
   var exponent = @exponent

@@ -74,7 +74,11 @@ fn pinned_slot(story: Contender) -> Slot { story.pin else panic("only pinned sto
 
 // Returns the slot of the story at this position in an arranged page. The two only differ when
 // there are too few stories to fill the slots above a pin.
-pub fn slot_at(page: [Contender], at: Slot) -> Slot { page[at].pin else at }
+pub fn slot_at(page: [Contender], at: Slot) -> Slot {
+  require at < page.size
+
+  page[at].pin else at
+}
 
 pub spec fn has_distinct_pins(stories: [Contender]) -> Bool {
   every j in 0..stories.size {

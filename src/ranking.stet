@@ -22,7 +22,9 @@ pub type Ranking {
   pub readonly order: sorted.SortedMap<Rank, ()>,
 }
   // No score is out of date, and the order has each story once, under that score.
-  claim every _, story in @stories { story.score == story.tally.score() }
+  claim every _, story in @stories {
+    story.score == story.tally.score() and story.score.is_in_range()
+  }
   claim @order.is_valid()
   claim every id, story in @stories { @order.has((story.score, id)) }
   claim every entry in @order.entries() { @stories.get(entry.key.1)?.score == entry.key.0 }

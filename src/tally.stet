@@ -20,6 +20,7 @@ pub type Tally { pub readonly votes: Map<ReaderId, Weight> = Map(), totals: List
   claim every _, vote in @votes {
     any total in @totals { total.era == vote.era }
   }
+  claim @totals.sum(total => total.units) == @votes.values().sum(vote => vote.units)
   claim every j in 0..@totals.size {
     every i in 0..j { @totals[i].era < @totals[j].era }
   }
@@ -44,6 +45,8 @@ pub fn Tally.add(edit self, reader: ReaderId, vote: Weight) -> Bool {
 
   if @votes.has(reader) { return false }
 
+  @votes[reader] = vote
+  proof sum_bounds(@votes.values(), each => each.units, 0, 1 << 31)
   at = @totals.partition_point(total => total.era < vote.era)
   if at < @totals.size and @totals[at].era == vote.era {
     @totals[at].units += vote.units
@@ -51,7 +54,6 @@ pub fn Tally.add(edit self, reader: ReaderId, vote: Weight) -> Bool {
     @totals.insert(at, EraTotal { era: vote.era, units: vote.units })
   }
 
-  @votes[reader] = vote
   true
 }
 
@@ -77,9 +79,11 @@ pub fn Tally.retract(edit self, reader: ReaderId) -> Bool {
 // Returns the sum of the votes' weights.
 pub fn Tally.score(self) -> Score {
   claim is_nearly(result.value(), @votes.values().sum(vote => vote.value()))
+  claim result.is_in_range()
 
   prove every total in @totals { total.units == units_of(@votes.values(), total.era) }
   proof totals_add_up(@totals, @votes.values(), Int.max_value())
+  proof sum_bounds(@votes.values(), vote => vote.units, 0, 1 << 31)
   add_up(@totals)
 }
 
@@ -93,14 +97,16 @@ const halvings_to_zero = 63
 
 fn add_up(totals: [EraTotal]) -> Score {
   proved require is_rising(totals) and every total in totals { total.units >= 1_000_000_000 }
+  proved require totals.sum(total => total.units) <= Int.max_value()
 
-  claim is_nearly(result.value(), value_of(totals))
+  claim is_nearly(result.value(), value_of(totals)) and result.is_in_range()
 
   // Any totals before these would be halved to nothing.
   recent = totals.last_items(halvings_to_zero + 1)
   var sum = recent.first() else return no_votes
   for done, total in recent[1..] {
     invariant sum.era == recent[done].era and sum.units >= recent[done].units
+    invariant sum.units <= recent[..done + 1].sum(each => each.units)
     invariant is_within(1, sum, recent[..done + 1])
 
     carried = sum.units >> min(total.era - sum.era, halvings_to_zero)
