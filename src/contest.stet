@@ -6,12 +6,17 @@ import sorted
 
 import ./contender { Contender, Group }
 import ./fading { Margin, bar_for, bar_is_exact, is_beyond_margin, order_is_exact }
-import ./layout { arrange, has_distinct_pins, has_no_unfair_pass, has_rising_slots }
+import ./layout {
+  arrange, has_sound_bars, has_climbed, has_distinct_pins, has_no_unfair_pass, has_rising_slots,
+}
 import ./limits { Limits, Natural }
 import ./lineup { Lineup, is_settled, keeps_limits }
 import ./pins { Pins, Slot }
 import ./ranking { Rank, Ranking, StoryId }
-import ./rules { is_fairly_ordered, is_shown_or_fairly_left_off, is_within_limits, may_come_first }
+import ./rules {
+  has_no_story_held_back, is_fairly_ordered, is_shown_or_fairly_left_off, is_within_limits,
+  may_come_first,
+}
 
 // All that the next page depends on.
 pub data Contest {
@@ -71,6 +76,7 @@ pub fn Contest.next_page(self) -> List<Contender> {
   }
 
   claim is_fairly_ordered(result, @margin)
+  claim has_no_story_held_back(result, @margin)
 
   // The room went to the stories with the greatest standing.
   claim every story: Contender {
@@ -82,6 +88,8 @@ pub fn Contest.next_page(self) -> List<Contender> {
 
   proof limits_agree(page, @limits)
   proof passes_are_fair(self, page)
+  proof bars_are_above_scores(self, chosen)
+  proof climbs_are_complete(self, page)
   prove every story: Contender {
     if @is_current(story) { is_shown_or_fairly_left_off(story, page, @limits, @margin) }
   } by {

@@ -8,6 +8,7 @@ pub fn arrange(chosen: [Contender]) -> List<Contender> {
   claim is_permutation(result, chosen)
   claim if has_distinct_pins(chosen) { has_rising_slots(result) }
   claim has_no_unfair_pass(result)
+  claim if has_sound_bars(chosen) { has_climbed(result.filter(story => story.pin is none)) }
 
   var page = settle(chosen.filter(story => story.pin is none))
   pinned = chosen.filter(story => story.pin is not none).sorted_by(pinned_slot)
@@ -34,6 +35,7 @@ pub fn arrange(chosen: [Contender]) -> List<Contender> {
 
     invariant if has_distinct_pins(chosen) { has_rising_slots(page) }
     invariant has_no_unfair_pass(page)
+    invariant page.filter(placed => placed.pin is none) == unpinned
 
     page.insert(min(pinned_slot(story), page.size), story)
   }
@@ -46,11 +48,13 @@ pub fn arrange(chosen: [Contender]) -> List<Contender> {
 fn settle(stories: [Contender]) -> List<Contender> {
   claim is_permutation(result, stories)
   claim has_no_unfair_pass(result)
+  claim if has_sound_bars(stories) { has_climbed(result) }
 
   var order = List<Contender>()
   queue = stories.sorted_by(starting_place)
   for done, story in queue {
     invariant is_permutation(order, queue[..done])
+    invariant if has_sound_bars(stories) { has_climbed(order) }
 
     var at = order.size
     while at > 0 and story.beats(order[at - 1]) {
@@ -106,4 +110,14 @@ spec fn may_be_above(upper: Contender, lower: Contender) -> Bool {
     or lower.pin is not none
     or upper.previous_slot is some(slot) and slot <= lower_was_at
     or upper.beats(lower)
+}
+
+// No bar is below its own score, so two stories can't each beat the other.
+pub spec fn has_sound_bars(stories: [Contender]) -> Bool {
+  stories.all(story => story.bar >= story.score)
+}
+
+// No story beats the one just above it.
+pub spec fn has_climbed(order: [Contender]) -> Bool {
+  every at in 1..order.size { not order[at].beats(order[at - 1]) }
 }

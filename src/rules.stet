@@ -71,3 +71,11 @@ pub spec fn is_fairly_ordered(page: [Contender], margin: Margin) -> Bool {
     }
   }
 }
+
+// Pins apart, no story is ahead of the one just above it by more than the margin.
+pub spec fn has_no_story_held_back(page: [Contender], margin: Margin) -> Bool {
+  unpinned = page.filter(story => story.pin is none)
+  every at in 1..unpinned.size {
+    not is_beyond_margin(unpinned[at].score, unpinned[at - 1].score, margin)
+  }
+}

@@ -89,6 +89,31 @@ proof fn passes_are_fair(contest: Contest, page: [Contender]) {
   }
 }
 
+proof fn bars_are_above_scores(contest: Contest, stories: [Contender]) {
+  require every story in stories { contest.is_current(story) }
+
+  claim has_sound_bars(stories)
+
+  prove every story in stories { story.bar >= story.score } by {
+    bar_is_exact(story.score, story.score, contest.margin)
+  }
+}
+
+proof fn climbs_are_complete(contest: Contest, page: [Contender]) {
+  spec unpinned = page.filter(story => story.pin is none)
+
+  require has_climbed(unpinned), every story in page { contest.is_current(story) }
+
+  claim has_no_story_held_back(page, contest.margin)
+
+  prove every at in 1..unpinned.size {
+    not is_beyond_margin(unpinned[at].score, unpinned[at - 1].score, contest.margin)
+  } by {
+    prove contest.is_current(unpinned[at - 1])
+    bar_is_exact(unpinned[at].score, unpinned[at - 1].score, contest.margin)
+  }
+}
+
 proof fn standing_is_fair(contest: Contest, other: Contender, story: Contender) {
   require contest.is_current(other), contest.is_current(story)
 
