@@ -72,6 +72,46 @@ func TestAPageArrivesWhole(t *testing.T) {
 	})
 }
 
+// No two settings are the same here, so one that's passed in another's place changes the page.
+func TestEachSettingReachesTheLibrary(t *testing.T) {
+	settings := usual()
+	settings.Slots, settings.PerPublisher, settings.PerTopic, settings.ExplainTop = 3, 1, 2, 6
+	front := open(t, settings)
+	add(t, front, 1, "post", "news", 70)
+	add(t, front, 2, "post", "arts", 60)
+	add(t, front, 3, "times", "news", 50)
+	add(t, front, 4, "herald", "news", 40)
+	add(t, front, 5, "wire", "arts", 30)
+	add(t, front, 6, "mail", "sport", 20)
+	add(t, front, 7, "star", "sport", 10)
+	wantEqual(t, refresh(t, front).LeftOff, []frontpage.LeftOff{
+		{Story: 2, Score: 60, Reason: frontpage.PublisherLimit},
+		{Story: 4, Score: 40, Reason: frontpage.TopicLimit},
+		{Story: 6, Score: 20, Reason: frontpage.Outscored},
+	})
+
+	add(t, front, 6, "mail", "sport", 33)
+	wantEqual(t, refresh(t, front).Entries[2].Story, 5)
+	add(t, front, 6, "mail", "sport", 34)
+	wantEqual(t, refresh(t, front).Entries[2].Story, 6)
+}
+
+func TestAClockThatIsOutOfRangeLosesNothing(t *testing.T) {
+	now := noon
+	settings := usual()
+	settings.Now = func() time.Time { return now }
+	front := open(t, settings)
+	add(t, front, 1, "post", "news", 8)
+
+	now = noon.AddDate(20_000, 0, 0)
+	_, err := front.Refresh()
+	wantErr(t, err, frontpage.ErrTime)
+	answers(t, false, frontpage.ErrTime)(front.Vote(1, 9, noon))
+
+	now = noon
+	wantEqual(t, refresh(t, front).Entries[0].Score, 8)
+}
+
 func TestAnEmptyPage(t *testing.T) {
 	front := open(t, usual())
 	wantErr(t, front.Restore(nil), nil)
