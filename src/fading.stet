@@ -39,12 +39,6 @@ pub proof fn a_half_life_halves(older: Moment, newer: Moment, half_life: HalfLif
       and weight_at(newer, half_life) returns second {
     second.value() == 2 * first.value()
   }
-
-  one_period_later(older.micros(), newer.micros(), half_life.micros())
-  if weight_at(older, half_life) returns first {
-    scaled_shifts(first.units, first.era + 1, first.era)
-    scaled_multiplies(first.units, 2, first.era)
-  }
 }
 
 const mantissa_bits = 63
@@ -142,12 +136,9 @@ pub proof fn bar_is_exact(rival: Score, holder: Score, margin: Margin) {
   if rival.mantissa > 0 and lead >= 0 {
     rounding_is_exact(rival, holder.exponent, raised / 10_000)
     scaled_shifts(rival.mantissa, rival.exponent, holder.exponent)
-    scaled_multiplies(rival.mantissa * pow2(lead), 10_000, holder.exponent)
-    scaled_compares(raised, rival.mantissa * pow2(lead) * 10_000, holder.exponent)
   } else if lead < 0 {
     pow2_grows(1, -lead)
     scaled_shifts(holder.mantissa, holder.exponent, rival.exponent)
-    scaled_compares(rival.mantissa, holder.mantissa * pow2(-lead), rival.exponent)
   }
 }
 

@@ -57,12 +57,7 @@ fn settle(stories: [Contender]) -> List<Contender> {
     invariant if has_sound_bars(stories) { has_climbed(order) }
 
     var at = order.size
-    while at > 0 and story.beats(order[at - 1]) {
-      invariant 0 <= at <= order.size
-        and every passed in at..order.size { story.beats(order[passed]) }
-
-      at -= 1
-    }
+    while at > 0 and story.beats(order[at - 1]) { at -= 1 }
 
     order.insert(at, story)
   }

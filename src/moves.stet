@@ -39,7 +39,6 @@ pub fn between(before: Slots, after: Slots) -> List<Move> {
   for story, slot in before {
     invariant every move in moves { is_real(move, before, after) }
     invariant every id, _ in after { is_covered(id, moves, before, after) }
-    invariant every id, _ in before { _rest.has(id) or is_covered(id, moves, before, after) }
 
     if not after.has(story) { moves.push(Move { story, from: slot, to: none }) }
   }

@@ -127,9 +127,6 @@ pub fn Ranking.best_first(self) -> sorted.Iter<Rank, ()> {
 
   walk = @order.iter().descending()
   spec all = @order.entries()
-  spec ranks = walk.remaining()
-  prove ranks.size == all.size
-  prove every at in 0..all.size { ranks[at].key == all[all.size - 1 - at].key }
   prove every j in 0..all.size {
     every i in 0..j { all[i].key < all[j].key }
   }

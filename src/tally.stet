@@ -107,6 +107,8 @@ fn add_up(totals: [EraTotal]) -> Score {
   for done, total in recent[1..] {
     invariant sum.era == recent[done].era and sum.units >= recent[done].units
     invariant sum.units <= recent[..done + 1].sum(each => each.units)
+
+    // The sum is the exact value of the totals so far, rounded down to a whole unit.
     invariant is_within(1, sum, recent[..done + 1])
 
     carried = sum.units >> min(total.era - sum.era, halvings_to_zero)

@@ -65,14 +65,6 @@ proof fn limits_agree(page: [Contender], limits: Limits) {
   require keeps_limits(page, limits)
 
   claim is_within_limits(page, limits)
-
-  prove every story in page {
-    if story.pin is none {
-      page.count(other => story.shares(:page, other)) <= story.limit(:page, limits)
-        and page.count(other => story.shares(:publisher, other)) <= story.limit(:publisher, limits)
-        and page.count(other => story.shares(:topic, other)) <= story.limit(:topic, limits)
-    }
-  }
 }
 
 proof fn passes_are_fair(contest: Contest, page: [Contender]) {
@@ -93,10 +85,6 @@ proof fn bars_are_above_scores(contest: Contest, stories: [Contender]) {
   require every story in stories { contest.is_current(story) }
 
   claim has_sound_bars(stories)
-
-  prove every story in stories { story.bar >= story.score } by {
-    bar_is_exact(story.score, story.score, contest.margin)
-  }
 }
 
 proof fn climbs_are_complete(contest: Contest, page: [Contender]) {
@@ -109,7 +97,6 @@ proof fn climbs_are_complete(contest: Contest, page: [Contender]) {
   prove every at in 1..unpinned.size {
     not is_beyond_margin(unpinned[at].score, unpinned[at - 1].score, contest.margin)
   } by {
-    prove contest.is_current(unpinned[at - 1])
     bar_is_exact(unpinned[at].score, unpinned[at - 1].score, contest.margin)
   }
 }

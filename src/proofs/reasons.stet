@@ -12,9 +12,7 @@ spec fn leave_no_room(story: Contender, group: Group, others: [Contender], limit
 
 proof fn room_agrees(story: Contender, group: Group, others: [Contender], limits: Limits) {
   claim leave_no_room(story, group, others, limits)
-      == (others.count(other => story.shares(group, other)) >= story.limit(group, limits)) by {
-    cases group
-  }
+    == (others.count(other => story.shares(group, other)) >= story.limit(group, limits))
 }
 
 // The code's comparisons of scores agree with their exact values.

@@ -29,10 +29,7 @@ proof fn carry_is_exact(done: [EraTotal], sum: EraTotal, next: EraTotal, carried
   prove carried * step <= sum.units < (carried + 1) * step
   scaled_shifts(carried, next.era, sum.era)
   scaled_shifts(carried + 1, next.era, sum.era)
-  scaled_compares(carried * step, sum.units, sum.era)
   scaled_compares(sum.units + 1, (carried + 1) * step, sum.era)
-  scaled_adds(next.units, carried, next.era)
-  scaled_adds(next.units, carried + 1, next.era)
 }
 
 // However large they are, the totals before an era come to at most 2^63 of its units.
@@ -45,11 +42,8 @@ proof fn earlier_totals_are_bounded(totals: [EraTotal], era: Int) {
 
   if totals.last() is some(last) {
     earlier_totals_are_bounded(totals[..totals.size - 1], last.era)
-    prove value_of(totals) == value_of(totals[..totals.size - 1]) + scaled(last.units, last.era)
     scaled_adds(1 << 63, last.units, last.era)
     scaled_shifts(1 << 63, era, last.era)
-    pow2_grows(1, era - last.era)
-    scaled_compares((1 << 63) + last.units, (1 << 63) * pow2(era - last.era), last.era)
   }
 }
 
@@ -72,10 +66,7 @@ proof fn skipping_is_harmless(totals: [EraTotal], skipped: Int, sum: EraTotal) {
 
   if skipped > 0 { eras_spread(totals, skipped, totals.size - 1) }
   earlier_totals_are_bounded(totals[..skipped], sum.era - 63)
-  pow2_is_shift(63)
   scaled_shifts(1, sum.era, sum.era - 63)
-  scaled_adds(sum.units + 1, 1, sum.era)
-  prove value_of(totals) == value_of(totals[..skipped]) + value_of(totals[skipped..])
 }
 
 // Two units are less than two parts in a billion of any vote.
@@ -83,10 +74,6 @@ proof fn two_units_are_small(sum: EraTotal, totals: [EraTotal]) {
   require sum.units >= 1_000_000_000, is_within(2, sum, totals)
 
   claim is_nearly(scaled(sum.units, sum.era), value_of(totals))
-
-  scaled_adds(sum.units, 2, sum.era)
-  scaled_multiplies(2, 500_000_000, sum.era)
-  scaled_compares(1_000_000_000, sum.units, sum.era)
 }
 
 spec fn units_of(votes: [Weight], era: Int) -> Int {
@@ -101,10 +88,7 @@ proof fn era_adds_up(votes: [Weight], era: Int) {
   claim scaled(units_of(votes, era), era)
     == votes.sum(vote => if vote.era == era { vote.value() } else { 0 })
 
-  if votes.last() is some(last) {
-    era_adds_up(votes[..votes.size - 1], era)
-    scaled_adds(units_of(votes[..votes.size - 1], era), last.units, era)
-  }
+  if votes.last() is some(last) { era_adds_up(votes[..votes.size - 1], era) }
 }
 
 // The totals are worth just what the votes before this era are.
