@@ -27,5 +27,6 @@
 - A vote that's dated after the library's `now` is refused, even by a microsecond, so a server whose clocks differ should send the earlier of the two times. A clock that's set back makes the reported scores read high, and changes nothing else.
 - A pin to a slot that another story is pinned to is refused. Removing a story takes its pin off.
 - A restored page is refused if it has a negative slot, a story twice or two stories in one slot. It may be longer than this page, or have stories that are gone.
+- A story that's removed and put back before the next refresh still counts as being on the page, with no votes.
 - A reason says what fills the room on this page. It doesn't promise that the story would be shown without that, since another might be ahead of it.
 - A story that drops off the page gets a reason however low it scores, unless it was removed.

@@ -73,20 +73,44 @@ These are from `go test -bench . ./frontpage`, with a million stories and ten mi
 `Refresh` reads down the ranking until the page is full, so in the last case it reads every story while other calls wait. Choose limits that let the page fill, and remove stories that are too old to return.
 
 ## What's proved
-These hold for every call of the Stet library that returns.
+These hold for every call of the Stet library that returns. The proofs stop at its exports, so they don't cover the Go package or the generated C.
+
+**Votes and scores**
 - A reader has at most one vote for a story, and a second one changes no vote. A vote or a retraction touches nobody else's. A vote is refused just when its story is unknown or its time is in the future.
-- A story's score depends only on the votes that stand, so a retraction leaves no trace. The ranking always has each story once, under its current score.
-- A pinned story is on the page in its slot. No story is shown twice, and no two share a slot.
+- A story's score is the sum of the weights of all its standing votes, rounded down by at most two parts in a billion. It depends on nothing else, so a retraction leaves no trace. The ranking always has each story once, under its current score.
+- A vote weighs exactly half as much as one that's cast a half-life later. The time of a refresh has no effect on which stories are shown, or where.
+
+**The page**
+- A pinned story is on the page in its slot. No story is shown twice, no two share a slot, and none is past the last slot.
 - If a story that isn't pinned is shown, then its publisher, its topic and the page are within their limits, counting pinned stories too.
-- A story is only left off when the page, its publisher or its topic is full. One that was on the last page only drops off if that room is all taken by pinned stories, others from the last page, and rivals that beat it by more than the margin.
-- Among stories that aren't pinned, one only gets above a story from the last page by beating it by more than the margin.
+- A story is only left off when the page, its publisher or its topic is full. That room is all taken by pinned stories, stories from the last page that it doesn't beat by more than the margin, and newcomers that score at least as much. If it was on the last page itself, those newcomers beat it by more than the margin.
+- Among stories that aren't pinned, one only gets above a story from the last page by beating it by more than the margin. None stays just below one that it beats by that much.
 - Each move that's reported is real, and no change of slot goes unreported.
+- The stories that get a reason are just those that aren't shown, and either are among the `ExplainTop` highest scorers or were on the last page and still exist. Each reason is the first one that's true of the page. A story that's named as the holder was on the last page, competes for the same room, and is behind by no more than the margin.
+
+The claims on limits, the margin and reasons are in src/rules.stet and src/reasons.stet. They use none of the code's comparisons, and apply the margin exactly to the rounded scores.
+
+**Between refreshes**
+- The settings are stored as given, and never change. A publisher's or a topic's own limit only changes when it's set. The last page only changes by a refresh or a restore, which stores it as given.
+- Only voting, retracting and removing a story change any vote. Putting a story sets its publisher and topic, and touches no other story. Removing one takes away that story, its votes and its pin, and nothing else.
+- A pin stays until it's moved or taken off, or its story is removed. Unpinning takes it off.
+- A call is refused just when its input is bad, as a pin to another story's slot is, and then it changes nothing.
+
+**Panics.** No call overflows, misses a lookup or panics, apart from the checks below.
+
+## What's checked at run time
+- That 2 to the power of a fraction is from 1 to 2, when a weight is worked out in floating point.
+- That there are at most 2^48 stories, and that memory doesn't run out.
+- That a name is UTF-8 and a time is in range. The Go package refuses those first, with `ErrName` and `ErrTime`.
+
+If one of the library's checks fails, the call returns `ErrLost`, and the server has to load a new `FrontPage`.
 
 ## What's only tested
-- How much a vote fades, and that a score is the sum of its votes. A score is rounded by a few parts in a billion, and the margin is applied to that rounded score.
-- That a story does climb once it beats the one above it, and that a page with no new input stays the same.
-- Which stories get a reason, and that the reasons are true.
-- That settings and restored pages are stored as given, which limit applies to a name, and when a pin is refused.
-- The Go package, including calls from many goroutines.
+- How a vote fades within a half-life, including that an older one never counts for more, and how a score is turned into the number of votes that's reported.
+- That a page with no new input stays the same, and that a restart gives the same page.
+- How ties are broken, and which story goes, or is named as the holder, when the rules allow several.
+- The order of the moves and of the reasons, and that none is listed twice.
+- Which error a refused call returns, and that every call ends.
+- The Go package, including calls from many goroutines, and `ErrLost` when memory runs out.
 
-tests/model.tests runs the library beside a plain version that rescores and sorts everything. Overflow and lookups are checked at run time. If a check fails or memory runs out, the call returns `ErrLost` and the server has to load a new `FrontPage`. The Go tests reach that by running out of memory.
+tests/model.tests runs the library beside a plain version that rescores and sorts everything, with votes at any minute, restored pages and restarts.
