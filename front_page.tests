@@ -285,6 +285,31 @@ test "under a limit, the story that the margin protects is the one in the same g
   expect front.refresh(noon).reasons() == [(3, :within_margin(1))]
 }
 
+test "a story that only took a spare slot isn't named as the holder" {
+  var front = FrontPage.new(Settings { ..usual, slots: 2, per_publisher: 1 })
+  front.add(1, "post", "news", 100)
+  front.add(2, "times", "arts", 97)
+  expect front.ids() == [1, 2]
+  front.add(3, "post", "sport", 105)
+  expect front.refresh(noon).reasons() == [(3, :within_margin(1))]
+}
+
+test "under two limits, the holder is the story that's harder to beat" {
+  var front = FrontPage.new(Settings { ..usual, per_topic: 1 })
+  front.add(1, "post", "news", 100)
+  front.add(2, "post", "sport", 104)
+  expect front.ids() == [2, 1]
+  front.add(3, "post", "sport", 105)
+  expect front.refresh(noon).reasons() == [(3, :within_margin(2))]
+}
+
+test "of two stories that tie, the holder is the lower one, which would go" {
+  var front = unrelated([200, 100, 100, 0])
+  expect front.ids() == [1, 3, 2]
+  front.raise(4, 105)
+  expect front.refresh(noon).reasons() == [(4, :within_margin(2))]
+}
+
 fn places(pairs: [(Int, StoryId)]) -> List<Place> {
   pairs.map(((slot, story)) => Place { slot, story })
 }
