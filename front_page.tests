@@ -1,3 +1,5 @@
+import random
+
 const noon = Moment.from_seconds(1_800_000_000)
 
 const usual = Settings {
@@ -308,6 +310,49 @@ test "of two stories that tie, the holder is the lower one, which would go" {
   expect front.ids() == [1, 3, 2]
   front.raise(4, 105)
   expect front.refresh(noon).reasons() == [(4, :within_margin(2))]
+}
+
+// Gives a story one vote after another. It has to get on just when it's beyond the holder's margin,
+// and the holder has to be what makes way.
+fn expect_to_displace(front: FrontPage, story: StoryId, holder: Entry) {
+  for votes in 1..=100 {
+    var trial = copy front
+    trial.raise(story, votes)
+    ids = trial.ids()
+    expect ids.has(story) == (F64(votes) > holder.score * 1.5)
+    if ids.has(story) {
+      expect not ids.has(holder.story)
+      return
+    }
+  }
+
+  panic("no holder has so many votes")
+}
+
+test "beating the holder gets a story on the page, in the holder's place" {
+  var rng = random.new(each(0..300))
+  var front = FrontPage.new(Settings {
+    ..usual,
+    slots: 2 + rng.below(4),
+    per_publisher: 1 + rng.below(3),
+    per_topic: 1 + rng.below(3),
+    margin: 50_00,
+    explain_top: 9,
+  })
+
+  // The scores are close and often tie, and the later stories tend to have more.
+  for story in 0..9 {
+    front.add(story, "{rng.below(3)}", "{rng.below(3)}", 8 + story / 3 + rng.below(4))
+    if story == 0 and rng.below(3) == 0 { front.pin(story, rng.below(2)) }
+    _ = front.ids()
+  }
+
+  page = front.refresh(noon)
+  for off in page.left_off {
+    :within_margin(id) = off.reason else continue
+    holder = page.entries.first_where(entry => entry.story == id) else panic("it's on the page")
+    expect_to_displace(front, off.story, holder)
+  }
 }
 
 fn places(pairs: [(Int, StoryId)]) -> List<Place> {

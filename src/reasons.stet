@@ -8,7 +8,7 @@ import ./fading { Margin, bar_is_exact, is_beyond_margin, order_is_exact }
 import ./limits { Limits }
 import ./lineup { is_settled }
 import ./ranking { StoryId }
-import ./rules { publisher_room, topic_room }
+import ./rules { may_come_first, publisher_room, topic_room }
 
 // If several of these are true, the first is given.
 pub type Reason =
@@ -38,7 +38,8 @@ pub spec fn is_first_true_reason(
   reason is :within_margin(id) and any holder in page {
     holder.id == id
       and is_within_margin(story, holder, contest.margin)
-      and has_its_place(holder, story, page, limits)
+      and has_its_place(holder, story, ahead_of(holder, page), limits)
+      and is_enough_to_beat(holder, story, page, contest)
   }
 }
 
@@ -58,16 +59,34 @@ spec fn is_within_margin(story: Contender, holder: Contender, margin: Margin) ->
     and not is_beyond_margin(story.score, holder.score, margin)
 }
 
-// The two compete for room on a full page, or under a limit that has been reached.
+// The two compete for room that these stories use up, on the page or under a limit.
 spec fn has_its_place(
   holder: Contender,
   story: Contender,
-  page: [Contender],
+  others: [Contender],
   limits: Limits,
 ) -> Bool {
-  page.size >= limits.slots
-    or holder.publisher == story.publisher and publisher_room(story, page, limits) <= 0
-    or holder.topic == story.topic and topic_room(story, page, limits) <= 0
+  others.size >= limits.slots
+    or holder.publisher == story.publisher and publisher_room(story, others, limits) <= 0
+    or holder.topic == story.topic and topic_room(story, others, limits) <= 0
+}
+
+// Beating the holder would get the story past all that score no more, and the rest leave it room.
+spec fn is_enough_to_beat(
+  holder: Contender,
+  story: Contender,
+  page: [Contender],
+  contest: Contest,
+) -> Bool {
+  rest = page.filter(other => stays_ahead(other, holder, story, contest.margin))
+  rest.size < contest.limits.slots
+    and publisher_room(story, rest, contest.limits) > 0
+    and topic_room(story, rest, contest.limits) > 0
+}
+
+spec fn stays_ahead(other: Contender, holder: Contender, story: Contender, margin: Margin) -> Bool {
+  other.pin is not none
+    or other.score.value() > holder.score.value() and may_come_first(other, story, margin)
 }
 
 // The story competed for this page, and lost.
