@@ -29,4 +29,5 @@
 - A restored page is refused if it has a negative slot, a story twice or two stories in one slot. It may be longer than this page, or have stories that are gone.
 - A story that's removed and put back before the next refresh still counts as being on the page, with no votes.
 - A reason says what fills the room on this page. It doesn't promise that the story would be shown without that, since another might be ahead of it.
+- A story that's within the margin is told which story it has to beat, which is called the holder. If several are in its way, that's the hardest one to beat. A story that has just joined the page isn't named until the next refresh, when the margin starts to protect it.
 - A story that drops off the page gets a reason however low it scores, unless it was removed.

@@ -86,7 +86,7 @@ These hold for every call of the Stet library that returns. The proofs stop at i
 - A story is only left off when the page, its publisher or its topic is full. That room is all taken by pinned stories, stories from the last page that it doesn't beat by more than the margin, and newcomers that score at least as much. If it was on the last page itself, those newcomers beat it by more than the margin.
 - Among stories that aren't pinned, one only gets above a story from the last page by beating it by more than the margin. None stays just below one that it beats by that much.
 - Each move that's reported is real, and no change of slot goes unreported.
-- The stories that get a reason are just those that aren't shown, and either are among the `ExplainTop` highest scorers or were on the last page and still exist. Each reason is the first one that's true of the page. A story that's named as the holder was on the last page, competes for the same room, and is behind by no more than the margin.
+- The stories that get a reason are just those that aren't shown, and either are among the `ExplainTop` highest scorers or were on the last page and still exist. Each reason is the first one that's true of the page. A story that's named as the holder was on the last page, competes for the same room, and is behind by no more than the margin. It's the one to beat: it and the stories ahead of it use up that room, and without it and those that score no more, there'd have been room.
 
 The claims on limits, the margin and reasons are in src/rules.stet and src/reasons.stet. They use none of the code's comparisons, and apply the margin exactly to the rounded scores.
 

@@ -4,11 +4,11 @@ part proofs/reasons
 
 import ./contender { Contender, Group }
 import ./contest { Contest }
-import ./fading { Margin, bar_is_exact, is_beyond_margin, order_is_exact }
+import ./fading { Margin, Score, bar_is_exact, is_beyond_margin, order_is_exact }
 import ./limits { Limits }
 import ./lineup { is_settled }
 import ./ranking { StoryId }
-import ./rules { may_come_first, publisher_room, topic_room }
+import ./rules { is_within_limits, may_come_first, publisher_room, topic_room }
 
 // If several of these are true, the first is given.
 pub type Reason =
@@ -93,6 +93,7 @@ spec fn stays_ahead(other: Contender, holder: Contender, story: Contender, margi
 pub spec fn is_left_off(story: Contender, page: [Contender], contest: Contest) -> Bool {
   contest.is_current(story)
     and is_settled(story, page, contest.limits)
+    and is_within_limits(page, contest.limits)
     and every other in page { contest.is_current(other) and other.id != story.id }
 }
 
@@ -109,26 +110,52 @@ pub fn why_left_off(story: Contender, page: [Contender], contest: Contest) -> Re
   if is_shut_out(story, :topic, page, limits) { return :topic_limit }
   if is_shut_out(story, :page, page, limits) { return :crowded_by_pins }
 
-  // Scores and pins leave room for it, so some group is only full because of the margin.
-  for done, group in Group.all {
-    invariant every earlier in Group.all[..done] {
-      page.count(other => story.shares(earlier, other) and other.standing() >= story.standing())
-        < story.limit(earlier, limits)
-    }
-
-    holders =
-      page.filter(other => story.shares(group, other) and other.standing() >= story.standing())
-    if holders.size < story.limit(group, limits) { continue }
-    proof a_holder_is_outscored(story, page, group)
-    weakest = holders.min_by(holder => (holder.pin is not none, holder.score)) else continue
-    proof the_margin_protects(contest, weakest, story)
-    proof room_agrees(story, group, page, limits)
-    prove has_its_place(weakest, story, page, limits)
-    prove page.has(weakest)
-    return :within_margin(weakest.id)
+  // Scores and pins leave room for it, so some group is only full because of the margin. It needs
+  // room in all of them, so what keeps it off is the hardest of their holders to beat.
+  holders = Group.all.filter_map(group => holder_in(group, story, page, contest))
+  holder = holders.max_by(staying_power)
+    else panic("a story is only left off when one of its groups is full")
+  prove any group in Group.all { holder_in(group, story, page, contest) == holder }
+  prove any group: Group { holds(holder, group, story, page, contest) }
+  prove every group: Group { is_passed_with(holder, group, story, page, contest.limits) } by {
+    prove Group.all.has(group)
+    spec weakest = holder_in(group, story, page, contest)
+    prove if weakest is some(other) { holders.has(other) }
+    prove if weakest is some(other) { other.score <= holder.score }
+    a_stronger_holder_passes(weakest, holder, group, story, page, contest.limits)
   }
 
-  panic("a story is only left off when one of its groups is full")
+  proof the_holder_is_right(holder, story, page, contest)
+  :within_margin(holder.id)
+}
+
+// Returns the story that would go to make room in this group, or none if there's room already.
+fn holder_in(group: Group, story: Contender, page: [Contender], contest: Contest) -> Contender? {
+  from page
+  proved require is_left_off(story, page, contest)
+  proved require not leave_no_room(story, group, ahead_of(story, page), contest.limits)
+
+  claim (result is none)
+    == (rivals_in(group, story, page).size < story.limit(group, contest.limits))
+  claim if result is some(holder) {
+    holds(holder, group, story, page, contest)
+      and is_passed_with(holder, group, story, page, contest.limits)
+  }
+
+  rivals = page.filter(other => story.shares(group, other) and other.standing() >= story.standing())
+  if rivals.size < story.limit(group, contest.limits) { return none }
+
+  proof groups_agree(story, page, group)
+  proof room_agrees(story, group, ahead_of(story, page), contest.limits)
+  proof a_holder_is_outscored(story, page, group)
+  weakest = try rivals.min_by(staying_power)
+  proof the_weakest_holds(weakest, group, story, page, contest)
+  weakest
+}
+
+// The story with the least of this is the first to go. Of two that tie, that's the lower one.
+fn staying_power(story: Contender) -> (Bool, Score, Int) {
+  (story.pin is not none, story.score, -(story.previous_slot else 0))
 }
 
 // Returns true if the group would have no room for the story even without a margin.

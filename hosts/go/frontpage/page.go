@@ -39,7 +39,7 @@ type LeftOff struct {
 	Story  StoryID
 	Score  float64
 	Reason Reason
-	Holder StoryID // For WithinMargin, the story that keeps the place.
+	Holder StoryID // For WithinMargin, the story that keeps the place, and has to be beaten.
 }
 
 // A Reason is why a story was left off. If several are true, the first of them is given.
