@@ -164,6 +164,7 @@ proof fn the_holder_is_right(
   claim has_its_place(holder, story, ahead_of(holder, page), contest.limits)
   claim is_enough_to_beat(holder, story, page, contest)
 
+  // The story needs room in all three of its groups.
   passing_leaves_room(holder, :page, story, page, contest)
   passing_leaves_room(holder, :publisher, story, page, contest)
   passing_leaves_room(holder, :topic, story, page, contest)
@@ -192,9 +193,6 @@ proof fn passing_leaves_room(
     those_ahead_are_rivals(other, holder, story, contest)
   }
 
-  prove rest.count(other => story.shares(group, other)) == page.count(
-    other => story.shares(group, other) and stays_ahead(other, holder, story, contest.margin)
-  )
   room_agrees(story, group, rest, contest.limits)
 }
 
@@ -214,13 +212,7 @@ proof fn those_ahead_are_rivals(
   order_is_exact(other.score, holder.score)
   order_is_exact(story.score, other.score)
   bar_is_exact(other.score, story.score, contest.margin)
-  bar_is_exact(story.score, other.score, contest.margin)
-  bar_is_exact(other.score, other.score, contest.margin)
-  bar_is_exact(story.score, story.score, contest.margin)
   bar_is_exact(holder.bar, other.score, contest.margin)
   bar_is_exact(holder.bar, holder.score, contest.margin)
-  prove if other.score > holder.score { other.bar >= holder.bar } by {
-    unfold is_beyond_margin(holder.bar, other.score, contest.margin) 1
-    unfold is_beyond_margin(holder.bar, holder.score, contest.margin) 1
-  }
+  prove if other.score > holder.score { other.bar >= holder.bar }
 }
