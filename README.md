@@ -67,10 +67,10 @@ These are from `go test -bench . ./frontpage`, with a million stories and ten mi
 | Call | Time |
 |-|-|
 | `Vote` | 3 µs |
-| `Refresh` of 30 slots | 13 µs |
+| `Refresh` of 30 slots | 25 µs |
 | `Refresh` when the limits make it impossible to fill the page | 0.5 s |
 
-`Refresh` reads down the ranking until the page is full, so in the last case it reads every story while other calls wait. Choose limits that let the page fill, and remove stories that are too old to return.
+`Refresh` reads down the ranking until the page is full, so in the last case it reads every story while other calls wait. It reads nearly as many if the last slots can only go to low scorers, such as old stories on a rare topic. Choose limits that let the page fill, and remove stories that are too old to return.
 
 ## What's proved
 These hold for every call of the Stet library that returns. The proofs stop at its exports, so they don't cover the Go package or the generated C.
@@ -108,7 +108,8 @@ If one of the library's checks fails, the call returns `ErrLost`, and the server
 ## What's only tested
 - How a vote fades within a half-life, including that an older one never counts for more, and how a score is turned into the number of votes that's reported.
 - That a page with no new input stays the same, and that a restart gives the same page.
-- How ties are broken, and which story goes, or is named as the holder, when the rules allow several.
+- That stories which join the page together are in order of score, as on the very first page.
+- How ties are broken, which story goes when the rules allow several, and that the holder is what makes way once it's beaten.
 - The order of the moves and of the reasons, and that none is listed twice.
 - Which error a refused call returns, and that every call ends.
 - The Go package, including calls from many goroutines, and `ErrLost` when memory runs out.
