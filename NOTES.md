@@ -5,6 +5,10 @@
 - **Is the margin a share or an amount?** It's a share of the holder's score, so it means the same on a busy day and a quiet one. Any story with a vote beats one with none.
 - **Do pinned stories count toward the limits?** They do. Editors may pin past a limit, and then no other story of that publisher or topic is shown.
 - **May a reader retract and vote again?** Yes, and the new vote is fresh. So a reader can keep one vote young, but never has two. A server that minds can send the first vote's time again.
+- **Can votes and retractions arrive late?** They're taken in the order that they arrive, and a retraction isn't remembered. So a late copy of a vote that was retracted counts again. Refusing it would mean keeping the time of every retraction.
+- **May a story pass a close rival, to get above one that it clearly beats?** No, so small leads can add up. With a 10% margin and 30 slots, the last story can have 15 times the score of the first, though 1.5 times was the worst seen in a simulated week. The other choice is to let a story drop below rivals that are within the margin.
+- **Should a pin be blamed for a story that would be off anyway?** It is. With one low-scoring pin on a page of 30, the stories ranked 30th to 60th are all "crowded out by pins", though only the 30th lost a slot to it. The other choice is to call the rest outscored.
+- **May a refresh read every story?** It does when the limits leave the page short, and votes wait for it. Avoiding that would take a ranking for each topic and publisher, which costs memory and slows every vote.
 - **Can a story have several topics?** No. It has one publisher and one topic.
 
 ## Rules that must always hold
