@@ -1,7 +1,7 @@
 # Fading front page
 A library for a news aggregator's Go server. The server sends it stories, votes, retractions and editors' pins. It ranks the stories by votes that fade, fills a page under limits per publisher and topic, and says what moved and why a high scorer was left off. A story keeps its place until a rival is ahead by more than a margin.
 
-It's written in Stet and called through cgo. SPEC.md has the brief, and NOTES.md has the rules and the open questions.
+It's written in Stet and called through cgo. SPEC.md has the brief, and NOTES.md has the rules.
 
 ## Build it and try it
 You need Stet, Go and a C compiler.
@@ -56,6 +56,10 @@ func check(err error) {
 }
 ```
 `go doc -all ./frontpage` has the other calls: `Retract`, `Pin`, `Unpin`, `RemoveStory`, `LimitPublisher`, `LimitTopic` and `Restore`. Any number of goroutines may call at once, and they take turns.
+
+The server keeps the accounts, and the library doesn't remember a retraction. So the server has two jobs:
+- **Send each reader's actions in order.** A retraction that arrives before its vote does nothing, and a late copy of a retracted vote counts again.
+- **Send the first vote's time when a reader votes again.** Otherwise readers can keep their votes young, by retracting them and voting again.
 
 Everything is kept in memory until `RemoveStory`. After a restart, send the stories, the standing votes with their times, the pins and any special limits again. Then pass the last page to `Restore`, so that it isn't reshuffled.
 
