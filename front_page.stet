@@ -11,7 +11,7 @@ import sorted
 
 import ./src/contender { Contender }
 import ./src/contest { Contest }
-import ./src/fading { HalfLife, Weight, weight_at }
+import ./src/fading { HalfLife, Margin, Weight, weight_at }
 import ./src/layout
 import ./src/limits { Limits, Natural, Quota }
 import ./src/moves { Move, lists_changes }
@@ -49,7 +49,15 @@ pub data Page {
   left_off: List<LeftOff>,
 }
 
-pub type FrontPage { half_life: HalfLife, explain_top: Natural, contest: Contest }
+pub type FrontPage {
+  half_life: HalfLife,
+  explain_top: Natural,
+  ranking: Ranking,
+  limits: Limits,
+  margin: Margin,
+  pins: Pins,
+  previous: Map<StoryId, Slot> = Map(),  // The last page, from the top down.
+}
   // A call that's refused changes nothing.
   claim every method {
     if fails { identical(self, old self) }
@@ -57,38 +65,26 @@ pub type FrontPage { half_life: HalfLife, explain_top: Natural, contest: Contest
   // The settings never change, and a limit only changes when it's set.
   claim every method { @settings() == (old self).settings() }
   claim every method except [limit_publisher] {
-    identical(@contest.limits.publishers, old @contest.limits.publishers)
+    identical(@limits.publishers, old @limits.publishers)
   }
-  claim every method except [limit_topic] {
-    identical(@contest.limits.topics, old @contest.limits.topics)
-  }
+  claim every method except [limit_topic] { identical(@limits.topics, old @limits.topics) }
   // The page that the margin protects is the one that was last shown or restored.
-  claim every method except [refresh, restore] {
-    identical(@contest.previous, old @contest.previous)
-  }
+  claim every method except [refresh, restore] { identical(@previous, old @previous) }
   // A vote stays until it's retracted or its story is removed, and only `vote` adds one.
-  claim every method except [vote, retract, remove_story] {
-    @contest.ranking.keeps_votes(old @contest.ranking)
-  }
+  claim every method except [vote, retract, remove_story] { @ranking.keeps_votes(old @ranking) }
   // A story stays, with its publisher and its topic, until it's put again or removed.
-  claim every method except [put_story, remove_story] {
-    @contest.ranking.keeps_filing(old @contest.ranking)
-  }
+  claim every method except [put_story, remove_story] { @ranking.keeps_filing(old @ranking) }
   // A pin stays until an editor moves it or takes it off, or its story is removed.
-  claim every method except [pin, unpin, remove_story] {
-    identical(@contest.pins, old @contest.pins)
-  }
-  claim every story, slot in @contest.pins.slots {
-    @contest.ranking.stories.has(story) and slot < @contest.limits.slots
-  }
+  claim every method except [pin, unpin, remove_story] { identical(@pins, old @pins) }
+  claim every story, slot in @pins.slots { @ranking.stories.has(story) and slot < @limits.slots }
 
 spec fn FrontPage.settings(self) -> Settings {
   Settings {
     half_life: @half_life,
-    slots: @contest.limits.slots,
-    per_publisher: @contest.limits.publishers.usual,
-    per_topic: @contest.limits.topics.usual,
-    margin: @contest.margin,
+    slots: @limits.slots,
+    per_publisher: @limits.publishers.usual,
+    per_topic: @limits.topics.usual,
+    margin: @margin,
     explain_top: @explain_top,
   }
 }
@@ -114,16 +110,16 @@ export fn FrontPage.new(settings: Settings) -> FrontPage fails Problem {
   }
 
   margin = setting(settings.margin)
-  contest = Contest { ranking: Ranking.new(), limits, margin, pins: Pins.new() }
-  FrontPage { half_life, explain_top: setting(settings.explain_top), contest }
+  explain_top = setting(settings.explain_top)
+  FrontPage { half_life, explain_top, ranking: Ranking.new(), limits, margin, pins: Pins.new() }
 }
 
 spec fn FrontPage.is_blank(self) -> Bool {
-  @contest.ranking.stories.is_empty()
-    and @contest.pins.slots.is_empty()
-    and @contest.previous.is_empty()
-    and @contest.limits.publishers.exceptions.is_empty()
-    and @contest.limits.topics.exceptions.is_empty()
+  @ranking.stories.is_empty()
+    and @pins.slots.is_empty()
+    and @previous.is_empty()
+    and @limits.publishers.exceptions.is_empty()
+    and @limits.topics.exceptions.is_empty()
 }
 
 fn setting(number: Int) -> Natural { Natural.of(number) else fail Problem.negative_setting }
@@ -133,21 +129,19 @@ export fn FrontPage.limit_publisher(edit self, publisher: Str, limit: Int) fails
   claim never panics
   claim succeeds == (limit >= 0)
   claim if succeeds {
-    sets_limit(@contest.limits.publishers, old @contest.limits.publishers, publisher, limit)
+    sets_limit(@limits.publishers, old @limits.publishers, publisher, limit)
   }
 
-  @contest.limits.publishers.exceptions[publisher] = setting(limit)
+  @limits.publishers.exceptions[publisher] = setting(limit)
 }
 
 // Gives one topic a limit of its own. With 0, only its pinned stories are shown.
 export fn FrontPage.limit_topic(edit self, topic: Str, limit: Int) fails Problem {
   claim never panics
   claim succeeds == (limit >= 0)
-  claim if succeeds {
-    sets_limit(@contest.limits.topics, old @contest.limits.topics, topic, limit)
-  }
+  claim if succeeds { sets_limit(@limits.topics, old @limits.topics, topic, limit) }
 
-  @contest.limits.topics.exceptions[topic] = setting(limit)
+  @limits.topics.exceptions[topic] = setting(limit)
 }
 
 // This name now has this limit, and every other name has the one that it had.
@@ -160,24 +154,24 @@ spec fn sets_limit(quota: Quota, before: Quota, name: Str, limit: Int) -> Bool {
 // Adds a story. If it's already there, this sets its publisher and topic, and it keeps its votes.
 export fn FrontPage.put_story(edit self, story: StoryId, publisher: Str, topic: Str) {
   claim never panics except [sorted.SortedMap.count_one_more]  // That takes 2^48 stories.
-  claim @contest.ranking.stories.get(story) is some(filed)
+  claim @ranking.stories.get(story) is some(filed)
     and filed.publisher == publisher
     and filed.topic == topic
-  claim @contest.ranking.keeps_other_stories(old @contest.ranking, story)
+  claim @ranking.keeps_other_stories(old @ranking, story)
 
-  @contest.ranking.put(story, publisher, topic)
+  @ranking.put(story, publisher, topic)
 }
 
 // Forgets a story, its votes and its pin. Returns false if it isn't there.
 export fn FrontPage.remove_story(edit self, story: StoryId) -> Bool {
   claim never panics
-  claim result == (old @contest.ranking).stories.has(story)
-  claim not @contest.ranking.stories.has(story) and not @contest.pins.slots.has(story)
-  claim @contest.ranking.keeps_other_stories(old @contest.ranking, story)
-  claim keeps_other_pins(@contest.pins, old @contest.pins, story)
+  claim result == (old @ranking).stories.has(story)
+  claim not @ranking.stories.has(story) and not @pins.slots.has(story)
+  claim @ranking.keeps_other_stories(old @ranking, story)
+  claim keeps_other_pins(@pins, old @pins, story)
 
-  _ = @contest.pins.unpin(story)
-  @contest.ranking.remove(story)
+  _ = @pins.unpin(story)
+  @ranking.remove(story)
 }
 
 // Counts a reader's vote. Returns false, and keeps the first, if they already have one for this
@@ -189,63 +183,60 @@ export fn FrontPage.vote(
   cast_at: Moment,
   now: Moment,
 ) -> Bool fails Problem {
-  spec before = old @contest.ranking
+  spec before = old @ranking
   spec first = before.vote_of(story, reader)
 
   claim never panics except [weight_at]
   claim succeeds == (before.stories.has(story) and cast_at <= now)
   claim if succeeds { result == (first is none) }
-  claim @contest.ranking.vote_of(story, reader)
+  claim @ranking.vote_of(story, reader)
     == if succeeds and result { some(weight_at(cast_at, @half_life)) } else { first }
-  claim @contest.ranking.keeps_other_votes(before, story, reader)
+  claim @ranking.keeps_other_votes(before, story, reader)
 
-  if not @contest.ranking.stories.has(story) { fail Problem.unknown_story }
+  if not @ranking.stories.has(story) { fail Problem.unknown_story }
 
   // A vote that's dated ten half-lives ahead would count as a thousand.
   if cast_at > now { fail Problem.vote_in_future }
-  @contest.ranking.vote(story, reader, weight_at(cast_at, @half_life))
+  @ranking.vote(story, reader, weight_at(cast_at, @half_life))
 }
 
 // Takes back a reader's vote. Returns false if they have none for this story.
 export fn FrontPage.retract(edit self, story: StoryId, reader: ReaderId) -> Bool fails Problem {
-  spec before = old @contest.ranking
+  spec before = old @ranking
 
   claim never panics
   claim succeeds == before.stories.has(story)
   claim if succeeds { result == (before.vote_of(story, reader) is not none) }
-  claim @contest.ranking.vote_of(story, reader) is none
-  claim @contest.ranking.keeps_other_votes(before, story, reader)
+  claim @ranking.vote_of(story, reader) is none
+  claim @ranking.keeps_other_votes(before, story, reader)
 
-  if not @contest.ranking.stories.has(story) { fail Problem.unknown_story }
-  @contest.ranking.retract(story, reader)
+  if not @ranking.stories.has(story) { fail Problem.unknown_story }
+  @ranking.retract(story, reader)
 }
 
 // Pins a story to a slot, or moves its pin. Another story's pin has to be taken off that slot
 // first.
 export fn FrontPage.pin(edit self, story: StoryId, slot: Int) fails Problem {
-  spec is_free = every other, taken in old @contest.pins.slots { other == story or taken != slot }
+  spec is_free = every other, taken in old @pins.slots { other == story or taken != slot }
 
   claim never panics
-  claim succeeds
-    == (@contest.ranking.stories.has(story) and 0 <= slot < @contest.limits.slots and is_free)
-  claim if succeeds {
-    @contest.pins.slots.get(story) is some(pinned) and pinned == slot
-  }
+  claim succeeds == (@ranking.stories.has(story) and 0 <= slot < @limits.slots and is_free)
+  claim if succeeds { @pins.slots.get(story) is some(pinned) and pinned == slot }
 
-  claim keeps_other_pins(@contest.pins, old @contest.pins, story)
+  claim keeps_other_pins(@pins, old @pins, story)
 
-  if not @contest.ranking.stories.has(story) { fail Problem.unknown_story }
-  if not 0 <= slot < @contest.limits.slots { fail Problem.no_such_slot }
-  if not @contest.pins.pin(story, slot) { fail Problem.slot_taken }
+  if not @ranking.stories.has(story) { fail Problem.unknown_story }
+  if not 0 <= slot < @limits.slots { fail Problem.no_such_slot }
+  if not @pins.pin(story, slot) { fail Problem.slot_taken }
 }
 
 // Leaves a story to compete like any other. Returns false if it wasn't pinned.
 export fn FrontPage.unpin(edit self, story: StoryId) -> Bool {
   claim never panics
-  claim result == (old @contest.pins).slots.has(story) and not @contest.pins.slots.has(story)
-  claim keeps_other_pins(@contest.pins, old @contest.pins, story)
+  claim result == (old @pins).slots.has(story) and not @pins.slots.has(story)
+  claim keeps_other_pins(@pins, old @pins, story)
 
-  @contest.pins.unpin(story)
+  @pins.unpin(story)
 }
 
 spec fn keeps_other_pins(pins: Pins, before: Pins, story: StoryId) -> Bool {
@@ -261,7 +252,7 @@ pub data Place { slot: Int, story: StoryId }
 export fn FrontPage.restore(edit self, last_page: [Place]) fails Problem {
   claim never panics
   claim succeeds == could_be_shown(last_page)
-  claim if succeeds { has_just(@contest.previous, last_page) }
+  claim if succeeds { has_just(@previous, last_page) }
 
   var previous = Map<StoryId, Slot>()
   places = last_page.sorted_by(place => place.slot)
@@ -273,7 +264,7 @@ export fn FrontPage.restore(edit self, last_page: [Place]) fails Problem {
     if at > 0 and places[at - 1].slot == slot { fail Problem.slot_repeated }
   }
 
-  @contest.previous = previous
+  @previous = previous
 }
 
 spec fn could_be_shown(places: [Place]) -> Bool {
@@ -293,7 +284,7 @@ spec fn has_just(slots: Map<StoryId, Slot>, places: [Place]) -> Bool {
 // Fills the page, and remembers it for next time. The time only sets the scale of the scores that
 // are reported.
 export fn FrontPage.refresh(edit self, now: Moment) -> Page {
-  spec before = old @contest
+  spec before = (old self).contest()
 
   claim never panics except [weight_at]
 
@@ -302,30 +293,35 @@ export fn FrontPage.refresh(edit self, now: Moment) -> Page {
   claim shows(result.entries, before.next_page(), weight_at(now, @half_life))
   claim explains(
     result.left_off,
-    before.passed_over(@contest.previous, @explain_top),
+    before.passed_over(@previous, @explain_top),
     before.next_page(),
     before,
     weight_at(now, @half_life),
   )
-  claim every entry in result.entries { entry.slot < @contest.limits.slots }
-  claim identical(@contest.ranking, old @contest.ranking)
-  claim lists_changes(result.moves, old @contest.previous, @contest.previous)
+  claim every entry in result.entries { entry.slot < @limits.slots }
+  claim identical(@ranking, old @ranking)
+  claim lists_changes(result.moves, old @previous, @previous)
 
   // The next call's incumbents are this page's stories.
-  claim every entry in result.entries { @contest.previous.get(entry.story) == entry.slot }
-  claim every story, _ in @contest.previous {
+  claim every entry in result.entries { @previous.get(entry.story) == entry.slot }
+  claim every story, _ in @previous {
     any entry in result.entries { entry.story == story }
   }
 
   fresh = weight_at(now, @half_life)
-  page = @contest.next_page()
+  contest = @contest()
+  page = contest.next_page()
   entries = entries_for(page, fresh)
   slots = Map.of(entries, entry => (entry.story, entry.slot))
-  moved = moves.between(@contest.previous, slots)
-  left_off = reasons_for(@contest.passed_over(slots, @explain_top), page, @contest, fresh)
+  moved = moves.between(@previous, slots)
+  left_off = reasons_for(contest.passed_over(slots, @explain_top), page, contest, fresh)
 
-  @contest.previous = slots
+  @previous = slots
   Page { entries, moves: moved, left_off }
+}
+
+fn FrontPage.contest(self) -> Contest {
+  Contest { ranking: @ranking, limits: @limits, margin: @margin, pins: @pins, previous: @previous }
 }
 
 spec fn shows(entries: [Entry], page: [Contender], fresh: Weight) -> Bool {

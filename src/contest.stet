@@ -18,13 +18,13 @@ import ./rules {
   may_come_first,
 }
 
-// All that the next page depends on.
+// All that the next page depends on. It's borrowed, so a contest on other terms copies no stories.
 pub data Contest {
-  ranking: Ranking,
-  limits: Limits,
+  ranking: read Ranking,
+  limits: read Limits,
   margin: Margin,
-  pins: Pins,
-  previous: Map<StoryId, Slot> = Map(),  // The last page, from the top down.
+  pins: read Pins,
+  previous: read Map<StoryId, Slot>,  // The last page, from the top down.
 }
 
 pub fn Contest.contender(self, id: StoryId) -> Contender {
