@@ -32,7 +32,8 @@ fn unrelated(votes: [Int], settings: Settings = usual) -> FrontPage {
   front
 }
 
-fn FrontPage.ids(edit self) -> List<StoryId> { @refresh(noon).entries.map(entry => entry.story) }
+fn Page.ids(self) -> List<StoryId> { @entries.map(entry => entry.story) }
+fn FrontPage.ids(edit self) -> List<StoryId> { @refresh(noon).ids() }
 
 test "the page has the best stories, with their scores as of now" {
   var front = unrelated([2, 8, 1, 4])
@@ -256,10 +257,56 @@ test "a high scorer is told which limit kept it off" {
   expect front.refresh(noon).reasons() == [(2, :publisher_limit), (3, :topic_limit)]
 }
 
-test "a high scorer is told that a pin took the room" {
-  var front = unrelated([40, 30, 20, 10, 0], Settings { ..usual, explain_top: 9 })
-  front.pin(5, 0)
-  expect front.refresh(noon).reasons() == [(3, :crowded_by_pins), (4, :crowded_by_pins)]
+const explained = Settings { ..usual, half_life: 1h, per_publisher: 1, explain_top: 60 }
+
+test "a pin is only blamed for the story whose slot it took" {
+  var front = unrelated([50, 40, 30, 20, 10, 0], explained)
+  front.pin(6, 0)
+  page = front.refresh(noon)
+  expect page.ids() == [6, 1, 2]
+  expect page.reasons() == [(3, :crowded_by_pins), (4, :outscored), (5, :outscored)]
+}
+
+test "pins aren't blamed for a story whose publisher would be full without them" {
+  var front = unrelated([50, 40, 30, 20, 10, 0, 0], explained)
+  front.put_story(2, "post", "news")
+  front.put_story(3, "post", "sport")
+  front.pin(6, 0)
+  front.pin(7, 1)
+  page = front.refresh(noon)
+  expect page.ids() == [6, 7, 1]
+  expect page.reasons()
+    == [(2, :crowded_by_pins), (3, :outscored), (4, :crowded_by_pins), (5, :outscored)]
+}
+
+test "a pin that takes its publisher's place crowds out nothing else" {
+  var front = unrelated([50, 40, 30, 20, 10, 0], explained)
+  front.put_story(1, "post", "news")
+  front.put_story(6, "post", "sport")
+  front.pin(6, 0)
+  page = front.refresh(noon)
+  expect page.ids() == [6, 2, 3]
+  expect page.reasons() == [(1, :publisher_limit), (4, :outscored), (5, :outscored)]
+}
+
+test "the plain page has no margin, and isn't remembered" {
+  var front = unrelated([100, 105, 102], Settings { ..explained, slots: 1 })
+  front.pin(1, 0)
+  first = front.refresh(noon)
+  expect first.ids() == [1] and first.reasons() == [(2, :crowded_by_pins), (3, :outscored)]
+  expect front.refresh(noon) == Page { ..first, moves: [] }
+
+  expect front.unpin(1)
+  page = front.refresh(noon)
+  expect page.ids() == [1] and page.reasons() == [(2, :within_margin(1)), (3, :within_margin(1))]
+}
+
+test "the plain page breaks ties from the real last page" {
+  var front = unrelated([50, 50, 50, 0], Settings { ..explained, slots: 2 })
+  front.pin(4, 0)
+  front.restore(places([(0, 4), (1, 1)]))
+  page = front.refresh(noon)
+  expect page.ids() == [4, 1] and page.reasons() == [(3, :crowded_by_pins), (2, :outscored)]
 }
 
 test "a pin isn't blamed for a story that a limit would keep off anyway" {

@@ -1,6 +1,7 @@
 package frontpage_test
 
 import (
+	"fmt"
 	"reflect"
 	"sync"
 	"sync/atomic"
@@ -66,10 +67,29 @@ func TestAPageArrivesWhole(t *testing.T) {
 			{Story: 4, Score: 90, Reason: frontpage.PublisherLimit},
 			{Story: 5, Score: 80, Reason: frontpage.TopicLimit},
 			{Story: 6, Score: 55, Reason: frontpage.WithinMargin, Holder: 2},
-			{Story: 3, Score: 20, Reason: frontpage.CrowdedByPins},
+			{Story: 3, Score: 20, Reason: frontpage.Outscored},
 			{Story: 8, Score: 0, Reason: frontpage.Outscored},
 		},
 	})
+}
+
+func TestOnePinIsBlamedForOneStory(t *testing.T) {
+	settings := usual()
+	settings.Slots, settings.ExplainTop = 30, 60
+	front := open(t, settings)
+	for rank := 1; rank <= 70; rank++ {
+		add(t, front, frontpage.StoryID(rank), fmt.Sprint(rank), fmt.Sprint(rank), 100-rank)
+	}
+	add(t, front, 0, "editors", "notices", 0)
+	wantErr(t, front.Pin(0, 0), nil)
+
+	want := []frontpage.LeftOff{{Story: 30, Score: 70, Reason: frontpage.CrowdedByPins}}
+	for rank := 31; rank <= 60; rank++ {
+		want = append(want, frontpage.LeftOff{
+			Story: frontpage.StoryID(rank), Score: float64(100 - rank), Reason: frontpage.Outscored,
+		})
+	}
+	wantEqual(t, refresh(t, front).LeftOff, want)
 }
 
 // No two settings are the same here, so one that's passed in another's place changes the page.
