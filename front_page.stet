@@ -15,7 +15,7 @@ import ./src/fading { HalfLife, Margin, Weight, weight_at }
 import ./src/layout
 import ./src/limits { Limits, Natural, Quota }
 import ./src/moves { Move, lists_changes }
-import ./src/pins { Pins, Slot }
+import ./src/pins { Pins, Slot, no_pins }
 import ./src/problem { Problem }
 import ./src/ranking { Ranking, StoryId }
 import ./src/reasons { Reason, is_first_true_reason, is_left_off, why_left_off }
@@ -111,7 +111,7 @@ export fn FrontPage.new(settings: Settings) -> FrontPage fails Problem {
 
   margin = setting(settings.margin)
   explain_top = setting(settings.explain_top)
-  FrontPage { half_life, explain_top, ranking: Ranking.new(), limits, margin, pins: Pins.new() }
+  FrontPage { half_life, explain_top, ranking: Ranking.new(), limits, margin, pins: no_pins }
 }
 
 spec fn FrontPage.is_blank(self) -> Bool {
@@ -285,6 +285,7 @@ spec fn has_just(slots: Map<StoryId, Slot>, places: [Place]) -> Bool {
 // are reported.
 export fn FrontPage.refresh(edit self, now: Moment) -> Page {
   spec before = (old self).contest()
+  spec plain_page = Contest { ..before, pins: no_pins, margin: 0 }.next_page()
 
   claim never panics except [weight_at]
 
@@ -295,9 +296,16 @@ export fn FrontPage.refresh(edit self, now: Moment) -> Page {
     result.left_off,
     before.passed_over(@previous, @explain_top),
     before.next_page(),
+    plain_page,
     before,
     weight_at(now, @half_life),
   )
+
+  // Pins are only blamed for a story that would be shown with no pins and no margin.
+  claim every off in result.left_off {
+    if off.reason is :crowded_by_pins { plain_page.any(story => story.id == off.story) }
+  }
+
   claim every entry in result.entries { entry.slot < @limits.slots }
   claim identical(@ranking, old @ranking)
   claim lists_changes(result.moves, old @previous, @previous)
@@ -359,13 +367,20 @@ spec fn explains(
   left_off: [LeftOff],
   owed: [Contender],
   page: [Contender],
+  plain_page: [Contender],
   contest: Contest,
   fresh: Weight,
 ) -> Bool {
   left_off.size == owed.size and every at, off in left_off {
     off.story == owed[at].id
       and identical(off.score, owed[at].score.in_votes(fresh))
-      and is_first_true_reason(off.reason, owed[at], page, contest)
+      and is_first_true_reason(
+        off.reason,
+        owed[at],
+        page,
+        contest,
+        is_on_plain_page: plain_page.any(story => story.id == off.story),
+      )
   }
 }
 
@@ -375,9 +390,11 @@ fn reasons_for(
   contest: Contest,
   fresh: Weight,
 ) -> List<LeftOff> {
+  spec plain_page = Contest { ..contest, pins: no_pins, margin: 0 }.next_page()
+
   proved require every story in owed { is_left_off(story, page, contest) }
 
-  claim explains(result, owed, page, contest, fresh)
+  claim explains(result, owed, page, plain_page, contest, fresh)
 
   owed.map(story => LeftOff {
     story: story.id,

@@ -12,7 +12,7 @@ pub type Pins { pub readonly slots: Map<StoryId, Slot> = Map() }
     every other, other_slot in @slots { other == story or other_slot != slot }
   }
 
-pub fn Pins.new() -> Pins { Pins {} }
+pub const no_pins = Pins {}
 
 // Pins a story, or moves its pin. Returns false if another story is pinned to that slot.
 pub fn Pins.pin(edit self, story: StoryId, slot: Slot) -> Bool {

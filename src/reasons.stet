@@ -25,6 +25,7 @@ pub spec fn is_first_true_reason(
   story: Contender,
   page: [Contender],
   contest: Contest,
+  is_on_plain_page: Bool,
 ) -> Bool {
   opaque
 
@@ -33,7 +34,9 @@ pub spec fn is_first_true_reason(
   if scoring_as_much(story, page).size >= limits.slots { return reason is :outscored }
   if publisher_room(story, ahead, limits) <= 0 { return reason is :publisher_limit }
   if topic_room(story, ahead, limits) <= 0 { return reason is :topic_limit }
-  if ahead.size >= limits.slots { return reason is :crowded_by_pins }
+  if ahead.size >= limits.slots {
+    return if is_on_plain_page { reason is :crowded_by_pins } else { reason is :outscored }
+  }
 
   reason is :within_margin(id) and any holder in page {
     holder.id == id
@@ -100,7 +103,7 @@ pub spec fn is_left_off(story: Contender, page: [Contender], contest: Contest) -
 pub fn why_left_off(story: Contender, page: [Contender], contest: Contest) -> Reason {
   proved require is_left_off(story, page, contest)
 
-  claim is_first_true_reason(result, story, page, contest)
+  claim is_first_true_reason(result, story, page, contest, is_on_plain_page: true)
   claim never panics
 
   proof scores_agree(story, page)

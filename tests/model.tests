@@ -130,6 +130,14 @@ fn Model.next_page(self) -> List<Int?> {
   page
 }
 
+// Returns the same stories, votes, limits and last page, with no pins and no margin.
+fn Model.plain(self) -> Model {
+  var plain = copy self
+  plain.rules.percent = 0
+  for _, edit story in plain.stories { story.pin = none }
+  plain
+}
+
 // Checks the rules in NOTES.md on a page, without asking how it was filled.
 fn Model.expect_fair(self, page: Page) {
   ids = page.entries.map(entry => entry.story)
@@ -173,6 +181,7 @@ fn Model.expect_true_reasons(self, page: Page) {
   owed = ranked.filter(id => not ids.has(id) and (top.has(id) or @was_at(id) is not none))
   expect page.left_off.map(off => off.story) == owed
 
+  plain_page = @plain().next_page()
   for off in page.left_off {
     id = off.story
     expect off.score == @in_votes(id)
@@ -184,7 +193,7 @@ fn Model.expect_true_reasons(self, page: Page) {
     } else if @is_topic_full(id, ahead) {
       expect off.reason == :topic_limit
     } else if ahead.size == @rules.slots {
-      expect off.reason == :crowded_by_pins
+      expect off.reason == if plain_page.has(some(id)) { :crowded_by_pins } else { :outscored }
     } else {
       :within_margin(holder) = off.reason else panic("nothing but the margin keeps {id} off")
       expect ids.has(holder) and @was_at(holder) is not none and not @is_pinned(holder)
@@ -357,4 +366,42 @@ test "the library agrees with the model through a busy day" {
   // Votes that are cast on the hour often tie, or land exactly on the margin.
   minutes_apart = each(60, 30, 1)
   run_both(rules, List.filled_by(600, _ => busy_step(edit rng, minutes_apart)))
+}
+
+// Each round has new pins and a few votes, so scores tie and some low scorers have just dropped
+// off.
+test "pins are only blamed for a story that's shown once they and the margin are gone" {
+  var rng = random.new(each(0..200))
+  var model = Model {
+    rules: Rules {
+      slots: 2 + rng.below(5),
+      per_publisher: 1 + rng.below(3),
+      per_topic: 1 + rng.below(3),
+      percent: 50 * rng.below(3),
+      top: rng.below(7),
+    },
+  }
+
+  var front = model.load()
+  for id in 0..10 {
+    take_step(edit front, edit model, :put(id, rng.below(4), rng.below(4)))
+  }
+
+  for _ in 0..10 {
+    for id in 0..10 {
+      take_step(edit front, edit model, :unpin(id))
+      if rng.below(5) == 0 { take_step(edit front, edit model, :pin(id, rng.below(3))) }
+      if rng.below(2) == 0 {
+        take_step(edit front, edit model, :vote(id, rng.below(8), 0, 0))
+      }
+    }
+
+    var pinned = model.load(), plain = model.plain().load()
+    shown = plain.refresh(now).entries.map(entry => entry.story)
+    for off in pinned.refresh(now).left_off {
+      if off.reason is :crowded_by_pins { expect shown.has(off.story) }
+    }
+
+    refresh_both(edit front, edit model)
+  }
 }
