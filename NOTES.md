@@ -11,6 +11,7 @@ None.
 5. No story that isn't pinned takes a publisher or a topic over its limit.
 6. A story on the page is only pushed off it, or passed on it, by a rival that's ahead by more than the margin.
 7. The moves and the reasons that I'm given are true of the page that I'm given.
+8. I'm only told that pins crowded a story out if it would be shown with no pins and no margin.
 
 ## Other rules that a user would notice
 - A vote halves in worth every half-life.
@@ -28,7 +29,9 @@ None.
 - A pin to a slot that another story is pinned to is refused. Removing a story takes its pin off.
 - A restored page is refused if it has a negative slot, a story twice or two stories in one slot. It may be longer than this page, or have stories that are gone.
 - A story that's removed and put back before the next refresh still counts as being on the page, with no votes.
-- A reason says what fills the room on this page. It doesn't promise that the story would be shown without that, since another might be ahead of it.
+- The *plain page* is the one that a refresh would give if nothing were pinned and the margin were 0. It has the same stories, votes and limits, and breaks ties from the real last page. It isn't returned or remembered.
+- If a story's reason is that pins and stories that score at least as much fill every slot, it's "crowded out by pins" when it's on the plain page. Otherwise it's "outscored", since such stories would take its room anyway, on the page or under a limit.
+- Any other reason says what fills the room on this page. It doesn't promise that the story would be shown without that, since another might be ahead of it.
 - A story that's within the margin is told which story it has to beat, which is called the holder. If several are in its way, that's the hardest one to beat. A story that has just joined the page isn't named until the next refresh, when the margin starts to protect it.
 - A story that drops off the page gets a reason however low it scores, unless it was removed.
 - A refresh may read every story when the limits leave the page short, and other calls wait for it.

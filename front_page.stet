@@ -396,9 +396,10 @@ fn reasons_for(
 
   claim explains(result, owed, page, plain_page, contest, fresh)
 
-  owed.map(story => LeftOff {
-    story: story.id,
-    score: story.score.in_votes(fresh),
-    reason: why_left_off(story, page, contest),
+  why = why_left_off(owed, page, contest)
+  List.filled_by(owed.size, at => LeftOff {
+    story: owed[at].id,
+    score: owed[at].score.in_votes(fresh),
+    reason: why[at],
   })
 }

@@ -27,6 +27,12 @@ pub fn Contender.standing(self) -> (Bool, Score, Bool) {
   (@pin is not none, if is_incumbent { @bar } else { @score }, is_incumbent)
 }
 
+// The greatest goes first, and no two stories tie. Of two with the same standing, the one that was
+// higher on the last page goes first, or else the greater id.
+pub fn Contender.turn(self) -> ((Bool, Score, Bool), Int, StoryId) {
+  (@standing(), -(@previous_slot else 0), @id)
+}
+
 // A story competes for room in three groups: the whole page, its publisher and its topic.
 pub type Group = page | publisher | topic
 

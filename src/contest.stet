@@ -99,9 +99,22 @@ pub fn Contest.next_page(self) -> List<Contender> {
   page
 }
 
+// Returns those of these stories that would be on the next page, without filling the rest of it.
+pub fn Contest.shown_among(self, ids: [StoryId]) -> Set<StoryId> {
+  proved require every id, _ in @pins.slots { @ranking.stories.has(id) }
+  proved require every id in ids { @ranking.stories.has(id) }
+
+  if ids.is_empty() { return Set() }
+  chosen = @winners(until_decided: @contenders(ids))
+  Set.of(chosen.map(story => story.id)).intersection(Set.of(ids))
+}
+
 // Takes the pinned stories, and then each other story that there's room for, in order of standing.
 // The ranking already has the newcomers in that order, so only the incumbents are sorted.
-fn Contest.winners(self) -> List<Contender> {
+//
+// Given some stories, it stops once each has had its turn or has no room left. Filling the rest of
+// the page could mean reading the whole ranking.
+fn Contest.winners(self, until_decided: [Contender]? = none) -> List<Contender> {
   proved require every id, _ in @pins.slots { @ranking.stories.has(id) }
 
   claim every story in result { @is_current(story) }
@@ -117,7 +130,7 @@ fn Contest.winners(self) -> List<Contender> {
 
   var lineup = Lineup.new(@contenders(@pins.slots.keys()), @limits)
   incumbents = @unpinned_incumbents()
-  var next = 0
+  var next = 0, decided = 0
   walk = @ranking.best_first()
   spec ranks = walk.remaining()
   spec var seen = 0
@@ -141,6 +154,14 @@ fn Contest.winners(self) -> List<Contender> {
       }
 
       lineup.offer(story)
+      if until_decided is some(asked) {
+        while decided < asked.size
+            and (asked[decided].turn() >= story.turn() or not lineup.has_room_for(asked[decided])) {
+          decided += 1
+        }
+
+        if decided == asked.size { return lineup.chosen }
+      }
     }
 
     spec seen += 1

@@ -70,7 +70,14 @@ pub fn Lineup.is_full(self) -> Bool {
   @chosen.size >= @limits.slots
 }
 
-// Adds a story if there's room for it in all three of its groups.
+// Returns true if there's room for the story in all three of its groups.
+pub fn Lineup.has_room_for(self, story: Contender) -> Bool {
+  not @is_full()
+    and (@per_publisher.get(story.publisher) else 0) < @limits.publishers.of(story.publisher)
+    and (@per_topic.get(story.topic) else 0) < @limits.topics.of(story.topic)
+}
+
+// Adds a story if there's room for it.
 pub fn Lineup.offer(edit self, story: Contender) {
   from story
 
@@ -89,10 +96,7 @@ pub fn Lineup.offer(edit self, story: Contender) {
     if is_settled(other, before, @limits) { is_settled(other, @chosen, @limits) }
   }
 
-  has_room = not @is_full()
-    and (@per_publisher.get(story.publisher) else 0) < @limits.publishers.of(story.publisher)
-    and (@per_topic.get(story.topic) else 0) < @limits.topics.of(story.topic)
-  if not has_room { return }
+  if not @has_room_for(story) { return }
 
   @chosen.push(story)
   @per_publisher.increment(story.publisher)

@@ -7,15 +7,18 @@ import ./contest { Contest }
 import ./fading { Margin, Score, bar_is_exact, is_beyond_margin, order_is_exact }
 import ./limits { Limits }
 import ./lineup { is_settled }
+import ./pins { no_pins }
 import ./ranking { StoryId }
 import ./rules { is_within_limits, may_come_first, publisher_room, topic_room }
 
-// If several of these are true, the first is given.
+// If several of these are true, the first is given. The plain page is the one that this refresh
+// would give with no pins and no margin. A story that would be `crowded_by_pins`, but isn't on the
+// plain page, is `outscored` too.
 pub type Reason =
-  | outscored               // Every slot has a story that scores at least as much.
+  | outscored               // Stories that score at least as much fill every slot.
   | publisher_limit         // Such stories and pinned ones use up its publisher's limit.
   | topic_limit             // They use up its topic's limit.
-  | crowded_by_pins         // They fill every slot.
+  | crowded_by_pins         // They fill every slot, and it's on the plain page.
   | within_margin(StoryId)  // It outscores this story, which has its place, but not by enough.
 
 // The reason is true of this page, and no earlier one is. Like rules.stet, this calls none of the
@@ -100,7 +103,26 @@ pub spec fn is_left_off(story: Contender, page: [Contender], contest: Contest) -
     and every other in page { contest.is_current(other) and other.id != story.id }
 }
 
-pub fn why_left_off(story: Contender, page: [Contender], contest: Contest) -> Reason {
+// Returns the reason for each of these stories.
+pub fn why_left_off(stories: [Contender], page: [Contender], contest: Contest) -> List<Reason> {
+  proved require every story in stories { is_left_off(story, page, contest) }
+
+  var reasons = stories.map(story => reason_from_page(story, page, contest))
+  var crowded = List<StoryId>()
+  for at, reason in reasons {
+    if reason is :crowded_by_pins { crowded.push(stories[at].id) }
+  }
+
+  on_plain_page = Contest { ..contest, pins: no_pins, margin: 0 }.shown_among(crowded)
+  for at, edit reason in reasons {
+    if reason is :crowded_by_pins and not on_plain_page.has(stories[at].id) { reason = :outscored }
+  }
+
+  reasons
+}
+
+// Returns the story's reason, supposing that it's on the plain page.
+fn reason_from_page(story: Contender, page: [Contender], contest: Contest) -> Reason {
   proved require is_left_off(story, page, contest)
 
   claim is_first_true_reason(result, story, page, contest, is_on_plain_page: true)

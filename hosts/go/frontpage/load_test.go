@@ -3,6 +3,7 @@ package frontpage_test
 import (
 	"fmt"
 	"math/rand"
+	"slices"
 	"testing"
 	"time"
 
@@ -51,9 +52,57 @@ func TestABusySiteGetsAFullAndSteadyPage(t *testing.T) {
 	wantEqual(t, len(refresh(t, s.front).Moves), 0)
 }
 
+// pinNotices pins this many stories with no votes. They share a publisher and a topic.
+func (s *site) pinNotices(t testing.TB, count int) {
+	for slot := range count {
+		notice := frontpage.StoryID(-1 - slot)
+		add(t, s.front, notice, "editors", "notices", 0)
+		wantErr(t, s.front.Pin(notice, slot), nil)
+	}
+}
+
+// Seven topics of 4 stories each leave two slots, so only the notices let the plain page fill, and
+// they're at the bottom of the ranking.
+func TestBlamingPinsDoesNotReadEveryStory(t *testing.T) {
+	s := busySite(t, 50_000, 7)
+	lastPage := refresh(t, s.front).Entries
+	_, readingAll := fastestRefresh(t, s.front, lastPage)
+
+	// The pins push off the last story. An old one of its topic has just dropped off too.
+	s.pinNotices(t, 3)
+	last := lastPage[len(lastPage)-1]
+	const old = 50_000
+	add(t, s.front, old, "archive", last.Topic, 1)
+	page, took := fastestRefresh(t, s.front, append(lastPage, frontpage.Entry{Slot: slots - 1, Story: old}))
+
+	reasons := map[frontpage.StoryID]frontpage.Reason{}
+	for _, off := range page.LeftOff {
+		reasons[off.Story] = off.Reason
+	}
+	wantEqual(t, reasons[last.Story], frontpage.CrowdedByPins)
+	wantEqual(t, page.LeftOff[len(page.LeftOff)-1].Story, old)
+	wantEqual(t, reasons[old], frontpage.Outscored)
+	if took > readingAll/10 {
+		t.Fatalf("a refresh took %v, and reading every story takes %v", took, readingAll)
+	}
+}
+
+// fastestRefresh refreshes from the same last page several times.
+func fastestRefresh(t testing.TB, front *frontpage.FrontPage, lastPage []frontpage.Entry) (frontpage.Page, time.Duration) {
+	var page frontpage.Page
+	times := make([]time.Duration, 10)
+	for i := range times {
+		wantErr(t, front.Restore(lastPage), nil)
+		start := time.Now()
+		page = refresh(t, front)
+		times[i] = time.Since(start)
+	}
+	return page, slices.Min(times)
+}
+
 func BenchmarkMillionStories(b *testing.B) {
-	// With 5 topics of 4 stories each, the page can't be filled.
-	for _, topics := range []int{20, 5} {
+	// With 5 topics of 4 stories each, the page can't be filled. With 7, it takes pins to fill it.
+	for _, topics := range []int{20, 7, 5} {
 		s := busySite(b, 1_000_000, topics)
 		b.Run(fmt.Sprint("vote/topics=", topics), func(b *testing.B) {
 			for range b.N {
@@ -61,6 +110,12 @@ func BenchmarkMillionStories(b *testing.B) {
 			}
 		})
 		b.Run(fmt.Sprint("refresh/topics=", topics), func(b *testing.B) {
+			for range b.N {
+				refresh(b, s.front)
+			}
+		})
+		s.pinNotices(b, 3)
+		b.Run(fmt.Sprint("refresh with pins/topics=", topics), func(b *testing.B) {
 			for range b.N {
 				refresh(b, s.front)
 			}

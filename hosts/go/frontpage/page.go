@@ -46,13 +46,16 @@ type LeftOff struct {
 type Reason int
 
 const (
-	// Outscored means that every slot has a story that scores at least as much.
+	// Outscored means that stories that score at least as much fill every slot. It's also given in
+	// place of CrowdedByPins if, with no pins and no margin, such stories would take its room anyway,
+	// on the page or under a limit.
 	Outscored Reason = C.front_page_Reason_outscored
 	// PublisherLimit means that such stories and pinned ones use up its publisher's limit.
 	PublisherLimit Reason = C.front_page_Reason_publisher_limit
 	// TopicLimit means that they use up its topic's limit.
 	TopicLimit Reason = C.front_page_Reason_topic_limit
-	// CrowdedByPins means that they fill every slot.
+	// CrowdedByPins means that they fill every slot, and that it would be shown with no pins and no
+	// margin.
 	CrowdedByPins Reason = C.front_page_Reason_crowded_by_pins
 	// WithinMargin means that it outscores the story that has its place, but not by enough.
 	WithinMargin Reason = C.front_page_Reason_within_margin
