@@ -72,9 +72,10 @@ These are from `go test -bench . ./frontpage`, with a million stories and ten mi
 |-|-|
 | `Vote` | 3 µs |
 | `Refresh` of 30 slots | 25 µs |
+| `Refresh` of 30 slots, with 3 pins | 40 µs |
 | `Refresh` when the limits make it impossible to fill the page | 0.5 s |
 
-`Refresh` reads down the ranking until the page is full, so in the last case it reads every story while other calls wait. It reads nearly as many if the last slots can only go to low scorers, such as old stories on a rare topic. Choose limits that let the page fill, and remove stories that are too old to return.
+`Refresh` reads down the ranking until the page is full, so in the last case it reads every story while other calls wait. It reads nearly as many if the last slots can only go to low scorers, such as old stories on a rare topic. To tell whether pins crowded out a story that has just dropped off, it may read down to that story, if the limits would leave the page short without the pins. Choose limits that let the page fill, and remove stories that are too old to return.
 
 ## What's proved
 These hold for every call of the Stet library that returns. The proofs stop at its exports, so they don't cover the Go package or the generated C.
@@ -90,9 +91,9 @@ These hold for every call of the Stet library that returns. The proofs stop at i
 - A story is only left off when the page, its publisher or its topic is full. That room is all taken by pinned stories, stories from the last page that it doesn't beat by more than the margin, and newcomers that score at least as much. If it was on the last page itself, those newcomers beat it by more than the margin.
 - Among stories that aren't pinned, one only gets above a story from the last page by beating it by more than the margin. None stays just below one that it beats by that much.
 - Each move that's reported is real, and no change of slot goes unreported.
-- The stories that get a reason are just those that aren't shown, and either are among the `ExplainTop` highest scorers or were on the last page and still exist. Each reason is the first one that's true of the page. A story that's named as the holder was on the last page, competes for the same room, and is behind by no more than the margin. It's the one to beat: it and the stories ahead of it use up that room, and without it and those that score no more, there'd have been room.
+- The stories that get a reason are just those that aren't shown, and either are among the `ExplainTop` highest scorers or were on the last page and still exist. Each reason is the first one that's true of the page, except that pins are only blamed for a story that the same refresh would show with no pins and no margin. Any other story that they'd be blamed for is outscored. A story that's named as the holder was on the last page, competes for the same room, and is behind by no more than the margin. It's the one to beat: it and the stories ahead of it use up that room, and without it and those that score no more, there'd have been room.
 
-The claims on limits, the margin and reasons are in src/rules.stet and src/reasons.stet. They use none of the code's comparisons, and apply the margin exactly to the rounded scores.
+The claims on limits, the margin and reasons are in src/rules.stet and src/reasons.stet. They use none of the code's comparisons, and apply the margin exactly to the rounded scores. For what would be shown with no pins and no margin, they ask the code that fills every page.
 
 **Between refreshes**
 - The settings are stored as given, and never change. A publisher's or a topic's own limit only changes when it's set. The last page only changes by a refresh or a restore, which stores it as given.

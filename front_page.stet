@@ -285,25 +285,29 @@ spec fn has_just(slots: Map<StoryId, Slot>, places: [Place]) -> Bool {
 // are reported.
 export fn FrontPage.refresh(edit self, now: Moment) -> Page {
   spec before = (old self).contest()
-  spec plain_page = Contest { ..before, pins: no_pins, margin: 0 }.next_page()
+  spec plain = Contest { ..before, pins: no_pins, margin: 0 }
 
   claim never panics except [weight_at]
 
   // The caller gets just the page that `next_page`'s claims describe, and a true reason for just
   // the stories that `passed_over`'s do.
   claim shows(result.entries, before.next_page(), weight_at(now, @half_life))
-  claim explains(
-    result.left_off,
-    before.passed_over(@previous, @explain_top),
-    before.next_page(),
-    plain_page,
-    before,
-    weight_at(now, @half_life),
-  )
+  claim if plain.next_page() returns plain_page {
+    explains(
+      result.left_off,
+      before.passed_over(@previous, @explain_top),
+      before.next_page(),
+      plain_page,
+      before,
+      weight_at(now, @half_life),
+    )
+  }
 
   // Pins are only blamed for a story that would be shown with no pins and no margin.
-  claim every off in result.left_off {
-    if off.reason is :crowded_by_pins { plain_page.any(story => story.id == off.story) }
+  claim if plain.next_page() returns plain_page {
+    every off in result.left_off {
+      if off.reason is :crowded_by_pins { plain_page.any(story => story.id == off.story) }
+    }
   }
 
   claim every entry in result.entries { entry.slot < @limits.slots }

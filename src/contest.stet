@@ -59,6 +59,7 @@ pub spec fn Contest.is_current(self, contender: Contender) -> Bool {
 pub fn Contest.next_page(self) -> List<Contender> {
   proved require every id, _ in @pins.slots { @ranking.stories.has(id) }
 
+  claim terminates  // Claims on reasons speak of a plain page that no call fills to the end.
   claim every story in result { @is_current(story) }
   claim is_within_limits(result, @limits)
   claim result.all_distinct(story => story.id)
@@ -78,7 +79,8 @@ pub fn Contest.next_page(self) -> List<Contender> {
   claim is_fairly_ordered(result, @margin)
   claim has_no_story_held_back(result, @margin)
 
-  // The room went to the stories with the greatest standing.
+  // The room was given out in turn.
+  claim keeps_limits(result, @limits)
   claim every story: Contender {
     if @is_current(story) { is_settled(story, result, @limits) }
   }
@@ -104,18 +106,25 @@ pub fn Contest.shown_among(self, ids: [StoryId]) -> Set<StoryId> {
   proved require every id, _ in @pins.slots { @ranking.stories.has(id) }
   proved require every id in ids { @ranking.stories.has(id) }
 
+  claim every id in ids { result.has(id) == @next_page().any(story => story.id == id) }
+
   if ids.is_empty() { return Set() }
-  chosen = @winners(until_decided: @contenders(ids))
+  asked = @contenders(ids)
+  chosen = @winners(until_decided: asked)
+  proof stopping_changes_nothing(self, asked, chosen, @next_page())
   Set.of(chosen.map(story => story.id)).intersection(Set.of(ids))
 }
 
-// Takes the pinned stories, and then each other story that there's room for, in order of standing.
+// Takes the pinned stories, and then each other story that there's room for, in turn.
 // The ranking already has the newcomers in that order, so only the incumbents are sorted.
 //
 // Given some stories, it stops once each has had its turn or has no room left. Filling the rest of
 // the page could mean reading the whole ranking.
 fn Contest.winners(self, until_decided: [Contender]? = none) -> List<Contender> {
   proved require every id, _ in @pins.slots { @ranking.stories.has(id) }
+  proved require if until_decided is some(asked) {
+    every story in asked { @is_current(story) }
+  }
 
   claim every story in result { @is_current(story) }
   claim keeps_limits(result, @limits)
@@ -124,8 +133,13 @@ fn Contest.winners(self, until_decided: [Contender]? = none) -> List<Contender> 
     any story in result { story.id == id }
   }
 
-  claim every story: Contender {
-    if @is_current(story) { is_settled(story, result, @limits) }
+  claim @skips_no_turn(result)
+  claim if until_decided is some(asked) {
+    every story in asked { is_settled(story, result, @limits) }
+  } else {
+    every story: Contender {
+      if @is_current(story) { is_settled(story, result, @limits) }
+    }
   }
 
   var lineup = Lineup.new(@contenders(@pins.slots.keys()), @limits)
@@ -137,6 +151,7 @@ fn Contest.winners(self, until_decided: [Contender]? = none) -> List<Contender> 
   for entry in walk {
     invariant @is_under_way(lineup.chosen, incumbents, next, ranks, seen)
     invariant identical(_rest.remaining(), ranks[seen..])
+    invariant has_decided(until_decided, decided, lineup.chosen, @limits)
 
     if lineup.is_full() {
       prove @has_served_newcomers(lineup.chosen, ranks, ranks.size)
@@ -148,6 +163,7 @@ fn Contest.winners(self, until_decided: [Contender]? = none) -> List<Contender> 
     if story.is_newcomer() {
       while next < incumbents.size and not story.beats(incumbents[next]) {
         invariant @is_under_way(lineup.chosen, incumbents, next, ranks, seen)
+        invariant has_decided(until_decided, decided, lineup.chosen, @limits)
 
         lineup.offer(incumbents[next])
         next += 1
@@ -155,8 +171,18 @@ fn Contest.winners(self, until_decided: [Contender]? = none) -> List<Contender> 
 
       lineup.offer(story)
       if until_decided is some(asked) {
+        prove @is_under_way(lineup.chosen, incumbents, next, ranks, seen + 1)
+        prove every other in lineup.chosen { other.turn() >= story.turn() }
+        prove every other: Contender {
+          if @is_current(other) and other.turn() >= story.turn() {
+            is_settled(other, lineup.chosen, @limits)
+          }
+        }
+
         while decided < asked.size
             and (asked[decided].turn() >= story.turn() or not lineup.has_room_for(asked[decided])) {
+          invariant has_decided(until_decided, decided, lineup.chosen, @limits)
+
           decided += 1
         }
 
@@ -176,13 +202,13 @@ fn Contest.winners(self, until_decided: [Contender]? = none) -> List<Contender> 
   lineup.chosen
 }
 
-// Returns them with the best first. Of two that tie, the one that was higher on the page is first.
+// Returns them in turn.
 fn Contest.unpinned_incumbents(self) -> List<Contender> {
   claim every story in result { @is_current(story) }
   claim every story in result { story.pin is none and story.previous_slot is not none }
   claim result.all_distinct(story => story.id)
   claim every j in 0..result.size {
-    every i in 0..j { result[i].bar >= result[j].bar }
+    every i in 0..j { result[i].turn() >= result[j].turn() }
   }
 
   claim every story: Contender {
@@ -193,7 +219,7 @@ fn Contest.unpinned_incumbents(self) -> List<Contender> {
 
   ids = @previous.keys().filter(id => @ranking.stories.has(id) and not @pins.slots.has(id))
   var stories = @contenders(ids)
-  stories.sort_with((a, b) => a.bar > b.bar)
+  stories.sort_with((a, b) => a.turn() > b.turn())
   stories
 }
 

@@ -13,12 +13,12 @@ pub spec fn keeps_limits(stories: [Contender], limits: Limits) -> Bool {
   }
 }
 
-// The story was chosen, or one of its groups is full of stories that have as much standing.
+// The story was chosen, or one of its groups is full of stories whose turns came first.
 pub spec fn is_settled(story: Contender, chosen: [Contender], limits: Limits) -> Bool {
   opaque
 
   chosen.any(other => other.id == story.id) or any group: Group {
-    chosen.count(other => story.shares(group, other) and other.standing() >= story.standing())
+    chosen.count(other => story.shares(group, other) and other.turn() >= story.turn())
       >= story.limit(group, limits)
   }
 }
@@ -62,7 +62,7 @@ pub fn Lineup.new(pinned: [Contender], limits: Limits) -> Lineup {
 
 pub fn Lineup.is_full(self) -> Bool {
   claim every story: Contender {
-    if result and @chosen.all(other => other.standing() >= story.standing()) {
+    if result and @chosen.all(other => other.turn() >= story.turn()) {
       is_settled(story, @chosen, @limits)
     }
   }
@@ -72,6 +72,14 @@ pub fn Lineup.is_full(self) -> Bool {
 
 // Returns true if there's room for the story in all three of its groups.
 pub fn Lineup.has_room_for(self, story: Contender) -> Bool {
+  claim result == every group: Group {
+    @chosen.count(other => story.shares(group, other)) < story.limit(group, @limits)
+  }
+
+  claim if not result and @chosen.all(other => other.turn() >= story.turn()) {
+    is_settled(story, @chosen, @limits)
+  }
+
   not @is_full()
     and (@per_publisher.get(story.publisher) else 0) < @limits.publishers.of(story.publisher)
     and (@per_topic.get(story.topic) else 0) < @limits.topics.of(story.topic)
@@ -88,9 +96,7 @@ pub fn Lineup.offer(edit self, story: Contender) {
 
   claim @chosen == if fits { before + [story] } else { before }
   claim identical(@limits, old @limits)
-  claim if before.all(other => other.standing() >= story.standing()) {
-    is_settled(story, @chosen, @limits)
-  }
+  claim if before.all(other => other.turn() >= story.turn()) { is_settled(story, @chosen, @limits) }
 
   claim every other: Contender {
     if is_settled(other, before, @limits) { is_settled(other, @chosen, @limits) }

@@ -134,7 +134,7 @@ pub fn Ranking.best_first(self) -> sorted.Iter<Rank, ()> {
   walk
 }
 
-// The list has each story once, under its score, and no score is above an earlier one.
+// The list has each story once, under its score, and each rank is below the earlier ones.
 pub spec fn Ranking.is_listed_by(self, ranks: [sorted.Entry<Rank, ()>]) -> Bool {
   every rank in ranks { @stories.get(rank.key.1)?.score == rank.key.0 }
     and every id, _ in @stories {
@@ -142,7 +142,7 @@ pub spec fn Ranking.is_listed_by(self, ranks: [sorted.Entry<Rank, ()>]) -> Bool 
     }
     and every j in 0..ranks.size {
       every i in 0..j {
-        ranks[i].key.1 != ranks[j].key.1 and ranks[i].key.0 >= ranks[j].key.0
+        ranks[i].key.1 != ranks[j].key.1 and ranks[i].key > ranks[j].key
       }
     }
 }

@@ -105,16 +105,45 @@ pub spec fn is_left_off(story: Contender, page: [Contender], contest: Contest) -
 
 // Returns the reason for each of these stories.
 pub fn why_left_off(stories: [Contender], page: [Contender], contest: Contest) -> List<Reason> {
+  spec plain_page = Contest { ..contest, pins: no_pins, margin: 0 }.next_page()
+
   proved require every story in stories { is_left_off(story, page, contest) }
+
+  claim result.size == stories.size
+  claim every at, story in stories {
+    is_first_true_reason(
+      result[at],
+      story,
+      page,
+      contest,
+      is_on_plain_page: plain_page.any(other => other.id == story.id),
+    )
+  }
 
   var reasons = stories.map(story => reason_from_page(story, page, contest))
   var crowded = List<StoryId>()
+  spec from_page = reasons
   for at, reason in reasons {
+    invariant every id in crowded { contest.ranking.stories.has(id) }
+    invariant every i in 0..at {
+      if reasons[i] is :crowded_by_pins { crowded.has(stories[i].id) }
+    }
+
     if reason is :crowded_by_pins { crowded.push(stories[at].id) }
   }
 
   on_plain_page = Contest { ..contest, pins: no_pins, margin: 0 }.shown_among(crowded)
   for at, edit reason in reasons {
+    invariant reasons.size == stories.size
+    invariant every i in 0..stories.size {
+      reasons[i]
+        == if i < at and from_page[i] is :crowded_by_pins and not on_plain_page.has(stories[i].id) {
+          :outscored
+        } else {
+          from_page[i]
+        }
+    }
+
     if reason is :crowded_by_pins and not on_plain_page.has(stories[at].id) { reason = :outscored }
   }
 
@@ -137,6 +166,7 @@ fn reason_from_page(story: Contender, page: [Contender], contest: Contest) -> Re
 
   // Scores and pins leave room for it, so some group is only full because of the margin. It needs
   // room in all of them, so what keeps it off is the hardest of their holders to beat.
+  proof a_group_is_full(story, page, limits)
   holders = Group.all.filter_map(group => holder_in(group, story, page, contest))
   holder = holders.max_by(staying_power)
     else panic("a story is only left off when one of its groups is full")

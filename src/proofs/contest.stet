@@ -39,7 +39,7 @@ spec fn Contest.has_served_incumbents(
       is_settled(incumbent, chosen, @limits)
     } else {
       every story in chosen {
-        story.id != incumbent.id and story.standing() >= incumbent.standing()
+        story.id != incumbent.id and story.turn() >= incumbent.turn()
       }
     }
   }
@@ -48,7 +48,7 @@ spec fn Contest.has_served_incumbents(
 spec fn Contest.has_served_newcomers(self, chosen: [Contender], ranks: Ranks, seen: Int) -> Bool {
   every story in chosen {
     every at in seen..ranks.size {
-      story.standing() >= (false, ranks[at].key.0, false)
+      story.turn() >= ((false, ranks[at].key.0, false), 0, ranks[at].key.1)
         and (story.id != ranks[at].key.1 or not story.is_newcomer())
     }
   }
@@ -59,6 +59,125 @@ spec fn Contest.has_served_newcomers(self, chosen: [Contender], ranks: Ranks, se
         is_settled(story, chosen, @limits)
       }
     }
+}
+
+spec fn has_decided(
+  asked: [Contender]?,
+  decided: Int,
+  chosen: [Contender],
+  limits: Limits,
+) -> Bool {
+  stories = asked else return true
+  0 <= decided <= stories.size
+    and every at in 0..decided { is_settled(stories[at], chosen, limits) }
+}
+
+// No story was chosen until all of those before it were settled.
+spec fn Contest.skips_no_turn(self, chosen: [Contender]) -> Bool {
+  every story: Contender {
+    if @is_current(story)
+        and chosen.any(other => other.pin is none and story.turn() >= other.turn()) {
+      is_settled(story, chosen, @limits)
+    }
+  }
+}
+
+spec fn Contest.could_choose(self, chosen: [Contender]) -> Bool {
+  @has_started(chosen) and keeps_limits(chosen, @limits)
+}
+
+spec fn first_in_turn(stories: [Contender]) -> Contender {
+  require stories.size > 0
+
+  claim stories.has(result) and every story in stories { result.turn() >= story.turn() }
+
+  last = stories[stories.size - 1]
+  if stories.size == 1 { return last }
+  other = first_in_turn(stories[..stories.size - 1])
+  if other.turn() > last.turn() { other } else { last }
+}
+
+// A lineup that stopped early agrees with the whole page on each story that it settled. If they
+// differed, they'd differ first on some story, and the same stories would be in its way in both.
+proof fn stopping_changes_nothing(
+  contest: Contest,
+  asked: [Contender],
+  chosen: [Contender],
+  page: [Contender],
+) {
+  require contest.could_choose(chosen), contest.could_choose(page), contest.skips_no_turn(chosen)
+  require every story in asked {
+    contest.is_current(story) and is_settled(story, chosen, contest.limits)
+  }
+
+  require every story: Contender {
+    if contest.is_current(story) { is_settled(story, page, contest.limits) }
+  }
+
+  claim every story in asked {
+    chosen.any(other => other.id == story.id) == page.any(other => other.id == story.id)
+  }
+
+  spec differences = chosen.filter(story => not page.has(story))
+    + page.filter(story => not chosen.has(story) and is_settled(story, chosen, contest.limits))
+  if differences.size > 0 {
+    spec first = first_in_turn(differences)
+    prove every story in chosen {
+      if not page.has(story) { differences.has(story) }
+    }
+
+    prove every story in page {
+      if not chosen.has(story) and is_settled(story, chosen, contest.limits) {
+        differences.has(story)
+      }
+    }
+
+    if chosen.has(first) {
+      prove first.pin is none
+      the_same_stories_leave_room(contest, first, chosen, page)
+    } else {
+      the_same_stories_leave_room(contest, first, page, chosen)
+    }
+  }
+
+  prove differences.size == 0
+  prove every story in chosen { page.has(story) }
+  prove every story in page {
+    if is_settled(story, chosen, contest.limits) { chosen.has(story) }
+  }
+}
+
+// One lineup has the story, and all that could be in its way in the other. So the other has it too.
+proof fn the_same_stories_leave_room(
+  contest: Contest,
+  story: Contender,
+  one: [Contender],
+  another: [Contender],
+) {
+  require contest.could_choose(one), contest.could_choose(another)
+  require one.has(story), is_settled(story, another, contest.limits)
+  require every other in another {
+    if other.turn() > story.turn() { one.has(other) }
+  }
+
+  claim another.has(story)
+
+  if not another.has(story) {
+    prove story.pin is none
+    prove not another.any(other => other.id == story.id)
+    prove every group: Group {
+      another.count(other => story.shares(group, other) and other.turn() >= story.turn())
+        < one.count(other => story.shares(group, other))
+    } by {
+      spec in_its_way =
+        another.filter(other => story.shares(group, other) and other.turn() >= story.turn())
+      pigeonhole(
+        in_its_way + [story],
+        other => other,
+        one.filter(other => story.shares(group, other)),
+      )
+    }
+  }
 }
 
 proof fn limits_agree(page: [Contender], limits: Limits) {
@@ -117,11 +236,11 @@ proof fn holders_come_first(contest: Contest, story: Contender, page: [Contender
 
   spec ahead = page.filter(other => may_come_first(other, story, contest.margin))
 
-  claim page.count(other => story.shares(group, other) and other.standing() >= story.standing())
+  claim page.count(other => story.shares(group, other) and other.turn() >= story.turn())
     <= ahead.count(other => story.shares(group, other))
 
   prove every other in page {
-    if other.standing() >= story.standing() { may_come_first(other, story, contest.margin) }
+    if other.turn() >= story.turn() { may_come_first(other, story, contest.margin) }
   } by {
     standing_is_fair(contest, other, story)
   }

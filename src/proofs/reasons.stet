@@ -68,6 +68,19 @@ spec fn rivals_in(group: Group, story: Contender, page: [Contender]) -> [Contend
   page.filter(other => story.shares(group, other) and other.standing() >= story.standing())
 }
 
+proof fn a_group_is_full(story: Contender, page: [Contender], limits: Limits) {
+  require is_settled(story, page, limits), every other in page { other.id != story.id }
+
+  claim any group: Group {
+    rivals_in(group, story, page).size >= story.limit(group, limits)
+  }
+
+  prove every group: Group {
+    rivals_in(group, story, page).size
+      >= page.count(other => story.shares(group, other) and other.turn() >= story.turn())
+  }
+}
+
 // The margin protects the holder, which fills this group along with the stories ahead of it.
 spec fn holds(
   holder: Contender,
