@@ -11,6 +11,8 @@ const usual = Settings {
   explain_top: 3,
 }
 
+const explained = Settings { ..usual, half_life: 1h, per_publisher: 1, explain_top: 60 }
+
 // Adds a story, with this many votes that were cast at noon.
 fn FrontPage.add(edit self, story: StoryId, publisher: Str, topic: Str, votes: Int) {
   @put_story(story, publisher, topic)
@@ -224,6 +226,21 @@ test "time alone changes nothing but the scores" {
   expect front.refresh(later).entries.map(entry => entry.story) == [1, 2, 3]
 }
 
+test "a score that's too large to report is the largest finite number" {
+  var front = unrelated([3, 2, 1, 0], Settings { ..explained, slots: 2 })
+  most = 1.7976931348623157e308
+  early = front.refresh(noon - 1024h)
+  expect early.entries.map(entry => (entry.story, entry.score)) == [(1, most), (2, most)]
+  expect early.left_off == [
+    LeftOff { story: 3, score: most, reason: :outscored },
+    LeftOff { story: 4, score: 0.0, reason: :outscored },
+  ]
+
+  page = front.refresh(noon)
+  expect page.entries.map(entry => entry.score) == [3.0, 2.0]
+  expect page.left_off.map(off => off.score) == [1.0, 0.0] and page.moves.is_empty()
+}
+
 fn Page.moved(self) -> List<(StoryId, Slot?, Slot?)> {
   @moves.map(move => (move.story, move.from, move.to))
 }
@@ -256,8 +273,6 @@ test "a high scorer is told which limit kept it off" {
   front.add(4, "post", "news", 10)
   expect front.refresh(noon).reasons() == [(2, :publisher_limit), (3, :topic_limit)]
 }
-
-const explained = Settings { ..usual, half_life: 1h, per_publisher: 1, explain_top: 60 }
 
 test "a pin is only blamed for the story whose slot it took" {
   var front = unrelated([50, 40, 30, 20, 10, 0], explained)

@@ -1,7 +1,9 @@
 package frontpage_test
 
 import (
+	"encoding/json"
 	"fmt"
+	"math"
 	"reflect"
 	"sync"
 	"sync/atomic"
@@ -130,6 +132,23 @@ func TestAClockThatIsOutOfRangeLosesNothing(t *testing.T) {
 
 	now = noon
 	wantEqual(t, refresh(t, front).Entries[0].Score, 8)
+}
+
+func TestAClockThatIsSetBackGivesAPageThatCanBeSent(t *testing.T) {
+	now := noon
+	settings := usual()
+	settings.Slots, settings.Now = 2, func() time.Time { return now }
+	front := open(t, settings)
+	for i, votes := range []int{3, 2, 1, 0} {
+		add(t, front, frontpage.StoryID(i+1), fmt.Sprint(i), fmt.Sprint(i), votes)
+	}
+
+	now = noon.Add(-1024 * time.Hour)
+	page := refresh(t, front)
+	_, err := json.Marshal(page)
+	wantErr(t, err, nil)
+	wantEqual(t, page.Entries[0].Score, math.MaxFloat64)
+	wantEqual(t, page.LeftOff[0].Score, math.MaxFloat64)
 }
 
 func TestAnEmptyPage(t *testing.T) {
