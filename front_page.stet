@@ -310,6 +310,8 @@ export fn FrontPage.refresh(edit self, now: Moment) -> Page {
     }
   }
 
+  claim every entry in result.entries { entry.score.is_finite() }
+  claim every off in result.left_off { off.score.is_finite() }
   claim every entry in result.entries { entry.slot < @limits.slots }
   claim identical(@ranking, old @ranking)
   claim lists_changes(result.moves, old @previous, @previous)

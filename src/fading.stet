@@ -74,6 +74,8 @@ pub fn Score.of(units: Int, era: Era) -> Score {
 pub fn Score.in_votes(self, fresh: Weight) -> F64 {
   proved require @is_in_range()
 
+  claim result.is_finite()
+
   if @mantissa == 0 { return 0.0 }
   (F64(@mantissa) / F64(fresh.units)).ldexp(@exponent - fresh.era)
 }

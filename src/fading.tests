@@ -45,6 +45,30 @@ test "the oldest vote is worth nothing at the end of time, but still beats havin
   expect one_vote(first, 1us) > no_votes
 }
 
+test "a vote is worth a finite number, whatever the clock says" (
+  cast: Moment,
+  now: Moment,
+  half_life: HalfLife,
+) {
+  worth = one_vote(cast, half_life).in_votes(weight_at(now, half_life))
+  expect 0.0 <= worth <= F64.max_value()
+}
+
+test "each half-life that the clock goes back doubles a score, until it can't be reported" (
+  votes: u32,
+  minute: u8,
+) {
+  weight = weight_at(noon, 1h)
+  score = Score.of(weight.units * (Int(votes) + 1), weight.era)
+  now = noon + 1m * minute
+  var doubled = score.in_votes(weight_at(now, 1h))
+  for hours in 1..=1100 {
+    doubled *= 2.0
+    expected = if doubled.is_finite() { doubled } else { F64.max_value() }
+    expect score.in_votes(weight_at(now - 1h * hours, 1h)) == expected
+  }
+}
+
 test "scores compare by their values" (a: u32, b: u32) {
   expect (Score.of(Int(a) + 1, 5) < Score.of(Int(b) + 1, 7)) == (Int(a) + 1 < (Int(b) + 1) * 4)
 }
