@@ -12,6 +12,7 @@ None.
 6. A story on the page is only pushed off it, or passed on it, by a rival that's ahead by more than the margin.
 7. The moves and the reasons that I'm given are true of the page that I'm given.
 8. I'm only told that pins crowded a story out if it would be shown with no pins and no margin.
+9. Every score that I'm given is a finite number.
 
 ## Other rules that a user would notice
 - A vote halves in worth every half-life.
@@ -26,6 +27,7 @@ None.
 - Publishers and topics are compared byte for byte, so the server should send one spelling of each.
 - Votes and retractions are taken in the order that they arrive, and a retraction isn't remembered. One that arrives before its vote does nothing, and a vote that follows one counts from the time that it's given.
 - A vote that's dated after the library's `now` is refused, even by a microsecond, so a server whose clocks differ should send the earlier of the two times. A clock that's set back makes the reported scores read high, and changes nothing else.
+- A score that's too large to report is given as the largest finite number that its type holds, on the page and among the stories left off. Stories are still ordered by their true scores.
 - A pin to a slot that another story is pinned to is refused. Removing a story takes its pin off.
 - A restored page is refused if it has a negative slot, a story twice or two stories in one slot. It may be longer than this page, or have stories that are gone.
 - A story that's removed and put back before the next refresh still counts as being on the page, with no votes.

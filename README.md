@@ -84,6 +84,7 @@ These hold for every call of the Stet library that returns. The proofs stop at i
 - A reader has at most one vote for a story, and a second one changes no vote. A vote or a retraction touches nobody else's. A vote is refused just when its story is unknown or its time is in the future.
 - A story's score is the sum of the weights of all its standing votes, rounded down by at most two parts in a billion. It depends on nothing else, so a retraction leaves no trace. The ranking always has each story once, under its current score.
 - A vote weighs exactly half as much as one that's cast a half-life later. The time of a refresh has no effect on which stories are shown, or where.
+- Every score that's reported is a finite number, whatever the clock says.
 
 **The page**
 - A pinned story is on the page in its slot. No story is shown twice, no two share a slot, and none is past the last slot.
@@ -111,7 +112,7 @@ The claims on limits, the margin and reasons are in src/rules.stet and src/reaso
 If one of the library's checks fails, the call returns `ErrLost`, and the server has to load a new `FrontPage`.
 
 ## What's only tested
-- How a vote fades within a half-life, including that an older one never counts for more, and how a score is turned into the number of votes that's reported.
+- How a vote fades within a half-life, including that an older one never counts for more, and how a score is turned into the number of votes that's reported, including that one too large for a `float64` is reported as the largest.
 - That a page with no new input stays the same, and that a restart gives the same page.
 - That stories which join the page together are in order of score, as on the very first page.
 - How ties are broken, which story goes when the rules allow several, and that the holder is what makes way once it's beaten.

@@ -36,7 +36,7 @@ pub data Entry {
   story: StoryId,
   publisher: Text,
   topic: Text,
-  score: F64,  // How many fresh votes the story's votes are worth.
+  score: F64,  // How many fresh votes the story's votes are worth, up to the largest finite F64.
   is_pinned: Bool,
 }
 

@@ -70,14 +70,16 @@ pub fn Score.of(units: Int, era: Era) -> Score {
   Score { exponent: era - shift, mantissa: units << shift }
 }
 
-// Returns how many fresh votes this score is worth, given what a fresh vote weighs.
+// Returns how many fresh votes this score is worth, given what a fresh vote weighs. If a clock
+// that's set back makes that too many for an F64, it returns the largest finite one.
 pub fn Score.in_votes(self, fresh: Weight) -> F64 {
   proved require @is_in_range()
 
   claim result.is_finite()
 
   if @mantissa == 0 { return 0.0 }
-  (F64(@mantissa) / F64(fresh.units)).ldexp(@exponent - fresh.era)
+  votes = (F64(@mantissa) / F64(fresh.units)).ldexp(@exponent - fresh.era)
+  if votes.is_finite() { votes } else { F64.max_value() }
 }
 
 // A share of a score, in hundredths of a percent.

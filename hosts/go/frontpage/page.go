@@ -21,7 +21,7 @@ type Entry struct {
 	Story     StoryID
 	Publisher string
 	Topic     string
-	Score     float64 // How many fresh votes the story's votes are worth.
+	Score     float64 // How many fresh votes the story's votes are worth, up to math.MaxFloat64.
 	Pinned    bool
 }
 
@@ -37,7 +37,7 @@ const OffPage = -1
 // LeftOff says why a story isn't on the page.
 type LeftOff struct {
 	Story  StoryID
-	Score  float64
+	Score  float64 // As in an Entry.
 	Reason Reason
 	Holder StoryID // For WithinMargin, the story that keeps the place, and has to be beaten.
 }
