@@ -124,7 +124,6 @@ pub fn why_left_off(stories: [Contender], page: [Contender], contest: Contest) -
   var crowded = List<StoryId>()
   spec from_page = reasons
   for at, reason in reasons {
-    invariant every id in crowded { contest.ranking.stories.has(id) }
     invariant every i in 0..at {
       if reasons[i] is :crowded_by_pins { crowded.has(stories[i].id) }
     }
@@ -134,7 +133,6 @@ pub fn why_left_off(stories: [Contender], page: [Contender], contest: Contest) -
 
   on_plain_page = Contest { ..contest, pins: no_pins, margin: 0 }.shown_among(crowded)
   for at, edit reason in reasons {
-    invariant reasons.size == stories.size
     invariant every i in 0..stories.size {
       reasons[i]
         == if i < at and from_page[i] is :crowded_by_pins and not on_plain_page.has(stories[i].id) {

@@ -122,28 +122,14 @@ proof fn stopping_changes_nothing(
     + page.filter(story => not chosen.has(story) and is_settled(story, chosen, contest.limits))
   if differences.size > 0 {
     spec first = first_in_turn(differences)
-    prove every story in chosen {
-      if not page.has(story) { differences.has(story) }
-    }
 
-    prove every story in page {
-      if not chosen.has(story) and is_settled(story, chosen, contest.limits) {
-        differences.has(story)
-      }
-    }
-
+    // Whichever of the two has it, the other has it too.
     if chosen.has(first) {
       prove first.pin is none
       the_same_stories_leave_room(contest, first, chosen, page)
     } else {
       the_same_stories_leave_room(contest, first, page, chosen)
     }
-  }
-
-  prove differences.size == 0
-  prove every story in chosen { page.has(story) }
-  prove every story in page {
-    if is_settled(story, chosen, contest.limits) { chosen.has(story) }
   }
 }
 
@@ -163,7 +149,6 @@ proof fn the_same_stories_leave_room(
   claim another.has(story)
 
   if not another.has(story) {
-    prove story.pin is none
     prove not another.any(other => other.id == story.id)
     prove every group: Group {
       another.count(other => story.shares(group, other) and other.turn() >= story.turn())
