@@ -13,7 +13,8 @@ import ./rules { is_within_limits, may_come_first, publisher_room, topic_room }
 
 // If several of these are true, the first is given. The plain page is the one that this refresh
 // would give with no pins and no margin. A story that would be `crowded_by_pins`, but isn't on the
-// plain page, is `outscored` too.
+// plain page, is `outscored` instead, since stories that score at least as much would take its room
+// anyway, on the page or under a limit.
 pub type Reason =
   | outscored               // Stories that score at least as much fill every slot.
   | publisher_limit         // Such stories and pinned ones use up its publisher's limit.
@@ -121,8 +122,10 @@ pub fn why_left_off(stories: [Contender], page: [Contender], contest: Contest) -
   }
 
   var reasons = stories.map(story => reason_from_page(story, page, contest))
-  var crowded = List<StoryId>()
   spec from_page = reasons
+
+  // The plain page is only filled as far as these stories need, and not at all if there are none.
+  var crowded = List<StoryId>()
   for at, reason in reasons {
     invariant every i in 0..at {
       if reasons[i] is :crowded_by_pins { crowded.has(stories[i].id) }
@@ -133,13 +136,9 @@ pub fn why_left_off(stories: [Contender], page: [Contender], contest: Contest) -
 
   on_plain_page = Contest { ..contest, pins: no_pins, margin: 0 }.shown_among(crowded)
   for at, edit reason in reasons {
-    invariant every i in 0..stories.size {
-      reasons[i]
-        == if i < at and from_page[i] is :crowded_by_pins and not on_plain_page.has(stories[i].id) {
-          :outscored
-        } else {
-          from_page[i]
-        }
+    invariant every i, first in from_page {
+      is_changed = i < at and first is :crowded_by_pins and not on_plain_page.has(stories[i].id)
+      reasons[i] == if is_changed { :outscored } else { first }
     }
 
     if reason is :crowded_by_pins and not on_plain_page.has(stories[at].id) { reason = :outscored }
