@@ -13,27 +13,37 @@ None.
 7. The moves and the reasons that I'm given are true of the page that I'm given.
 8. I'm only told that pins crowded a story out if it would be shown with no pins and no margin.
 9. Every score that I'm given is a finite number.
+10. A story that isn't pinned is never shown with another story of its event.
+11. I count once toward an event, however many of its stories I vote for.
+12. Scores depend only on the standing votes and on which stories are together now. Undoing a wrong grouping leaves no trace in them.
 
 ## Other rules that a user would notice
 - A vote halves in worth every half-life.
 - The margin is a share of the holder's score, so it means the same on a busy day and a quiet one. Any story with a vote beats one with none.
-- A story has one publisher and one topic.
+- A story has one publisher and one topic, and is in one event at most. A story that's in none counts as an event by itself.
+- A story can be put in an event, moved to another or taken out at any time. Repeating such a call changes nothing, and an unknown story is refused. A story keeps its event when its publisher or topic changes, and leaves it when it's removed.
+- A story's *own score* comes from its own votes. Its *score* is its event's, which counts each reader's latest standing vote for any of the event's stories. Latest goes by the time that a vote was cast, and not by when it arrived. The order, the margin and the reasons use the score.
+- An event has a limit of one story, which works like a publisher's. If its best story has no room under its publisher or topic, the next one that has room is shown. Editors may pin several of its stories, and once any is pinned, no unpinned one is shown.
+- The stories of an event tie, so the one that's shown keeps its place, and if two that are shown are put together, the higher stays. The margin protects just that story. If it goes, the others compete as newcomers.
+- An entry lists all of its event's stories that aren't shown, by own score and then greater id. Being listed uses no slot or limit, and isn't a move.
 - Pinned stories count toward the limits. Editors may pin past a limit, and then no other story of that publisher or topic is shown.
-- Of two stories with the same score, the one that's already on the page comes first, or the one that was higher on it. Otherwise the greater id does.
+- Of two stories with the same score, the one that's already on the page comes first, or the one that was higher on it. Otherwise the higher own score does, and then the greater id.
 - A story with no votes can be shown. A slot stays empty if every story that's left would break a limit.
 - A story that joins the page starts at the bottom. A story climbs only while it beats the one just above it. It may not pass a close rival, even to get above one that it clearly beats, since a steady page matters more.
 - A story that's unpinned counts as being on the page, so the margin protects it.
-- A pin, a lowered limit or a change of publisher or topic can push a story off the page whatever the margin. The lowest score in the overfull group goes.
-- Publishers and topics are compared byte for byte, so the server should send one spelling of each.
+- A pin, a lowered limit or a change of publisher, topic or event can push a story off the page whatever the margin. The lowest score in the overfull group goes.
+- Publishers, topics and events are compared byte for byte, so the server should send one spelling of each. The empty name is a name like any other.
 - Votes and retractions are taken in the order that they arrive, and a retraction isn't remembered. One that arrives before its vote does nothing, and a vote that follows one counts from the time that it's given.
 - A vote that's dated after the library's `now` is refused, even by a microsecond, so a server whose clocks differ should send the earlier of the two times. A clock that's set back makes the reported scores read high, and changes nothing else.
-- A score that's too large to report is given as the largest finite number that its type holds, on the page and among the stories left off. Stories are still ordered by their true scores.
+- A score or an own score that's too large to report is given as the largest finite number that its type holds, on the page and among the stories left off. Stories are still ordered by their true scores.
 - A pin to a slot that another story is pinned to is refused. Removing a story takes its pin off.
 - A restored page is refused if it has a negative slot, a story twice or two stories in one slot. It may be longer than this page, or have stories that are gone.
-- A story that's removed and put back before the next refresh still counts as being on the page, with no votes.
-- The *plain page* is the one that a refresh would give if nothing were pinned and the margin were 0. It has the same stories, votes and limits, and breaks ties from the real last page. It isn't returned or remembered.
+- A story that's removed and put back before the next refresh still counts as being on the page, with no votes and no event.
+- A story that's left off is "covered by" another if a story of its event is shown, and that comes before any other reason. It names the highest such story on the page.
+- The *plain page* is the one that a refresh would give if nothing were pinned and the margin were 0. It has the same stories, events, votes and limits, and breaks ties from the real last page. It isn't returned or remembered.
 - If a story's reason is that pins and stories that score at least as much fill every slot, it's "crowded out by pins" when it's on the plain page. Otherwise it's "outscored", since such stories would take its room anyway, on the page or under a limit.
 - Any other reason says what fills the room on this page. It doesn't promise that the story would be shown without that, since another might be ahead of it.
 - A story that's within the margin is told which story it has to beat, which is called the holder. If several are in its way, that's the hardest one to beat. A story that has just joined the page isn't named until the next refresh, when the margin starts to protect it.
-- A story that drops off the page gets a reason however low it scores, unless it was removed.
+- In counting the highest scorers that get a reason, an event counts once, at its best story, and brings in all of its stories. That count and the list of stories left off both go by score, then own score, then greater id.
+- A story that drops off the page gets a reason however low it scores, unless it was removed. It doesn't bring in the rest of its event.
 - A refresh may read every story when the limits leave the page short, and other calls wait for it.
