@@ -10,6 +10,7 @@ pub data Contender {
   publisher: Str,
   topic: Str,
   score: Score,
+  own_score: Score,
   bar: Score,  // Its score plus the margin.
   pin: Slot?,
   previous_slot: Slot?,  // Where it was on the last page. A story that was there is an incumbent.
@@ -28,9 +29,9 @@ pub fn Contender.standing(self) -> (Bool, Score, Bool) {
 }
 
 // The greatest goes first, and no two stories tie. Of two with the same standing, the one that was
-// higher on the last page goes first, or else the greater id.
-pub fn Contender.turn(self) -> ((Bool, Score, Bool), Int, StoryId) {
-  (@standing(), -(@previous_slot else 0), @id)
+// higher on the last page goes first, or else the higher own score, or else the greater id.
+pub fn Contender.turn(self) -> ((Bool, Score, Bool), Int, Score, StoryId) {
+  (@standing(), -(@previous_slot else 0), @own_score, @id)
 }
 
 // A story competes for room in three groups: the whole page, its publisher and its topic.

@@ -38,6 +38,7 @@ pub fn Contest.contender(self, id: StoryId) -> Contender {
     publisher: story.publisher,
     topic: story.topic,
     score: story.score,
+    own_score: story.own_score,
     bar: story.score.plus_margin(@margin),
     pin: @pins.slots.get(id),
     previous_slot: @previous.get(id),
@@ -50,6 +51,7 @@ pub spec fn Contest.is_current(self, contender: Contender) -> Bool {
     and contender.publisher == story.publisher
     and contender.topic == story.topic
     and contender.score == story.score
+    and contender.own_score == story.own_score
     and (contender.bar.exponent, contender.bar.mantissa) == bar_for(story.score, @margin)
     and contender.pin == @pins.slots.get(contender.id)
     and contender.previous_slot == @previous.get(contender.id)
@@ -269,7 +271,7 @@ pub fn Contest.passed_over(self, page: Map<StoryId, Slot>, top: Natural) -> List
   prove every id: StoryId { owed.has(id) == (ids.has(id) and not page.has(id)) }
   var stories = @contenders(owed)
   prove every id: StoryId { stories.any(story => story.id == id) == owed.has(id) }
-  stories.sort_with((a, b) => (a.score, a.id) > (b.score, b.id))
+  stories.sort_with((a, b) => (a.score, a.own_score, a.id) > (b.score, b.own_score, b.id))
   prove every id: StoryId { stories.any(story => story.id == id) == owed.has(id) }
   stories
 }

@@ -20,6 +20,8 @@ pub type Era = Int where -(1 << 59) <= it <= 1 << 59
 // A vote weighs `units` times 2^era.
 pub data Weight { era: Era, units: Int } where 1 << weight_bits <= units <= 2 << weight_bits
 
+Weight is Ordered  // Of two votes, the later has the greater weight.
+
 pub spec fn Weight.value(self) -> Int { scaled(@units, @era) }
 
 // Returns the weight of a vote that's cast at this time.

@@ -1,7 +1,9 @@
-// Every story, kept in order of score. A vote moves only its own story, and time moves none.
+// Every story, kept in order of score. A vote moves only the stories of its own event, and time
+// moves none.
 
 import sorted
 
+import ./event { Event }
 import ./fading { Score, Weight, no_votes }
 import ./tally { ReaderId, Tally }
 
@@ -10,26 +12,45 @@ pub type StoryId = Int
 pub type Story {
   pub readonly publisher: Text,
   pub readonly topic: Text,
+  pub readonly event: Text? = none,
   pub readonly tally: Tally,
-  pub readonly score: Score,
+  pub readonly own_score: Score,
+  pub readonly score: Score,  // Its event's score, or its own if it's in none.
 }
 
-// The greater id wins a tie, since that's usually the newer story.
-pub type Rank = (Score, StoryId)
+pub type Stories = Map<StoryId, Story>
+
+pub fn Story.scores(self) -> (Score, Score) { (@score, @own_score) }
+
+// If both scores tie, the greater id wins, since that's usually the newer story.
+pub type Rank = ((Score, Score), StoryId)
+
+type Order = sorted.SortedMap<Rank, ()>
 
 pub type Ranking {
-  pub readonly stories: Map<StoryId, Story>,
-  pub readonly order: sorted.SortedMap<Rank, ()>,
+  pub readonly stories: Stories,
+  pub readonly events: Map<Text, Event>,
+  pub readonly order: Order,
 }
-  // No score is out of date, and the order has each story once, under that score.
+  // No score is out of date, and the order has each story once, under its scores.
   claim every _, story in @stories {
-    story.score == story.tally.score() and story.score.is_in_range()
+    story.own_score == story.tally.score() and story.own_score.is_in_range()
+  }
+  claim every _, story in @stories {
+    story.score.is_in_range()
+      and if story.event is some(name) {
+        @events.get(name) is some(event) and story.score == event.tally.score()
+      } else {
+        story.score == story.own_score
+      }
   }
   claim @order.is_valid()
-  claim every id, story in @stories { @order.has((story.score, id)) }
-  claim every entry in @order.entries() { @stories.get(entry.key.1)?.score == entry.key.0 }
+  claim every id, story in @stories { @order.has((story.scores(), id)) }
+  claim every entry in @order.entries() { @stories.get(entry.key.1)?.scores() == entry.key.0 }
 
-pub fn Ranking.new() -> Ranking { Ranking { stories: Map(), order: sorted.SortedMap.new() } }
+pub fn Ranking.new() -> Ranking {
+  Ranking { stories: Map(), events: Map(), order: sorted.SortedMap.new() }
+}
 
 pub spec fn Ranking.vote_of(self, id: StoryId, reader: ReaderId) -> Weight? {
   story = @stories.get(id) else return none
@@ -72,7 +93,7 @@ pub spec fn Ranking.keeps_other_stories(self, before: Ranking, id: StoryId) -> B
   }
 }
 
-// Adds a story with no votes, or refiles one that's already there and keeps its votes.
+// Adds a story with no votes, or refiles one that's already there and keeps its votes and event.
 pub fn Ranking.put(edit self, id: StoryId, publisher: Str, topic: Str) {
   claim @keeps_votes(old self)
 
@@ -84,14 +105,44 @@ pub fn Ranking.put(edit self, id: StoryId, publisher: Str, topic: Str) {
 
   tally = Tally.new()
   score = tally.score()
-  @stories[id] = Story { publisher, topic, tally, score }
-  _ = @order.put((score, id), ())
+  @stories[id] = Story { publisher, topic, tally, own_score: score, score }
+  _ = @order.put(((score, score), id), ())
 }
 
 // Forgets a story and its votes. Returns false if it isn't there.
 pub fn Ranking.remove(edit self, id: StoryId) -> Bool {
-  story = @stories.swap_remove(id) else return false
-  _ = @order.remove((story.score, id))
+  if not @stories.has(id) { return false }
+
+  _ = @take_out_of_event(id)
+  _ = @order.remove((@stories[id].scores(), id))
+  @stories.swap_remove(id)
+  true
+}
+
+// Puts a story in an event, and takes it out of any other.
+pub fn Ranking.put_in_event(edit self, id: StoryId, name: Str) {
+  require @stories.has(id)
+
+  if @stories[id].event == name { return }
+
+  _ = @take_out_of_event(id)
+  @stories[id].event = name
+  edit event = @events.get_or_insert(name, Event.new())
+  event.add(id, @stories[id].tally.votes)
+  rescore_event(event, edit @stories, edit @order)
+}
+
+// Leaves a story by itself. Returns false if it wasn't in an event.
+pub fn Ranking.take_out_of_event(edit self, id: StoryId) -> Bool {
+  require @stories.has(id)
+
+  name = @stories[id].event.take() else return false
+  rescore(id, none, edit @stories, edit @order)
+
+  edit event = @events[name]
+  event.remove(id, @stories)
+  rescore_event(event, edit @stories, edit @order)
+  if event.stories.is_empty() { @events.swap_remove(name) }
   true
 }
 
@@ -101,7 +152,15 @@ pub fn Ranking.vote(edit self, id: StoryId, reader: ReaderId, weight: Weight) ->
 
   edit story = @stories[id]
   if not story.tally.add(reader, weight) { return false }
-  rescore(edit story, id, edit @order)
+
+  if story.event is some(name) {
+    edit event = @events[name]
+    event.count(reader, weight)
+    rescore_event(event, edit @stories, edit @order)
+  } else {
+    rescore(id, none, edit @stories, edit @order)
+  }
+
   true
 }
 
@@ -109,16 +168,30 @@ pub fn Ranking.vote(edit self, id: StoryId, reader: ReaderId, weight: Weight) ->
 pub fn Ranking.retract(edit self, id: StoryId, reader: ReaderId) -> Bool {
   require @stories.has(id)
 
-  edit story = @stories[id]
-  if not story.tally.retract(reader) { return false }
-  rescore(edit story, id, edit @order)
+  if not @stories[id].tally.retract(reader) { return false }
+
+  if @stories[id].event is some(name) {
+    edit event = @events[name]
+    event.recount(reader, @stories)
+    rescore_event(event, edit @stories, edit @order)
+  } else {
+    rescore(id, none, edit @stories, edit @order)
+  }
+
   true
 }
 
-fn rescore(edit story: Story, id: StoryId, edit order: sorted.SortedMap<Rank, ()>) {
-  _ = order.remove((story.score, id))
-  story.score = story.tally.score()
-  _ = order.put((story.score, id), ())
+fn rescore_event(event: Event, edit stories: Stories, edit order: Order) {
+  score = event.tally.score()
+  for id in event.stories { rescore(id, score, edit stories, edit order) }
+}
+
+fn rescore(id: StoryId, event_score: Score?, edit stories: Stories, edit order: Order) {
+  edit story = stories[id]
+  _ = order.remove((story.scores(), id))
+  story.own_score = story.tally.score()
+  story.score = event_score else story.own_score
+  _ = order.put((story.scores(), id), ())
 }
 
 // Returns the stories' ranks, from the highest score to the lowest.
@@ -134,9 +207,9 @@ pub fn Ranking.best_first(self) -> sorted.Iter<Rank, ()> {
   walk
 }
 
-// The list has each story once, under its score, and each rank is below the earlier ones.
+// The list has each story once, under its scores, and each rank is below the earlier ones.
 pub spec fn Ranking.is_listed_by(self, ranks: [sorted.Entry<Rank, ()>]) -> Bool {
-  every rank in ranks { @stories.get(rank.key.1)?.score == rank.key.0 }
+  every rank in ranks { @stories.get(rank.key.1)?.scores() == rank.key.0 }
     and every id, _ in @stories {
       any rank in ranks { rank.key.1 == id }
     }

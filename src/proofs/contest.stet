@@ -48,8 +48,9 @@ spec fn Contest.has_served_incumbents(
 spec fn Contest.has_served_newcomers(self, chosen: [Contender], ranks: Ranks, seen: Int) -> Bool {
   every story in chosen {
     every at in seen..ranks.size {
-      story.turn() >= ((false, ranks[at].key.0, false), 0, ranks[at].key.1)
-        and (story.id != ranks[at].key.1 or not story.is_newcomer())
+      ((score, own_score), id) = ranks[at].key
+      story.turn() >= ((false, score, false), 0, own_score, id)
+        and (story.id != id or not story.is_newcomer())
     }
   }
     and every story: Contender {
