@@ -74,6 +74,10 @@ pub type FrontPage {
   claim every method except [vote, retract, remove_story] { @ranking.keeps_votes(old @ranking) }
   // A story stays, with its publisher and its topic, until it's put again or removed.
   claim every method except [put_story, remove_story] { @ranking.keeps_filing(old @ranking) }
+  // A story stays in its event until it's moved, taken out or removed.
+  claim every method except [put_in_event, take_out_of_event, remove_story] {
+    @ranking.keeps_events(old @ranking)
+  }
   // A pin stays until an editor moves it or takes it off, or its story is removed.
   claim every method except [pin, unpin, remove_story] { identical(@pins, old @pins) }
   claim every story, slot in @pins.slots { @ranking.stories.has(story) and slot < @limits.slots }
@@ -151,7 +155,8 @@ spec fn sets_limit(quota: Quota, before: Quota, name: Str, limit: Int) -> Bool {
   }
 }
 
-// Adds a story. If it's already there, this sets its publisher and topic, and it keeps its votes.
+// Adds a story. If it's already there, this sets its publisher and topic, and it keeps its votes
+// and its event.
 export fn FrontPage.put_story(edit self, story: StoryId, publisher: Str, topic: Str) {
   claim never panics except [sorted.SortedMap.count_one_more]  // That takes 2^48 stories.
   claim @ranking.stories.get(story) is some(filed)
@@ -162,7 +167,8 @@ export fn FrontPage.put_story(edit self, story: StoryId, publisher: Str, topic: 
   @ranking.put(story, publisher, topic)
 }
 
-// Forgets a story, its votes and its pin. Returns false if it isn't there.
+// Forgets a story, its votes and its pin, and takes it out of its event. Returns false if it isn't
+// there.
 export fn FrontPage.remove_story(edit self, story: StoryId) -> Bool {
   claim never panics
   claim result == (old @ranking).stories.has(story)
@@ -172,6 +178,29 @@ export fn FrontPage.remove_story(edit self, story: StoryId) -> Bool {
 
   _ = @pins.unpin(story)
   @ranking.remove(story)
+}
+
+// Puts a story in an event, and takes it out of any other.
+export fn FrontPage.put_in_event(edit self, story: StoryId, event: Str) fails Problem {
+  claim never panics
+  claim succeeds == (old @ranking).stories.has(story)
+  claim if succeeds { @ranking.event_of(story) == event }
+  claim @ranking.keeps_other_events(old @ranking, story)
+
+  if not @ranking.stories.has(story) { fail Problem.unknown_story }
+  @ranking.put_in_event(story, event)
+}
+
+// Leaves a story by itself. Returns false if it wasn't in an event.
+export fn FrontPage.take_out_of_event(edit self, story: StoryId) -> Bool fails Problem {
+  claim never panics
+  claim succeeds == (old @ranking).stories.has(story)
+  claim if succeeds { result == ((old @ranking).event_of(story) is not none) }
+  claim @ranking.event_of(story) is none
+  claim @ranking.keeps_other_events(old @ranking, story)
+
+  if not @ranking.stories.has(story) { fail Problem.unknown_story }
+  @ranking.take_out_of_event(story)
 }
 
 // Counts a reader's vote. Returns false, and keeps the first, if they already have one for this

@@ -9,6 +9,7 @@ pub data Contender {
   id: StoryId,
   publisher: Str,
   topic: Str,
+  event: Str?,
   score: Score,
   own_score: Score,
   bar: Score,  // Its score plus the margin.
@@ -34,14 +35,15 @@ pub fn Contender.turn(self) -> ((Bool, Score, Bool), Int, Score, StoryId) {
   (@standing(), -(@previous_slot else 0), @own_score, @id)
 }
 
-// A story competes for room in three groups: the whole page, its publisher and its topic.
-pub type Group = page | publisher | topic
+// A story competes for room in four groups: the whole page, its publisher, its topic and its event.
+pub type Group = page | publisher | topic | event
 
 pub fn Contender.shares(self, group: Group, other: Contender) -> Bool {
   match group {
     :page => true
     :publisher => @publisher == other.publisher
     :topic => @topic == other.topic
+    :event => @event is not none and @event == other.event
   }
 }
 
@@ -50,5 +52,6 @@ pub fn Contender.limit(self, group: Group, limits: Limits) -> Natural {
     :page => limits.slots
     :publisher => limits.publishers.of(@publisher)
     :topic => limits.topics.of(@topic)
+    :event => 1
   }
 }

@@ -37,6 +37,7 @@ pub fn Contest.contender(self, id: StoryId) -> Contender {
     id,
     publisher: story.publisher,
     topic: story.topic,
+    event: story.event,
     score: story.score,
     own_score: story.own_score,
     bar: story.score.plus_margin(@margin),
@@ -50,6 +51,7 @@ pub spec fn Contest.is_current(self, contender: Contender) -> Bool {
   @ranking.stories.get(contender.id) is some(story)
     and contender.publisher == story.publisher
     and contender.topic == story.topic
+    and contender.event == story.event
     and contender.score == story.score
     and contender.own_score == story.own_score
     and (contender.bar.exponent, contender.bar.mantissa) == bar_for(story.score, @margin)

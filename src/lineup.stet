@@ -28,6 +28,7 @@ pub type Lineup {
   pub readonly chosen: List<Contender> = [],
   per_publisher: Map<Str, Int> = Map(),
   per_topic: Map<Str, Int> = Map(),
+  events: Set<Str> = Set(),
 }
   claim keeps_limits(@chosen, @limits)
   claim every name: Str {
@@ -36,6 +37,9 @@ pub type Lineup {
   claim every name: Str {
     (@per_topic.get(name) else 0) == @chosen.count(story => story.topic == name)
   }
+  claim every name: Str {
+    @events.has(name) == @chosen.any(story => story.event == name)
+  }
 
 // Starts with the pinned stories. No limit keeps them out, but they use up room like any other.
 pub fn Lineup.new(pinned: [Contender], limits: Limits) -> Lineup {
@@ -43,7 +47,7 @@ pub fn Lineup.new(pinned: [Contender], limits: Limits) -> Lineup {
 
   claim result.chosen == pinned and identical(result.limits, limits)
 
-  var per_publisher = Map<Str, Int>(), per_topic = Map<Str, Int>()
+  var per_publisher = Map<Str, Int>(), per_topic = Map<Str, Int>(), events = Set<Str>()
   for at, story in pinned {
     invariant every name: Str {
       (per_publisher.get(name) else 0) == pinned[..at].count(other => other.publisher == name)
@@ -53,11 +57,16 @@ pub fn Lineup.new(pinned: [Contender], limits: Limits) -> Lineup {
       (per_topic.get(name) else 0) == pinned[..at].count(other => other.topic == name)
     }
 
+    invariant every name: Str {
+      events.has(name) == pinned[..at].any(other => other.event == name)
+    }
+
     per_publisher.increment(story.publisher)
     per_topic.increment(story.topic)
+    if story.event is some(name) { events.add(name) }
   }
 
-  Lineup { limits, chosen: copy pinned, per_publisher, per_topic }
+  Lineup { limits, chosen: copy pinned, per_publisher, per_topic, events }
 }
 
 pub fn Lineup.is_full(self) -> Bool {
@@ -70,7 +79,7 @@ pub fn Lineup.is_full(self) -> Bool {
   @chosen.size >= @limits.slots
 }
 
-// Returns true if there's room for the story in all three of its groups.
+// Returns true if there's room for the story in all four of its groups.
 pub fn Lineup.has_room_for(self, story: Contender) -> Bool {
   claim result == every group: Group {
     @chosen.count(other => story.shares(group, other)) < story.limit(group, @limits)
@@ -83,6 +92,7 @@ pub fn Lineup.has_room_for(self, story: Contender) -> Bool {
   not @is_full()
     and (@per_publisher.get(story.publisher) else 0) < @limits.publishers.of(story.publisher)
     and (@per_topic.get(story.topic) else 0) < @limits.topics.of(story.topic)
+    and not (story.event is some(name) and @events.has(name))
 }
 
 // Adds a story if there's room for it.
@@ -107,4 +117,5 @@ pub fn Lineup.offer(edit self, story: Contender) {
   @chosen.push(story)
   @per_publisher.increment(story.publisher)
   @per_topic.increment(story.topic)
+  if story.event is some(name) { @events.add(name) }
 }

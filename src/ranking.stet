@@ -86,6 +86,17 @@ pub spec fn Ranking.keeps_filing(self, before: Ranking) -> Bool {
   }
 }
 
+pub spec fn Ranking.event_of(self, id: StoryId) -> Text? { @stories.get(id)?.event }
+
+// Each story is in the same event in the two rankings, or in none in both.
+pub spec fn Ranking.keeps_events(self, before: Ranking) -> Bool {
+  every id: StoryId { @event_of(id) == before.event_of(id) }
+}
+
+pub spec fn Ranking.keeps_other_events(self, before: Ranking, id: StoryId) -> Bool {
+  every other: StoryId { other == id or @event_of(other) == before.event_of(other) }
+}
+
 // Nothing about any story but this one differs between the two rankings, including its votes.
 pub spec fn Ranking.keeps_other_stories(self, before: Ranking, id: StoryId) -> Bool {
   every other: StoryId {

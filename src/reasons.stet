@@ -9,20 +9,23 @@ import ./limits { Limits }
 import ./lineup { is_settled }
 import ./pins { no_pins }
 import ./ranking { StoryId }
-import ./rules { is_within_limits, may_come_first, publisher_room, topic_room }
+import ./rules { covers, is_within_limits, may_come_first, publisher_room, topic_room }
 
-// If several of these are true, the first is given. The plain page is the one that this refresh
-// would give with no pins and no margin. A story that would be `crowded_by_pins`, but isn't on the
-// plain page, is `outscored` instead, since stories that score at least as much would take its room
-// anyway, on the page or under a limit.
+// `covered_by` is given whenever it's true, and is only listed last so that the others keep the
+// numbers that hosts know them by. If several others are true, the first is given.
+//
+// The plain page is the one that this refresh would give with no pins and no margin. A story that
+// would be `crowded_by_pins`, but isn't on the plain page, is `outscored` instead, since stories
+// that score at least as much would take its room anyway, on the page or under a limit.
 pub type Reason =
   | outscored               // Stories that score at least as much fill every slot.
   | publisher_limit         // Such stories and pinned ones use up its publisher's limit.
   | topic_limit             // They use up its topic's limit.
   | crowded_by_pins         // They fill every slot, and it's on the plain page.
   | within_margin(StoryId)  // It outscores this story, which has its place, but not by enough.
+  | covered_by(StoryId)     // This story of its event is shown, and none of them is above it.
 
-// The reason is true of this page, and no earlier one is. Like rules.stet, this calls none of the
+// The reason is true of this page, and no prior one is. Like rules.stet, this calls none of the
 // code that it judges.
 pub spec fn is_first_true_reason(
   reason: Reason,
@@ -32,6 +35,12 @@ pub spec fn is_first_true_reason(
   is_on_plain_page: Bool,
 ) -> Bool {
   opaque
+
+  if page.any(other => covers(other, story)) {
+    return reason is :covered_by(id) and any at, shown in page {
+      shown.id == id and covers(shown, story) and not page[..at].any(other => covers(other, story))
+    }
+  }
 
   limits = contest.limits
   ahead = ahead_of(story, page)
@@ -153,6 +162,10 @@ fn reason_from_page(story: Contender, page: [Contender], contest: Contest) -> Re
 
   claim is_first_true_reason(result, story, page, contest, is_on_plain_page: true)
   claim never panics
+
+  if page.first_where(other => story.shares(:event, other)) is some(shown) {
+    return :covered_by(shown.id)
+  }
 
   proof scores_agree(story, page)
   limits = contest.limits

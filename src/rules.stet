@@ -21,13 +21,20 @@ pub spec fn topic_room(story: Contender, others: [Contender], limits: Limits) ->
   limit_for(story.topic, limits.topics) - others.count(other => other.topic == story.topic)
 }
 
-// If a story isn't pinned, then the page, its publisher and its topic are within their limits.
+// The two are different stories of one event.
+pub spec fn covers(other: Contender, story: Contender) -> Bool {
+  other.id != story.id and story.event is some(name) and other.event == name
+}
+
+// If a story isn't pinned, then the page, its publisher and its topic are within their limits, and
+// no other story of its event is shown.
 pub spec fn is_within_limits(page: [Contender], limits: Limits) -> Bool {
   every story in page {
     if story.pin is none {
       page.size <= limits.slots
         and publisher_room(story, page, limits) >= 0
         and topic_room(story, page, limits) >= 0
+        and not page.any(other => covers(other, story))
     }
   }
 }
@@ -45,6 +52,7 @@ pub spec fn is_shown_or_fairly_left_off(
     or ahead.size >= limits.slots
     or publisher_room(story, ahead, limits) <= 0
     or topic_room(story, ahead, limits) <= 0
+    or ahead.any(other => covers(other, story))
 }
 
 pub spec fn may_come_first(other: Contender, story: Contender, margin: Margin) -> Bool {

@@ -7,6 +7,7 @@ spec fn leave_no_room(story: Contender, group: Group, others: [Contender], limit
     :page => others.size >= limits.slots
     :publisher => publisher_room(story, others, limits) <= 0
     :topic => topic_room(story, others, limits) <= 0
+    :event => story.event is some(name) and others.any(other => other.event == name)
   }
 }
 

@@ -1,0 +1,201 @@
+// Stories that report the same thing.
+
+import ../front_page { FrontPage, Page, Place, Settings }
+import ../src/moves { Move }
+import ../src/reasons { Reason }
+
+const noon = Moment.from_seconds(1_800_000_000)
+
+const wide = Settings {
+  half_life: 1h,
+  slots: 3,
+  per_publisher: 60,
+  per_topic: 60,
+  margin: 10_00,
+  explain_top: 60,
+}
+
+// Returns a front page whose stories, from 1 up, have these votes and nothing in common.
+fn site(votes: [Int], settings: Settings) -> FrontPage {
+  var front = FrontPage.new(settings)
+  for at, count in votes {
+    front.put_story(at + 1, "publisher {at + 1}", "topic {at + 1}")
+    front.raise(at + 1, count)
+  }
+
+  front
+}
+
+fn reader_of(story: Int, number: Int) -> Int { 1000 * story + number }
+
+// Brings a story up to this many votes, from readers who vote for nothing else.
+fn FrontPage.raise(edit self, story: Int, votes: Int) {
+  for number in 0..votes { _ = @vote(story, reader_of(story, number), noon, noon) }
+}
+
+fn FrontPage.group(edit self, stories: [Int], event: Str = "storm") {
+  for story in stories { @put_in_event(story, event) }
+}
+
+fn Page.ids(self) -> List<Int> { @entries.map(entry => entry.story) }
+fn Page.scores(self) -> List<(Int, F64)> { @entries.map(entry => (entry.story, entry.score)) }
+fn Page.reasons(self) -> List<(Int, Reason)> { @left_off.map(off => (off.story, off.reason)) }
+
+fn two_events(explain_top: Int) -> FrontPage {
+  var front = site([50, 40, 30, 20, 15, 12, 25], Settings { ..wide, explain_top })
+  front.group([1, 2])
+  front.group([4, 5, 6], "budget")
+  front
+}
+
+test "an event is shown once, with all of its readers behind it" {
+  var front = two_events(60)
+  page = front.refresh(noon)
+  expect page.scores() == [(1, 90.0), (4, 47.0), (3, 30.0)]
+  expect page.reasons()
+    == [(2, :covered_by(1)), (5, :covered_by(4)), (6, :covered_by(4)), (7, :outscored)]
+}
+
+test "a reader's latest standing vote is the one that counts toward an event" {
+  (ann, bob) = (1, 2)
+  var front = site([0, 0], Settings { ..wide, slots: 2 })
+  front.group([1, 2])
+  expect front.vote(1, ann, noon - 2h, noon) and front.vote(2, ann, noon - 1h, noon)
+  expect front.vote(1, bob, noon, noon)
+  page = front.refresh(noon)
+  expect page.scores() == [(1, 1.5)]
+
+  expect front.retract(2, ann)
+  expect front.refresh(noon).scores() == [(1, 1.25)]
+
+  expect front.vote(2, ann, noon - 1h, noon) and front.retract(1, ann)
+  resent = front.refresh(noon)
+  expect resent.scores() == [(1, 1.5)]
+
+  expect front.take_out_of_event(2)
+  expect front.refresh(noon).scores() == [(1, 1.0), (2, 0.5)]
+
+  front.group([2])
+  expect front.remove_story(1)
+  expect front.refresh(noon).scores() == [(2, 0.5)]
+}
+
+test "if an event's best story has no room, the next one that has is shown" {
+  var front = site([100, 30, 10, 35], Settings { ..wide, slots: 2, per_publisher: 1 })
+  for story in 1..=2 { front.put_story(story, "Post", "topic {story}") }
+  front.group([2, 3])
+  first = front.refresh(noon)
+  expect first.scores() == [(1, 100.0), (3, 40.0)]
+  expect first.reasons() == [(2, :covered_by(3)), (4, :outscored)]
+
+  front.put_story(3, "Post", "topic 3")
+  page = front.refresh(noon)
+  expect page.ids() == [1, 4]
+  expect page.left_off.map(off => (off.story, off.score, off.reason))
+    == [(2, 40.0, :publisher_limit), (3, 40.0, :publisher_limit)]
+}
+
+test "the story that's shown keeps its place, however many votes the others get" {
+  settings = Settings { ..wide, slots: 2 }
+  var front = site([50, 40, 30], settings)
+  expect front.refresh(noon).ids() == [1, 2]
+
+  front.group([1, 2])
+  merged = front.refresh(noon)
+  expect merged.ids() == [1, 3]
+  expect merged.moves
+    == [Move { story: 3, from: none, to: 1 }, Move { story: 2, from: 1, to: none }]
+  expect merged.reasons() == [(2, :covered_by(1))]
+
+  front.raise(2, 140)
+  page = front.refresh(noon)
+  expect page.moves.is_empty() and page.scores() == [(1, 190.0), (3, 30.0)]
+
+  // After a restart, the events may come before the votes or after them.
+  var restarted = site(each([50, 140, 30], [0, 0, 0]), settings)
+  restarted.group([2, 1])
+  for at, votes in [50, 140, 30] { restarted.raise(at + 1, votes) }
+  restarted.restore(page.entries.map(entry => Place { slot: entry.slot, story: entry.story }))
+  expect restarted.refresh(noon) == page
+
+  expect front.take_out_of_event(2)
+  split = front.refresh(noon)
+  expect split.scores() == [(2, 140.0), (1, 50.0)] and split.reasons() == [(3, :outscored)]
+}
+
+test "editors may pin several stories of an event, and then no other is shown" {
+  var front = site([50, 40, 5, 30, 20], wide)
+  front.group([1, 2, 3])
+  front.pin(3, 2)
+  one = front.refresh(noon)
+  expect one.ids() == [4, 5, 3] and one.reasons() == [(1, :covered_by(3)), (2, :covered_by(3))]
+
+  front.pin(2, 0)
+  two = front.refresh(noon)
+  expect two.scores() == [(2, 95.0), (4, 30.0), (3, 95.0)]
+  expect two.reasons() == [(1, :covered_by(2)), (5, :outscored)]
+
+  expect front.unpin(2) and front.unpin(3)
+  page = front.refresh(noon)
+  expect page.ids() == [2, 4, 5] and page.reasons() == [(1, :covered_by(2)), (3, :covered_by(2))]
+}
+
+test "an event has to beat the margin, and a reader's second story doesn't help it" {
+  var front = site([100, 60, 45], Settings { ..wide, slots: 1 })
+  expect front.refresh(noon).ids() == [1]
+
+  front.group([2, 3])
+  close = front.refresh(noon)
+  expect close.ids() == [1]
+  expect close.left_off.map(off => (off.story, off.score, off.reason))
+    == [(2, 105.0, :within_margin(1)), (3, 105.0, :within_margin(1))]
+
+  for number in 0..10 { expect front.vote(3, reader_of(2, number), noon, noon) }
+  expect front.refresh(noon) == close
+
+  front.raise(3, 51)
+  page = front.refresh(noon)
+  expect page.scores() == [(3, 111.0)]
+  expect page.reasons() == [(2, :covered_by(3)), (1, :outscored)]
+}
+
+test "the plain page has the same events, and an unknown story can't be in one" {
+  var front = site([50, 20, 20, 0], Settings { ..wide, slots: 2 })
+  front.group([2, 3])
+  front.pin(4, 0)
+  page = front.refresh(noon)
+  expect page.ids() == [4, 1] and page.reasons() == [(3, :crowded_by_pins), (2, :outscored)]
+
+  expect front.put_in_event(9, "storm") fails :unknown_story
+  expect front.take_out_of_event(9) fails :unknown_story
+  expect front.refresh(noon) == Page { ..page, moves: [] }
+}
+
+test "if the story that was shown goes, the rest of its event compete as newcomers" {
+  var front = site([0, 100, 0], Settings { ..wide, slots: 1 })
+  front.group([1, 2])
+  front.restore([Place { slot: 0, story: 1 }])
+  front.raise(3, 105)
+  expect front.refresh(noon).ids() == [1]
+  expect front.remove_story(1)
+  expect front.refresh(noon).ids() == [3]
+}
+
+test "repeating a call changes nothing, and the empty name is an event like any other" {
+  var front = site([50, 40, 30], wide)
+  front.group([1, 2], "")
+  page = front.refresh(noon)
+  expect page.scores() == [(1, 90.0), (3, 30.0)]
+
+  front.group([2, 1], "")
+  expect not front.take_out_of_event(3)
+  expect front.refresh(noon) == Page { ..page, moves: [] }
+}
+
+test "a story that's removed and put back is in no event" {
+  var front = site([50, 40], wide)
+  front.group([1, 2])
+  expect front.remove_story(2)
+  front.put_story(2, "publisher 2", "topic 2")
+  expect front.refresh(noon).scores() == [(1, 50.0), (2, 0.0)]
+}
