@@ -28,7 +28,9 @@ pub data Settings {
   per_topic: Int,       // How many may have the same topic.
   // How far ahead a rival has to be, in hundredths of a percent of the holder's score.
   margin: Int,
-  explain_top: Int,  // How many of the highest-scoring stories get a reason if they're left off.
+  // How many of the highest scorers get a reason if they're left off. An event counts once, and
+  // brings in all of its stories.
+  explain_top: Int,
 }
 
 pub data Entry {

@@ -240,33 +240,18 @@ fn Contest.contenders(self, ids: [StoryId]) -> List<Contender> {
 }
 
 // Returns the stories that are owed a reason for not being on this page, with the best first.
-// They're those among the `top` highest scores, and those that have just lost their place.
+// They're the stories of the `top` best events, and those that have just lost their place.
 pub fn Contest.passed_over(self, page: Map<StoryId, Slot>, top: Natural) -> List<Contender> {
-  spec ranks = @ranking.best_first().remaining()
-  spec best = ranks[..min(top, ranks.size)]
-
   claim every story in result { @is_current(story) and not page.has(story.id) }
   claim every id, _ in @ranking.stories {
     result.any(story => story.id == id)
-      == (not page.has(id) and (@previous.has(id) or best.any(rank => rank.key.1 == id)))
+      == (not page.has(id) and (@previous.has(id) or @ranking.is_in_top_events(id, top)))
   }
 
-  var ids = Set<StoryId>()
-  spec var seen = 0
-  for entry in @ranking.best_first() {
-    invariant ids.size == seen and seen <= best.size and identical(_rest.remaining(), ranks[seen..])
-    invariant every id: StoryId { ids.has(id) == ranks[..seen].any(rank => rank.key.1 == id) }
-
-    if ids.size >= top { break }
-    prove entry.key == ranks[seen].key
-    ids.add(entry.key.1)
-    spec seen += 1
-  }
-
-  prove seen == best.size
+  var ids = @ranking.stories_of_top_events(top)
   ids.extend(@previous.keys().filter(id => @ranking.stories.has(id)))
   prove every id, _ in @ranking.stories {
-    ids.has(id) == (@previous.has(id) or best.any(rank => rank.key.1 == id))
+    ids.has(id) == (@previous.has(id) or @ranking.is_in_top_events(id, top))
   }
 
   owed = ids.keys().filter(id => not page.has(id))

@@ -5,6 +5,7 @@ import sorted
 
 import ./event { Event }
 import ./fading { Score, Weight, no_votes }
+import ./limits { Natural }
 import ./tally { ReaderId, Tally }
 
 pub type StoryId = Int
@@ -87,6 +88,11 @@ pub spec fn Ranking.keeps_filing(self, before: Ranking) -> Bool {
 }
 
 pub spec fn Ranking.event_of(self, id: StoryId) -> Text? { @stories.get(id)?.event }
+
+// The two are in one event. A story that's in none counts as an event by itself.
+pub spec fn Ranking.are_together(self, id: StoryId, other: StoryId) -> Bool {
+  id == other or @event_of(id) is some(name) and @event_of(other) == name
+}
 
 // Each story is in the same event in the two rankings, or in none in both.
 pub spec fn Ranking.keeps_events(self, before: Ranking) -> Bool {
@@ -229,4 +235,34 @@ pub spec fn Ranking.is_listed_by(self, ranks: [sorted.Entry<Rank, ()>]) -> Bool 
         ranks[i].key.1 != ranks[j].key.1 and ranks[i].key > ranks[j].key
       }
     }
+}
+
+// Returns all of the stories of this many events, from the best down.
+pub fn Ranking.stories_of_top_events(self, top: Natural) -> Set<StoryId> {
+  claim every id: StoryId { result.has(id) == @is_in_top_events(id, top) }
+
+  var ids = Set<StoryId>(), counted = 0
+  for entry in @best_first() {
+    if counted >= top { break }
+
+    id = entry.key.1
+    if ids.add(id) {
+      if @stories[id].event is some(name) { ids.add_all(@events[name].stories) }
+      counted += 1
+    }
+  }
+
+  ids
+}
+
+// Each event is counted once, at its best story.
+pub spec fn Ranking.is_in_top_events(self, id: StoryId, top: Natural) -> Bool {
+  leaders = @best_first().remaining().filter(rank => @is_best_of_its_event(rank.key))
+  leaders[..min(top, leaders.size)].any(leader => @are_together(leader.key.1, id))
+}
+
+spec fn Ranking.is_best_of_its_event(self, rank: Rank) -> Bool {
+  every id, story in @stories {
+    if @are_together(rank.1, id) { (story.scores(), id) <= rank }
+  }
 }

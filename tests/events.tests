@@ -56,6 +56,35 @@ test "an event is shown once, with all of its readers behind it" {
     == [(2, :covered_by(1)), (5, :covered_by(4)), (6, :covered_by(4)), (7, :outscored)]
 }
 
+fn reasons_for_top(top: Int) -> List<(Int, Reason)> {
+  var front = two_events(top)
+  front.refresh(noon).reasons()
+}
+
+test "an event counts once among the highest scorers, and brings in all of its stories" {
+  expect reasons_for_top(4) == reasons_for_top(60)
+  expect reasons_for_top(3) == [(2, :covered_by(1)), (5, :covered_by(4)), (6, :covered_by(4))]
+  expect reasons_for_top(1) == [(2, :covered_by(1))]
+  expect reasons_for_top(0).is_empty()
+}
+
+test "of two events that tie, the one with the best story is counted first" {
+  explain_top = each(2, 3)
+  var front = site([30, 10, 20, 20, 100], Settings { ..wide, slots: 1, explain_top })
+  front.group([1, 2])
+  front.group([3, 4], "budget")
+  expected: List<Int> = if explain_top == 2 { [1, 2] } else { [1, 4, 3, 2] }
+  expect front.refresh(noon).left_off.map(off => off.story) == expected
+}
+
+test "a story that drops off gets a reason, and doesn't bring in the rest of its event" {
+  var front = site([20, 10, 0], Settings { ..wide, slots: 1, explain_top: 1 })
+  front.group([1, 2])
+  expect front.refresh(noon).ids() == [1]
+  front.raise(3, 100)
+  expect front.refresh(noon).reasons() == [(1, :outscored)]
+}
+
 test "a reader's latest standing vote is the one that counts toward an event" {
   (ann, bob) = (1, 2)
   var front = site([0, 0], Settings { ..wide, slots: 2 })
