@@ -11,6 +11,7 @@ import sorted
 
 import ./src/contender { Contender }
 import ./src/contest { Contest }
+import ./src/coverage { Coverage, lists_the_rest, more_coverage }
 import ./src/fading { HalfLife, Margin, Weight, weight_at }
 import ./src/layout
 import ./src/limits { Limits, Natural, Quota }
@@ -38,8 +39,11 @@ pub data Entry {
   story: StoryId,
   publisher: Text,
   topic: Text,
-  score: F64,  // How many fresh votes the story's votes are worth, up to the largest finite F64.
+  score: F64,  // How many fresh votes its event's votes are worth, up to the largest finite F64.
+  own_score: F64,  // The same for just this story's votes.
   is_pinned: Bool,
+  // The stories of its event that aren't shown, with the best first.
+  more_coverage: List<Coverage>,
 }
 
 pub data LeftOff { story: StoryId, score: F64, reason: Reason }
@@ -323,6 +327,7 @@ export fn FrontPage.refresh(edit self, now: Moment) -> Page {
   // The caller gets just the page that `next_page`'s claims describe, and a true reason for just
   // the stories that `passed_over`'s do.
   claim shows(result.entries, before.next_page(), weight_at(now, @half_life))
+  claim has_coverage(result.entries, @ranking, weight_at(now, @half_life))
   claim if plain.next_page() returns plain_page {
     explains(
       result.left_off,
@@ -341,7 +346,11 @@ export fn FrontPage.refresh(edit self, now: Moment) -> Page {
     }
   }
 
-  claim every entry in result.entries { entry.score.is_finite() }
+  claim every entry in result.entries { entry.score.is_finite() and entry.own_score.is_finite() }
+  claim every entry in result.entries {
+    every listed in entry.more_coverage { listed.own_score.is_finite() }
+  }
+
   claim every off in result.left_off { off.score.is_finite() }
   claim every entry in result.entries { entry.slot < @limits.slots }
   claim identical(@ranking, old @ranking)
@@ -356,7 +365,7 @@ export fn FrontPage.refresh(edit self, now: Moment) -> Page {
   fresh = weight_at(now, @half_life)
   contest = @contest()
   page = contest.next_page()
-  entries = entries_for(page, fresh)
+  entries = entries_for(page, @ranking, fresh)
   slots = Map.of(entries, entry => (entry.story, entry.slot))
   moved = moves.between(@previous, slots)
   left_off = reasons_for(contest.passed_over(slots, @explain_top), page, contest, fresh)
@@ -376,15 +385,26 @@ spec fn shows(entries: [Entry], page: [Contender], fresh: Weight) -> Bool {
       and entry.publisher == page[at].publisher
       and entry.topic == page[at].topic
       and identical(entry.score, page[at].score.in_votes(fresh))
+      and identical(entry.own_score, page[at].own_score.in_votes(fresh))
       and entry.is_pinned == (page[at].pin is not none)
   }
 }
 
-fn entries_for(page: [Contender], fresh: Weight) -> List<Entry> {
-  proved require every story in page { story.score.is_in_range() }
+spec fn has_coverage(entries: [Entry], ranking: Ranking, fresh: Weight) -> Bool {
+  shown = Set.of(entries.map(entry => entry.story))
+  every entry in entries {
+    lists_the_rest(entry.more_coverage, entry.story, shown, ranking, fresh)
+  }
+}
 
-  claim shows(result, page, fresh)
+fn entries_for(page: [Contender], ranking: Ranking, fresh: Weight) -> List<Entry> {
+  proved require every story in page {
+    ranking.stories.has(story.id) and story.score.is_in_range() and story.own_score.is_in_range()
+  }
 
+  claim shows(result, page, fresh) and has_coverage(result, ranking, fresh)
+
+  shown = Set.of(page.map(story => story.id))
   var entries = List<Entry>()
   for at, story in page {
     entries.push(Entry {
@@ -393,7 +413,9 @@ fn entries_for(page: [Contender], fresh: Weight) -> List<Entry> {
       publisher: story.publisher,
       topic: story.topic,
       score: story.score.in_votes(fresh),
+      own_score: story.own_score.in_votes(fresh),
       is_pinned: story.pin is not none,
+      more_coverage: more_coverage(story.id, shown, ranking, fresh),
     })
   }
 

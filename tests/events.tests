@@ -41,6 +41,12 @@ fn Page.ids(self) -> List<Int> { @entries.map(entry => entry.story) }
 fn Page.scores(self) -> List<(Int, F64)> { @entries.map(entry => (entry.story, entry.score)) }
 fn Page.reasons(self) -> List<(Int, Reason)> { @left_off.map(off => (off.story, off.reason)) }
 
+fn Page.own_scores(self) -> List<F64> { @entries.map(entry => entry.own_score) }
+
+fn Page.listed(self, slot: Int) -> List<(Int, F64)> {
+  @entries[slot].more_coverage.map(listed => (listed.story, listed.own_score))
+}
+
 fn two_events(explain_top: Int) -> FrontPage {
   var front = site([50, 40, 30, 20, 15, 12, 25], Settings { ..wide, explain_top })
   front.group([1, 2])
@@ -52,6 +58,9 @@ test "an event is shown once, with all of its readers behind it" {
   var front = two_events(60)
   page = front.refresh(noon)
   expect page.scores() == [(1, 90.0), (4, 47.0), (3, 30.0)]
+  expect page.own_scores() == [50.0, 20.0, 30.0]
+  expect page.listed(0) == [(2, 40.0)] and page.listed(1) == [(5, 15.0), (6, 12.0)]
+  expect page.listed(2).is_empty()
   expect page.reasons()
     == [(2, :covered_by(1)), (5, :covered_by(4)), (6, :covered_by(4)), (7, :outscored)]
 }
@@ -66,6 +75,22 @@ test "an event counts once among the highest scorers, and brings in all of its s
   expect reasons_for_top(3) == [(2, :covered_by(1)), (5, :covered_by(4)), (6, :covered_by(4))]
   expect reasons_for_top(1) == [(2, :covered_by(1))]
   expect reasons_for_top(0).is_empty()
+}
+
+test "an entry lists the rest of its event, however few get a reason" {
+  var few = two_events(each(0, 1)), all = two_events(60)
+  expect few.refresh(noon).entries == all.refresh(noon).entries
+}
+
+test "listed stories go by their true own scores, even if those are too large to report" {
+  var front = site([9, 2, 3, 2, 0], wide)
+  front.group([1, 2, 3, 4, 5])
+  expect front.refresh(noon).listed(0) == [(3, 3.0), (4, 2.0), (2, 2.0), (5, 0.0)]
+
+  most = F64.max_value()
+  early = front.refresh(noon - 1024h)
+  expect early.scores() == [(1, most)] and early.own_scores() == [most]
+  expect early.listed(0) == [(3, most), (4, most), (2, most), (5, 0.0)]
 }
 
 test "of two events that tie, the one with the best story is counted first" {
@@ -92,14 +117,15 @@ test "a reader's latest standing vote is the one that counts toward an event" {
   expect front.vote(1, ann, noon - 2h, noon) and front.vote(2, ann, noon - 1h, noon)
   expect front.vote(1, bob, noon, noon)
   page = front.refresh(noon)
-  expect page.scores() == [(1, 1.5)]
+  expect page.scores() == [(1, 1.5)] and page.own_scores() == [1.25]
+  expect page.listed(0) == [(2, 0.5)]
 
   expect front.retract(2, ann)
   expect front.refresh(noon).scores() == [(1, 1.25)]
 
   expect front.vote(2, ann, noon - 1h, noon) and front.retract(1, ann)
   resent = front.refresh(noon)
-  expect resent.scores() == [(1, 1.5)]
+  expect resent.scores() == [(1, 1.5)] and resent.own_scores() == [1.0]
 
   expect front.take_out_of_event(2)
   expect front.refresh(noon).scores() == [(1, 1.0), (2, 0.5)]
@@ -139,6 +165,7 @@ test "the story that's shown keeps its place, however many votes the others get"
   front.raise(2, 140)
   page = front.refresh(noon)
   expect page.moves.is_empty() and page.scores() == [(1, 190.0), (3, 30.0)]
+  expect page.listed(0) == [(2, 140.0)]
 
   // After a restart, the events may come before the votes or after them.
   var restarted = site(each([50, 140, 30], [0, 0, 0]), settings)
@@ -162,6 +189,7 @@ test "editors may pin several stories of an event, and then no other is shown" {
   front.pin(2, 0)
   two = front.refresh(noon)
   expect two.scores() == [(2, 95.0), (4, 30.0), (3, 95.0)]
+  expect two.listed(0) == [(1, 50.0)] and two.listed(2) == [(1, 50.0)]
   expect two.reasons() == [(1, :covered_by(2)), (5, :outscored)]
 
   expect front.unpin(2) and front.unpin(3)
@@ -184,7 +212,7 @@ test "an event has to beat the margin, and a reader's second story doesn't help 
 
   front.raise(3, 51)
   page = front.refresh(noon)
-  expect page.scores() == [(3, 111.0)]
+  expect page.scores() == [(3, 111.0)] and page.own_scores() == [61.0]
   expect page.reasons() == [(2, :covered_by(3)), (1, :outscored)]
 }
 
