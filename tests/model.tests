@@ -2,7 +2,7 @@
 
 import random
 
-import ../front_page { FrontPage, Page, Place, Settings }
+import ../front_page { Entry, FrontPage, Page, Place, Settings }
 
 // An hour is the half-life, and the votes are cast in the four hours before `now`.
 const start = Moment.from_seconds(1_800_000_000)
@@ -22,6 +22,8 @@ type Percent = Int where 0 <= it <= 100
 type Step =
   | put(Id, Few, Few)
   | remove(Id)
+  | put_in_event(Id, Few)
+  | take_out_of_event(Id)
   | vote(Id, Reader, Few, Minute)
   | retract(Id, Reader)
   | pin(Id, Slots)
@@ -34,7 +36,14 @@ type Step =
 
 data Rules { slots: Slots, per_publisher: Few, per_topic: Few, percent: Percent, top: Slots }
 data Vote { hour: Few, minute: Minute }
-data Story { publisher: Int, topic: Int, votes: Map<Int, Vote> = Map(), pin: Int? = none }
+
+data Story {
+  publisher: Int,
+  topic: Int,
+  event: Int? = none,
+  votes: Map<Int, Vote> = Map(),
+  pin: Int? = none,
+}
 
 data Model {
   rules: Rules,
@@ -53,16 +62,35 @@ fn Vote.weight(self) -> Int {
 
 // The margin is applied to a rounded score, so the model rounds too: each weight, and then their
 // sum, is cut to as many bits as a weight from the newest vote's hour has.
-fn Model.score(self, id: Int) -> Int {
-  votes = @stories[id].votes.values()
+fn score_of(votes: [Vote]) -> Int {
   newest = votes.map(vote => vote.hour).max() else 0
   (votes.sum(vote => vote.weight()) >> newest) << newest
 }
 
+fn Model.are_together(self, id: Int, other: Int) -> Bool {
+  id == other or @stories[id].event is not none and @stories[id].event == @stories[other].event
+}
+
+// Returns each reader's latest vote for any story of this one's event.
+fn Model.counted_votes(self, id: Int) -> List<Vote> {
+  var latest = Map<Int, Vote>()
+  for other, story in @stories {
+    if not @are_together(id, other) { continue }
+    for reader, vote in story.votes {
+      if vote.time() >= (latest.get(reader) else vote).time() { latest[reader] = vote }
+    }
+  }
+
+  latest.values()
+}
+
+fn Model.score(self, id: Int) -> Int { score_of(@counted_votes(id)) }
+fn Model.own_score(self, id: Int) -> Int { score_of(@stories[id].votes.values()) }
+
 // Checks a reported score against the rule for fading, with no rounding.
 fn Model.expect_faded(self, id: Int, score: F64, time: Moment) {
   var expected = 0.0
-  for _, vote in @stories[id].votes {
+  for vote in @counted_votes(id) {
     expected += 0.5.pow((time - vote.time()).float_seconds() / 3600.0)
   }
 
@@ -70,7 +98,7 @@ fn Model.expect_faded(self, id: Int, score: F64, time: Moment) {
 }
 
 // Returns the score that's reported at `now`.
-fn Model.in_votes(self, id: Int) -> F64 { F64(@score(id)) / F64(first_weight * 16) }
+fn in_votes(score: Int) -> F64 { F64(score) / F64(first_weight * 16) }
 
 fn Model.is_pinned(self, id: Int) -> Bool { @stories[id].pin is not none }
 fn Model.was_at(self, id: Int) -> Int? { @shown.find(some(id)) }
@@ -95,9 +123,12 @@ fn Model.has_room(self, id: Int, others: [Int]) -> Bool {
   others.size < @rules.slots
     and not @is_publisher_full(id, others)
     and not @is_topic_full(id, others)
+    and not others.any(other => @are_together(id, other))
 }
 
-fn Model.best_first(self) -> List<Int> { @stories.keys().sorted_by(id => (-@score(id), -id)) }
+fn Model.best_first(self) -> List<Int> {
+  @stories.keys().sorted_by(id => (-@score(id), -@own_score(id), -id))
+}
 
 fn Model.first_climber(self, order: [Int]) -> Int? {
   for at in 1..order.size {
@@ -130,7 +161,7 @@ fn Model.next_page(self) -> List<Int?> {
   page
 }
 
-// Returns the same stories, votes, limits and last page, with no pins and no margin.
+// Returns the same stories, events, votes, limits and last page, with no pins and no margin.
 fn Model.plain(self) -> Model {
   var plain = copy self
   plain.rules.percent = 0
@@ -177,16 +208,25 @@ fn Model.expect_true_moves(self, page: Page, next: [Int?]) {
 fn Model.expect_true_reasons(self, page: Page) {
   ids = page.entries.map(entry => entry.story)
   ranked = @best_first()
-  top = ranked.first_items(@rules.top)
+  var best_of_each = List<Int>()
+  for id in ranked {
+    if not best_of_each.any(best => @are_together(id, best)) { best_of_each.push(id) }
+  }
+
+  top = ranked.filter(
+    id => best_of_each.first_items(@rules.top).any(best => @are_together(id, best))
+  )
   owed = ranked.filter(id => not ids.has(id) and (top.has(id) or @was_at(id) is not none))
   expect page.left_off.map(off => off.story) == owed
 
   plain_page = @plain().next_page()
   for off in page.left_off {
     id = off.story
-    expect off.score == @in_votes(id)
+    expect off.score == in_votes(@score(id))
     ahead = ids.filter(other => @is_pinned(other) or @score(other) >= @score(id))
-    if ids.count(other => @score(other) >= @score(id)) == @rules.slots {
+    if ids.first_where(other => @are_together(id, other)) is some(shown) {
+      expect off.reason == :covered_by(shown)
+    } else if ids.count(other => @score(other) >= @score(id)) == @rules.slots {
       expect off.reason == :outscored
     } else if @is_publisher_full(id, ahead) {
       expect off.reason == :publisher_limit
@@ -202,13 +242,21 @@ fn Model.expect_true_reasons(self, page: Page) {
   }
 }
 
+fn Model.expect_true_coverage(self, entry: Entry, next: [Int?]) {
+  rest = @stories.keys().filter(id => @are_together(entry.story, id) and not next.has(some(id)))
+  expect entry.more_coverage.map(listed => (listed.story, listed.own_score))
+    == rest.sorted_by(id => (-@own_score(id), -id)).map(id => (id, in_votes(@own_score(id))))
+}
+
 fn refresh_both(edit front: FrontPage, edit model: Model) {
   page = front.refresh(now)
   next = model.next_page()
   expect page.entries.size == next.count(id => id is not none)
   for entry in page.entries {
     expect next[entry.slot] == entry.story and entry.is_pinned == model.is_pinned(entry.story)
-    expect entry.score == model.in_votes(entry.story)
+    expect entry.score == in_votes(model.score(entry.story))
+    expect entry.own_score == in_votes(model.own_score(entry.story))
+    model.expect_true_coverage(entry, next)
   }
 
   model.expect_fair(page)
@@ -255,10 +303,14 @@ fn Model.load(self) -> FrontPage {
   for id in @stories.keys().reversed() {
     story = @stories[id]
     front.put_story(id, "{story.publisher}", "{story.topic}")
+
+    // Some stories join their events before their votes arrive, and the rest afterward.
+    if story.event is some(event) and id % 2 == 0 { front.put_in_event(id, "{event}") }
     for reader in story.votes.keys().reversed() {
       expect front.vote(id, reader, story.votes[reader].time(), now)
     }
 
+    if story.event is some(event) { front.put_in_event(id, "{event}") }
     if story.pin is some(slot) { front.pin(id, slot) }
   }
 
@@ -283,6 +335,17 @@ fn take_step(edit front: FrontPage, edit model: Model, step: Step) {
       story.topic = topic
     }
     :remove(id) => expect front.remove_story(id) == (model.stories.swap_remove(id) is not none)
+    :put_in_event(id, _) | :take_out_of_event(id) if not model.stories.has(id) => {
+      expect front.put_in_event(id, "0") fails :unknown_story
+      expect front.take_out_of_event(id) fails :unknown_story
+    }
+    :put_in_event(id, event) => {
+      front.put_in_event(id, "{event}")
+      model.stories[id].event = event
+    }
+    :take_out_of_event(id) => {
+      expect front.take_out_of_event(id) == (model.stories[id].event.take() is not none)
+    }
     :vote(id, _, _, _) | :retract(id, _) | :pin(id, _) if not model.stories.has(id) => {
       expect front.vote(id, 0, now, now) fails :unknown_story
       expect front.retract(id, 0) fails :unknown_story
@@ -368,10 +431,32 @@ test "the library agrees with the model through a busy day" {
   run_both(rules, List.filled_by(600, _ => busy_step(edit rng, minutes_apart)))
 }
 
+fn regrouping_step(edit rng: random.Rng) -> Step {
+  id = rng.below(10)
+  if rng.below(3) == 0 { :take_out_of_event(id) } else { :put_in_event(id, rng.below(4)) }
+}
+
+test "the library agrees with the model while stories are regrouped" {
+  var rng = random.new(each(0..60))
+  rules = Rules {
+    slots: 1 + rng.below(6),
+    per_publisher: 1 + rng.below(3),
+    per_topic: 1 + rng.below(3),
+    percent: 25 * rng.below(3),
+    top: rng.below(7),
+  }
+
+  minutes_apart = each(60, 1)
+  run_both(rules, List.filled_by(600, _ => {
+    if rng.below(8) == 0 { regrouping_step(edit rng) } else { busy_step(edit rng, minutes_apart) }
+  }))
+}
+
 // Each round has new pins and a few votes, so scores tie and some low scorers have just dropped
 // off.
 test "pins are only blamed for a story that's shown once they and the margin are gone" {
   var rng = random.new(each(0..200))
+  has_events = each(false, true)
   var model = Model {
     rules: Rules {
       slots: 2 + rng.below(5),
@@ -390,6 +475,10 @@ test "pins are only blamed for a story that's shown once they and the margin are
   for _ in 0..10 {
     for id in 0..10 {
       take_step(edit front, edit model, :unpin(id))
+      if has_events and rng.below(4) == 0 {
+        take_step(edit front, edit model, regrouping_step(edit rng))
+      }
+
       if rng.below(5) == 0 { take_step(edit front, edit model, :pin(id, rng.below(3))) }
       if rng.below(2) == 0 {
         take_step(edit front, edit model, :vote(id, rng.below(8), 0, 0))
