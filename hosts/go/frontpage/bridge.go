@@ -30,13 +30,13 @@ var (
 	ErrSlotTaken    = errors.New("frontpage: another story is pinned to that slot")
 	ErrRepeated     = errors.New("frontpage: a story is on the page twice")
 	ErrSlotRepeated = errors.New("frontpage: two stories have the same slot")
-	ErrName         = errors.New("frontpage: a publisher or a topic isn't valid UTF-8")
+	ErrName         = errors.New("frontpage: a publisher, a topic or an event isn't valid UTF-8")
 	ErrTime         = errors.New("frontpage: the time is over 18,000 years from 1970")
 	ErrClosed       = errors.New("frontpage: it's closed")
 )
 
 // ErrLost means that a call was stopped partway, as by a lack of memory. The FrontPage is then
-// closed, so make a new one and send it the stories, votes and pins again.
+// closed, so make a new one and send it the stories, events, votes and pins again.
 var ErrLost = errors.New("frontpage: a call was stopped, and the ranking is lost")
 
 var problems = [...]error{

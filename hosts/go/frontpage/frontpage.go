@@ -13,7 +13,8 @@ import (
 	"unsafe"
 )
 
-// The server chooses the ids. If two stories tie, the one with the greater id ranks first.
+// The server chooses the ids. If two stories tie, and so do their own scores, the one with the
+// greater id ranks first.
 type (
 	StoryID  int64
 	ReaderID int64
@@ -26,7 +27,7 @@ type Settings struct {
 	PerPublisher int           // How many of those may have the same publisher.
 	PerTopic     int           // How many may have the same topic.
 	Margin       Margin        // How far ahead a rival has to be, as in 10 * Percent.
-	ExplainTop   int           // How many of the highest scorers get a reason if they're left off.
+	ExplainTop   int           // How many of the highest-scoring events get reasons for their stories.
 
 	// Now tells the time, and is time.Now if it's nil. Several goroutines may call it at once.
 	Now func() time.Time
@@ -38,8 +39,8 @@ type Margin int64
 // Percent is a margin of 1%.
 const Percent Margin = 100
 
-// A FrontPage holds the stories, votes and pins, and the last page that it filled. Any number of
-// goroutines may use one. Close it when it's no longer needed.
+// A FrontPage holds the stories, events, votes and pins, and the last page that it filled. Any
+// number of goroutines may use one. Close it when it's no longer needed.
 type FrontPage struct {
 	now   func() time.Time
 	mutex sync.Mutex
@@ -88,7 +89,7 @@ func (f *FrontPage) Close() {
 }
 
 // PutStory adds a story. If it's already there, this sets its publisher and topic, and it keeps
-// its votes.
+// its votes and its event.
 func (f *FrontPage) PutStory(story StoryID, publisher, topic string) error {
 	publisherName, publisherErr := toName(publisher)
 	topicName, topicErr := toName(topic)
@@ -101,13 +102,34 @@ func (f *FrontPage) PutStory(story StoryID, publisher, topic string) error {
 	})
 }
 
-// RemoveStory forgets a story, its votes and its pin. It returns false if the story isn't there.
+// RemoveStory forgets a story, its votes and its pin, and takes it out of its event. It returns
+// false if the story isn't there.
 func (f *FrontPage) RemoveStory(story StoryID) (bool, error) {
 	var removed C.bool
 	err := f.call(func(s *state) status {
 		return C.front_page_try_FrontPage_remove_story(&s.heap, &s.handle, C.int64_t(story), &removed)
 	})
 	return bool(removed), err
+}
+
+// PutInEvent says which event a story reports, and takes it out of any other. An event's stories
+// share one score, and only one of them is shown, unless several are pinned. A story that's in no
+// event counts as one by itself. The empty name is an event like any other.
+func (f *FrontPage) PutInEvent(story StoryID, event string) error {
+	name, err := toName(event)
+	if err != nil {
+		return err
+	}
+	return f.do(func(s *state, result *C.front_page_NothingOrProblem) status {
+		return C.front_page_try_FrontPage_put_in_event(&s.heap, &s.handle, C.int64_t(story), name, result)
+	})
+}
+
+// TakeOutOfEvent leaves a story by itself. It returns false if the story wasn't in an event.
+func (f *FrontPage) TakeOutOfEvent(story StoryID) (bool, error) {
+	return f.ask(func(s *state, result *C.front_page_BoolOrProblem) status {
+		return C.front_page_try_FrontPage_take_out_of_event(&s.heap, &s.handle, C.int64_t(story), result)
+	})
 }
 
 // Vote counts a reader's vote, which can't be dated later than now. It returns false, and keeps

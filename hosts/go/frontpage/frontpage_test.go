@@ -56,6 +56,9 @@ func TestCallsSayWhetherTheyChangedAnything(t *testing.T) {
 	wantErr(t, front.Pin(1, 0), nil)
 	yes(front.Unpin(1))
 	no(front.Unpin(1))
+	wantErr(t, front.PutInEvent(1, ""), nil)
+	yes(front.TakeOutOfEvent(1))
+	no(front.TakeOutOfEvent(1))
 	yes(front.RemoveStory(1))
 	no(front.RemoveStory(1))
 }
@@ -78,6 +81,9 @@ func TestBadInputIsRefusedAndLosesNothing(t *testing.T) {
 	wantErr(t, front.PutStory(3, "post", "\xed\xa0\x80"), frontpage.ErrName)
 	wantErr(t, front.LimitPublisher("\xff", 1), frontpage.ErrName)
 	wantErr(t, front.LimitTopic("\xff", 1), frontpage.ErrName)
+	wantErr(t, front.PutInEvent(1, "\xff"), frontpage.ErrName)
+	wantErr(t, front.PutInEvent(3, "storm"), frontpage.ErrUnknownStory)
+	answers(t, false, frontpage.ErrUnknownStory)(front.TakeOutOfEvent(3))
 	wantErr(t, front.LimitPublisher("post", -1), frontpage.ErrNegative)
 	wantErr(t, front.LimitTopic("news", -1), frontpage.ErrNegative)
 	wantErr(t, front.Pin(2, -1), frontpage.ErrNoSuchSlot)

@@ -32,6 +32,9 @@ func TestACallThatRunsOutOfMemoryClosesOnlyItsOwnFrontPage(t *testing.T) {
 			}
 			return err
 		},
+		"PutInEvent": func(f *frontpage.FrontPage, n int) error {
+			return f.PutInEvent(frontpage.StoryID(n), fmt.Sprint(n))
+		},
 		"Pin": func(f *frontpage.FrontPage, n int) error {
 			return f.Pin(frontpage.StoryID(n), n)
 		},

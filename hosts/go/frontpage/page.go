@@ -21,8 +21,18 @@ type Entry struct {
 	Story     StoryID
 	Publisher string
 	Topic     string
-	Score     float64 // How many fresh votes the story's votes are worth, up to math.MaxFloat64.
+	Score     float64 // How many fresh votes its event's votes are worth, up to math.MaxFloat64.
+	OwnScore  float64 // The same for just this story's votes.
 	Pinned    bool
+
+	// MoreCoverage has all of its event's stories that aren't shown, by own score and then greater id.
+	MoreCoverage []Coverage
+}
+
+// Coverage is a story that's listed under another of its event.
+type Coverage struct {
+	Story    StoryID
+	OwnScore float64 // As in an Entry.
 }
 
 // A Move says which slot a story had, and which it has now. Either may be OffPage.
@@ -36,16 +46,19 @@ const OffPage = -1
 
 // LeftOff says why a story isn't on the page.
 type LeftOff struct {
-	Story  StoryID
-	Score  float64 // As in an Entry.
-	Reason Reason
-	Holder StoryID // For WithinMargin, the story that keeps the place, and has to be beaten.
+	Story     StoryID
+	Score     float64 // As in an Entry.
+	Reason    Reason
+	Holder    StoryID // For WithinMargin, the story that keeps the place, and has to be beaten.
+	CoveredBy StoryID // For Covered, the highest story of its event on the page.
 }
 
 // A Reason is why a story was left off. If several are true, the first of them is given.
 type Reason int
 
 const (
+	// Covered means that another story of its event is shown.
+	Covered Reason = C.front_page_Reason_covered_by
 	// Outscored means that stories that score at least as much fill every slot. It's also given in
 	// place of CrowdedByPins if, with no pins and no margin, such stories would take its room anyway,
 	// on the page or under a limit.
@@ -63,6 +76,8 @@ const (
 
 func (r Reason) String() string {
 	switch r {
+	case Covered:
+		return "covered by another story"
 	case Outscored:
 		return "outscored"
 	case PublisherLimit:
@@ -126,13 +141,19 @@ func fromList[From, To any](data *From, size C.size_t, convert func(*From) To) [
 
 func fromEntry(entry *C.front_page_Entry) Entry {
 	return Entry{
-		Slot:      int(entry.slot),
-		Story:     StoryID(entry.story),
-		Publisher: fromText(&entry.publisher),
-		Topic:     fromText(&entry.topic),
-		Score:     float64(entry.score),
-		Pinned:    bool(entry.is_pinned),
+		Slot:         int(entry.slot),
+		Story:        StoryID(entry.story),
+		Publisher:    fromText(&entry.publisher),
+		Topic:        fromText(&entry.topic),
+		Score:        float64(entry.score),
+		OwnScore:     float64(entry.own_score),
+		Pinned:       bool(entry.is_pinned),
+		MoreCoverage: fromList(entry.more_coverage.data, entry.more_coverage.size, fromCoverage),
 	}
+}
+
+func fromCoverage(listed *C.front_page_Coverage) Coverage {
+	return Coverage{Story: StoryID(listed.story), OwnScore: float64(listed.own_score)}
 }
 
 func fromText(text *C.front_page_Text) string {
@@ -152,8 +173,11 @@ func fromSlot(slot C.front_page_IntOrNone) int {
 
 func fromLeftOff(off *C.front_page_LeftOff) LeftOff {
 	result := LeftOff{Story: StoryID(off.story), Score: float64(off.score), Reason: Reason(off.reason.kind)}
-	if result.Reason == WithinMargin {
+	switch result.Reason {
+	case WithinMargin:
 		result.Holder = *(*StoryID)(unsafe.Pointer(&off.reason.anon0))
+	case Covered:
+		result.CoveredBy = *(*StoryID)(unsafe.Pointer(&off.reason.anon0))
 	}
 	return result
 }

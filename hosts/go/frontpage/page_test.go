@@ -53,11 +53,12 @@ func TestAPageArrivesWhole(t *testing.T) {
 	add(t, front, 8, "herald", "arts", 0)
 	wantErr(t, front.Pin(7, 0), nil)
 
+	nothing := []frontpage.Coverage{}
 	wantEqual(t, refresh(t, front), frontpage.Page{
 		Entries: []frontpage.Entry{
-			{Slot: 0, Story: 7, Score: 1, Pinned: true},
-			{Slot: 1, Story: 1, Publisher: "post", Topic: "news", Score: 100},
-			{Slot: 2, Story: 2, Publisher: "Zürich", Topic: "arts", Score: 50},
+			{Slot: 0, Story: 7, Score: 1, OwnScore: 1, Pinned: true, MoreCoverage: nothing},
+			{Slot: 1, Story: 1, Publisher: "post", Topic: "news", Score: 100, OwnScore: 100, MoreCoverage: nothing},
+			{Slot: 2, Story: 2, Publisher: "Zürich", Topic: "arts", Score: 50, OwnScore: 50, MoreCoverage: nothing},
 		},
 		Moves: []frontpage.Move{
 			{Story: 7, From: frontpage.OffPage, To: 0},
