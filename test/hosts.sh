@@ -6,4 +6,7 @@ stet build --lib c front_page.stet -o hosts/go/frontpage/lib
 cd hosts/go
 go vet ./...
 go test -race -count=1 ./...
-go run ./demo | grep "Otters.*ahead, but within the margin"
+day=$(go run ./demo)
+echo "$day" | grep "Otters.*ahead, but within the margin"
+echo "$day" | grep "More coverage: Where to see the comet"
+echo "$day" | grep "Where to see the comet.*covered by another story"

@@ -20,6 +20,7 @@ var stories = map[frontpage.StoryID]story{
 	6: {"Herald", "arts", "Lost sonata found in an attic"},
 	7: {"Wire", "science", "Otters seen using tools"},
 	8: {"Wire", "weather", "Flood warning for the valley"},
+	9: {"Times", "science", "Where to see the comet"},
 }
 
 func main() {
@@ -35,9 +36,12 @@ func main() {
 	}))
 	defer front.Close()
 
-	for id, story := range stories {
-		check(front.PutStory(id, story.publisher, story.topic))
+	publish := func(ids ...frontpage.StoryID) {
+		for _, id := range ids {
+			check(front.PutStory(id, stories[id].publisher, stories[id].topic))
+		}
 	}
+	publish(1, 2, 3, 4, 5, 6, 7, 8)
 
 	var reader frontpage.ReaderID
 	vote := func(id frontpage.StoryID, count int) {
@@ -70,6 +74,14 @@ func main() {
 		must(front.Retract(7, voter))
 	}
 	show("The otters' last 25 votes came from bots, and are retracted.")
+
+	publish(9)
+	vote(9, 45)
+	show("The Times reports the comet too, so it takes two slots and its votes are split.")
+
+	check(front.PutInEvent(2, "comet"))
+	check(front.PutInEvent(9, "comet"))
+	show("The server puts the two in one event, which is shown once with all of its readers.")
 }
 
 func printPage(page frontpage.Page) {
@@ -91,6 +103,10 @@ func printPage(page frontpage.Page) {
 			note += "  pinned"
 		}
 		fmt.Printf("  %d. %s%s\n", entry.Slot+1, describe(entry.Story, entry.Score), note)
+		for _, more := range entry.MoreCoverage {
+			story := stories[more.Story]
+			fmt.Printf("       More coverage: %s (%s, %.1f)\n", story.title, story.publisher, more.OwnScore)
+		}
 	}
 	for _, off := range page.LeftOff {
 		fmt.Printf("  -  %s%s  (%s)\n", describe(off.Story, off.Score), notes[off.Story], off.Reason)
