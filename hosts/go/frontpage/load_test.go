@@ -20,8 +20,8 @@ type site struct {
 	random  *rand.Rand
 }
 
-// busySite returns a site that has had ten votes for each of its stories.
-func busySite(t testing.TB, stories, topics int) *site {
+// quietSite returns a site that has had no votes.
+func quietSite(t testing.TB, stories, topics int) *site {
 	s := &site{stories: stories, now: noon, random: rand.New(rand.NewSource(1))}
 	s.front = open(t, frontpage.Settings{
 		HalfLife: 6 * time.Hour, Slots: slots, PerPublisher: 2, PerTopic: 4,
@@ -31,6 +31,12 @@ func busySite(t testing.TB, stories, topics int) *site {
 	for story := range frontpage.StoryID(stories) {
 		add(t, s.front, story, fmt.Sprint("publisher ", s.random.Intn(500)), fmt.Sprint("topic ", s.random.Intn(topics)), 0)
 	}
+	return s
+}
+
+// busySite returns a site that has had ten votes for each of its stories.
+func busySite(t testing.TB, stories, topics int) *site {
+	s := quietSite(t, stories, topics)
 	for range 10 * stories {
 		s.vote(t)
 	}
@@ -98,6 +104,90 @@ func fastestRefresh(t testing.TB, front *frontpage.FrontPage, lastPage []frontpa
 		times[i] = time.Since(start)
 	}
 	return page, slices.Min(times)
+}
+
+const bigEvents, eventStories, eventVotes = 5, 50, 100_000
+
+// addBigEvents votes for the first stories and then groups them, as a server may after a restart.
+// Many readers vote for several stories of an event.
+func (s *site) addBigEvents(t testing.TB) {
+	for range bigEvents * eventVotes {
+		s.now = s.now.Add(time.Second)
+		_, err := s.front.Vote(s.eventStory(), frontpage.ReaderID(s.random.Intn(eventVotes)), s.now)
+		wantErr(t, err, nil)
+	}
+	for story := range frontpage.StoryID(bigEvents * eventStories) {
+		wantErr(t, s.front.PutInEvent(story, fmt.Sprint("event ", story/eventStories)), nil)
+	}
+}
+
+func (s *site) eventStory() frontpage.StoryID {
+	return frontpage.StoryID(s.random.Intn(bigEvents * eventStories))
+}
+
+// typicalTime returns the median time of many calls, each of which gets a new number.
+func typicalTime(call func(n int)) time.Duration {
+	times := make([]time.Duration, 1000)
+	for n := range times {
+		start := time.Now()
+		call(n)
+		times[n] = time.Since(start)
+	}
+	slices.Sort(times)
+	return times[len(times)/2]
+}
+
+func TestBigEventsAmongAMillionStoriesAreQuick(t *testing.T) {
+	s := quietSite(t, 1_000_000, 20)
+	s.addBigEvents(t)
+	entries := refresh(t, s.front).Entries
+	wantEqual(t, len(entries), slots)
+	for _, entry := range entries[:bigEvents] {
+		wantEqual(t, len(entry.MoreCoverage), eventStories-1)
+	}
+
+	yes := answers(t, true, nil)
+	story := func(n int) frontpage.StoryID { return frontpage.StoryID(n % (bigEvents * eventStories)) }
+	reader := func(n int) frontpage.ReaderID { return frontpage.ReaderID(eventVotes + n/10) }
+	for call, took := range map[string]time.Duration{
+		"a vote":       typicalTime(func(n int) { yes(s.front.Vote(story(n), reader(n), s.now)) }),
+		"a retraction": typicalTime(func(n int) { yes(s.front.Retract(story(n), reader(n))) }),
+		"a refresh":    typicalTime(func(int) { refresh(t, s.front) }),
+	} {
+		t.Logf("%s took %v", call, took)
+		if took > time.Millisecond {
+			t.Errorf("%s should take under a millisecond", call)
+		}
+	}
+}
+
+func BenchmarkBigEvents(b *testing.B) {
+	s := busySite(b, 1_000_000, 20)
+	s.addBigEvents(b)
+	b.Run("vote and retract", func(b *testing.B) {
+		yes := answers(b, true, nil)
+		for range b.N {
+			story := s.eventStory()
+			yes(s.front.Vote(story, -1, s.now))
+			yes(s.front.Retract(story, -1))
+		}
+	})
+	b.Run("refresh", func(b *testing.B) {
+		for range b.N {
+			refresh(b, s.front)
+		}
+	})
+	s.pinNotices(b, 3)
+	b.Run("refresh with pins", func(b *testing.B) {
+		for range b.N {
+			refresh(b, s.front)
+		}
+	})
+	b.Run("move a story", func(b *testing.B) {
+		for n := range b.N {
+			wantErr(b, s.front.PutInEvent(0, fmt.Sprint("event ", (n+1)%2)), nil)
+		}
+	})
 }
 
 func BenchmarkMillionStories(b *testing.B) {
