@@ -126,6 +126,7 @@ export fn FrontPage.new(settings: Settings) -> FrontPage fails Problem {
 
 spec fn FrontPage.is_blank(self) -> Bool {
   @ranking.stories.is_empty()
+    and @ranking.events.is_empty()
     and @pins.slots.is_empty()
     and @previous.is_empty()
     and @limits.publishers.exceptions.is_empty()
@@ -179,7 +180,7 @@ export fn FrontPage.remove_story(edit self, story: StoryId) -> Bool {
   claim never panics
   claim result == (old @ranking).stories.has(story)
   claim not @ranking.stories.has(story) and not @pins.slots.has(story)
-  claim @ranking.keeps_other_stories(old @ranking, story)
+  claim @ranking.only_rescores_event_of(old @ranking, story)
   claim keeps_other_pins(@pins, old @pins, story)
 
   _ = @pins.unpin(story)
@@ -346,11 +347,16 @@ export fn FrontPage.refresh(edit self, now: Moment) -> Page {
     }
   }
 
-  claim every entry in result.entries { entry.score.is_finite() and entry.own_score.is_finite() }
+  // A story that isn't pinned is never shown with another story of its event.
   claim every entry in result.entries {
-    every listed in entry.more_coverage { listed.own_score.is_finite() }
+    every other in result.entries {
+      entry.is_pinned
+        or other.story == entry.story
+        or not @ranking.are_together(entry.story, other.story)
+    }
   }
 
+  claim has_finite_scores(result.entries)
   claim every off in result.left_off { off.score.is_finite() }
   claim every entry in result.entries { entry.slot < @limits.slots }
   claim identical(@ranking, old @ranking)
@@ -397,12 +403,21 @@ spec fn has_coverage(entries: [Entry], ranking: Ranking, fresh: Weight) -> Bool 
   }
 }
 
+spec fn has_finite_scores(entries: [Entry]) -> Bool {
+  every entry in entries {
+    entry.score.is_finite()
+      and entry.own_score.is_finite()
+      and every listed in entry.more_coverage { listed.own_score.is_finite() }
+  }
+}
+
 fn entries_for(page: [Contender], ranking: Ranking, fresh: Weight) -> List<Entry> {
   proved require every story in page {
     ranking.stories.has(story.id) and story.score.is_in_range() and story.own_score.is_in_range()
   }
 
   claim shows(result, page, fresh) and has_coverage(result, ranking, fresh)
+  claim has_finite_scores(result)
 
   shown = Set.of(page.map(story => story.id))
   var entries = List<Entry>()

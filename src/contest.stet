@@ -54,6 +54,8 @@ pub spec fn Contest.is_current(self, contender: Contender) -> Bool {
     and contender.event == story.event
     and contender.score == story.score
     and contender.own_score == story.own_score
+    and contender.score.is_in_range()
+    and contender.own_score.is_in_range()
     and (contender.bar.exponent, contender.bar.mantissa) == bar_for(story.score, @margin)
     and contender.pin == @pins.slots.get(contender.id)
     and contender.previous_slot == @previous.get(contender.id)

@@ -1,12 +1,14 @@
 // Every story, kept in order of score. A vote moves only the stories of its own event, and time
 // moves none.
 
+part proofs/ranking
+
 import sorted
 
-import ./event { Event }
+import ./event { Event, is_as_late }
 import ./fading { Score, Weight, no_votes }
 import ./limits { Natural }
-import ./tally { ReaderId, Tally }
+import ./tally { ReaderId, Tally, same_votes_same_score }
 
 pub type StoryId = Int
 
@@ -26,35 +28,57 @@ pub fn Story.scores(self) -> (Score, Score) { (@score, @own_score) }
 // If both scores tie, the greater id wins, since that's usually the newer story.
 pub type Rank = ((Score, Score), StoryId)
 
+type Events = Map<Text, Event>
 type Order = sorted.SortedMap<Rank, ()>
 
 pub type Ranking {
   pub readonly stories: Stories,
-  pub readonly events: Map<Text, Event>,
+  pub readonly events: Events,
   pub readonly order: Order,
 }
   // No score is out of date, and the order has each story once, under its scores.
-  claim every _, story in @stories {
-    story.own_score == story.tally.score() and story.own_score.is_in_range()
+  claim every _, story in @stories { is_scored(story, @events) }
+  claim is_in_order(@stories, @order)
+  // An event has just the stories that were put in it, and counts each reader's latest vote.
+  claim are_grouped(@stories, @events)
+
+spec fn is_scored(story: Story, events: Events) -> Bool {
+  story.score.is_in_range()
+    and story.own_score.is_in_range()
+    and story.own_score == story.tally.score()
+    and if story.event is some(name) {
+      events.get(name) is some(event) and story.score == event.tally.score()
+    } else {
+      story.score == story.own_score
+    }
+}
+
+spec fn are_grouped(stories: Stories, events: Events) -> Bool {
+  every name, event in events {
+    has_members(event, name, stories) and event.is_counted(stories)
   }
-  claim every _, story in @stories {
-    story.score.is_in_range()
-      and if story.event is some(name) {
-        @events.get(name) is some(event) and story.score == event.tally.score()
-      } else {
-        story.score == story.own_score
-      }
-  }
-  claim @order.is_valid()
-  claim every id, story in @stories { @order.has((story.scores(), id)) }
-  claim every entry in @order.entries() { @stories.get(entry.key.1)?.scores() == entry.key.0 }
+}
+
+spec fn has_members(event: Event, name: Str, stories: Stories) -> Bool {
+  every id: StoryId { event.stories.has(id) == (stories.get(id)?.event == name) }
+}
+
+spec fn is_in_order(stories: Stories, order: Order) -> Bool {
+  order.is_valid()
+    and every id, story in stories { order.has((story.scores(), id)) }
+    and every entry in order.entries() { stories.get(entry.key.1)?.scores() == entry.key.0 }
+}
 
 pub fn Ranking.new() -> Ranking {
   Ranking { stories: Map(), events: Map(), order: sorted.SortedMap.new() }
 }
 
 pub spec fn Ranking.vote_of(self, id: StoryId, reader: ReaderId) -> Weight? {
-  story = @stories.get(id) else return none
+  vote_in(@stories, id, reader)
+}
+
+pub spec fn vote_in(stories: Stories, id: StoryId, reader: ReaderId) -> Weight? {
+  story = stories.get(id) else return none
   story.tally.votes.get(reader)
 }
 
@@ -105,18 +129,42 @@ pub spec fn Ranking.keeps_other_events(self, before: Ranking, id: StoryId) -> Bo
 
 // Nothing about any story but this one differs between the two rankings, including its votes.
 pub spec fn Ranking.keeps_other_stories(self, before: Ranking, id: StoryId) -> Bool {
+  keeps_others(@stories, before.stories, id)
+}
+
+spec fn keeps_others(stories: Stories, before: Stories, id: StoryId) -> Bool {
   every other: StoryId {
-    other == id or identical(@stories.get(other), before.stories.get(other))
+    other == id or identical(stories.get(other), before.get(other))
   }
+}
+
+// The same, except that the stories which were in its event may have a new score.
+pub spec fn Ranking.only_rescores_event_of(self, before: Ranking, id: StoryId) -> Bool {
+  every other: StoryId {
+    other == id
+      or is_same_but_for_scores(@stories.get(other), before.stories.get(other))
+        and (before.are_together(id, other)
+          or identical(@stories.get(other), before.stories.get(other)))
+  }
+}
+
+spec fn is_same_but_for_scores(after: Story?, before: Story?) -> Bool {
+  story = after else return before is none
+  before is some(earlier)
+    and story.publisher == earlier.publisher
+    and story.topic == earlier.topic
+    and story.event == earlier.event
+    and identical(story.tally, earlier.tally)
 }
 
 // Adds a story with no votes, or refiles one that's already there and keeps its votes and event.
 pub fn Ranking.put(edit self, id: StoryId, publisher: Str, topic: Str) {
-  claim @keeps_votes(old self)
+  claim @keeps_votes(old self) and @keeps_events(old self)
 
   if edit @stories.get(id) is some(story) {
     story.publisher = publisher
     story.topic = topic
+    proof groups_are_kept(@stories, old @stories, @events)
     return
   }
 
@@ -124,60 +172,122 @@ pub fn Ranking.put(edit self, id: StoryId, publisher: Str, topic: Str) {
   score = tally.score()
   @stories[id] = Story { publisher, topic, tally, own_score: score, score }
   _ = @order.put(((score, score), id), ())
+  proof groups_are_kept(@stories, old @stories, @events)
 }
 
 // Forgets a story and its votes. Returns false if it isn't there.
 pub fn Ranking.remove(edit self, id: StoryId) -> Bool {
+  claim never panics
+  claim result == (old @stories).has(id) and not @stories.has(id)
+  claim @only_rescores_event_of(old self, id)
+
   if not @stories.has(id) { return false }
 
   _ = @take_out_of_event(id)
-  _ = @order.remove((@stories[id].scores(), id))
-  @stories.swap_remove(id)
+  spec alone = @stories
+  unlist(id, edit @stories, edit @order)
+  proof groups_are_kept(@stories, alone, @events)
   true
+}
+
+fn unlist(id: StoryId, edit stories: Stories, edit order: Order) {
+  require stories.has(id)
+  proved require is_in_order(stories, order)
+
+  claim is_in_order(stories, order)
+  claim not stories.has(id) and keeps_others(stories, old stories, id)
+
+  _ = order.remove((stories[id].scores(), id))
+  stories.swap_remove(id)
 }
 
 // Puts a story in an event, and takes it out of any other.
 pub fn Ranking.put_in_event(edit self, id: StoryId, name: Str) {
   require @stories.has(id)
 
+  claim never panics
+  claim @event_of(id) == name and @keeps_other_events(old self, id)
+  claim @keeps_votes(old self) and @keeps_filing(old self)
+
   if @stories[id].event == name { return }
 
   _ = @take_out_of_event(id)
-  @stories[id].event = name
-  edit event = @events.get_or_insert(name, Event.new())
-  event.add(id, @stories[id].tally.votes)
-  rescore_event(event, edit @stories, edit @order)
+  join(id, name, edit @stories, edit @events)
+  rescore_event(name, @events, edit @stories, edit @order)
 }
 
 // Leaves a story by itself. Returns false if it wasn't in an event.
 pub fn Ranking.take_out_of_event(edit self, id: StoryId) -> Bool {
   require @stories.has(id)
 
-  name = @stories[id].event.take() else return false
-  rescore(id, none, edit @stories, edit @order)
+  claim never panics
+  claim result == ((old self).event_of(id) is not none)
+  claim @stories.has(id) and @event_of(id) is none and @keeps_other_events(old self, id)
+  claim @keeps_votes(old self) and @keeps_filing(old self)
+  claim @only_rescores_event_of(old self, id)
 
-  edit event = @events[name]
-  event.remove(id, @stories)
-  rescore_event(event, edit @stories, edit @order)
-  if event.stories.is_empty() { @events.swap_remove(name) }
+  name = copy @stories[id].event else return false
+  leave(id, name, edit @stories, edit @events)
+  spec left = @stories
+  rescore(id, none, edit @stories, edit @order)
+  proof groups_are_kept(@stories, left, @events)
+  if @events.has(name) { rescore_event(name, @events, edit @stories, edit @order) }
   true
+}
+
+fn join(id: StoryId, name: Str, edit stories: Stories, edit events: Events) {
+  proved require are_grouped(stories, events)
+    and stories.get(id) is some(story)
+    and story.event is none
+  proved require events.has(name) or every _, story in stories { story.event != name }
+
+  claim never panics
+  claim are_grouped(stories, events) and events.has(name)
+  claim sets_event(stories, old stories, id, name)
+  claim every other: Str {
+    other == name or identical(events.get(other), (old events).get(other))
+  }
+
+  edit event = events.get_or_insert(name, Event.new())
+  event.add(id, stories)
+  stories[id].event = name
+  proof regrouping_is_local(stories, old stories, events, old events, id, name)
+}
+
+fn leave(id: StoryId, name: Str, edit stories: Stories, edit events: Events) {
+  proved require are_grouped(stories, events)
+    and stories.get(id)?.event == name
+    and events.has(name)
+
+  claim never panics
+  claim are_grouped(stories, events)
+  claim events.has(name) or every _, story in stories { story.event != name }
+  claim sets_event(stories, old stories, id, none)
+  claim every other: Str {
+    other == name or identical(events.get(other), (old events).get(other))
+  }
+
+  edit event = events[name]
+  event.remove(id, stories)
+  if event.stories.is_empty() { events.swap_remove(name) }
+  stories[id].event = none
+  proof regrouping_is_local(stories, old stories, events, old events, id, name)
 }
 
 // Counts a reader's vote. Returns false if they already have one for this story.
 pub fn Ranking.vote(edit self, id: StoryId, reader: ReaderId, weight: Weight) -> Bool {
   require @stories.has(id)
 
-  edit story = @stories[id]
-  if not story.tally.add(reader, weight) { return false }
+  claim never panics
+  claim result == ((old self).vote_of(id, reader) is none)
+  claim @vote_of(id, reader) == ((old self).vote_of(id, reader) else weight)
+  claim @keeps_other_votes(old self, id, reader)
+  claim @keeps_filing(old self) and @keeps_events(old self)
 
-  if story.event is some(name) {
-    edit event = @events[name]
-    event.count(reader, weight)
-    rescore_event(event, edit @stories, edit @order)
-  } else {
-    rescore(id, none, edit @stories, edit @order)
-  }
+  if not @stories[id].tally.add(reader, weight) { return false }
 
+  proof one_vote_is_uncounted(@stories, old @stories, @events, id, reader)
+  recount(id, reader, edit @stories, edit @events, edit @order)
   true
 }
 
@@ -185,30 +295,158 @@ pub fn Ranking.vote(edit self, id: StoryId, reader: ReaderId, weight: Weight) ->
 pub fn Ranking.retract(edit self, id: StoryId, reader: ReaderId) -> Bool {
   require @stories.has(id)
 
+  claim never panics
+  claim result == ((old self).vote_of(id, reader) is not none) and @vote_of(id, reader) is none
+  claim @keeps_other_votes(old self, id, reader)
+  claim @keeps_filing(old self) and @keeps_events(old self)
+
   if not @stories[id].tally.retract(reader) { return false }
 
-  if @stories[id].event is some(name) {
-    edit event = @events[name]
-    event.recount(reader, @stories)
-    rescore_event(event, edit @stories, edit @order)
-  } else {
-    rescore(id, none, edit @stories, edit @order)
-  }
-
+  proof one_vote_is_uncounted(@stories, old @stories, @events, id, reader)
+  recount(id, reader, edit @stories, edit @events, edit @order)
   true
 }
 
-fn rescore_event(event: Event, edit stories: Stories, edit order: Order) {
-  score = event.tally.score()
-  for id in event.stories { rescore(id, score, edit stories, edit order) }
+// Brings the scores up to date, after a reader's vote for this story has come or gone.
+fn recount(
+  id: StoryId,
+  reader: ReaderId,
+  edit stories: Stories,
+  edit events: Events,
+  edit order: Order,
+) {
+  proved require is_in_order(stories, order) and are_grouped_but_for(id, reader, stories, events)
+  proved require every other, story in stories { other == id or is_scored(story, events) }
+  proved require stories.get(id) is some(story)
+    and if story.event is some(name) { events.has(name) }
+
+  claim never panics
+  claim is_in_order(stories, order) and are_grouped(stories, events)
+  claim every _, story in stories { is_scored(story, events) }
+  claim only_scores_differ(stories, old stories)
+
+  if stories[id].event is some(name) {
+    events[name].recount(reader, stories)
+    prove are_grouped(stories, events)
+    rescore_event(name, events, edit stories, edit order)
+  } else {
+    prove are_grouped(stories, events)
+    rescore(id, none, edit stories, edit order)
+    proof groups_are_kept(stories, old stories, events)
+  }
+}
+
+fn rescore_event(name: Str, events: Events, edit stories: Stories, edit order: Order) {
+  spec before = old stories
+
+  proved require is_in_order(stories, order) and are_grouped(stories, events) and events.has(name)
+  proved require every _, story in stories { story.event == name or is_scored(story, events) }
+
+  claim never panics
+  claim is_in_order(stories, order) and are_grouped(stories, events)
+  claim every _, story in stories { is_scored(story, events) }
+  claim only_scores_differ(stories, before)
+  claim every id: StoryId {
+    before.get(id)?.event == name or identical(stories.get(id), before.get(id))
+  }
+
+  score = events[name].tally.score()
+  members = events[name].stories
+  for id in members {
+    invariant is_in_order(stories, order) and only_scores_differ(stories, before)
+    invariant every other: StoryId {
+      members.has(other) or identical(stories.get(other), before.get(other))
+    }
+
+    invariant every other, story in stories { _rest.has(other) or is_scored(story, events) }
+
+    rescore(id, score, edit stories, edit order)
+  }
+
+  proof groups_are_kept(stories, before, events)
 }
 
 fn rescore(id: StoryId, event_score: Score?, edit stories: Stories, edit order: Order) {
+  require stories.has(id)
+  proved require is_in_order(stories, order)
+
+  claim never panics
+  claim is_in_order(stories, order)
+  claim only_scores_differ(stories, old stories) and keeps_others(stories, old stories, id)
+  claim stories.get(id) is some(story)
+    and story.own_score == story.tally.score()
+    and story.own_score.is_in_range()
+    and story.score == (event_score else story.own_score)
+
   edit story = stories[id]
   _ = order.remove((story.scores(), id))
   story.own_score = story.tally.score()
   story.score = event_score else story.own_score
   _ = order.put((story.scores(), id), ())
+}
+
+// The tally whose sum is this story's score.
+pub spec fn Ranking.tally_for(self, id: StoryId) -> Tally {
+  require @stories.has(id)
+
+  if @stories[id].event is some(name) and @events.get(name) is some(event) {
+    event.tally
+  } else {
+    @stories[id].tally
+  }
+}
+
+// A tally has one vote for each reader, so I count once toward a story's score. The vote that
+// counts is one that I cast for a story of its event, and none of my others for those is later.
+pub proof fn my_latest_vote_counts_once(ranking: Ranking, id: StoryId, reader: ReaderId) {
+  require ranking.stories.has(id)
+
+  spec counted = ranking.tally_for(id).votes.get(reader)
+
+  claim ranking.stories[id].score == ranking.tally_for(id).score()
+  claim counted is none or any other: StoryId {
+    ranking.are_together(id, other) and ranking.vote_of(other, reader) == counted
+  }
+
+  claim every other: StoryId {
+    if ranking.are_together(id, other) { is_as_late(counted, ranking.vote_of(other, reader)) }
+  }
+
+  if ranking.stories[id].event is some(name) {
+    prove ranking.events[name].counts_latest(reader, ranking.stories)
+    prove every other: StoryId {
+      ranking.events[name].stories.has(other) == ranking.are_together(id, other)
+    }
+  } else {
+    prove ranking.are_together(id, id) and ranking.vote_of(id, reader) == counted
+  }
+}
+
+// Scores depend only on the standing votes and on which stories are together now, and not on what
+// the events are called or how they came about. So undoing a wrong grouping leaves no trace.
+pub proof fn grouping_leaves_no_trace(a: Ranking, b: Ranking, id: StoryId) {
+  require a.stories.has(id), b.stories.has(id), a.keeps_votes(b)
+  require every other: StoryId { a.are_together(id, other) == b.are_together(id, other) }
+
+  claim a.stories[id].scores() == b.stories[id].scores()
+
+  prove every reader: ReaderId {
+    a.tally_for(id).votes.get(reader) == b.tally_for(id).votes.get(reader)
+  } by {
+    my_latest_vote_counts_once(a, id, reader)
+    my_latest_vote_counts_once(b, id, reader)
+    prove is_as_late(a.tally_for(id).votes.get(reader), b.tally_for(id).votes.get(reader))
+    prove is_as_late(b.tally_for(id).votes.get(reader), a.tally_for(id).votes.get(reader))
+  }
+
+  prove every reader: ReaderId {
+    a.stories[id].tally.votes.get(reader) == b.stories[id].tally.votes.get(reader)
+  } by {
+    prove a.vote_of(id, reader) == b.vote_of(id, reader)
+  }
+
+  same_votes_same_score(a.tally_for(id), b.tally_for(id))
+  same_votes_same_score(a.stories[id].tally, b.stories[id].tally)
 }
 
 // Returns the stories' ranks, from the highest score to the lowest.
@@ -241,24 +479,44 @@ pub spec fn Ranking.is_listed_by(self, ranks: [sorted.Entry<Rank, ()>]) -> Bool 
 pub fn Ranking.stories_of_top_events(self, top: Natural) -> Set<StoryId> {
   claim every id: StoryId { result.has(id) == @is_in_top_events(id, top) }
 
+  spec ranks = @best_first().remaining()
+  spec var seen = 0
   var ids = Set<StoryId>(), counted = 0
   for entry in @best_first() {
+    invariant 0 <= seen <= ranks.size and identical(_rest.remaining(), ranks[seen..])
+    invariant counted <= top and counted == @leaders_among(ranks[..seen]).size
+    invariant every id: StoryId {
+      ids.has(id) == @leaders_among(ranks[..seen]).any(leader => @are_together(leader.key.1, id))
+    }
+
+    invariant every at in 0..seen { ids.has(ranks[at].key.1) }
+
     if counted >= top { break }
 
+    prove entry.key == ranks[seen].key
     id = entry.key.1
+    prove ids.has(id) != @is_best_of_its_event(entry.key)
     if ids.add(id) {
       if @stories[id].event is some(name) { ids.add_all(@events[name].stories) }
       counted += 1
     }
+
+    spec seen += 1
   }
+
+  prove @leaders_among(ranks) == @leaders_among(ranks[..seen]) + @leaders_among(ranks[seen..])
 
   ids
 }
 
 // Each event is counted once, at its best story.
 pub spec fn Ranking.is_in_top_events(self, id: StoryId, top: Natural) -> Bool {
-  leaders = @best_first().remaining().filter(rank => @is_best_of_its_event(rank.key))
+  leaders = @leaders_among(@best_first().remaining())
   leaders[..min(top, leaders.size)].any(leader => @are_together(leader.key.1, id))
+}
+
+spec fn Ranking.leaders_among(self, ranks: [sorted.Entry<Rank, ()>]) -> [sorted.Entry<Rank, ()>] {
+  ranks.filter(rank => @is_best_of_its_event(rank.key))
 }
 
 spec fn Ranking.is_best_of_its_event(self, rank: Rank) -> Bool {

@@ -153,15 +153,18 @@ proof fn the_same_stories_leave_room(
     prove not another.any(other => other.id == story.id)
     prove every group: Group {
       another.count(other => story.shares(group, other) and other.turn() >= story.turn())
-        < one.count(other => story.shares(group, other))
+          < one.count(other => story.shares(group, other))
+        or group is :event and story.event is none
     } by {
       spec in_its_way =
         another.filter(other => story.shares(group, other) and other.turn() >= story.turn())
-      pigeonhole(
-        in_its_way + [story],
-        other => other,
-        one.filter(other => story.shares(group, other)),
-      )
+      if story.shares(group, story) {
+        pigeonhole(
+          in_its_way + [story],
+          other => other,
+          one.filter(other => story.shares(group, other)),
+        )
+      }
     }
   }
 }
@@ -245,4 +248,5 @@ proof fn settling_is_fair(contest: Contest, story: Contender, page: [Contender])
   holders_come_first(contest, story, page, :page)
   holders_come_first(contest, story, page, :publisher)
   holders_come_first(contest, story, page, :topic)
+  holders_come_first(contest, story, page, :event)
 }

@@ -171,6 +171,7 @@ proof fn the_holder_is_right(
   contest: Contest,
 ) {
   require is_left_off(story, page, contest)
+  require not page.any(other => covers(other, story))
   require any group: Group { holds(holder, group, story, page, contest) }
   require every group: Group { is_passed_with(holder, group, story, page, contest.limits) }
 
@@ -178,7 +179,7 @@ proof fn the_holder_is_right(
   claim has_its_place(holder, story, ahead_of(holder, page), contest.limits)
   claim is_enough_to_beat(holder, story, page, contest)
 
-  // The story needs room in all three of its groups.
+  // The story needs room in all of its groups, and no story of its event is shown.
   passing_leaves_room(holder, :page, story, page, contest)
   passing_leaves_room(holder, :publisher, story, page, contest)
   passing_leaves_room(holder, :topic, story, page, contest)
