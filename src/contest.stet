@@ -258,6 +258,7 @@ pub fn Contest.passed_over(self, page: Map<StoryId, Slot>, top: Natural) -> List
 
   owed = ids.keys().filter(id => not page.has(id))
   prove every id: StoryId { owed.has(id) == (ids.has(id) and not page.has(id)) }
+  prove every id in owed { @ranking.stories.has(id) }  // Without this, the proof is far slower.
   var stories = @contenders(owed)
   prove every id: StoryId { stories.any(story => story.id == id) == owed.has(id) }
   stories.sort_with((a, b) => (a.score, a.own_score, a.id) > (b.score, b.own_score, b.id))

@@ -52,10 +52,8 @@ pub fn Event.add(edit self, id: StoryId, all: Stories) {
   claim @is_counted(all)
 
   @stories.add(id)
-  spec members = @stories
   votes = all[id].tally.votes
   for reader, vote in votes {
-    invariant identical(@stories, members)
     invariant every voter: ReaderId {
       @tally.votes.get(voter) == later_of(
         before.get(voter),

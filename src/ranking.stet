@@ -172,7 +172,6 @@ pub fn Ranking.put(edit self, id: StoryId, publisher: Str, topic: Str) {
   score = tally.score()
   @stories[id] = Story { publisher, topic, tally, own_score: score, score }
   _ = @order.put(((score, score), id), ())
-  proof groups_are_kept(@stories, old @stories, @events)
 }
 
 // Forgets a story and its votes. Returns false if it isn't there.
@@ -417,8 +416,6 @@ pub proof fn my_latest_vote_counts_once(ranking: Ranking, id: StoryId, reader: R
     prove every other: StoryId {
       ranking.events[name].stories.has(other) == ranking.are_together(id, other)
     }
-  } else {
-    prove ranking.are_together(id, id) and ranking.vote_of(id, reader) == counted
   }
 }
 
@@ -477,6 +474,7 @@ pub spec fn Ranking.is_listed_by(self, ranks: [sorted.Entry<Rank, ()>]) -> Bool 
 
 // Returns all of the stories of this many events, from the best down.
 pub fn Ranking.stories_of_top_events(self, top: Natural) -> Set<StoryId> {
+  claim every id in result { @stories.has(id) }
   claim every id: StoryId { result.has(id) == @is_in_top_events(id, top) }
 
   spec ranks = @best_first().remaining()

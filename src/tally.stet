@@ -83,7 +83,6 @@ pub fn Tally.score(self) -> Score {
 
   prove every total in @totals { total.units == units_of(@votes.values(), total.era) }
   proof totals_add_up(@totals, @votes.values(), Int.max_value())
-  proof sum_bounds(@votes.values(), vote => vote.units, 0, 1 << 31)
   add_up(@totals)
 }
 

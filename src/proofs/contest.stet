@@ -216,7 +216,6 @@ proof fn standing_is_fair(contest: Contest, other: Contender, story: Contender) 
 
   bar_is_exact(other.score, story.score, contest.margin)
   bar_is_exact(story.score, other.score, contest.margin)
-  bar_is_exact(story.score, story.score, contest.margin)
   order_is_exact(story.score, other.score)
 }
 
@@ -233,10 +232,6 @@ proof fn holders_come_first(contest: Contest, story: Contender, page: [Contender
   } by {
     standing_is_fair(contest, other, story)
   }
-
-  prove ahead.count(other => story.shares(group, other)) == page.count(
-    other => story.shares(group, other) and may_come_first(other, story, contest.margin)
-  )
 }
 
 proof fn settling_is_fair(contest: Contest, story: Contender, page: [Contender]) {

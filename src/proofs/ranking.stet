@@ -44,10 +44,6 @@ proof fn counts_are_kept(event: Event, stories: Stories, before: Stories) {
   require every id in event.stories { identical(stories.get(id)?.tally, before.get(id)?.tally) }
 
   claim event.is_counted(stories)
-
-  prove every reader: ReaderId { event.counts_latest(reader, stories) } by {
-    a_count_is_kept(event, reader, stories, before)
-  }
 }
 
 proof fn groups_are_kept(stories: Stories, before: Stories, events: Events) {

@@ -29,7 +29,6 @@ proof fn carry_is_exact(done: [EraTotal], sum: EraTotal, next: EraTotal, carried
   prove carried * step <= sum.units < (carried + 1) * step
   scaled_shifts(carried, next.era, sum.era)
   scaled_shifts(carried + 1, next.era, sum.era)
-  scaled_compares(sum.units + 1, (carried + 1) * step, sum.era)
 }
 
 // However large they are, the totals before an era come to at most 2^63 of its units.
