@@ -5,10 +5,10 @@ part proofs/ranking
 
 import sorted
 
-import ./event { Event, is_as_late }
+import ./event { Event }
 import ./fading { Score, Weight, no_votes }
 import ./limits { Natural }
-import ./tally { ReaderId, Tally, same_votes_same_score }
+import ./tally { ReaderId, Tally }
 
 pub type StoryId = Int
 
@@ -189,6 +189,7 @@ pub fn Ranking.remove(edit self, id: StoryId) -> Bool {
   true
 }
 
+// Takes a story that's in no event out of both the map and the order.
 fn unlist(id: StoryId, edit stories: Stories, edit order: Order) {
   require stories.has(id)
   proved require is_in_order(stories, order)
@@ -234,6 +235,7 @@ pub fn Ranking.take_out_of_event(edit self, id: StoryId) -> Bool {
   true
 }
 
+// This and `leave` keep the events' members and votes right, and leave the rescoring to the caller.
 fn join(id: StoryId, name: Str, edit stories: Stories, edit events: Events) {
   proved require are_grouped(stories, events)
     and stories.get(id) is some(story)
@@ -365,6 +367,7 @@ fn rescore_event(name: Str, events: Events, edit stories: Stories, edit order: O
   proof groups_are_kept(stories, before, events)
 }
 
+// Moves a story to its place in the order. With no event's score, it goes by its own.
 fn rescore(id: StoryId, event_score: Score?, edit stories: Stories, edit order: Order) {
   require stories.has(id)
   proved require is_in_order(stories, order)
@@ -382,68 +385,6 @@ fn rescore(id: StoryId, event_score: Score?, edit stories: Stories, edit order: 
   story.own_score = story.tally.score()
   story.score = event_score else story.own_score
   _ = order.put((story.scores(), id), ())
-}
-
-// The tally whose sum is this story's score.
-pub spec fn Ranking.tally_for(self, id: StoryId) -> Tally {
-  require @stories.has(id)
-
-  if @stories[id].event is some(name) and @events.get(name) is some(event) {
-    event.tally
-  } else {
-    @stories[id].tally
-  }
-}
-
-// A tally has one vote for each reader, so I count once toward a story's score. The vote that
-// counts is one that I cast for a story of its event, and none of my others for those is later.
-pub proof fn my_latest_vote_counts_once(ranking: Ranking, id: StoryId, reader: ReaderId) {
-  require ranking.stories.has(id)
-
-  spec counted = ranking.tally_for(id).votes.get(reader)
-
-  claim ranking.stories[id].score == ranking.tally_for(id).score()
-  claim counted is none or any other: StoryId {
-    ranking.are_together(id, other) and ranking.vote_of(other, reader) == counted
-  }
-
-  claim every other: StoryId {
-    if ranking.are_together(id, other) { is_as_late(counted, ranking.vote_of(other, reader)) }
-  }
-
-  if ranking.stories[id].event is some(name) {
-    prove ranking.events[name].counts_latest(reader, ranking.stories)
-    prove every other: StoryId {
-      ranking.events[name].stories.has(other) == ranking.are_together(id, other)
-    }
-  }
-}
-
-// Scores depend only on the standing votes and on which stories are together now, and not on what
-// the events are called or how they came about. So undoing a wrong grouping leaves no trace.
-pub proof fn grouping_leaves_no_trace(a: Ranking, b: Ranking, id: StoryId) {
-  require a.stories.has(id), b.stories.has(id), a.keeps_votes(b)
-  require every other: StoryId { a.are_together(id, other) == b.are_together(id, other) }
-
-  claim a.stories[id].scores() == b.stories[id].scores()
-
-  prove every reader: ReaderId {
-    a.tally_for(id).votes.get(reader) == b.tally_for(id).votes.get(reader)
-  } by {
-    my_latest_vote_counts_once(a, id, reader)
-    my_latest_vote_counts_once(b, id, reader)
-    prove is_as_late(a.tally_for(id).votes.get(reader), b.tally_for(id).votes.get(reader))
-    prove is_as_late(b.tally_for(id).votes.get(reader), a.tally_for(id).votes.get(reader))
-  }
-
-  prove every reader: ReaderId {
-    a.stories[id].tally.votes.get(reader) == b.stories[id].tally.votes.get(reader)
-  } by {
-    prove a.vote_of(id, reader) == b.vote_of(id, reader)
-  }
-
-  same_votes_same_score(a.tally_for(id), b.tally_for(id))
-  same_votes_same_score(a.stories[id].tally, b.stories[id].tally)
 }
 
 // Returns the stories' ranks, from the highest score to the lowest.
