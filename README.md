@@ -1,5 +1,5 @@
 # Fading front page
-A library for a news aggregator's Go server. The server sends it stories, votes, retractions and editors' pins. It ranks the stories by votes that fade, fills a page under limits per publisher and topic, and says what moved and why a high scorer was left off. A story keeps its place until a rival is ahead by more than a margin.
+A library for a news aggregator's Go server. The server sends it stories, votes, retractions and editors' pins. It ranks the stories by votes that fade, fills a page under limits per publisher and topic, and says what moved and why a high scorer was left off. A story keeps its place until a rival is ahead by more than a margin. Stories that report the same event are shown once, with all of their readers behind them.
 
 It's written in Stet and called through cgo. SPEC.md has the brief, and NOTES.md has the rules.
 
@@ -55,50 +55,67 @@ func check(err error) {
 	}
 }
 ```
-`go doc -all ./frontpage` has the other calls: `Retract`, `Pin`, `Unpin`, `RemoveStory`, `LimitPublisher`, `LimitTopic` and `Restore`. Any number of goroutines may call at once, and they take turns.
+`go doc -all ./frontpage` has the other calls: `Retract`, `Pin`, `Unpin`, `RemoveStory`, `LimitPublisher`, `LimitTopic`, `PutInEvent`, `TakeOutOfEvent` and `Restore`. Any number of goroutines may call at once, and they take turns.
+
+When several stories report the same thing, call `PutInEvent(story, "comet")` for each. They then share one `Score`, which counts each reader once, and only one of them is shown, unless editors pin several. Its entry has its `OwnScore`, and lists the others in `MoreCoverage`. Those that get a reason are `Covered`, and name it in `CoveredBy`.
 
 The server keeps the accounts, and the library doesn't remember a retraction. So the server has two jobs:
 - **Send each reader's actions in order.** A retraction that arrives before its vote does nothing, and a late copy of a retracted vote counts again.
 - **Send the first vote's time when a reader votes again.** Otherwise readers can keep their votes young, by retracting them and voting again.
 
-Everything is kept in memory until `RemoveStory`. After a restart, send the stories, the standing votes with their times, the pins and any special limits again. Then pass the last page to `Restore`, so that it isn't reshuffled.
+Everything is kept in memory until `RemoveStory`. After a restart, send the stories, their events, the standing votes with their times, the pins and any special limits again. The events may come before the votes or after them, and after is quicker. Then pass the last page to `Restore`, so that it isn't reshuffled.
 
 ## Speed
-A vote halves in worth every half-life. Its weight is fixed when it's cast, and later votes weigh more, so time passing costs nothing and a vote moves only its own story.
+A vote halves in worth every half-life. Its weight is fixed when it's cast, and later votes weigh more, so time passing costs nothing and a vote moves only the stories of its own event.
 
 These are from `go test -bench . ./frontpage`, with a million stories and ten million votes, which take about 1.2 GB.
 
 | Call | Time |
 |-|-|
-| `Vote` | 3 µs |
+| `Vote` | 5 µs |
 | `Refresh` of 30 slots | 25 µs |
 | `Refresh` of 30 slots, with 3 pins | 40 µs |
-| `Refresh` when the limits make it impossible to fill the page | 0.5 s |
+| `Refresh` when the limits make it impossible to fill the page | 1 s |
 
-`Refresh` reads down the ranking until the page is full, so in the last case it reads every story while other calls wait. It reads nearly as many if the last slots can only go to low scorers, such as old stories on a rare topic. To tell whether pins crowded out a story that has just dropped off, it may read down to that story, if the limits would leave the page short without the pins. Choose limits that let the page fill, and remove stories that are too old to return.
+With five events of 50 stories and 100,000 votes each as well:
+
+| Call | Time |
+|-|-|
+| `Vote` or `Retract`, for a story in one of them | 20 µs |
+| `Refresh` of 30 slots | 110 µs |
+| `Refresh` of 30 slots, with 3 pins | 160 µs |
+| `PutInEvent`, to move a story with 2,000 votes | 4 ms |
+
+Those calls take time in proportion to the number of stories in the event, so a vote takes about 0.2 ms if it has 1,000. Taking a story out of an event, or removing it, also looks up each of its readers in the other stories. For a story with 100,000 votes in an event of 50, that takes 0.25 s, and other calls wait.
+
+`Refresh` reads down the ranking until the page is full, so if it can't be filled, it reads every story while other calls wait. It reads nearly as many if the last slots can only go to low scorers, such as old stories on a rare topic. To tell whether pins crowded out a story that has just dropped off, it may read down to that story, if the limits would leave the page short without the pins. Choose limits that let the page fill, and remove stories that are too old to return.
 
 ## What's proved
 These hold for every call of the Stet library that returns. The proofs stop at its exports, so they don't cover the Go package or the generated C.
 
 **Votes and scores**
 - A reader has at most one vote for a story, and a second one changes no vote. A vote or a retraction touches nobody else's. A vote is refused just when its story is unknown or its time is in the future.
-- A story's score is the sum of the weights of all its standing votes, rounded down by at most two parts in a billion. It depends on nothing else, so a retraction leaves no trace. The ranking always has each story once, under its current score.
+- A story's own score is the sum of the weights of all its standing votes, rounded down by at most two parts in a billion. It depends on nothing else, so a retraction leaves no trace. The ranking always has each story once, under its current scores.
+- A story's score is the same kind of sum, with one vote for each reader who has any for a story of its event. That's the one that weighs the most. That a later vote never weighs less is only tested.
+- Scores depend only on the standing votes and on which stories are together now, so undoing a grouping leaves no trace.
 - A vote weighs exactly half as much as one that's cast a half-life later. The time of a refresh has no effect on which stories are shown, or where.
-- Every score that's reported is a finite number, whatever the clock says.
+- Every score and own score that's reported is a finite number, whatever the clock says.
 
 **The page**
 - A pinned story is on the page in its slot. No story is shown twice, no two share a slot, and none is past the last slot.
-- If a story that isn't pinned is shown, then its publisher, its topic and the page are within their limits, counting pinned stories too.
-- A story is only left off when the page, its publisher or its topic is full. That room is all taken by pinned stories, stories from the last page that it doesn't beat by more than the margin, and newcomers that score at least as much. If it was on the last page itself, those newcomers beat it by more than the margin.
+- If a story that isn't pinned is shown, then its publisher, its topic and the page are within their limits, counting pinned stories too. No other story of its event is shown.
+- A story is only left off when the page, its publisher or its topic is full, or another story of its event is shown. That room is all taken by pinned stories, stories from the last page that it doesn't beat by more than the margin, and newcomers that score at least as much. If it was on the last page itself, those newcomers beat it by more than the margin.
 - Among stories that aren't pinned, one only gets above a story from the last page by beating it by more than the margin. None stays just below one that it beats by that much.
+- Each entry lists just the stories of its event that aren't shown, with their own scores. They're in order of own score, and then of greater id.
 - Each move that's reported is real, and no change of slot goes unreported.
-- The stories that get a reason are just those that aren't shown, and either are among the `ExplainTop` highest scorers or were on the last page and still exist. Each reason is the first one that's true of the page, except that pins are only blamed for a story that the same refresh would show with no pins and no margin. Any other story that they'd be blamed for is outscored. A story that's named as the holder was on the last page, competes for the same room, and is behind by no more than the margin. It's the one to beat: it and the stories ahead of it use up that room, and without it and those that score no more, there'd have been room.
+- The stories that get a reason are just those that aren't shown, and either are in one of the `ExplainTop` best events, each counted at its best story, or were on the last page and still exist. If a story of its event is shown, it's covered by the highest of those on the page. Otherwise its reason is the first one that's true of the page, except that pins are only blamed for a story that the same refresh would show with no pins and no margin. Any other story that they'd be blamed for is outscored. A story that's named as the holder was on the last page, competes for the same room, and is behind by no more than the margin. It's the one to beat: it and the stories ahead of it use up that room, and without it and those that score no more, there'd have been room.
 
 The claims on limits, the margin and reasons are in src/rules.stet and src/reasons.stet. They use none of the code's comparisons, and apply the margin exactly to the rounded scores. For what would be shown with no pins and no margin, they ask the code that fills every page.
 
 **Between refreshes**
 - The settings are stored as given, and never change. A publisher's or a topic's own limit only changes when it's set. The last page only changes by a refresh or a restore, which stores it as given.
-- Only voting, retracting and removing a story change any vote. Putting a story sets its publisher and topic, and touches no other story. Removing one takes away that story, its votes and its pin, and nothing else.
+- Only voting, retracting and removing a story change any vote. Putting a story sets its publisher and topic, and touches no other story. Removing one takes away that story, its votes and its pin. Nothing else changes but the score of the other stories in its event.
+- A story stays in its event until it's moved, taken out or removed. Putting one in an event, or taking it out, changes no other story's event.
 - A pin stays until it's moved or taken off, or its story is removed. Unpinning takes it off.
 - A call is refused just when its input is bad, as a pin to another story's slot is, and then it changes nothing.
 
@@ -115,9 +132,9 @@ If one of the library's checks fails, the call returns `ErrLost`, and the server
 - How a vote fades within a half-life, including that an older one never counts for more, and how a score is turned into the number of votes that's reported, including that one too large for a `float64` is reported as the largest.
 - That a page with no new input stays the same, and that a restart gives the same page.
 - That stories which join the page together are in order of score, as on the very first page.
-- How ties are broken, which story goes when the rules allow several, and that the holder is what makes way once it's beaten.
+- How ties are broken, including which of an event's stories is shown first, which story goes when the rules allow several, and that the holder is what makes way once it's beaten.
 - The order of the moves and of the reasons, and that none is listed twice.
 - Which error a refused call returns, and that every call ends.
 - The Go package, including calls from many goroutines, and `ErrLost` when memory runs out.
 
-tests/model.tests runs the library beside a plain version that rescores and sorts everything, with votes at any minute, restored pages and restarts.
+tests/model.tests runs the library beside a plain version that rescores and sorts everything, with votes at any minute, stories that are regrouped, restored pages and restarts.
