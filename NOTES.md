@@ -1,7 +1,9 @@
 # Notes
 
 ## Open questions about the spec
-None.
+The ticket on swaps doesn't say what happens when the story that's swapped in has a publisher or a topic that's full. Rules 5 and 6 outrank it, so in these two cases the swap *lapses*: it's used up, and the page is filled without it.
+- **May a swap push a third story off the page, within the margin?** Say that the Post may have one story, and has one with 58 votes. An editor swaps in the Post's report of an event with 60. The ticket only takes the margin from the story that's replaced, so the story with 58 stays. If the event had 64, it would go.
+- **Does the old story lose the margin if the new one isn't shown?** Nothing has then replaced it, so it keeps its place and the margin. Otherwise a swap with no room could hand the event's slot to a close rival.
 
 ## Rules that must always hold
 1. My vote for a story counts once, however often it's sent.
@@ -9,13 +11,15 @@ None.
 3. An older vote counts for less, and time passing never reorders stories by itself.
 4. A story that I pinned is in the slot that I chose.
 5. No story that isn't pinned takes a publisher or a topic over its limit.
-6. A story on the page is only pushed off it, or passed on it, by a rival that's ahead by more than the margin.
+6. A story on the page is only pushed off it, or passed on it, by a rival that's ahead by more than the margin. An editor's swap may give its place to another story of its event.
 7. The moves and the reasons that I'm given are true of the page that I'm given.
 8. I'm only told that pins crowded a story out if it would be shown with no pins and no margin.
 9. Every score that I'm given is a finite number.
 10. A story that isn't pinned is never shown with another story of its event.
 11. I count once toward an event, however many of its stories I vote for.
 12. Scores depend only on the standing votes and on which stories are together now. Undoing a wrong grouping leaves no trace in them.
+13. A swap changes no vote, score, event or pin.
+14. A swap acts on one refresh at most.
 
 ## Other rules that a user would notice
 - A vote halves in worth every half-life.
@@ -25,6 +29,12 @@ None.
 - A story's *own score* comes from its own votes. Its *score* is its event's, which counts each reader's latest standing vote for any of the event's stories. Latest goes by the time that a vote was cast, and not by when it arrived. The order, the margin and the reasons use the score.
 - An event has a limit of one story, which works like a publisher's. If its best story has no room under its publisher or topic, the next one that has room is shown. Editors may pin several of its stories, and once any is pinned, no unpinned one is shown.
 - The stories of an event tie, so the one that's shown keeps its place, and if two that are shown are put together, the higher stays. The margin protects just that story. If it goes, the others compete as newcomers.
+- An editor can *swap in* a story. At the next refresh, it takes over the place of the highest story on the last page that's then in its event, and the margin protects it at once. It isn't pinned, so it can climb, sink or drop off, even at that refresh. The story that it replaces is listed and covered like the rest of the event. The moves, and which stories have dropped off, go by the page that was really shown.
+- Of two swaps for one event, the later counts. Swapping in the story that would be replaced just cancels any swap that's waiting, so it does nothing for a shown story that's in no event.
+- A swap is refused if its story is unknown, if no story of its event was on the last page, or if one is pinned. The first of those that's true is given.
+- A waiting swap is dropped if its story leaves the event or is removed, if a page is restored, or if it would be refused at the time of the refresh. A pin that comes and goes before then doesn't drop it.
+- A swap lapses if its story wouldn't be shown. It also lapses if a story from the last page would be left off only because swapped-in stories that don't beat it by more than the margin took its room under a publisher or a topic. Room that the replaced story had there is theirs to take.
+- The swaps of one refresh are tried together, so two events can trade publishers. If some should lapse, the one with the highest score does, or of two that tie the higher on the page, and the rest are tried again.
 - An entry lists all of its event's stories that aren't shown, by own score and then greater id. Being listed uses no slot or limit, and isn't a move.
 - Pinned stories count toward the limits. Editors may pin past a limit, and then no other story of that publisher or topic is shown.
 - Of two stories with the same score, the one that's already on the page comes first, or the one that was higher on it. Otherwise the higher own score does, and then the greater id.
@@ -40,10 +50,10 @@ None.
 - A restored page is refused if it has a negative slot, a story twice or two stories in one slot. It may be longer than this page, or have stories that are gone.
 - A story that's removed and put back before the next refresh still counts as being on the page, with no votes and no event.
 - A story that's left off is "covered by" another if a story of its event is shown, and that comes before any other reason. It names the highest such story on the page.
-- The *plain page* is the one that a refresh would give if nothing were pinned and the margin were 0. It has the same stories, events, votes and limits, and breaks ties from the real last page. It isn't returned or remembered.
+- The *plain page* is the one that a refresh would give if nothing were pinned and the margin were 0. It has the same stories, events, votes, limits and waiting swaps, and breaks ties from the real last page. It isn't returned or remembered.
 - If a story's reason is that pins and stories that score at least as much fill every slot, it's "crowded out by pins" when it's on the plain page. Otherwise it's "outscored", since such stories would take its room anyway, on the page or under a limit.
 - Any other reason says what fills the room on this page. It doesn't promise that the story would be shown without that, since another might be ahead of it.
-- A story that's within the margin is told which story it has to beat, which is called the holder. If several are in its way, that's the hardest one to beat. A story that has just joined the page isn't named until the next refresh, when the margin starts to protect it.
+- A story that's within the margin is told which story it has to beat, which is called the holder. If several are in its way, that's the hardest one to beat. A story that has just joined the page isn't named until the next refresh, when the margin starts to protect it, unless it was swapped in.
 - In counting the highest scorers that get a reason, an event counts once, at its best story, and brings in all of its stories. That count and the list of stories left off both go by score, then own score, then greater id.
 - A story that drops off the page gets a reason however low it scores, unless it was removed. It doesn't bring in the rest of its event.
 - A refresh may read every story when the limits leave the page short, and other calls wait for it.
