@@ -20,6 +20,7 @@ import ./src/pins { Pins, Slot, no_pins }
 import ./src/problem { Problem }
 import ./src/ranking { Ranking, StoryId }
 import ./src/reasons { Reason, is_first_true_reason, is_left_off, why_left_off }
+import ./src/swaps { due_swaps, places_after, share_event, story_to_replace }
 import ./src/tally { ReaderId }
 
 pub data Settings {
@@ -63,6 +64,7 @@ pub type FrontPage {
   margin: Margin,
   pins: Pins,
   previous: Map<StoryId, Slot> = Map(),  // The last page, from the top down.
+  waiting_swaps: Set<StoryId> = Set(),   // The stories to swap in at the next refresh.
 }
   // A call that's refused changes nothing.
   claim every method {
@@ -174,8 +176,8 @@ export fn FrontPage.put_story(edit self, story: StoryId, publisher: Str, topic: 
   @ranking.put(story, publisher, topic)
 }
 
-// Forgets a story, its votes and its pin, and takes it out of its event. Returns false if it isn't
-// there.
+// Forgets a story, its votes, its pin and its swap, and takes it out of its event. Returns false if
+// it isn't there.
 export fn FrontPage.remove_story(edit self, story: StoryId) -> Bool {
   claim never panics
   claim result == (old @ranking).stories.has(story)
@@ -184,6 +186,7 @@ export fn FrontPage.remove_story(edit self, story: StoryId) -> Bool {
   claim keeps_other_pins(@pins, old @pins, story)
 
   _ = @pins.unpin(story)
+  @waiting_swaps.swap_remove(story)
   @ranking.remove(story)
 }
 
@@ -195,6 +198,7 @@ export fn FrontPage.put_in_event(edit self, story: StoryId, event: Str) fails Pr
   claim @ranking.keeps_other_events(old @ranking, story)
 
   if not @ranking.stories.has(story) { fail Problem.unknown_story }
+  if @ranking.stories[story].event != event { @waiting_swaps.swap_remove(story) }
   @ranking.put_in_event(story, event)
 }
 
@@ -207,6 +211,7 @@ export fn FrontPage.take_out_of_event(edit self, story: StoryId) -> Bool fails P
   claim @ranking.keeps_other_events(old @ranking, story)
 
   if not @ranking.stories.has(story) { fail Problem.unknown_story }
+  @waiting_swaps.swap_remove(story)
   @ranking.take_out_of_event(story)
 }
 
@@ -281,10 +286,20 @@ spec fn keeps_other_pins(pins: Pins, before: Pins, story: StoryId) -> Bool {
   }
 }
 
+// Has the next refresh show this story in place of the highest that its event had on the last page.
+// It cancels any swap that's waiting for that event.
+export fn FrontPage.swap_in(edit self, story: StoryId) fails Problem {
+  claim never panics
+
+  replaced = story_to_replace(story, @contest())
+  @waiting_swaps.retain(other => not share_event(story, other, @ranking))
+  if story != replaced { @waiting_swaps.add(story) }
+}
+
 pub data Place { slot: Int, story: StoryId }
 
 // Says what the last page was, so that the margin still protects its stories after a restart. This
-// doesn't pin them.
+// doesn't pin them, and it drops any swaps that are waiting.
 export fn FrontPage.restore(edit self, last_page: [Place]) fails Problem {
   claim never panics
   claim succeeds == could_be_shown(last_page)
@@ -301,6 +316,7 @@ export fn FrontPage.restore(edit self, last_page: [Place]) fails Problem {
   }
 
   @previous = previous
+  @waiting_swaps.clear()
 }
 
 spec fn could_be_shown(places: [Place]) -> Bool {
@@ -332,7 +348,7 @@ export fn FrontPage.refresh(edit self, now: Moment) -> Page {
   claim if plain.next_page() returns plain_page {
     explains(
       result.left_off,
-      before.passed_over(@previous, @explain_top),
+      before.passed_over(@previous, old @previous, @explain_top),
       before.next_page(),
       plain_page,
       before,
@@ -369,14 +385,16 @@ export fn FrontPage.refresh(edit self, now: Moment) -> Page {
   }
 
   fresh = weight_at(now, @half_life)
-  contest = @contest()
+  places = places_after(due_swaps(@waiting_swaps, @contest()), @previous)
+  contest = Contest { ..@contest(), previous: places }
   page = contest.next_page()
   entries = entries_for(page, @ranking, fresh)
   slots = Map.of(entries, entry => (entry.story, entry.slot))
   moved = moves.between(@previous, slots)
-  left_off = reasons_for(contest.passed_over(slots, @explain_top), page, contest, fresh)
+  left_off = reasons_for(contest.passed_over(slots, @previous, @explain_top), page, contest, fresh)
 
   @previous = slots
+  @waiting_swaps.clear()
   Page { entries, moves: moved, left_off }
 }
 

@@ -14,7 +14,8 @@ pub data Contender {
   own_score: Score,
   bar: Score,  // Its score plus the margin.
   pin: Slot?,
-  previous_slot: Slot?,  // Where it was on the last page. A story that was there is an incumbent.
+  // Its place on the last page, or the one that a swap gave it. A story with one is an incumbent.
+  previous_slot: Slot?,
 }
 
 pub fn Contender.is_newcomer(self) -> Bool { @pin is none and @previous_slot is none }

@@ -24,7 +24,9 @@ pub data Contest {
   limits: read Limits,
   margin: Margin,
   pins: read Pins,
-  previous: read Map<StoryId, Slot>,  // The last page, from the top down.
+  // The places that the margin protects. They're the last page's, unless a swap has handed one
+  // over.
+  previous: read Map<StoryId, Slot>,
 }
 
 pub fn Contest.contender(self, id: StoryId) -> Contender {
@@ -242,18 +244,23 @@ fn Contest.contenders(self, ids: [StoryId]) -> List<Contender> {
 }
 
 // Returns the stories that are owed a reason for not being on this page, with the best first.
-// They're the stories of the `top` best events, and those that have just lost their place.
-pub fn Contest.passed_over(self, page: Map<StoryId, Slot>, top: Natural) -> List<Contender> {
+// They're the stories of the `top` best events, and those that were on the last page.
+pub fn Contest.passed_over(
+  self,
+  page: Map<StoryId, Slot>,
+  last_page: Map<StoryId, Slot>,
+  top: Natural,
+) -> List<Contender> {
   claim every story in result { @is_current(story) and not page.has(story.id) }
   claim every id, _ in @ranking.stories {
     result.any(story => story.id == id)
-      == (not page.has(id) and (@previous.has(id) or @ranking.is_in_top_events(id, top)))
+      == (not page.has(id) and (last_page.has(id) or @ranking.is_in_top_events(id, top)))
   }
 
   var ids = @ranking.stories_of_top_events(top)
-  ids.extend(@previous.keys().filter(id => @ranking.stories.has(id)))
+  ids.extend(last_page.keys().filter(id => @ranking.stories.has(id)))
   prove every id, _ in @ranking.stories {
-    ids.has(id) == (@previous.has(id) or @ranking.is_in_top_events(id, top))
+    ids.has(id) == (last_page.has(id) or @ranking.is_in_top_events(id, top))
   }
 
   owed = ids.keys().filter(id => not page.has(id))

@@ -8,3 +8,5 @@ pub type Problem =
   | slot_taken
   | story_repeated
   | slot_repeated
+  | event_not_shown
+  | event_pinned

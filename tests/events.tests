@@ -1,4 +1,4 @@
-// Stories that report the same thing.
+// Stories that report the same thing, and editors' swaps among them.
 
 import ../front_page { FrontPage, Page, Place, Settings }
 import ../src/moves { Move }
@@ -255,4 +255,180 @@ test "a story that's removed and put back is in no event" {
   expect front.remove_story(2)
   front.put_story(2, "publisher 2", "topic 2")
   expect front.refresh(noon).scores() == [(1, 50.0), (2, 0.0)]
+}
+
+fn FrontPage.ids(edit self) -> List<Int> { @refresh(noon).ids() }
+
+test "a story that's swapped in takes over its event's place, and keeps it" {
+  var front = site([100, 40, 15, 5, 30], wide)
+  front.group([2, 3, 4])
+  var restarted = copy front
+  expect front.ids() == [1, 2, 5]
+
+  front.swap_in(4)
+  page = front.refresh(noon)
+  expect page.scores() == [(1, 100.0), (4, 60.0), (5, 30.0)]
+  expect page.entries[1].own_score == 5.0 and not page.entries[1].is_pinned
+  expect page.listed(1) == [(2, 40.0), (3, 15.0)]
+  expect page.reasons() == [(2, :covered_by(4)), (3, :covered_by(4))]
+  expect page.moves == [Move { story: 4, from: none, to: 1 }, Move { story: 2, from: 1, to: none }]
+  expect front.refresh(noon) == Page { ..page, moves: [] }
+
+  restarted.restore(page.entries.map(entry => Place { slot: entry.slot, story: entry.story }))
+  expect restarted.refresh(noon) == Page { ..page, moves: [] }
+}
+
+test "the margin protects a story as soon as it's swapped in" {
+  var front = site([60, 40, 70, 0], Settings { ..wide, slots: 2 })
+  front.group([1, 2])
+  expect front.ids() == [1, 3]
+
+  front.raise(3, 108)
+  front.raise(4, 105)
+  close = front.refresh(noon)
+  expect close.ids() == [1, 3] and close.reasons() == [(4, :within_margin(1)), (2, :covered_by(1))]
+
+  front.swap_in(2)
+  page = front.refresh(noon)
+  expect page.ids() == [2, 3] and page.reasons() == [(4, :within_margin(2)), (1, :covered_by(2))]
+
+  front.raise(4, 111)
+  beaten = front.refresh(noon)
+  expect beaten.ids() == [3, 4] and beaten.reasons() == [(1, :outscored), (2, :outscored)]
+}
+
+test "a story that's swapped in can climb or drop off at once, and the swap is used up" {
+  var front = site([80, 40, 10, 0, 0], Settings { ..wide, slots: 2 })
+  front.group([2, 3])
+  expect front.ids() == [1, 2]
+
+  front.swap_in(3)
+  front.raise(3, 60)
+  climbed = front.refresh(noon)
+  expect climbed.ids() == [3, 1]
+  expect climbed.moves == [
+    Move { story: 3, from: none, to: 0 },
+    Move { story: 1, from: 0, to: 1 },
+    Move { story: 2, from: 1, to: none },
+  ]
+
+  front.swap_in(2)
+  front.raise(4, 200)
+  front.raise(5, 150)
+  dropped = front.refresh(noon)
+  expect dropped.ids() == [4, 5] and dropped.moves.map(move => move.story) == [4, 5, 3, 1]
+
+  for number in 0..200 { expect front.retract(4, reader_of(4, number)) }
+  for number in 0..150 { expect front.retract(5, reader_of(5, number)) }
+  expect front.ids() == [3, 1]
+}
+
+test "the later of two swaps counts, and swapping in the story that's shown cancels one" {
+  var front = site([30, 20, 10], Settings { ..wide, slots: 1, explain_top: 0 })
+  front.group([1, 2, 3])
+  expect front.ids() == [1]
+
+  front.swap_in(2)
+  front.swap_in(3)
+  page = front.refresh(noon)
+  expect page.ids() == [3] and page.reasons() == [(1, :covered_by(3))]
+
+  front.swap_in(1)
+  front.swap_in(3)
+  same = front.refresh(noon)
+  expect same.ids() == [3] and same.moves.is_empty()
+}
+
+test "a swap replaces the highest of its event's stories on the last page" {
+  var front = site([100, 40, 30, 20], wide)
+  expect front.ids() == [1, 2, 3]
+
+  front.group([2, 3])
+  front.swap_in(3)
+  page = front.refresh(noon)
+  expect page.ids() == [1, 3, 4]
+  expect page.moves == [
+    Move { story: 3, from: 2, to: 1 },
+    Move { story: 4, from: none, to: 2 },
+    Move { story: 2, from: 1, to: none },
+  ]
+}
+
+test "a swap is refused if its story is unknown, or its event wasn't shown or is pinned" {
+  var front = site([50, 40, 10, 5], Settings { ..wide, slots: 1 })
+  front.group([1, 2])
+  front.group([3, 4], "budget")
+  expect front.swap_in(2) fails :event_not_shown
+  expect front.ids() == [1]
+  expect front.swap_in(9) fails :unknown_story
+  expect front.swap_in(4) fails :event_not_shown
+
+  front.pin(1, 0)
+  expect front.swap_in(2) fails :event_pinned
+  expect front.unpin(1)
+  page = front.refresh(noon)
+  expect page.ids() == [1] and page.moves.is_empty()
+}
+
+// Story 1 has the only slot, and story 2 is waiting to be swapped in.
+fn with_waiting_swap() -> FrontPage {
+  var front = site([50, 40], Settings { ..wide, slots: 1 })
+  front.group([1, 2])
+  expect front.ids() == [1]
+  front.swap_in(2)
+  front
+}
+
+test "a waiting swap is dropped by a pin, by leaving the event and by a restore" {
+  var front = with_waiting_swap()
+  front.pin(1, 0)
+  expect front.ids() == [1]
+  expect front.unpin(1)
+  expect front.ids() == [1]
+
+  front.swap_in(2)
+  expect front.take_out_of_event(2)
+  front.group([2])
+  expect front.ids() == [1]
+
+  front.swap_in(2)
+  front.restore([Place { slot: 0, story: 1 }])
+  expect front.ids() == [1]
+
+  front.swap_in(2)
+  front.group([2])
+  expect front.ids() == [2]
+}
+
+test "a waiting swap is dropped if its story is removed or moved, even if it comes back" {
+  var front = with_waiting_swap()
+  if each(true, false) { expect front.remove_story(2) } else { front.group([2], "budget") }
+  front.put_story(2, "publisher 2", "topic 2")
+  front.group([2])
+  expect front.ids() == [1]
+}
+
+test "a waiting swap is dropped if the story that it would replace has left the event" {
+  var front = with_waiting_swap()
+  expect front.take_out_of_event(1)
+  front.raise(2, 52)
+  expect front.ids() == [1]
+}
+
+test "a waiting swap outlasts refused calls, and a pin that's taken off in time" {
+  var front = with_waiting_swap()
+  expect front.restore([Place { slot: -1, story: 1 }]) fails :no_such_slot
+  front.pin(1, 0)
+  expect front.swap_in(1) fails :event_pinned
+  expect front.unpin(1)
+  expect front.ids() == [2]
+}
+
+test "swapping in the story that's shown leaves no swap waiting" {
+  var front = site([50, 40], wide)
+  if each(true, false) { front.group([2]) }
+  expect front.ids() == [1, 2]
+  front.swap_in(2)
+  front.group([1, 2])
+  expect front.ids() == [1]
 }
