@@ -20,7 +20,7 @@ import ./src/pins { Pins, Slot, no_pins }
 import ./src/problem { Problem }
 import ./src/ranking { Ranking, StoryId }
 import ./src/reasons { Reason, is_first_true_reason, is_left_off, why_left_off }
-import ./src/swaps { due_swaps, places_after, share_event, story_to_replace }
+import ./src/swaps { acting_swaps, places_after, share_event, story_to_replace }
 import ./src/tally { ReaderId }
 
 pub data Settings {
@@ -337,7 +337,7 @@ spec fn has_just(slots: Map<StoryId, Slot>, places: [Place]) -> Bool {
 // are reported.
 export fn FrontPage.refresh(edit self, now: Moment) -> Page {
   spec before = (old self).contest()
-  spec plain = Contest { ..before, pins: no_pins, margin: 0 }
+  spec plain_before = (old self).plain_contest()
 
   claim never panics except [weight_at]
 
@@ -345,7 +345,7 @@ export fn FrontPage.refresh(edit self, now: Moment) -> Page {
   // the stories that `passed_over`'s do.
   claim shows(result.entries, before.next_page(), weight_at(now, @half_life))
   claim has_coverage(result.entries, @ranking, weight_at(now, @half_life))
-  claim if plain.next_page() returns plain_page {
+  claim if plain_before.next_page() returns plain_page {
     explains(
       result.left_off,
       before.passed_over(@previous, old @previous, @explain_top),
@@ -357,7 +357,7 @@ export fn FrontPage.refresh(edit self, now: Moment) -> Page {
   }
 
   // Pins are only blamed for a story that would be shown with no pins and no margin.
-  claim if plain.next_page() returns plain_page {
+  claim if plain_before.next_page() returns plain_page {
     every off in result.left_off {
       if off.reason is :crowded_by_pins { plain_page.any(story => story.id == off.story) }
     }
@@ -385,13 +385,18 @@ export fn FrontPage.refresh(edit self, now: Moment) -> Page {
   }
 
   fresh = weight_at(now, @half_life)
-  places = places_after(due_swaps(@waiting_swaps, @contest()), @previous)
+  places = places_after(acting_swaps(@waiting_swaps, @contest()), @previous)
   contest = Contest { ..@contest(), previous: places }
   page = contest.next_page()
   entries = entries_for(page, @ranking, fresh)
   slots = Map.of(entries, entry => (entry.story, entry.slot))
   moved = moves.between(@previous, slots)
-  left_off = reasons_for(contest.passed_over(slots, @previous, @explain_top), page, contest, fresh)
+
+  // With no pins and no margin, different swaps might act.
+  plain_places = places_after(acting_swaps(@waiting_swaps, @plain_contest()), @previous)
+  plain = Contest { ..@plain_contest(), previous: plain_places }
+  owed = contest.passed_over(slots, @previous, @explain_top)
+  left_off = reasons_for(owed, page, contest, plain, fresh)
 
   @previous = slots
   @waiting_swaps.clear()
@@ -401,6 +406,8 @@ export fn FrontPage.refresh(edit self, now: Moment) -> Page {
 fn FrontPage.contest(self) -> Contest {
   Contest { ranking: @ranking, limits: @limits, margin: @margin, pins: @pins, previous: @previous }
 }
+
+fn FrontPage.plain_contest(self) -> Contest { Contest { ..@contest(), pins: no_pins, margin: 0 } }
 
 spec fn shows(entries: [Entry], page: [Contender], fresh: Weight) -> Bool {
   entries.size == page.size and every at, entry in entries {
@@ -480,15 +487,17 @@ fn reasons_for(
   owed: [Contender],
   page: [Contender],
   contest: Contest,
+  plain: Contest,
   fresh: Weight,
 ) -> List<LeftOff> {
-  spec plain_page = Contest { ..contest, pins: no_pins, margin: 0 }.next_page()
+  spec plain_page = plain.next_page()
 
+  proved require identical(plain.ranking, contest.ranking) and plain.pins.slots.is_empty()
   proved require every story in owed { is_left_off(story, page, contest) }
 
   claim explains(result, owed, page, plain_page, contest, fresh)
 
-  why = why_left_off(owed, page, contest)
+  why = why_left_off(owed, page, contest, plain)
   List.filled_by(owed.size, at => LeftOff {
     story: owed[at].id,
     score: owed[at].score.in_votes(fresh),

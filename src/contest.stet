@@ -5,7 +5,7 @@ part proofs/contest
 import sorted
 
 import ./contender { Contender, Group }
-import ./fading { Margin, bar_for, bar_is_exact, is_beyond_margin, order_is_exact }
+import ./fading { Margin, Score, bar_for, bar_is_exact, is_beyond_margin, order_is_exact }
 import ./layout {
   arrange, has_sound_bars, has_climbed, has_distinct_pins, has_no_unfair_pass, has_rising_slots,
 }
@@ -123,12 +123,24 @@ pub fn Contest.shown_among(self, ids: [StoryId]) -> Set<StoryId> {
   Set.of(chosen.map(story => story.id)).intersection(Set.of(ids))
 }
 
+// Returns the stories of the next page, at least as far as the turns of all that score this much.
+pub fn Contest.shown_down_to(self, score: Score) -> List<Contender> {
+  proved require every id, _ in @pins.slots { @ranking.stories.has(id) }
+
+  @winners(down_to: score)
+}
+
 // Takes the pinned stories, and then each other story that there's room for, in turn.
 // The ranking already has the newcomers in that order, so only the incumbents are sorted.
 //
-// Given some stories, it stops once each has had its turn or has no room left. Filling the rest of
-// the page could mean reading the whole ranking.
-fn Contest.winners(self, until_decided: [Contender]? = none) -> List<Contender> {
+// Given some stories, it stops once each has had its turn or has no room left. Given a score, it
+// stops at the first newcomer below that. Filling the rest of the page could mean reading the whole
+// ranking.
+fn Contest.winners(
+  self,
+  until_decided: [Contender]? = none,
+  down_to: Score? = none,
+) -> List<Contender> {
   proved require every id, _ in @pins.slots { @ranking.stories.has(id) }
   proved require if until_decided is some(asked) {
     every story in asked { @is_current(story) }
@@ -178,6 +190,7 @@ fn Contest.winners(self, until_decided: [Contender]? = none) -> List<Contender> 
       }
 
       lineup.offer(story)
+      if down_to is some(lowest) and story.score < lowest { return lineup.chosen }
       if until_decided is some(asked) {
         prove @is_under_way(lineup.chosen, incumbents, next, ranks, seen + 1)
         prove every other in lineup.chosen { other.turn() >= story.turn() }
@@ -211,7 +224,7 @@ fn Contest.winners(self, until_decided: [Contender]? = none) -> List<Contender> 
 }
 
 // Returns them in turn.
-fn Contest.unpinned_incumbents(self) -> List<Contender> {
+pub fn Contest.unpinned_incumbents(self) -> List<Contender> {
   claim every story in result { @is_current(story) }
   claim every story in result { story.pin is none and story.previous_slot is not none }
   claim result.all_distinct(story => story.id)

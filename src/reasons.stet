@@ -7,7 +7,6 @@ import ./contest { Contest }
 import ./fading { Margin, Score, bar_is_exact, is_beyond_margin, order_is_exact }
 import ./limits { Limits }
 import ./lineup { is_settled }
-import ./pins { no_pins }
 import ./ranking { StoryId }
 import ./rules { covers, is_within_limits, may_come_first, publisher_room, topic_room }
 
@@ -113,10 +112,16 @@ pub spec fn is_left_off(story: Contender, page: [Contender], contest: Contest) -
     and every other in page { contest.is_current(other) and other.id != story.id }
 }
 
-// Returns the reason for each of these stories.
-pub fn why_left_off(stories: [Contender], page: [Contender], contest: Contest) -> List<Reason> {
-  spec plain_page = Contest { ..contest, pins: no_pins, margin: 0 }.next_page()
+// Returns the reason for each of these stories. `plain` is the contest for the plain page.
+pub fn why_left_off(
+  stories: [Contender],
+  page: [Contender],
+  contest: Contest,
+  plain: Contest,
+) -> List<Reason> {
+  spec plain_page = plain.next_page()
 
+  proved require identical(plain.ranking, contest.ranking) and plain.pins.slots.is_empty()
   proved require every story in stories { is_left_off(story, page, contest) }
 
   claim result.size == stories.size
@@ -143,7 +148,7 @@ pub fn why_left_off(stories: [Contender], page: [Contender], contest: Contest) -
     if reason is :crowded_by_pins { crowded.push(stories[at].id) }
   }
 
-  on_plain_page = Contest { ..contest, pins: no_pins, margin: 0 }.shown_among(crowded)
+  on_plain_page = plain.shown_among(crowded)
   for at, edit reason in reasons {
     invariant every i, first in from_page {
       is_changed = i < at and first is :crowded_by_pins and not on_plain_page.has(stories[i].id)

@@ -1,5 +1,6 @@
 // An editor's swap gives one story the place that another of its event had on the last page.
 
+import ./contender { Contender, Group }
 import ./contest { Contest }
 import ./moves { Slots }
 import ./problem { Problem }
@@ -30,8 +31,19 @@ pub fn story_to_replace(story: StoryId, contest: Contest) -> StoryId fails Probl
   highest
 }
 
+// Returns the swaps that act on the next page. They're tried together, since one may make room for
+// another. If one lapses, the story that it would have replaced is back, so the rest are tried
+// again.
+pub fn acting_swaps(waiting: Set<StoryId>, contest: Contest) -> Swaps {
+  proved require every id, _ in contest.pins.slots { contest.ranking.stories.has(id) }
+
+  var swaps = due_swaps(waiting, contest)
+  while first_to_lapse(swaps, contest) is some(story) { swaps.swap_remove(story) }
+  swaps
+}
+
 // Returns the swaps of these stories that wouldn't be refused now.
-pub fn due_swaps(waiting: Set<StoryId>, contest: Contest) -> Swaps {
+fn due_swaps(waiting: Set<StoryId>, contest: Contest) -> Swaps {
   var swaps: Swaps = Map()
   for story in waiting {
     replaced = story_to_replace(story, contest) catch _ { continue }
@@ -49,4 +61,64 @@ pub fn places_after(swaps: Swaps, last_page: Slots) -> Slots {
   for _, replaced in swaps { places.swap_remove(replaced) }
   for story, replaced in swaps { places[story] = last_page[replaced] }
   places
+}
+
+// A swap lapses if its story wouldn't be shown, or would squeeze out a story from the last page.
+// Returns the story of the highest such swap, since it may be what's in the way of the others.
+fn first_to_lapse(swaps: Swaps, contest: Contest) -> StoryId? {
+  proved require every id, _ in contest.pins.slots { contest.ranking.stories.has(id) }
+  proved require every story, replaced in swaps {
+    contest.ranking.stories.has(story) and contest.previous.has(replaced)
+  }
+
+  stories = contest.ranking.stories
+  lowest = try swaps.map((story, _) => stories[story].score).min()
+  places = places_after(swaps, contest.previous)
+  trial = Contest { ..contest, previous: places }
+  page = trial.shown_down_to(lowest)
+  shown = Set.of(page.map(story => story.id))
+
+  var lapsing = swaps.keys().filter(story => not shown.has(story))
+  for story in trial.unpinned_incumbents() {
+    if contest.previous.has(story.id) and not shown.has(story.id) {
+      lapsing.extend(squeezing_out(story, page, swaps, contest))
+    }
+  }
+
+  lapsing.max_by(story => (stories[story].score, -places[story]))
+}
+
+// Returns the intruders that keep this story off the page, or none if it would have no room anyway.
+fn squeezing_out(
+  story: Contender,
+  page: [Contender],
+  swaps: Swaps,
+  contest: Contest,
+) -> List<StoryId> {
+  var intruders = List<StoryId>()
+  for group in Group.all {
+    ahead = page.filter(other => story.shares(group, other) and other.turn() >= story.turn())
+    if ahead.size < story.limit(group, contest.limits) { continue }
+
+    in_group = ahead.filter(other => intrudes(other, story, group, swaps, contest))
+    if in_group.is_empty() { return [] }
+    intruders.extend(in_group.map(other => other.id))
+  }
+
+  intruders
+}
+
+// Returns true if a swap has brought the rival onto the page, ahead of a story that it doesn't
+// beat, in a group where the story that it replaces had no room to hand over.
+fn intrudes(
+  rival: Contender,
+  story: Contender,
+  group: Group,
+  swaps: Swaps,
+  contest: Contest,
+) -> Bool {
+  replaced = swaps.get(rival.id) else return false
+  not contest.previous.has(rival.id)
+    and not rival.beats(story)
+    and not story.shares(group, contest.contender(replaced))
 }

@@ -432,3 +432,111 @@ test "swapping in the story that's shown leaves no swap waiting" {
   front.group([1, 2])
   expect front.ids() == [1]
 }
+
+type Limit = publisher | topic
+
+const narrow = Settings { ..wide, per_publisher: 1, per_topic: 1 }
+
+// Gives a story the publisher or the topic that another one started with.
+fn FrontPage.share(edit self, limit: Limit, story: Int, other: Int) {
+  match limit {
+    :publisher => @put_story(story, "publisher {other}", "topic {story}")
+    :topic => @put_story(story, "publisher {story}", "topic {other}")
+  }
+}
+
+test "a swap with no room lapses, and the story that was shown keeps the margin" {
+  var front = site([100, 40, 20, 0], Settings { ..narrow, slots: 2 })
+  front.group([2, 3])
+  front.share(each(Limit.all), 3, 1)
+  expect front.ids() == [1, 2]
+
+  front.raise(4, 63)
+  front.swap_in(3)
+  page = front.refresh(noon)
+  expect page.moves.is_empty() and page.reasons() == [(4, :within_margin(2)), (3, :covered_by(2))]
+
+  front.put_story(3, "publisher 3", "topic 3")
+  expect front.ids() == [1, 2]
+}
+
+test "a swap only pushes a third story off the page by beating it by more than the margin" {
+  (votes, expected) = each((48, [1, 3]), (50, [1, 3]), (55, [1, 3]), (56, [2, 4]))
+  var front = site([votes, 0, 50, 1], Settings { ..narrow, slots: 2 })
+  front.group([1, 2])
+  front.share(each(Limit.all), 2, 3)
+  front.restore([Place { slot: 0, story: 1 }, Place { slot: 1, story: 3 }])
+  front.swap_in(2)
+  expect front.ids() == expected
+}
+
+test "a swap acts if the story in its way is leaving the page anyway" {
+  var front = site([52, 0, 50, 0], Settings { ..narrow, slots: 2 })
+  front.group([1, 2])
+  front.share(each(Limit.all), 2, 3)
+  expect front.ids() == [1, 3]
+
+  front.raise(4, 56)
+  front.swap_in(2)
+  expect front.ids() == [2, 4]
+}
+
+test "a swap takes over the room that the replaced story had, even under a lowered limit" {
+  var front = site([52, 0, 50], wide)
+  front.group([1, 2])
+  for story in 1..=2 { front.share(:publisher, story, 3) }
+  expect front.ids() == [1, 3]
+
+  front.limit_publisher("publisher 3", 1)
+  front.swap_in(2)
+  expect front.ids() == [2]
+}
+
+// Stories 1, 3 and 5 are shown, and 2 and 4 are waiting to replace the first two.
+fn with_two_swaps() -> FrontPage {
+  var front = site([52, 0, 51, 0, 50], narrow)
+  front.group([1, 2])
+  front.group([3, 4], "budget")
+  expect front.ids() == [1, 3, 5]
+  for story in each([2, 4], [4, 2]) { front.swap_in(story) }
+  front
+}
+
+test "two events can trade publishers or topics in one refresh" {
+  var front = with_two_swaps()
+  limit = each(Limit.all)
+  front.share(limit, 2, 3)
+  front.share(limit, 4, 1)
+  expect front.ids() == [2, 4, 5]
+}
+
+test "of two swaps that need the same room, the higher acts" {
+  var front = with_two_swaps()
+  front.share(each(Limit.all), 2, 4)
+  expect front.ids() == [2, 3, 5]
+}
+
+test "two swaps can't squeeze a story out between them" {
+  var front = with_two_swaps()
+  front.share(:publisher, 2, 5)
+  front.share(:topic, 4, 5)
+  expect front.ids() == [1, 3, 5]
+}
+
+test "a swap lapses with the one that would have made room for it" {
+  var front = with_two_swaps()
+  front.share(:publisher, 2, 3)
+  front.limit_publisher("publisher 4", 0)
+  expect front.ids() == [1, 3, 5]
+}
+
+test "pins are blamed for the story that a swap would have shown without them" {
+  var front = site([100, 40, 20, 0], Settings { ..wide, slots: 2 })
+  front.group([2, 3])
+  expect front.ids() == [1, 2]
+
+  front.swap_in(3)
+  front.pin(4, 0)
+  page = front.refresh(noon)
+  expect page.ids() == [4, 1] and page.reasons() == [(2, :outscored), (3, :crowded_by_pins)]
+}
