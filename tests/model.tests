@@ -28,6 +28,7 @@ type Step =
   | retract(Id, Reader)
   | pin(Id, Slots)
   | unpin(Id)
+  | swap_in(Id)
   | limit_publisher(Few, Few)
   | limit_topic(Few, Few)
   | refresh
@@ -50,7 +51,8 @@ data Model {
   stories: Map<Int, Story> = Map(),
   publisher_limits: Map<Int, Int> = Map(),
   topic_limits: Map<Int, Int> = Map(),
-  shown: List<Int?> = [],  // The story in each slot of the last page.
+  shown: List<Int?> = [],        // The story in each slot of the last page.
+  swaps: Map<Int, Int> = Map(),  // The story that's waiting to be swapped in, by its event.
 }
 
 fn Vote.time(self) -> Moment { start + 1h * @hour + 1m * @minute }
@@ -138,17 +140,25 @@ fn Model.first_climber(self, order: [Int]) -> Int? {
   none
 }
 
-fn Model.next_page(self) -> List<Int?> {
+// Returns the stories that get room, in the order that they get it.
+fn Model.chosen(self) -> List<Int> {
   var chosen = @stories.keys().filter(id => @is_pinned(id))
-  queue = @best_first().filter(id => not @is_pinned(id)).sorted_by(id => match @was_at(id) {
-    some(slot) => (-@score(id) * (100 + @rules.percent), slot)
-    none => (-@score(id) * 100, @shown.size)
-  })
-
-  for id in queue {
+  for id in @queue() {
     if @has_room(id, chosen) { chosen.push(id) }
   }
 
+  chosen
+}
+
+fn Model.queue(self) -> List<Int> {
+  @best_first().filter(id => not @is_pinned(id)).sorted_by(id => match @was_at(id) {
+    some(slot) => (-@score(id) * (100 + @rules.percent), slot)
+    none => (-@score(id) * 100, @shown.size)
+  })
+}
+
+fn Model.next_page(self) -> List<Int?> {
+  chosen = @chosen()
   var order = chosen.filter(id => not @is_pinned(id)).sorted_by(id => @was_at(id) else @shown.size)
   while @first_climber(order) is some(at) { order.swap(at, at - 1) }
 
@@ -161,7 +171,82 @@ fn Model.next_page(self) -> List<Int?> {
   page
 }
 
-// Returns the same stories, events, votes, limits and last page, with no pins and no margin.
+// Returns the highest story of this one's event on the last page.
+fn Model.to_replace(self, id: Int) -> Int? {
+  for shown in @shown {
+    if shown is some(other) and @stories.has(other) and @are_together(id, other) { return other }
+  }
+
+  none
+}
+
+fn Model.is_event_pinned(self, id: Int) -> Bool {
+  @stories.any((other, _) => @are_together(id, other) and @is_pinned(other))
+}
+
+// Returns the model as if the last page had shown these stories for their events.
+fn Model.having_shown(self, ids: [Int]) -> Model {
+  var swapped = copy self
+  swapped.shown = @shown.map(shown => {
+    other = try shown
+    if ids.has(other) { return none }
+    some(ids.first_where(id => @to_replace(id) == other) else other)
+  })
+
+  swapped
+}
+
+// Returns true if this swap, when it's made with all of these, has no room or takes a close
+// rival's.
+fn Model.lapses(self, id: Int, ids: [Int]) -> Bool {
+  trial = @having_shown(ids)
+  (chosen, queue) = (trial.chosen(), trial.queue())
+  if not chosen.has(id) { return true }
+
+  for turn, loser in queue {
+    if chosen.has(loser) or @was_at(loser) is none or trial.was_at(loser) is none { continue }
+
+    ahead = chosen.filter(other => not queue[turn..].has(other))
+    close =
+      ahead.filter(other => ids.has(other) and @was_at(other) is none and not @beats(other, loser))
+    (publisher, topic) = (@stories[loser].publisher, @stories[loser].topic)
+    new_to_publisher = close.filter(other => @enters(other, story => story.publisher == publisher))
+    new_to_topic = close.filter(other => @enters(other, story => story.topic == topic))
+    would_stay = ahead.size < @rules.slots
+      and not ahead.any(other => @are_together(loser, other))
+      and not @is_publisher_full(loser, ahead.filter(other => not new_to_publisher.has(other)))
+      and not @is_topic_full(loser, ahead.filter(other => not new_to_topic.has(other)))
+    is_in_its_way = new_to_publisher.has(id) and @is_publisher_full(loser, ahead)
+      or new_to_topic.has(id) and @is_topic_full(loser, ahead)
+    if would_stay and is_in_its_way { return true }
+  }
+
+  false
+}
+
+// Returns true if this story is in the group, and the one that it would replace isn't.
+fn Model.enters(self, id: Int, is_in_group: fn(Story) -> Bool) -> Bool {
+  replaced = @to_replace(id) else panic("its event was shown")
+  is_in_group(@stories[id]) and not is_in_group(@stories[replaced])
+}
+
+fn Model.after_swaps(self) -> Model {
+  var ids = List<Int>()
+  for shown in @shown {
+    replaced = shown else continue
+    for _, id in @swaps {
+      if @to_replace(id) == replaced and id != replaced and not @is_event_pinned(id) {
+        ids.push(id)
+      }
+    }
+  }
+
+  ids.sort_by(id => -@score(id))
+  while ids.find_where(id => @lapses(id, ids)) is some(at) { _ = ids.remove(at) }
+  @having_shown(ids)
+}
+
+// Returns the same stories, events, votes, limits, swaps and last page, with no pins and no margin.
 fn Model.plain(self) -> Model {
   var plain = copy self
   plain.rules.percent = 0
@@ -219,7 +304,8 @@ fn Model.expect_true_reasons(self, page: Page) {
   owed = ranked.filter(id => not ids.has(id) and (top.has(id) or @was_at(id) is not none))
   expect page.left_off.map(off => off.story) == owed
 
-  plain_page = @plain().next_page()
+  swapped = @after_swaps()
+  plain_page = @plain().after_swaps().next_page()
   for off in page.left_off {
     id = off.story
     expect off.score == in_votes(@score(id))
@@ -236,7 +322,7 @@ fn Model.expect_true_reasons(self, page: Page) {
       expect off.reason == if plain_page.has(some(id)) { :crowded_by_pins } else { :outscored }
     } else {
       :within_margin(holder) = off.reason else panic("nothing but the margin keeps {id} off")
-      expect ids.has(holder) and @was_at(holder) is not none and not @is_pinned(holder)
+      expect ids.has(holder) and swapped.was_at(holder) is not none and not @is_pinned(holder)
       expect @score(id) > @score(holder) and not @beats(id, holder)
     }
   }
@@ -250,7 +336,8 @@ fn Model.expect_true_coverage(self, entry: Entry, next: [Int?]) {
 
 fn refresh_both(edit front: FrontPage, edit model: Model) {
   page = front.refresh(now)
-  next = model.next_page()
+  swapped = model.after_swaps()
+  next = swapped.next_page()
   expect page.entries.size == next.count(id => id is not none)
   for entry in page.entries {
     expect next[entry.slot] == entry.story and entry.is_pinned == model.is_pinned(entry.story)
@@ -259,10 +346,11 @@ fn refresh_both(edit front: FrontPage, edit model: Model) {
     model.expect_true_coverage(entry, next)
   }
 
-  model.expect_fair(page)
+  swapped.expect_fair(page)
   model.expect_true_moves(page, next)
   model.expect_true_reasons(page)
   model.shown = next
+  model.swaps.clear()
 
   // With nothing new to go on, nothing moves.
   later = now + 100h + 17m
@@ -287,6 +375,7 @@ fn restore_both(edit front: FrontPage, edit model: Model, pairs: [(AnySlot, Id)]
 
   front.restore(places)
   model.shown = shown
+  model.swaps.clear()
 }
 
 // Loads a new library as README.md tells a server to, though not in the order that things happened.
@@ -373,6 +462,19 @@ fn take_step(edit front: FrontPage, edit model: Model, step: Step) {
       expect front.unpin(id) == (model.stories.has(id) and model.is_pinned(id))
       if edit model.stories.get(id) is some(story) { story.pin = none }
     }
+    :swap_in(id) if not model.stories.has(id) => expect front.swap_in(id) fails :unknown_story
+    :swap_in(id) if model.to_replace(id) is none => expect front.swap_in(id) fails :event_not_shown
+    :swap_in(id) if model.is_event_pinned(id) => expect front.swap_in(id) fails :event_pinned
+    :swap_in(id) => {
+      front.swap_in(id)
+      if model.stories[id].event is some(event) {
+        if model.to_replace(id) == id {
+          model.swaps.swap_remove(event)
+        } else {
+          model.swaps[event] = id
+        }
+      }
+    }
     :limit_publisher(publisher, limit) => {
       front.limit_publisher("{publisher}", limit)
       model.publisher_limits[publisher] = limit
@@ -383,8 +485,13 @@ fn take_step(edit front: FrontPage, edit model: Model, step: Step) {
     }
     :refresh => refresh_both(edit front, edit model)
     :restore(pairs) => restore_both(edit front, edit model, pairs)
-    :restart => front = model.load()
+    :restart => {
+      front = model.load()
+      model.swaps.clear()
+    }
   }
+
+  model.swaps.retain((event, id) => model.stories.get(id)?.event == event)
 }
 
 fn run_both(rules: Rules, steps: [Step]) {
@@ -450,6 +557,57 @@ test "the library agrees with the model while stories are regrouped" {
   run_both(rules, List.filled_by(600, _ => {
     if rng.below(8) == 0 { regrouping_step(edit rng) } else { busy_step(edit rng, minutes_apart) }
   }))
+}
+
+// Narrow limits and wide margins make many of the swaps lapse.
+test "the library agrees with the model while editors swap stories in" {
+  var rng = random.new(each(0..100))
+  rules = Rules {
+    slots: 2 + rng.below(5),
+    per_publisher: 1 + rng.below(2),
+    per_topic: 1 + rng.below(3),
+    percent: 50 * rng.below(3),
+    top: rng.below(7),
+  }
+
+  minutes_apart = each(60, 1)
+  run_both(rules, List.filled_by(600, _ => match rng.below(10) {
+    0 => regrouping_step(edit rng)
+    1..=4 => :swap_in(rng.below(10))
+    else => busy_step(edit rng, minutes_apart)
+  }))
+}
+
+// Each round refiles some stories and swaps in most of those that aren't shown, so the swaps get in
+// each other's way.
+test "the library agrees with the model when several swaps meet in one refresh" {
+  var rng = random.new(each(0..200))
+  var model = Model {
+    rules: Rules {
+      slots: 3 + rng.below(4),
+      per_publisher: 1 + rng.below(2),
+      per_topic: 1 + rng.below(2),
+      percent: 50 * rng.below(3),
+      top: 6,
+    },
+  }
+
+  var front = model.load()
+  for round in 0..20 {
+    var steps = List<Step>()
+    for id in 0..10 {
+      if round == 0 or rng.below(4) == 0 { steps.push(:put(id, rng.below(4), rng.below(4))) }
+      if round == 0 or rng.below(8) == 0 { steps.push(regrouping_step(edit rng)) }
+      if round == 0 { steps.push(:put_in_event(id, id % 4)) }
+      if rng.below(4) == 0 { steps.push(:vote(id, rng.below(8), 0, 0)) }
+      steps.push(:unpin(id))
+      if rng.below(4) < if model.was_at(id) is none { 3 } else { 1 } { steps.push(:swap_in(id)) }
+    }
+
+    if rng.below(3) == 0 { steps.push(:pin(rng.below(10), rng.below(3))) }
+    for step in steps { take_step(edit front, edit model, step) }
+    refresh_both(edit front, edit model)
+  }
 }
 
 // Each round has new pins and a few votes, so scores tie and some low scorers have just dropped
