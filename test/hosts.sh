@@ -10,3 +10,4 @@ day=$(go run ./demo)
 echo "$day" | grep "Otters.*ahead, but within the margin"
 echo "$day" | grep "More coverage: Where to see the comet"
 echo "$day" | grep "Where to see the comet.*covered by another story"
+echo "$day" | grep "More coverage: Comet visible tonight"

@@ -82,6 +82,9 @@ func main() {
 	check(front.PutInEvent(2, "comet"))
 	check(front.PutInEvent(9, "comet"))
 	show("The server puts the two in one event, which is shown once with all of its readers.")
+
+	check(front.SwapIn(9))
+	show("The Times has the fuller report, so an editor swaps it in.")
 }
 
 func printPage(page frontpage.Page) {

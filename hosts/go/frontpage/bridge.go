@@ -22,17 +22,19 @@ var _ string
 
 // A call that returns one of these errors has changed nothing.
 var (
-	ErrHalfLife     = errors.New("frontpage: the half-life has to be at least a microsecond")
-	ErrNegative     = errors.New("frontpage: a setting or a limit is negative")
-	ErrUnknownStory = errors.New("frontpage: there's no such story")
-	ErrFutureVote   = errors.New("frontpage: the vote is dated in the future")
-	ErrNoSuchSlot   = errors.New("frontpage: the page has no such slot")
-	ErrSlotTaken    = errors.New("frontpage: another story is pinned to that slot")
-	ErrRepeated     = errors.New("frontpage: a story is on the page twice")
-	ErrSlotRepeated = errors.New("frontpage: two stories have the same slot")
-	ErrName         = errors.New("frontpage: a publisher, a topic or an event isn't valid UTF-8")
-	ErrTime         = errors.New("frontpage: the time is over 18,000 years from 1970")
-	ErrClosed       = errors.New("frontpage: it's closed")
+	ErrHalfLife      = errors.New("frontpage: the half-life has to be at least a microsecond")
+	ErrNegative      = errors.New("frontpage: a setting or a limit is negative")
+	ErrUnknownStory  = errors.New("frontpage: there's no such story")
+	ErrFutureVote    = errors.New("frontpage: the vote is dated in the future")
+	ErrNoSuchSlot    = errors.New("frontpage: the page has no such slot")
+	ErrSlotTaken     = errors.New("frontpage: another story is pinned to that slot")
+	ErrRepeated      = errors.New("frontpage: a story is on the page twice")
+	ErrSlotRepeated  = errors.New("frontpage: two stories have the same slot")
+	ErrEventNotShown = errors.New("frontpage: no story of that event was on the last page")
+	ErrEventPinned   = errors.New("frontpage: a story of that event is pinned")
+	ErrName          = errors.New("frontpage: a publisher, a topic or an event isn't valid UTF-8")
+	ErrTime          = errors.New("frontpage: the time is over 18,000 years from 1970")
+	ErrClosed        = errors.New("frontpage: it's closed")
 )
 
 // ErrLost means that a call was stopped partway, as by a lack of memory. The FrontPage is then
@@ -48,6 +50,8 @@ var problems = [...]error{
 	C.front_page_Problem_slot_taken:             ErrSlotTaken,
 	C.front_page_Problem_story_repeated:         ErrRepeated,
 	C.front_page_Problem_slot_repeated:          ErrSlotRepeated,
+	C.front_page_Problem_event_not_shown:        ErrEventNotShown,
+	C.front_page_Problem_event_pinned:           ErrEventPinned,
 }
 
 // state lives in C's memory, because the library keeps pointers to its heap.

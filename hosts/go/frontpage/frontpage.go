@@ -171,6 +171,20 @@ func (f *FrontPage) Unpin(story StoryID) (bool, error) {
 	return bool(unpinned), err
 }
 
+// SwapIn has the next Refresh show a story in place of the highest that its event had on the last
+// page. The story isn't pinned, and the margin protects it at once. Of two swaps for one event, the
+// later counts, so swapping in the story that would be replaced cancels one. It's refused with
+// ErrUnknownStory, ErrEventNotShown or ErrEventPinned, whichever is true first.
+//
+// The swap is dropped if the story leaves its event or is removed, if a page is restored, or if it
+// would be refused at the time of the Refresh. It lapses if the story has no room, or could only get
+// room under its publisher or topic from a story that it doesn't beat by more than the margin.
+func (f *FrontPage) SwapIn(story StoryID) error {
+	return f.do(func(s *state, result *C.front_page_NothingOrProblem) status {
+		return C.front_page_try_FrontPage_swap_in(&s.heap, &s.handle, C.int64_t(story), result)
+	})
+}
+
 // LimitPublisher gives one publisher a limit of its own, in place of PerPublisher.
 func (f *FrontPage) LimitPublisher(publisher string, limit int) error {
 	name, err := toName(publisher)

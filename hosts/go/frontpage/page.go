@@ -118,7 +118,7 @@ func (f *FrontPage) Refresh() (Page, error) {
 }
 
 // Restore says what the last page was, so that the margin still protects its stories after a
-// restart. It only reads each entry's Slot and Story, and pins nothing.
+// restart. It only reads each entry's Slot and Story, pins nothing, and drops any waiting swaps.
 func (f *FrontPage) Restore(lastPage []Entry) error {
 	places := make([]C.front_page_Place, len(lastPage))
 	for i, entry := range lastPage {
