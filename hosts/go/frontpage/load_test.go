@@ -106,6 +106,43 @@ func fastestRefresh(t testing.TB, front *frontpage.FrontPage, lastPage []frontpa
 	return page, slices.Min(times)
 }
 
+// addSecondReports puts each of these stories in an event with a new one on the same topic, and
+// returns the new ones. Those come from this many new publishers.
+func (s *site) addSecondReports(t testing.TB, entries []frontpage.Entry, publishers int) []frontpage.StoryID {
+	var reports []frontpage.StoryID
+	for i, entry := range entries {
+		report := frontpage.StoryID(s.stories + i)
+		add(t, s.front, report, fmt.Sprint("weekly ", i%publishers), entry.Topic, 0)
+		wantErr(t, s.front.PutInEvent(entry.Story, fmt.Sprint(report)), nil)
+		wantErr(t, s.front.PutInEvent(report, fmt.Sprint(report)), nil)
+		reports = append(reports, report)
+	}
+	return reports
+}
+
+func (s *site) refreshWithSwaps(t testing.TB, lastPage []frontpage.Entry, stories []frontpage.StoryID) frontpage.Page {
+	wantErr(t, s.front.Restore(lastPage), nil)
+	for _, story := range stories {
+		wantErr(t, s.front.SwapIn(story), nil)
+	}
+	return refresh(t, s.front)
+}
+
+// As above, the plain page can't be filled without reading every story.
+func TestTryingSwapsDoesNotReadEveryStory(t *testing.T) {
+	s := busySite(t, 50_000, 7)
+	_, readingAll := fastestRefresh(t, s.front, nil)
+	s.pinNotices(t, 3)
+	lastPage := refresh(t, s.front).Entries
+
+	// The three share a publisher, so one of them lapses.
+	reports := s.addSecondReports(t, lastPage[slots-3:], 1)
+	took := typicalTime(func(int) { wantEqual(t, len(s.refreshWithSwaps(t, lastPage, reports).Moves), 4) })
+	if took > readingAll/10 {
+		t.Fatalf("a refresh took %v, and reading every story takes %v", took, readingAll)
+	}
+}
+
 const bigEvents, eventStories, eventVotes = 5, 50, 100_000
 
 // addBigEvents votes for the first stories and then groups them, as a server may after a restart.
@@ -210,6 +247,19 @@ func BenchmarkMillionStories(b *testing.B) {
 				refresh(b, s.front)
 			}
 		})
+		lastPage := refresh(b, s.front).Entries
+		for _, swaps := range []struct {
+			name       string
+			entries    []frontpage.Entry
+			publishers int
+		}{{"one swap", lastPage[3:4], 1}, {"all swapped", lastPage[3:], slots}, {"most swaps lapsing", lastPage[3:], 1}} {
+			reports := s.addSecondReports(b, swaps.entries, swaps.publishers)
+			b.Run(fmt.Sprint("refresh with ", swaps.name, "/topics=", topics), func(b *testing.B) {
+				for range b.N {
+					s.refreshWithSwaps(b, lastPage, reports)
+				}
+			})
+		}
 		s.front.Close()
 	}
 }
