@@ -20,7 +20,9 @@ import ./src/pins { Pins, Slot, no_pins }
 import ./src/problem { Problem }
 import ./src/ranking { Ranking, StoryId }
 import ./src/reasons { Reason, is_first_true_reason, is_left_off, why_left_off }
-import ./src/swaps { acting_swaps, places_after, share_event, story_to_replace }
+import ./src/swaps {
+  acting_swaps, are_due, may_swap_in, places_after, share_event, story_to_replace,
+}
 import ./src/tally { ReaderId }
 
 pub data Settings {
@@ -89,6 +91,19 @@ pub type FrontPage {
   // A pin stays until an editor moves it or takes it off, or its story is removed.
   claim every method except [pin, unpin, remove_story] { identical(@pins, old @pins) }
   claim every story, slot in @pins.slots { @ranking.stories.has(story) and slot < @limits.slots }
+  // Only `swap_in` adds a swap, and it waits until one of these calls drops it or uses it up.
+  claim every method except [
+    swap_in,
+    refresh,
+    restore,
+    remove_story,
+    put_in_event,
+    take_out_of_event,
+  ] { identical(@waiting_swaps, old @waiting_swaps) }
+  // An event has at most one swap waiting.
+  claim every story in @waiting_swaps {
+    every other in @waiting_swaps { other == story or not @ranking.are_together(story, other) }
+  }
 
 spec fn FrontPage.settings(self) -> Settings {
   Settings {
@@ -131,6 +146,7 @@ spec fn FrontPage.is_blank(self) -> Bool {
     and @ranking.events.is_empty()
     and @pins.slots.is_empty()
     and @previous.is_empty()
+    and @waiting_swaps.is_empty()
     and @limits.publishers.exceptions.is_empty()
     and @limits.topics.exceptions.is_empty()
 }
@@ -184,6 +200,7 @@ export fn FrontPage.remove_story(edit self, story: StoryId) -> Bool {
   claim not @ranking.stories.has(story) and not @pins.slots.has(story)
   claim @ranking.only_rescores_event_of(old @ranking, story)
   claim keeps_other_pins(@pins, old @pins, story)
+  claim drops_swap(@waiting_swaps, old @waiting_swaps, story)
 
   _ = @pins.unpin(story)
   @waiting_swaps.swap_remove(story)
@@ -196,6 +213,11 @@ export fn FrontPage.put_in_event(edit self, story: StoryId, event: Str) fails Pr
   claim succeeds == (old @ranking).stories.has(story)
   claim if succeeds { @ranking.event_of(story) == event }
   claim @ranking.keeps_other_events(old @ranking, story)
+  claim if succeeds and (old @ranking).event_of(story) != event {
+    drops_swap(@waiting_swaps, old @waiting_swaps, story)
+  } else {
+    identical(@waiting_swaps, old @waiting_swaps)
+  }
 
   if not @ranking.stories.has(story) { fail Problem.unknown_story }
   if @ranking.stories[story].event != event { @waiting_swaps.swap_remove(story) }
@@ -209,6 +231,7 @@ export fn FrontPage.take_out_of_event(edit self, story: StoryId) -> Bool fails P
   claim if succeeds { result == ((old @ranking).event_of(story) is not none) }
   claim @ranking.event_of(story) is none
   claim @ranking.keeps_other_events(old @ranking, story)
+  claim if succeeds { drops_swap(@waiting_swaps, old @waiting_swaps, story) }
 
   if not @ranking.stories.has(story) { fail Problem.unknown_story }
   @waiting_swaps.swap_remove(story)
@@ -290,10 +313,26 @@ spec fn keeps_other_pins(pins: Pins, before: Pins, story: StoryId) -> Bool {
 // It cancels any swap that's waiting for that event.
 export fn FrontPage.swap_in(edit self, story: StoryId) fails Problem {
   claim never panics
+  claim succeeds == may_swap_in(story, (old self).contest())
+  claim identical(self, FrontPage { ..old self, waiting_swaps: @waiting_swaps })
+  claim if story_to_replace(story, (old self).contest()) returns highest {
+    every other: StoryId {
+      @waiting_swaps.has(other)
+        == if @ranking.are_together(story, other) {
+          other == story and story != highest
+        } else {
+          (old @waiting_swaps).has(other)
+        }
+    }
+  }
 
   replaced = story_to_replace(story, @contest())
   @waiting_swaps.retain(other => not share_event(story, other, @ranking))
   if story != replaced { @waiting_swaps.add(story) }
+}
+
+spec fn drops_swap(waiting: Set<StoryId>, before: Set<StoryId>, story: StoryId) -> Bool {
+  every other: StoryId { waiting.has(other) == (other != story and before.has(other)) }
 }
 
 pub data Place { slot: Int, story: StoryId }
@@ -304,6 +343,7 @@ export fn FrontPage.restore(edit self, last_page: [Place]) fails Problem {
   claim never panics
   claim succeeds == could_be_shown(last_page)
   claim if succeeds { has_just(@previous, last_page) }
+  claim if succeeds { @waiting_swaps.is_empty() }
 
   var previous = Map<StoryId, Slot>()
   places = last_page.sorted_by(place => place.slot)
@@ -336,8 +376,14 @@ spec fn has_just(slots: Map<StoryId, Slot>, places: [Place]) -> Bool {
 // Fills the page, and remembers it for next time. The time only sets the scale of the scores that
 // are reported.
 export fn FrontPage.refresh(edit self, now: Moment) -> Page {
-  spec before = (old self).contest()
-  spec plain_before = (old self).plain_contest()
+  spec unswapped = (old self).contest()
+  spec acting = acting_swaps(old @waiting_swaps, unswapped)
+  spec before = Contest { ..unswapped, previous: places_after(acting, old @previous) }
+  spec bare = Contest { ..unswapped, pins: no_pins, margin: 0 }
+  spec plain_before = Contest {
+    ..bare,
+    previous: places_after(acting_swaps(old @waiting_swaps, bare), old @previous),
+  }
 
   claim never panics except [weight_at]
 
@@ -370,6 +416,16 @@ export fn FrontPage.refresh(edit self, now: Moment) -> Page {
         or other.story == entry.story
         or not @ranking.are_together(entry.story, other.story)
     }
+  }
+
+  // Only a swap that was waiting acts, and none is left for a later refresh.
+  claim are_due(acting, old @waiting_swaps, unswapped) and @waiting_swaps.is_empty()
+  claim every story, _ in acting {
+    any entry in result.entries { entry.story == story and not entry.is_pinned }
+  }
+
+  claim if (old @waiting_swaps).is_empty() {
+    shows(result.entries, unswapped.next_page(), weight_at(now, @half_life))
   }
 
   claim has_finite_scores(result.entries)
@@ -496,6 +552,7 @@ fn reasons_for(
   proved require every story in owed { is_left_off(story, page, contest) }
 
   claim explains(result, owed, page, plain_page, contest, fresh)
+  claim every off in result { off.score.is_finite() }
 
   why = why_left_off(owed, page, contest, plain)
   List.filled_by(owed.size, at => LeftOff {

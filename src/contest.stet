@@ -127,7 +127,23 @@ pub fn Contest.shown_among(self, ids: [StoryId]) -> Set<StoryId> {
 pub fn Contest.shown_down_to(self, score: Score) -> List<Contender> {
   proved require every id, _ in @pins.slots { @ranking.stories.has(id) }
 
-  @winners(down_to: score)
+  claim result.all_distinct(story => story.id)
+  claim every story in result { @next_page().has(story) }
+  claim every story: Contender {
+    if @is_current(story) and story.standing() >= (false, score, false) {
+      is_settled(story, result, @limits)
+    }
+  }
+
+  claim every story in @next_page() {
+    if story.standing() >= (false, score, false) { result.has(story) }
+  }
+
+  chosen = @winners(down_to: score)
+  spec high = @next_page().filter(story => story.standing() >= (false, score, false))
+  proof stopping_changes_nothing(self, chosen, chosen, @next_page())
+  proof stopping_changes_nothing(self, high, chosen, @next_page())
+  chosen
 }
 
 // Takes the pinned stories, and then each other story that there's room for, in turn.
@@ -143,7 +159,7 @@ fn Contest.winners(
 ) -> List<Contender> {
   proved require every id, _ in @pins.slots { @ranking.stories.has(id) }
   proved require if until_decided is some(asked) {
-    every story in asked { @is_current(story) }
+    down_to is none and every story in asked { @is_current(story) }
   }
 
   claim every story in result { @is_current(story) }
@@ -154,7 +170,13 @@ fn Contest.winners(
   }
 
   claim @skips_no_turn(result)
-  claim if until_decided is some(asked) {
+  claim if down_to is some(lowest) {
+    every story: Contender {
+      if @is_current(story) and story.standing() >= (false, lowest, false) {
+        is_settled(story, result, @limits)
+      }
+    }
+  } else if until_decided is some(asked) {
     every story in asked { is_settled(story, result, @limits) }
   } else {
     every story: Contender {
@@ -190,16 +212,16 @@ fn Contest.winners(
       }
 
       lineup.offer(story)
+      prove @is_under_way(lineup.chosen, incumbents, next, ranks, seen + 1)
+      prove every other in lineup.chosen { other.turn() >= story.turn() }
+      prove every other: Contender {
+        if @is_current(other) and other.turn() >= story.turn() {
+          is_settled(other, lineup.chosen, @limits)
+        }
+      }
+
       if down_to is some(lowest) and story.score < lowest { return lineup.chosen }
       if until_decided is some(asked) {
-        prove @is_under_way(lineup.chosen, incumbents, next, ranks, seen + 1)
-        prove every other in lineup.chosen { other.turn() >= story.turn() }
-        prove every other: Contender {
-          if @is_current(other) and other.turn() >= story.turn() {
-            is_settled(other, lineup.chosen, @limits)
-          }
-        }
-
         while decided < asked.size
             and (asked[decided].turn() >= story.turn() or not lineup.has_room_for(asked[decided])) {
           invariant has_decided(until_decided, decided, lineup.chosen, @limits)

@@ -209,7 +209,7 @@ proof fn climbs_are_complete(contest: Contest, page: [Contender]) {
   }
 }
 
-proof fn standing_is_fair(contest: Contest, other: Contender, story: Contender) {
+pub proof fn standing_is_fair(contest: Contest, other: Contender, story: Contender) {
   require contest.is_current(other), contest.is_current(story)
 
   claim if other.standing() >= story.standing() { may_come_first(other, story, contest.margin) }
