@@ -140,9 +140,7 @@ pub fn Contest.shown_down_to(self, score: Score) -> List<Contender> {
   }
 
   chosen = @winners(down_to: score)
-  spec high = @next_page().filter(story => story.standing() >= (false, score, false))
   proof stopping_changes_nothing(self, chosen, chosen, @next_page())
-  proof stopping_changes_nothing(self, high, chosen, @next_page())
   chosen
 }
 

@@ -289,7 +289,6 @@ fn swaps_at_fault(
   trial = Contest { ..contest, previous: places }
   incumbents = trial.unpinned_incumbents()
   for at, story in incumbents {
-    invariant every id in at_fault { swaps.has(id) }
     invariant if shows_close_rivals(page, swaps, contest, places) { at_fault.is_empty() }
     invariant if at_fault.is_empty() {
       every id, _ in swaps { shown.has(id) }

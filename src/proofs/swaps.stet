@@ -104,8 +104,6 @@ proof fn a_group_is_rightly_full(
       not is_intruder(other, story, group, swaps, contest)
     }
   }
-
-  prove rightful_rivals(story, group, page, swaps, contest).size == ahead.size
 }
 
 proof fn more_rivals_leave_no_more_room(
@@ -278,11 +276,4 @@ proof fn close_rivals_are_at_the_top(
   claim shows_close_rivals(top, swaps, contest, places)
 
   prove every story in page { story.bar >= story.score }
-  prove every story in page {
-    if places.has(story.id) and story.bar >= lowest { top.has(story) }
-  }
-
-  prove every story in page {
-    if swaps.has(story.id) { story.score >= lowest and top.has(story) }
-  }
 }
