@@ -33,7 +33,7 @@ The ticket on swaps doesn't say what happens when the story that's swapped in ha
 - Of two swaps for one event, the later counts. Swapping in the story that would be replaced just cancels any swap that's waiting, so it does nothing for a shown story that's in no event.
 - A swap is refused if its story is unknown, if no story of its event was on the last page, or if one is pinned. The first of those that's true is given.
 - A waiting swap is dropped if its story leaves the event or is removed, if a page is restored, or if it would be refused at the time of the refresh. A pin that comes and goes before then doesn't drop it.
-- A swap lapses if its story wouldn't be shown. It also lapses if a story from the last page would be left off only because swapped-in stories that don't beat it by more than the margin took its room under a publisher or a topic. Room that the replaced story had there is theirs to take.
+- A swap lapses if its story wouldn't be shown. It also lapses if a story from the last page would be left off only because swapped-in stories that don't beat it by more than the margin took its room under a publisher or a topic. Room that the replaced story had there is theirs to take, and so is their own if they were on the last page too.
 - The swaps of one refresh are tried together, so two events can trade publishers. If some should lapse, the one with the highest score does, or of two that tie the higher on the page, and the rest are tried again.
 - An entry lists all of its event's stories that aren't shown, by own score and then greater id. Being listed uses no slot or limit, and isn't a move.
 - Pinned stories count toward the limits. Editors may pin past a limit, and then no other story of that publisher or topic is shown.

@@ -1,5 +1,5 @@
 # Fading front page
-A library for a news aggregator's Go server. The server sends it stories, votes, retractions and editors' pins. It ranks the stories by votes that fade, fills a page under limits per publisher and topic, and says what moved and why a high scorer was left off. A story keeps its place until a rival is ahead by more than a margin. Stories that report the same event are shown once, with all of their readers behind them.
+A library for a news aggregator's Go server. The server sends it stories, votes, retractions and editors' pins. It ranks the stories by votes that fade, fills a page under limits per publisher and topic, and says what moved and why a high scorer was left off. A story keeps its place until a rival is ahead by more than a margin. Stories that report the same event are shown once, with all of their readers behind them, and an editor can swap in a fuller report.
 
 It's written in Stet and called through cgo. SPEC.md has the brief, and NOTES.md has the rules.
 
@@ -55,15 +55,17 @@ func check(err error) {
 	}
 }
 ```
-`go doc -all ./frontpage` has the other calls: `Retract`, `Pin`, `Unpin`, `RemoveStory`, `LimitPublisher`, `LimitTopic`, `PutInEvent`, `TakeOutOfEvent` and `Restore`. Any number of goroutines may call at once, and they take turns.
+`go doc -all ./frontpage` has the other calls: `Retract`, `Pin`, `Unpin`, `RemoveStory`, `LimitPublisher`, `LimitTopic`, `PutInEvent`, `TakeOutOfEvent`, `SwapIn` and `Restore`. Any number of goroutines may call at once, and they take turns.
 
 When several stories report the same thing, call `PutInEvent(story, "comet")` for each. They then share one `Score`, which counts each reader once, and only one of them is shown, unless editors pin several. Its entry has its `OwnScore`, and lists the others in `MoreCoverage`. Those that get a reason are `Covered`, and name it in `CoveredBy`.
+
+To show another report of an event, call `SwapIn(story)`. At the next refresh, it takes over the place that its event had on the last page, with no pin. The call is refused with `ErrUnknownStory`, `ErrEventNotShown` or `ErrEventPinned`. A swap can't break a limit, or push a third story off the page without beating it by more than the margin. So if its story's publisher or topic is full, it may *lapse*, and the page is filled without it. The next page's entries say whether it acted.
 
 The server keeps the accounts, and the library doesn't remember a retraction. So the server has two jobs:
 - **Send each reader's actions in order.** A retraction that arrives before its vote does nothing, and a late copy of a retracted vote counts again.
 - **Send the first vote's time when a reader votes again.** Otherwise readers can keep their votes young, by retracting them and voting again.
 
-Everything is kept in memory until `RemoveStory`. After a restart, send the stories, their events, the standing votes with their times, the pins and any special limits again. The events may come before the votes or after them, and after is quicker. Then pass the last page to `Restore`, so that it isn't reshuffled.
+Everything is kept in memory until `RemoveStory`. After a restart, send the stories, their events, the standing votes with their times, the pins and any special limits again. The events may come before the votes or after them, and after is quicker. Then pass the last page to `Restore`, so that it isn't reshuffled. That drops any swap that's waiting, so send those afterward.
 
 ## Speed
 A vote halves in worth every half-life. Its weight is fixed when it's cast, and later votes weigh more, so time passing costs nothing and a vote moves only the stories of its own event.
@@ -75,6 +77,8 @@ These are from `go test -bench . ./frontpage`, with a million stories and ten mi
 | `Vote` | 5 µs |
 | `Refresh` of 30 slots | 25 µs |
 | `Refresh` of 30 slots, with 3 pins | 40 µs |
+| `Refresh` of 30 slots, with 3 pins and a swap | 80 µs |
+| The same with 27 swaps, of which 25 lapse | 0.7 ms |
 | `Refresh` when the limits make it impossible to fill the page | 1 s |
 
 With five events of 50 stories and 100,000 votes each as well:
@@ -90,6 +94,8 @@ Those calls take time in proportion to the number of stories in the event, so a 
 
 `Refresh` reads down the ranking until the page is full, so if it can't be filled, it reads every story while other calls wait. It reads nearly as many if the last slots can only go to low scorers, such as old stories on a rare topic. To tell whether pins crowded out a story that has just dropped off, it may read down to that story, if the limits would leave the page short without the pins. Choose limits that let the page fill, and remove stories that are too old to return.
 
+With swaps waiting, `Refresh` also reads down to the lowest of their stories twice, and twice more for each swap that lapses. That only matters if one of them is such a low scorer. A swap for the very last of a million stories made a refresh take three times as long, and with 27 others lapsing beside it, it took 27 s.
+
 ## What's proved
 These hold for every call of the Stet library that returns. The proofs stop at its exports, so they don't cover the Go package or the generated C.
 
@@ -101,7 +107,15 @@ These hold for every call of the Stet library that returns. The proofs stop at i
 - A vote weighs exactly half as much as one that's cast a half-life later. The time of a refresh has no effect on which stories are shown, or where.
 - Every score and own score that's reported is a finite number, whatever the clock says.
 
-**The page**
+**Swaps**
+- A swap changes no vote, score, event or pin. It acts on one refresh at most, since none is left waiting after one.
+- The call is refused just when the story is unknown, no story of its event was on the last page, or one is pinned. Otherwise it cancels any swap that's waiting for that event, and then waits itself, unless it's the story that would be replaced.
+- A swap waits until the next refresh, unless it's canceled, its story leaves the event or is removed, or a page is restored.
+- A swap only acts if it wouldn't be refused at the refresh. Its story then takes the place of its event's highest on the last page, and is shown, with no pin. With no swap waiting, the page is filled from the last one as it was.
+- No other story from the last page is left off just because swapped-in stories that don't beat it by more than the margin came under its publisher or topic. This, and that a swap's story is shown, are checked on every refresh, and a swap that fails the check lapses.
+- No swap lapses if they can all be made with every story that then has a place still shown. Otherwise, which ones lapse is only tested.
+
+**The page.** For the margin and the holder, a story that's swapped in counts as being on the last page, and the one that it replaces doesn't.
 - A pinned story is on the page in its slot. No story is shown twice, no two share a slot, and none is past the last slot.
 - If a story that isn't pinned is shown, then its publisher, its topic and the page are within their limits, counting pinned stories too. No other story of its event is shown.
 - A story is only left off when the page, its publisher or its topic is full, or another story of its event is shown. That room is all taken by pinned stories, stories from the last page that it doesn't beat by more than the margin, and newcomers that score at least as much. If it was on the last page itself, those newcomers beat it by more than the margin.
@@ -110,7 +124,7 @@ These hold for every call of the Stet library that returns. The proofs stop at i
 - Each move that's reported is real, and no change of slot goes unreported.
 - The stories that get a reason are just those that aren't shown, and either are in one of the `ExplainTop` best events, each counted at its best story, or were on the last page and still exist. If a story of its event is shown, it's covered by the highest of those on the page. Otherwise its reason is the first one that's true of the page, except that pins are only blamed for a story that the same refresh would show with no pins and no margin. Any other story that they'd be blamed for is outscored. A story that's named as the holder was on the last page, competes for the same room, and is behind by no more than the margin. It's the one to beat: it and the stories ahead of it use up that room, and without it and those that score no more, there'd have been room.
 
-The claims on limits, the margin and reasons are in src/rules.stet and src/reasons.stet. They use none of the code's comparisons, and apply the margin exactly to the rounded scores. For what would be shown with no pins and no margin, they ask the code that fills every page.
+The claims on limits, the margin and reasons are in src/rules.stet, src/reasons.stet and src/swaps.stet. They use none of the code's comparisons, and apply the margin exactly to the rounded scores. For what would be shown with no pins and no margin, they ask the code that fills every page.
 
 **Between refreshes**
 - The settings are stored as given, and never change. A publisher's or a topic's own limit only changes when it's set. The last page only changes by a refresh or a restore, which stores it as given.
@@ -137,4 +151,4 @@ If one of the library's checks fails, the call returns `ErrLost`, and the server
 - Which error a refused call returns, and that every call ends.
 - The Go package, including calls from many goroutines, and `ErrLost` when memory runs out.
 
-tests/model.tests runs the library beside a plain version that rescores and sorts everything, with votes at any minute, stories that are regrouped, restored pages and restarts.
+tests/model.tests runs the library beside a plain version that rescores and sorts everything, with votes at any minute, stories that are regrouped, swaps, restored pages and restarts.
