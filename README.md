@@ -59,7 +59,7 @@ func check(err error) {
 
 When several stories report the same thing, call `PutInEvent(story, "comet")` for each. They then share one `Score`, which counts each reader once, and only one of them is shown, unless editors pin several. Its entry has its `OwnScore`, and lists the others in `MoreCoverage`. Those that get a reason are `Covered`, and name it in `CoveredBy`.
 
-To show another report of an event, call `SwapIn(story)`. At the next refresh, it takes over the place that its event had on the last page, with no pin. The call is refused with `ErrUnknownStory`, `ErrEventNotShown` or `ErrEventPinned`. A swap can't break a limit, or push a third story off the page without beating it by more than the margin. So if its story's publisher or topic is full, it may *lapse*, and the page is filled without it. The next page's entries say whether it acted.
+To show another report of an event, call `SwapIn(story)`. At the next refresh, it takes over the place that its event had on the last page, with no pin. The call is refused with `ErrUnknownStory`, `ErrEventNotShown` or `ErrEventPinned`. A swap can't break a limit, or take a third story's room under a publisher or a topic without beating it by more than the margin. So if its story's publisher or topic is full, it may *lapse*, and the page is filled without it. The next page's entries say whether it acted.
 
 The server keeps the accounts, and the library doesn't remember a retraction. So the server has two jobs:
 - **Send each reader's actions in order.** A retraction that arrives before its vote does nothing, and a late copy of a retracted vote counts again.
@@ -99,10 +99,12 @@ With swaps waiting, `Refresh` also reads down to the lowest of their stories twi
 ## What's proved
 These hold for every call of the Stet library that returns. The proofs stop at its exports, so they don't cover the Go package or the generated C.
 
+The rules on swaps and on the page are proved for the margin, pins, limits and last page that a refresh works from. That it picks up the stored ones is only tested.
+
 **Votes and scores**
 - A reader has at most one vote for a story, and a second one changes no vote. A vote or a retraction touches nobody else's. A vote is refused just when its story is unknown or its time is in the future.
 - A story's own score is the sum of the weights of all its standing votes, rounded down by at most two parts in a billion. It depends on nothing else, so a retraction leaves no trace. The ranking always has each story once, under its current scores.
-- A story's score is the same kind of sum, with one vote for each reader who has any for a story of its event. That's the one that weighs the most. That a later vote never weighs less is only tested.
+- A story's score is the same kind of sum, over all the stories of its event. Each reader counts once, by their vote that weighs the most. That this is their latest is only tested.
 - Scores depend only on the standing votes and on which stories are together now, so undoing a grouping leaves no trace.
 - A vote weighs exactly half as much as one that's cast a half-life later. The time of a refresh has no effect on which stories are shown, or where.
 - Every score and own score that's reported is a finite number, whatever the clock says.
@@ -111,18 +113,21 @@ These hold for every call of the Stet library that returns. The proofs stop at i
 - A swap changes no vote, score, event or pin. It acts on one refresh at most, since none is left waiting after one.
 - The call is refused just when the story is unknown, no story of its event was on the last page, or one is pinned. Otherwise it cancels any swap that's waiting for that event, and then waits itself, unless it's the story that would be replaced.
 - A swap waits until the next refresh, unless it's canceled, its story leaves the event or is removed, or a page is restored.
-- A swap only acts if it wouldn't be refused at the refresh. Its story then takes the place of its event's highest on the last page, and is shown, with no pin. With no swap waiting, the page is filled from the last one as it was.
-- No other story from the last page is left off just because swapped-in stories that don't beat it by more than the margin came under its publisher or topic. This, and that a swap's story is shown, are checked on every refresh, and a swap that fails the check lapses.
-- No swap lapses if they can all be made with every story that then has a place still shown. Otherwise, which ones lapse is only tested.
+- A swap only acts if it wouldn't be refused at the refresh. Its story is then shown, with no pin, and starts from the place of its event's highest story on the last page. With no swap waiting, no place is handed over.
+- A swap doesn't push a third story off the page by taking new room under its publisher or topic, unless it beats that story by more than the margin. This, and that a swap's story is shown, are checked on every refresh, and a swap that fails the check lapses. The check doesn't cover a page that runs out of slots, as when a story is pinned.
+- The waiting swaps all act if, with all of them made, their stories are shown and no other story drops off the page. At any other refresh, it isn't proved that a swap acts, and some lapse that shouldn't (see REVIEWS.md).
 
 **The page.** For the margin and the holder, a story that's swapped in counts as being on the last page, and the one that it replaces doesn't.
 - A pinned story is on the page in its slot. No story is shown twice, no two share a slot, and none is past the last slot.
 - If a story that isn't pinned is shown, then its publisher, its topic and the page are within their limits, counting pinned stories too. No other story of its event is shown.
-- A story is only left off when the page, its publisher or its topic is full, or another story of its event is shown. That room is all taken by pinned stories, stories from the last page that it doesn't beat by more than the margin, and newcomers that score at least as much. If it was on the last page itself, those newcomers beat it by more than the margin.
+- A story is only left off when the page, its publisher or its topic is full, or another story of its event is shown. Each story that takes that room is pinned, or was on the last page and isn't beaten by more than the margin, or is a newcomer that scores at least as much. To push a story off the page, a newcomer has to beat it by more than the margin.
 - Among stories that aren't pinned, one only gets above a story from the last page by beating it by more than the margin. None stays just below one that it beats by that much.
 - Each entry lists just the stories of its event that aren't shown, with their own scores. They're in order of own score, and then of greater id.
 - Each move that's reported is real, and no change of slot goes unreported.
-- The stories that get a reason are just those that aren't shown, and either are in one of the `ExplainTop` best events, each counted at its best story, or were on the last page and still exist. If a story of its event is shown, it's covered by the highest of those on the page. Otherwise its reason is the first one that's true of the page, except that pins are only blamed for a story that the same refresh would show with no pins and no margin. Any other story that they'd be blamed for is outscored. A story that's named as the holder was on the last page, competes for the same room, and is behind by no more than the margin. It's the one to beat: it and the stories ahead of it use up that room, and without it and those that score no more, there'd have been room.
+- A story that isn't shown gets a reason if it's in one of the `ExplainTop` best events, or has just dropped off and wasn't removed. No other story gets one.
+- If a story of its event is shown, it's covered by the highest of those on the page. Otherwise it gets the first of these that's true: outscored, publisher at its limit, topic at its limit, crowded out by pins, within the margin.
+- Pins are only blamed for a story that the same refresh would show with no pins and no margin. Any other story that they'd be blamed for is called outscored.
+- A story that's within the margin is told which story to beat, the *holder*. That one was on the last page, competes for the same room, and is behind by no more than the margin. It and the stories ahead of it use up that room. Without it and those that score no more, there'd be room.
 
 The claims on limits, the margin and reasons are in src/rules.stet, src/reasons.stet and src/swaps.stet. They use none of the code's comparisons, and apply the margin exactly to the rounded scores. For what would be shown with no pins and no margin, they ask the code that fills every page.
 
@@ -144,6 +149,7 @@ If one of the library's checks fails, the call returns `ErrLost`, and the server
 
 ## What's only tested
 - How a vote fades within a half-life, including that an older one never counts for more, and how a score is turned into the number of votes that's reported, including that one too large for a `float64` is reported as the largest.
+- Which swaps lapse, when they don't all fit or a story drops off the page.
 - That a page with no new input stays the same, and that a restart gives the same page.
 - That stories which join the page together are in order of score, as on the very first page.
 - How ties are broken, including which of an event's stories is shown first, which story goes when the rules allow several, and that the holder is what makes way once it's beaten.
