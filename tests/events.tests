@@ -540,3 +540,35 @@ test "pins are blamed for the story that a swap would have shown without them" {
   page = front.refresh(noon)
   expect page.ids() == [4, 1] and page.reasons() == [(2, :outscored), (3, :crowded_by_pins)]
 }
+
+// Stories 1 and 4 were shown. Story 3 is waiting to replace 1, which has since been removed.
+fn with_wrong_report_removed() -> FrontPage {
+  var front = site([30, 20, 10, 32], Settings { ..wide, slots: 2 })
+  front.group([1, 2, 3])
+  expect front.ids() == [1, 4]
+  front.swap_in(3)
+  expect front.remove_story(1)
+  front
+}
+
+test "a swap replaces a story that was removed while it waited, and a new swap can't" {
+  var front = with_wrong_report_removed()
+  expect front.swap_in(each(2, 3)) fails :event_not_shown
+  page = front.refresh(noon)
+  expect page.scores() == [(3, 30.0), (4, 32.0)] and page.listed(0) == [(2, 20.0)]
+  expect page.moves == [Move { story: 3, from: none, to: 0 }, Move { story: 1, from: 0, to: none }]
+  expect front.refresh(noon) == Page { ..page, moves: [] }
+}
+
+test "a removed story that's put back has no place to hand over" {
+  var front = with_wrong_report_removed()
+  front.put_story(1, "publisher 1", "topic 1")
+  if each(false, true) { expect front.remove_story(1) }
+  expect front.ids() == [4, 2]
+}
+
+test "if a swap lapses, the removed story's place goes to nobody" {
+  var front = with_wrong_report_removed()
+  front.limit_publisher("publisher 3", 0)
+  expect front.ids() == [4, 2]
+}
