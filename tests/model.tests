@@ -53,6 +53,8 @@ data Model {
   topic_limits: Map<Int, Int> = Map(),
   shown: List<Int?> = [],        // The story in each slot of the last page.
   swaps: Map<Int, Int> = Map(),  // The story that's waiting to be swapped in, by its event.
+  // The last page's stories that have been removed since their event's swap was made.
+  removed: Map<Int, Story> = Map(),
 }
 
 fn Vote.time(self) -> Moment { start + 1h * @hour + 1m * @minute }
@@ -180,6 +182,15 @@ fn Model.to_replace(self, id: Int) -> Int? {
   none
 }
 
+// The same for a swap that's waiting, which can also replace a story that has been removed since.
+fn Model.replaced_by(self, id: Int) -> Int? {
+  @shown
+    .filter_map(shown => shown)
+    .first_where(other => @as_last_filed(other)?.event == @stories[id].event)
+}
+
+fn Model.as_last_filed(self, id: Int) -> Story? { @stories.get(id) else @removed.get(id) }
+
 fn Model.is_event_pinned(self, id: Int) -> Bool {
   @stories.any((other, _) => @are_together(id, other) and @is_pinned(other))
 }
@@ -190,7 +201,7 @@ fn Model.having_shown(self, ids: [Int]) -> Model {
   swapped.shown = @shown.map(shown => {
     other = try shown
     if ids.has(other) { return none }
-    some(ids.first_where(id => @to_replace(id) == other) else other)
+    some(ids.first_where(id => @replaced_by(id) == other) else other)
   })
 
   swapped
@@ -226,8 +237,9 @@ fn Model.lapses(self, id: Int, ids: [Int]) -> Bool {
 
 // Returns true if this story is in the group, and the one that it would replace isn't.
 fn Model.enters(self, id: Int, is_in_group: fn(Story) -> Bool) -> Bool {
-  replaced = @to_replace(id) else panic("its event was shown")
-  is_in_group(@stories[id]) and not is_in_group(@stories[replaced])
+  replaced = @replaced_by(id) else panic("its event was shown")
+  filed = @as_last_filed(replaced) else panic("it was found by its event")
+  is_in_group(@stories[id]) and not is_in_group(filed)
 }
 
 fn Model.after_swaps(self) -> Model {
@@ -235,7 +247,7 @@ fn Model.after_swaps(self) -> Model {
   for shown in @shown {
     replaced = shown else continue
     for _, id in @swaps {
-      if @to_replace(id) == replaced and id != replaced and not @is_event_pinned(id) {
+      if @replaced_by(id) == replaced and id != replaced and not @is_event_pinned(id) {
         ids.push(id)
       }
     }
@@ -351,6 +363,7 @@ fn refresh_both(edit front: FrontPage, edit model: Model) {
   model.expect_true_reasons(page)
   model.shown = next
   model.swaps.clear()
+  model.removed.clear()
 
   // With nothing new to go on, nothing moves.
   later = now + 100h + 17m
@@ -422,8 +435,14 @@ fn take_step(edit front: FrontPage, edit model: Model, step: Step) {
       edit story = model.stories.get_or_insert(id, Story { publisher, topic })
       story.publisher = publisher
       story.topic = topic
+      model.removed.swap_remove(id)
     }
-    :remove(id) => expect front.remove_story(id) == (model.stories.swap_remove(id) is not none)
+    :remove(id) => {
+      expect front.remove_story(id) == model.stories.has(id)
+      if model.stories.swap_remove(id) is some(story) and model.was_at(id) is not none {
+        model.removed[id] = story
+      }
+    }
     :put_in_event(id, _) | :take_out_of_event(id) if not model.stories.has(id) => {
       expect front.put_in_event(id, "0") fails :unknown_story
       expect front.take_out_of_event(id) fails :unknown_story
@@ -468,6 +487,7 @@ fn take_step(edit front: FrontPage, edit model: Model, step: Step) {
     :swap_in(id) => {
       front.swap_in(id)
       if model.stories[id].event is some(event) {
+        model.removed.retain((_, story) => story.event != event)
         if model.to_replace(id) == id {
           model.swaps.swap_remove(event)
         } else {
@@ -492,6 +512,7 @@ fn take_step(edit front: FrontPage, edit model: Model, step: Step) {
   }
 
   model.swaps.retain((event, id) => model.stories.get(id)?.event == event)
+  model.removed.retain((_, story) => story.event is some(event) and model.swaps.has(event))
 }
 
 fn run_both(rules: Rules, steps: [Step]) {
@@ -606,6 +627,51 @@ test "the library agrees with the model when several swaps meet in one refresh" 
 
     if rng.below(3) == 0 { steps.push(:pin(rng.below(10), rng.below(3))) }
     for step in steps { take_step(edit front, edit model, step) }
+    refresh_both(edit front, edit model)
+  }
+}
+
+fn correcting_step(edit rng: random.Rng, model: Model) -> Step {
+  id = rng.below(10)
+  match rng.below(12) {
+    0..=4 => :remove(rng.choice(model.shown.filter_map(shown => shown)) else id)
+    5..=6 => :put(rng.choice(model.removed.keys()) else id, rng.below(4), rng.below(4))
+    7..=8 => :swap_in(id)
+    9 => regrouping_step(edit rng)
+    else => busy_step(edit rng, 60)
+  }
+}
+
+// Each round regroups some stories, so an event may have several on the last page. It then makes
+// swaps, and removes stories that were shown, among other calls.
+test "the library agrees with the model when stories are removed while swaps wait" {
+  var rng = random.new(each(0..200))
+  var model = Model {
+    rules: Rules {
+      slots: 2 + rng.below(5),
+      per_publisher: 1 + rng.below(2),
+      per_topic: 1 + rng.below(3),
+      percent: 50 * rng.below(3),
+      top: rng.below(7),
+    },
+  }
+
+  var front = model.load()
+  for _ in 0..20 {
+    var steps = List<Step>()
+    for id in 0..10 {
+      is_new = not model.stories.has(id)
+      if is_new or rng.below(4) == 0 { steps.push(:put(id, rng.below(4), rng.below(4))) }
+      if is_new or rng.below(4) == 0 { steps.push(:put_in_event(id, rng.below(4))) }
+      if rng.below(4) == 0 { steps.push(:vote(id, rng.below(8), 0, 0)) }
+    }
+
+    for _ in 0..6 { steps.push(:swap_in(rng.below(10))) }
+    for step in steps { take_step(edit front, edit model, step) }
+    for _ in 0..rng.below(7) {
+      take_step(edit front, edit model, correcting_step(edit rng, model))
+    }
+
     refresh_both(edit front, edit model)
   }
 }
