@@ -33,6 +33,8 @@ The ticket on swaps doesn't say what happens when the story that's swapped in ha
 - Of two swaps for one event, the later counts. Swapping in the story that would be replaced just cancels any swap that's waiting, so it does nothing for a shown story that's in no event.
 - A swap is refused if its story is unknown, if no story of its event was on the last page, or if one is pinned. The first of those that's true is given.
 - A waiting swap is dropped if its story leaves the event or is removed, if a page is restored, or if it would be refused at the time of the refresh. A pin that comes and goes before then doesn't drop it.
+- A story from the last page that's removed while its event has a swap waiting still counts, for that swap alone, as one that it can replace. It hands over its place, and its room under the publisher and topic that it last had, but its votes go. Putting it back ends this. If the swap lapses, its place goes to nobody.
+- A new swap never counts a removed story. If it's accepted, it cancels the waiting swap as usual, even one for the same story, and the removed story's place goes to nobody.
 - A swap lapses if its story wouldn't be shown. It also lapses if a story from the last page would be left off only because swapped-in stories that don't beat it by more than the margin took its room under a publisher or a topic. Room that the replaced story had there is theirs to take, and so is their own if they were on the last page too.
 - The swaps of one refresh are tried together, so two events can trade publishers. If some should lapse, the one with the highest score does, or of two that tie the higher on the page, and the rest are tried again.
 - An entry lists all of its event's stories that aren't shown, by own score and then greater id. Being listed uses no slot or limit, and isn't a move.

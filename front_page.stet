@@ -21,7 +21,8 @@ import ./src/problem { Problem }
 import ./src/ranking { Ranking, StoryId }
 import ./src/reasons { Reason, is_first_true_reason, is_left_off, why_left_off }
 import ./src/swaps {
-  acting_swaps, are_due, may_swap_in, places_after, share_event, story_to_replace,
+  Seat, Waiting, acting_swaps, are_due, is_occupied, may_swap_in, places_after, seat_of,
+  seat_to_take, share_event,
 }
 import ./src/tally { ReaderId }
 
@@ -66,7 +67,7 @@ pub type FrontPage {
   margin: Margin,
   pins: Pins,
   previous: Map<StoryId, Slot> = Map(),  // The last page, from the top down.
-  waiting_swaps: Set<StoryId> = Set(),   // The stories to swap in at the next refresh.
+  waiting_swaps: Waiting = Map(),        // The stories to swap in at the next refresh.
 }
   // A call that's refused changes nothing.
   claim every method {
@@ -92,8 +93,10 @@ pub type FrontPage {
   claim every method except [pin, unpin, remove_story] { identical(@pins, old @pins) }
   claim every story, slot in @pins.slots { @ranking.stories.has(story) and slot < @limits.slots }
   // Only `swap_in` adds a swap, and it waits until one of these calls drops it or uses it up.
+  // `put_story` only takes back a vacated seat.
   claim every method except [
     swap_in,
+    put_story,
     refresh,
     restore,
     remove_story,
@@ -101,8 +104,14 @@ pub type FrontPage {
     take_out_of_event,
   ] { identical(@waiting_swaps, old @waiting_swaps) }
   // An event has at most one swap waiting.
-  claim every story in @waiting_swaps {
-    every other in @waiting_swaps { other == story or not @ranking.are_together(story, other) }
+  claim every story, _ in @waiting_swaps {
+    every other, _ in @waiting_swaps { other == story or not @ranking.are_together(story, other) }
+  }
+  // A seat is only kept for a swap while its story, which was on the last page, is gone.
+  claim every _, vacated in @waiting_swaps {
+    every seat in vacated {
+      @previous.get(seat.story) == seat.slot and not @ranking.stories.has(seat.story)
+    }
   }
 
 spec fn FrontPage.settings(self) -> Settings {
@@ -188,23 +197,63 @@ export fn FrontPage.put_story(edit self, story: StoryId, publisher: Str, topic: 
     and filed.publisher == publisher
     and filed.topic == topic
   claim @ranking.keeps_other_stories(old @ranking, story)
+  claim every swap: StoryId {
+    @waiting_swaps.get(swap)
+      == (old @waiting_swaps).get(swap).map(vacated => vacated.filter(seat => seat.story != story))
+  }
+
+  if @previous.has(story) {
+    for _, edit vacated in @waiting_swaps { vacated.retain(seat => seat.story != story) }
+  }
 
   @ranking.put(story, publisher, topic)
 }
 
-// Forgets a story, its votes, its pin and its swap, and takes it out of its event. Returns false if
-// it isn't there.
+// Forgets a story, its votes, its pin and its swap, and takes it out of its event. If another story
+// of that event is waiting to be swapped in, it can still replace this one. Returns false if the
+// story isn't there.
 export fn FrontPage.remove_story(edit self, story: StoryId) -> Bool {
   claim never panics
   claim result == (old @ranking).stories.has(story)
   claim not @ranking.stories.has(story) and not @pins.slots.has(story)
   claim @ranking.only_rescores_event_of(old @ranking, story)
   claim keeps_other_pins(@pins, old @pins, story)
-  claim drops_swap(@waiting_swaps, old @waiting_swaps, story)
+  claim not @waiting_swaps.has(story)
+  claim every swap: StoryId {
+    swap == story
+      or leaves_seat(story, swap, @waiting_swaps, old @waiting_swaps, (old self).contest())
+  }
+
+  @waiting_swaps.swap_remove(story)
+  if seat_of(story, @contest()) is some(seat) {
+    for swap, edit vacated in @waiting_swaps {
+      if share_event(story, swap, @ranking) { vacated.push(seat) }
+    }
+  }
 
   _ = @pins.unpin(story)
-  @waiting_swaps.swap_remove(story)
   @ranking.remove(story)
+}
+
+// The swap gains the story's seat, if it has one and they share an event. Otherwise it's unchanged.
+spec fn leaves_seat(
+  story: StoryId,
+  swap: StoryId,
+  waiting: Waiting,
+  before: Waiting,
+  contest: Contest,
+) -> Bool {
+  if before.get(swap) is some(earlier)
+      and contest.previous.has(story)
+      and contest.ranking.are_together(story, swap) {
+    waiting.get(swap) is some(vacated)
+      and vacated.last() is some(seat)
+      and vacated == earlier + [seat]
+      and seat.story == story
+      and is_occupied(seat, contest)
+  } else {
+    waiting.get(swap) == before.get(swap)
+  }
 }
 
 // Puts a story in an event, and takes it out of any other.
@@ -313,26 +362,28 @@ spec fn keeps_other_pins(pins: Pins, before: Pins, story: StoryId) -> Bool {
 // It cancels any swap that's waiting for that event.
 export fn FrontPage.swap_in(edit self, story: StoryId) fails Problem {
   claim never panics
-  claim succeeds == may_swap_in(story, (old self).contest())
+  claim succeeds == may_swap_in(story, [], (old self).contest())
   claim identical(self, FrontPage { ..old self, waiting_swaps: @waiting_swaps })
-  claim if story_to_replace(story, (old self).contest()) returns highest {
+  claim if seat_to_take(story, [], (old self).contest()) returns highest {
     every other: StoryId {
-      @waiting_swaps.has(other)
-        == if @ranking.are_together(story, other) {
-          other == story and story != highest
-        } else {
-          (old @waiting_swaps).has(other)
-        }
+      if not @ranking.are_together(story, other) {
+        @waiting_swaps.get(other) == (old @waiting_swaps).get(other)
+      } else if other == story and story != highest.story {
+        @waiting_swaps.get(other) is some(vacated) and vacated.is_empty()
+      } else {
+        not @waiting_swaps.has(other)
+      }
     }
   }
 
-  replaced = story_to_replace(story, @contest())
-  @waiting_swaps.retain(other => not share_event(story, other, @ranking))
-  if story != replaced { @waiting_swaps.add(story) }
+  seat = seat_to_take(story, [], @contest())
+  @waiting_swaps.retain((other, _) => not share_event(story, other, @ranking))
+  if story != seat.story { @waiting_swaps[story] = [] }
 }
 
-spec fn drops_swap(waiting: Set<StoryId>, before: Set<StoryId>, story: StoryId) -> Bool {
-  every other: StoryId { waiting.has(other) == (other != story and before.has(other)) }
+spec fn drops_swap(waiting: Waiting, before: Waiting, story: StoryId) -> Bool {
+  not waiting.has(story)
+    and every other: StoryId { other == story or waiting.get(other) == before.get(other) }
 }
 
 pub data Place { slot: Int, story: StoryId }

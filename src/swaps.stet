@@ -7,35 +7,64 @@ import ./contest { Contest, standing_is_fair }
 import ./fading { Score, bar_is_exact, is_beyond_margin }
 import ./lineup { is_settled }
 import ./moves { Slots }
+import ./pins { Slot }
 import ./problem { Problem }
-import ./ranking { Ranking, Story, StoryId }
+import ./ranking { Ranking, StoryId }
 import ./rules { covers, may_come_first, publisher_room, topic_room }
 
-// Each story that's swapped in, and the one that it replaces.
-pub type Swaps = Map<StoryId, StoryId>
+// What a story from the last page hands over: its place, and its room under its publisher and
+// topic.
+pub data Seat { story: StoryId, slot: Slot, publisher: Text, topic: Text }
 
-pub spec fn may_swap_in(story: StoryId, contest: Contest) -> Bool {
+// Each story that's waiting to be swapped in, and the seats of the stories that have been removed
+// from its event since. No other swap can take those.
+pub type Waiting = Map<StoryId, List<Seat>>
+
+// Each story that's swapped in, and the seat that it takes.
+pub type Swaps = Map<StoryId, Seat>
+
+pub spec fn may_swap_in(story: StoryId, vacated: [Seat], contest: Contest) -> Bool {
   contest.ranking.stories.has(story)
-    and any other, _ in contest.previous { contest.ranking.are_together(story, other) }
+    and (vacated.size > 0
+      or any other, _ in contest.previous { contest.ranking.are_together(story, other) })
     and every other, _ in contest.pins.slots { not contest.ranking.are_together(story, other) }
 }
 
-// It's the highest story of this one's event on the last page.
-spec fn is_highest_of_event(highest: StoryId, story: StoryId, contest: Contest) -> Bool {
-  contest.ranking.are_together(story, highest)
-    and contest.previous.get(highest) is some(top)
+// The seat's story is still there, and the seat has the facts about it right.
+pub spec fn is_occupied(seat: Seat, contest: Contest) -> Bool {
+  contest.previous.get(seat.story) == seat.slot
+    and contest.ranking.stories.get(seat.story) is some(story)
+    and story.publisher == seat.publisher
+    and story.topic == seat.topic
+}
+
+// It's the highest seat that this story's event had on the last page, counting the vacated ones.
+spec fn is_highest_of_event(seat: Seat, story: StoryId, vacated: [Seat], contest: Contest) -> Bool {
+  (vacated.has(seat)
+      or is_occupied(seat, contest) and contest.ranking.are_together(story, seat.story))
+    and every other in vacated { seat.slot <= other.slot }
     and every other, slot in contest.previous {
-      if contest.ranking.are_together(story, other) { top <= slot }
+      if contest.ranking.are_together(story, other) { seat.slot <= slot }
     }
 }
 
-// Each swap was waiting, wouldn't be refused now, and replaces the right story.
-pub spec fn are_due(swaps: Swaps, waiting: Set<StoryId>, contest: Contest) -> Bool {
-  every story, replaced in swaps {
-    waiting.has(story)
-      and may_swap_in(story, contest)
-      and is_highest_of_event(replaced, story, contest)
+// Each swap was waiting, can still be made, and takes the right seat.
+pub spec fn are_due(swaps: Swaps, waiting: Waiting, contest: Contest) -> Bool {
+  every story, seat in swaps {
+    waiting.get(story) is some(vacated)
+      and may_swap_in(story, vacated, contest)
+      and is_highest_of_event(seat, story, vacated, contest)
+      and seat.story != story
   }
+}
+
+// The story already has its event's highest seat, so there's nothing for it to replace.
+spec fn has_highest_seat(story: StoryId, vacated: [Seat], contest: Contest) -> Bool {
+  contest.previous.get(story) is some(own)
+    and every other in vacated { own <= other.slot }
+    and every other, slot in contest.previous {
+      if contest.ranking.are_together(story, other) { own <= slot }
+    }
 }
 
 // The page shows each story that has a place and still exists.
@@ -100,18 +129,18 @@ spec fn may_take_topic_room(
   replaced.topic == story.topic
 }
 
-// Returns what the rival replaces, if it's new to the page and doesn't beat the story.
+// Returns the seat that the rival takes, if it's new to the page and doesn't beat the story.
 spec fn replaced_by_close(
   rival: Contender,
   story: Contender,
   swaps: Swaps,
   contest: Contest,
-) -> Story? {
+) -> Seat? {
   if contest.previous.has(rival.id) or is_beyond_margin(rival.score, story.score, contest.margin) {
     return none
   }
 
-  contest.ranking.stories.get(try swaps.get(rival.id))
+  swaps.get(rival.id)
 }
 
 // A story that's in no event counts as an event by itself.
@@ -124,16 +153,29 @@ pub fn share_event(story: StoryId, other: StoryId, ranking: Ranking) -> Bool {
   one.event is not none and one.event == another.event
 }
 
-// Returns the highest story of this one's event on the last page, or says why it can't be replaced.
-pub fn story_to_replace(story: StoryId, contest: Contest) -> StoryId fails Problem {
-  claim succeeds == may_swap_in(story, contest)
-  claim if succeeds { is_highest_of_event(result, story, contest) }
+// Returns none if the story is unknown, or wasn't on the last page.
+pub fn seat_of(story: StoryId, contest: Contest) -> Seat? {
+  claim (result is not none) == (contest.previous.has(story) and contest.ranking.stories.has(story))
+  claim if result is some(seat) { seat.story == story and is_occupied(seat, contest) }
+
+  slot = try contest.previous.get(story)
+  filed = try contest.ranking.stories.get(story)
+  Seat { story, slot, publisher: filed.publisher, topic: filed.topic }
+}
+
+// Returns the highest seat that this story's event had on the last page, or says why the story
+// can't be swapped in.
+pub fn seat_to_take(story: StoryId, vacated: [Seat], contest: Contest) -> Seat fails Problem {
+  claim succeeds == may_swap_in(story, vacated, contest)
+  claim if succeeds { is_highest_of_event(result, story, vacated, contest) }
 
   ranking = contest.ranking
   if not ranking.stories.has(story) { fail Problem.unknown_story }
 
   shown = contest.previous.keys().filter(other => share_event(story, other, ranking))
-  highest = shown.min_by(other => contest.previous[other]) else fail Problem.event_not_shown
+  var seats = shown.filter_map(other => seat_of(other, contest))
+  seats.extend(vacated)
+  highest = seats.min_by(seat => seat.slot) else fail Problem.event_not_shown
   if contest.pins.slots.any((other, _) => share_event(story, other, ranking)) {
     fail Problem.event_pinned
   }
@@ -144,7 +186,7 @@ pub fn story_to_replace(story: StoryId, contest: Contest) -> StoryId fails Probl
 // Returns the swaps that act on the next page. They're tried together, since one may make room for
 // another. If one lapses, the story that it would have replaced is back, so the rest are tried
 // again.
-pub fn acting_swaps(waiting: Set<StoryId>, contest: Contest) -> Swaps {
+pub fn acting_swaps(waiting: Waiting, contest: Contest) -> Swaps {
   spec due = due_swaps(waiting, contest)
   spec trial = Contest { ..contest, previous: places_after(due, contest.previous) }
   spec all_fit =
@@ -172,19 +214,19 @@ pub fn acting_swaps(waiting: Set<StoryId>, contest: Contest) -> Swaps {
   }
 }
 
-// Returns the swaps of these stories that wouldn't be refused now.
-fn due_swaps(waiting: Set<StoryId>, contest: Contest) -> Swaps {
+// Returns the waiting swaps that can still be made. The rest are dropped.
+fn due_swaps(waiting: Waiting, contest: Contest) -> Swaps {
   claim are_due(result, waiting, contest)
-  claim every story in waiting {
+  claim every story, vacated in waiting {
     result.has(story)
-      or not may_swap_in(story, contest)
-      or is_highest_of_event(story, story, contest)
+      or not may_swap_in(story, vacated, contest)
+      or has_highest_seat(story, vacated, contest)
   }
 
   var swaps: Swaps = Map()
-  for story in waiting {
-    replaced = story_to_replace(story, contest) catch _ { continue }
-    if replaced != story { swaps[story] = replaced }
+  for story, vacated in waiting {
+    seat = seat_to_take(story, vacated, contest) catch _ { continue }
+    if seat.story != story { swaps[story] = seat }
   }
 
   swaps
@@ -192,14 +234,12 @@ fn due_swaps(waiting: Set<StoryId>, contest: Contest) -> Swaps {
 
 // Returns the last page, with each story that's swapped in at the slot of the one that it replaces.
 pub fn places_after(swaps: Swaps, last_page: Slots) -> Slots {
-  proved require every _, replaced in swaps { last_page.has(replaced) }
-
   claim if swaps.is_empty() { identical(result, last_page) }
   claim every story: StoryId {
     result.get(story)
-      == if swaps.get(story) is some(replaced) {
-        last_page.get(replaced)
-      } else if swaps.any((_, replaced) => replaced == story) {
+      == if swaps.get(story) is some(taken) {
+        some(taken.slot)
+      } else if swaps.any((_, seat) => seat.story == story) {
         none
       } else {
         last_page.get(story)
@@ -207,25 +247,25 @@ pub fn places_after(swaps: Swaps, last_page: Slots) -> Slots {
   }
 
   var places = copy last_page
-  for _, replaced in swaps {
+  for _, seat in swaps {
     invariant if swaps.is_empty() { identical(places, last_page) }
     invariant every id: StoryId {
-      is_gone = any done, other in swaps { other == id and not _rest.has(done) }
+      is_gone = any done, other in swaps { other.story == id and not _rest.has(done) }
       places.get(id) == if is_gone { none } else { last_page.get(id) }
     }
 
-    places.swap_remove(replaced)
+    places.swap_remove(seat.story)
   }
 
   spec kept = places
-  for story, replaced in swaps {
+  for story, seat in swaps {
     invariant if swaps.is_empty() { identical(places, last_page) }
     invariant every id: StoryId {
       places.get(id)
-        == if swaps.has(id) and not _rest.has(id) { last_page.get(swaps[id]) } else { kept.get(id) }
+        == if swaps.has(id) and not _rest.has(id) { some(swaps[id].slot) } else { kept.get(id) }
     }
 
-    places[story] = last_page[replaced]
+    places[story] = seat.slot
   }
 
   places
@@ -237,11 +277,7 @@ fn first_to_lapse(swaps: Swaps, contest: Contest) -> StoryId? {
   spec after = Contest { ..contest, previous: places_after(swaps, contest.previous) }
 
   proved require every id, _ in contest.pins.slots { contest.ranking.stories.has(id) }
-  proved require every story, replaced in swaps {
-    contest.ranking.stories.has(story)
-      and contest.ranking.stories.has(replaced)
-      and contest.previous.has(replaced)
-  }
+  proved require every id, _ in swaps { contest.ranking.stories.has(id) }
 
   claim if result is some(story) { swaps.has(story) }
   claim if shows_all(after.next_page(), after.previous, contest) { result is none }
@@ -277,8 +313,6 @@ fn swaps_at_fault(
   contest: Contest,
   places: Slots,
 ) -> List<StoryId> {
-  proved require every _, replaced in swaps { contest.ranking.stories.has(replaced) }
-
   claim every id in result { swaps.has(id) }
   claim if result.is_empty() { has_no_fault(page, swaps, contest, places) }
   claim if shows_close_rivals(page, swaps, contest, places) { result.is_empty() }
@@ -310,8 +344,6 @@ fn squeezing_out(
   swaps: Swaps,
   contest: Contest,
 ) -> List<StoryId> {
-  proved require every _, replaced in swaps { contest.ranking.stories.has(replaced) }
-
   claim every id in result { swaps.has(id) }
   claim result.is_empty() or page.any(rival => swaps.has(rival.id) and not rival.beats(story))
   claim if result.is_empty() and is_settled(story, page, contest.limits) {
@@ -353,18 +385,25 @@ fn intruders_among(
   swaps: Swaps,
   contest: Contest,
 ) -> List<StoryId> {
-  proved require every _, replaced in swaps { contest.ranking.stories.has(replaced) }
-
   claim every id in result { swaps.has(id) }
   claim result.is_empty()
     == rivals.all(rival => not is_intruder(rival, story, group, swaps, contest))
 
   var intruders = List<StoryId>()
   for rival in rivals {
-    replaced = swaps.get(rival.id) else continue
+    seat = swaps.get(rival.id) else continue
     if contest.previous.has(rival.id) or rival.beats(story) { continue }
-    if not story.shares(group, contest.contender(replaced)) { intruders.push(rival.id) }
+    if not seat.shares(group, story) { intruders.push(rival.id) }
   }
 
   intruders
+}
+
+// Returns true if the seat comes with room in this group, which its new story shares with another.
+fn Seat.shares(self, group: Group, other: Contender) -> Bool {
+  match group {
+    :page | :event => true
+    :publisher => @publisher == other.publisher
+    :topic => @topic == other.topic
+  }
 }

@@ -572,3 +572,31 @@ test "if a swap lapses, the removed story's place goes to nobody" {
   front.limit_publisher("publisher 3", 0)
   expect front.ids() == [4, 2]
 }
+
+test "a removed story hands over its room under its publisher and its topic" {
+  var front = site([5, 52, 50], wide)
+  front.group([1, 2])
+  limit = each(Limit.all)
+  for story in 1..=2 { front.share(limit, story, 3) }
+  front.restore([Place { slot: 0, story: 1 }, Place { slot: 1, story: 3 }])
+
+  front.limit_publisher("publisher 3", 1)
+  front.limit_topic("topic 3", 1)
+  front.swap_in(2)
+  expect front.remove_story(1)
+  expect front.ids() == [2]
+}
+
+test "a removed story's place is only kept for the swap that was waiting" {
+  var front = site([32, 31, 30, 0, 0], wide)
+  expect front.ids() == [1, 2, 3]
+  front.group([1, 3, 4, 5])
+  front.swap_in(4)
+  expect front.remove_story(1)
+  var later = copy front
+  expect front.ids() == [4, 2]
+
+  story = each(3, 4, 5)
+  later.swap_in(story)
+  expect later.ids() == [2, story]
+}

@@ -23,13 +23,11 @@ spec fn is_intruder(
   swaps: Swaps,
   contest: Contest,
 ) -> Bool {
-  id = swaps.get(rival.id) else return false
-  replaced = contest.ranking.stories.get(id) else return false
+  replaced = swaps.get(rival.id) else return false
   not contest.previous.has(rival.id) and not rival.beats(story) and match group {
-    :page => false
+    :page | :event => false
     :publisher => replaced.publisher != story.publisher
     :topic => replaced.topic != story.topic
-    :event => story.event is none or replaced.event != story.event
   }
 }
 

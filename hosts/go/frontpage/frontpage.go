@@ -102,8 +102,8 @@ func (f *FrontPage) PutStory(story StoryID, publisher, topic string) error {
 	})
 }
 
-// RemoveStory forgets a story, its votes and its pin, and takes it out of its event. It returns
-// false if the story isn't there.
+// RemoveStory forgets a story, its votes and its pin, and takes it out of its event. A swap that's
+// already waiting for that event can still replace it. It returns false if the story isn't there.
 func (f *FrontPage) RemoveStory(story StoryID) (bool, error) {
 	var removed C.bool
 	err := f.call(func(s *state) status {
@@ -177,8 +177,11 @@ func (f *FrontPage) Unpin(story StoryID) (bool, error) {
 // ErrUnknownStory, ErrEventNotShown or ErrEventPinned, whichever is true first.
 //
 // The swap is dropped if the story leaves its event or is removed, if a page is restored, or if it
-// would be refused at the time of the Refresh. It lapses if the story has no room, or could only get
-// room under its publisher or topic from a story that it doesn't beat by more than the margin.
+// would be refused at the time of the Refresh. But it can still replace a story that's removed while
+// it waits, unless that story is put back.
+//
+// It lapses if the story has no room, or could only get room under its publisher or topic from a
+// story that it doesn't beat by more than the margin.
 func (f *FrontPage) SwapIn(story StoryID) error {
 	return f.do(func(s *state, result *C.front_page_NothingOrProblem) status {
 		return C.front_page_try_FrontPage_swap_in(&s.heap, &s.handle, C.int64_t(story), result)
