@@ -600,3 +600,39 @@ test "a removed story's place is only kept for the swap that was waiting" {
   later.swap_in(story)
   expect later.ids() == [2, story]
 }
+
+fn FrontPage.give_to_post(edit self, stories: [Int]) {
+  for story in stories { @put_story(story, "Post", "topic {story}") }
+}
+
+test "a swap isn't lost because of one that took its room and then lapsed" {
+  var front = site([52, 0, 50, 0], Settings { ..wide, slots: 2, per_publisher: 1 })
+  front.give_to_post([2, 3, 4])
+  front.group([1, 2])
+  front.group([3, 4], "budget")
+  expect front.ids() == [1, 3]
+
+  for story in each([2, 4], [4, 2]) { front.swap_in(story) }
+  page = front.refresh(noon)
+  expect page.ids() == [1, 4]
+  expect page.moves == [Move { story: 4, from: none, to: 1 }, Move { story: 3, from: 1, to: none }]
+  expect front.refresh(noon) == Page { ..page, moves: [] }
+}
+
+test "a swap isn't lost because it only squeezed a story out with one that lapsed" {
+  var front = site([53, 0, 52, 0, 50, 49], Settings { ..narrow, slots: 4, per_publisher: 2 })
+  front.give_to_post([2, 5])
+  front.put_story(4, "Post", "sport")
+  front.put_story(6, "Sun", "sport")
+  front.group([1, 2])
+  front.group([3, 4], "budget")
+  expect front.ids() == [1, 3, 5, 6]
+
+  front.swap_in(4)
+  alone = front.refresh(noon)
+  expect alone.ids() == [1, 3, 5, 6]
+
+  for story in each([2, 4], [4, 2]) { front.swap_in(story) }
+  page = front.refresh(noon)
+  expect page.ids() == [2, 3, 5, 6]
+}
