@@ -1,5 +1,7 @@
 // Stories that report the same thing, and editors' swaps among them.
 
+import random
+
 import ../front_page { FrontPage, Page, Place, Settings }
 import ../src/moves { Move }
 import ../src/reasons { Reason }
@@ -635,4 +637,39 @@ test "a swap isn't lost because it only squeezed a story out with one that lapse
   for story in each([2, 4], [4, 2]) { front.swap_in(story) }
   page = front.refresh(noon)
   expect page.ids() == [2, 3, 5, 6]
+}
+
+// Returns those of these stories that would be shown if they were all swapped in.
+fn FrontPage.shown_by_swapping(self, stories: [Int]) -> List<Int> {
+  var front = copy self
+  for story in stories { front.swap_in(story) }
+  shown = front.ids()
+  stories.filter(story => shown.has(story))
+}
+
+// This only asks the library, so it shares no rule with the model. All the scores are within the
+// margin, so a story is shown just when its swap acts.
+test "a swap never lapses if it could act together with those that do" {
+  var rng = random.new(each(0..1000))
+  var front = site(List.filled_by(12, at => if at < 6 { 20 + rng.below(3) } else { 0 }), Settings {
+    ..wide,
+    slots: 6,
+    per_publisher: 1 + rng.below(2),
+    per_topic: 1 + rng.below(2),
+  })
+
+  for story in 1..=12 {
+    front.put_story(story, "{rng.below(6)}", "{rng.below(6)}")
+    front.put_in_event(story, "{story % 6}")
+  }
+
+  wanted = front.refresh(noon).entries
+    .map(entry => entry.more_coverage[0].story)
+    .filter(_ => rng.below(4) > 0)
+  acting = front.shown_by_swapping(wanted)
+  for story in wanted {
+    if not acting.has(story) {
+      expect front.shown_by_swapping(acting + [story]) != acting + [story]
+    }
+  }
 }

@@ -14,6 +14,7 @@ const first_weight = 1 << 30
 type Id = Int where 0 <= it < 10
 type Reader = Int where 0 <= it < 8
 type Few = Int where 0 <= it <= 3
+type Event = Int where 0 <= it < 5
 type Minute = Int where 0 <= it < 60
 type Slots = Int where 0 <= it <= 6
 type AnySlot = Int where -1 <= it <= 8  // This may be off the page at either end.
@@ -22,7 +23,7 @@ type Percent = Int where 0 <= it <= 100
 type Step =
   | put(Id, Few, Few)
   | remove(Id)
-  | put_in_event(Id, Few)
+  | put_in_event(Id, Event)
   | take_out_of_event(Id)
   | vote(Id, Reader, Few, Minute)
   | retract(Id, Reader)
@@ -242,6 +243,8 @@ fn Model.enters(self, id: Int, is_in_group: fn(Story) -> Bool) -> Bool {
   is_in_group(@stories[id]) and not is_in_group(filed)
 }
 
+fn Model.could_all_act(self, ids: [Int]) -> Bool { not ids.any(id => @lapses(id, ids)) }
+
 fn Model.after_swaps(self) -> Model {
   var ids = List<Int>()
   for shown in @shown {
@@ -254,8 +257,13 @@ fn Model.after_swaps(self) -> Model {
   }
 
   ids.sort_by(id => -@score(id))
-  while ids.find_where(id => @lapses(id, ids)) is some(at) { _ = ids.remove(at) }
-  @having_shown(ids)
+  var acting = copy ids
+  while acting.find_where(id => @lapses(id, acting)) is some(at) { _ = acting.remove(at) }
+  while ids.first_where(id => not acting.has(id) and @could_all_act(acting + [id])) is some(next) {
+    acting.push(next)
+  }
+
+  @having_shown(acting)
 }
 
 // Returns the same stories, events, votes, limits, swaps and last page, with no pins and no margin.
@@ -627,6 +635,39 @@ test "the library agrees with the model when several swaps meet in one refresh" 
 
     if rng.below(3) == 0 { steps.push(:pin(rng.below(10), rng.below(3))) }
     for step in steps { take_step(edit front, edit model, step) }
+    refresh_both(edit front, edit model)
+  }
+}
+
+// Five events have two stories each, and all that are shown are swapped at once. So several swaps
+// may get a second try, and compete for room again.
+test "the library agrees with the model when every event is swapped" {
+  var rng = random.new(each(0..200))
+  var model = Model {
+    rules: Rules {
+      slots: 5,
+      per_publisher: 1 + rng.below(2),
+      per_topic: 1 + rng.below(2),
+      percent: 100,
+      top: 0,
+    },
+  }
+
+  var front = model.load()
+  for _ in 0..20 {
+    for id in 0..10 {
+      take_step(edit front, edit model, :put(id, rng.below(4), rng.below(4)))
+      take_step(edit front, edit model, :put_in_event(id, id % 5))
+      if rng.below(8) == 0 {
+        take_step(edit front, edit model, :vote(id, rng.below(8), 0, 0))
+      }
+    }
+
+    refresh_both(edit front, edit model)
+    for id in 0..10 {
+      if model.was_at(id) is none { take_step(edit front, edit model, :swap_in(id)) }
+    }
+
     refresh_both(edit front, edit model)
   }
 }
