@@ -20,6 +20,7 @@ The ticket on swaps doesn't say what happens when the story that's swapped in ha
 12. Scores depend only on the standing votes and on which stories are together now. Undoing a wrong grouping leaves no trace in them.
 13. A swap changes no vote, score, event or pin.
 14. A swap acts on one refresh at most.
+15. My swap never lapses if it could act together with those that do.
 
 ## Other rules that a user would notice
 - A vote halves in worth every half-life.
@@ -36,7 +37,7 @@ The ticket on swaps doesn't say what happens when the story that's swapped in ha
 - A story from the last page that's removed while its event has a swap waiting still counts, for that swap alone, as one that it can replace. It hands over its place, and its room under the publisher and topic that it last had, but its votes go. Putting it back ends this. If the swap lapses, its place goes to nobody.
 - A new swap never counts a removed story. If it's accepted, it cancels the waiting swap as usual, even one for the same story, and the removed story's place goes to nobody.
 - A swap lapses if its story wouldn't be shown. It also lapses if a story from the last page would be left off only because swapped-in stories that don't beat it by more than the margin took its room under a publisher or a topic. Room that the replaced story had there is theirs to take, and so is their own if they were on the last page too.
-- The swaps of one refresh are tried together, so two events can trade publishers. If some should lapse, the one with the highest score does, or of two that tie the higher on the page, and the rest are tried again.
+- The swaps of one refresh are tried together, so two events can trade publishers. If some should lapse, the one with the highest score does, or of two that tie the higher on the page, and the rest are tried again. Then, for as long as another could act with those that are left, with none of them lapsing, it acts too. If several could, the highest score goes first, and then the higher place on the last page.
 - An entry lists all of its event's stories that aren't shown, by own score and then greater id. Being listed uses no slot or limit, and isn't a move.
 - Pinned stories count toward the limits. Editors may pin past a limit, and then no other story of that publisher or topic is shown.
 - Of two stories with the same score, the one that's already on the page comes first, or the one that was higher on it. Otherwise the higher own score does, and then the greater id.

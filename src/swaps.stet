@@ -185,7 +185,7 @@ pub fn seat_to_take(story: StoryId, vacated: [Seat], contest: Contest) -> Seat f
 
 // Returns the swaps that act on the next page. They're tried together, since one may make room for
 // another. If one lapses, the story that it would have replaced is back, so the rest are tried
-// again.
+// again. One that lapsed may only have had another such swap in its way, so each gets another try.
 pub fn acting_swaps(waiting: Waiting, contest: Contest) -> Swaps {
   spec due = due_swaps(waiting, contest)
   spec trial = Contest { ..contest, previous: places_after(due, contest.previous) }
@@ -204,14 +204,47 @@ pub fn acting_swaps(waiting: Waiting, contest: Contest) -> Swaps {
   // None lapses if they can all be made with no story losing its place.
   claim if all_fit { identical(result, due) }
 
-  var swaps = due_swaps(waiting, contest)
+  wanted = due_swaps(waiting, contest)
+  var swaps = copy wanted
   loop {
     invariant are_due(swaps, waiting, contest)
     invariant if all_fit { identical(swaps, due) }
 
-    story = first_to_lapse(swaps, contest) else return swaps
+    story = first_to_lapse(swaps, contest) else break
     swaps.swap_remove(story)
   }
+
+  loop {
+    swaps = with_one_more(swaps, wanted, contest) else return swaps
+  }
+}
+
+// Adds the highest of the other swaps that could act with these, or returns none if none could.
+fn with_one_more(swaps: Swaps, due: Swaps, contest: Contest) -> Swaps? {
+  proved require every id, _ in contest.pins.slots { contest.ranking.stories.has(id) }
+  proved require every id, _ in due { contest.ranking.stories.has(id) }
+  proved require every id, _ in swaps { due.has(id) }
+
+  var others = due.keys().filter(story => not swaps.has(story))
+  others.sort_by(story => precedence(story, due, contest.ranking))
+  for story in reverse others {
+    more = with_swap(swaps, story, due[story])
+    if first_to_lapse(more, contest) is none { return more }
+  }
+
+  none
+}
+
+fn with_swap(take swaps: Swaps, story: StoryId, seat: Seat) -> Swaps {
+  swaps[story] = seat
+  swaps
+}
+
+// The highest score goes first, and then the higher place on the last page.
+fn precedence(story: StoryId, swaps: Swaps, ranking: Ranking) -> (Score, Int) {
+  proved require swaps.has(story) and ranking.stories.has(story)
+
+  (ranking.stories[story].score, -swaps[story].slot)
 }
 
 // Returns the waiting swaps that can still be made. The rest are dropped.
@@ -303,7 +336,7 @@ fn first_to_lapse(swaps: Swaps, contest: Contest) -> StoryId? {
     close_rivals_are_at_the_top(lowest, top, trial.next_page(), swaps, contest, places)
   }
 
-  lapsing.max_by(story => (stories[story].score, -places[story]))
+  lapsing.max_by(story => precedence(story, swaps, contest.ranking))
 }
 
 // Returns the swapped-in stories that this page doesn't show, and those that squeeze another out.
