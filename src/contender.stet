@@ -36,6 +36,11 @@ pub fn Contender.turn(self) -> ((Bool, Score, Bool), Int, Score, StoryId) {
   (@standing(), -(@previous_slot else 0), @own_score, @id)
 }
 
+// Returns true if this story's turn comes first, whatever their own scores and ids are.
+pub fn Contender.outranks(self, other: Contender) -> Bool {
+  (@standing(), -(@previous_slot else 0)) > (other.standing(), -(other.previous_slot else 0))
+}
+
 // A story competes for room in four groups: the whole page, its publisher, its topic and its event.
 pub type Group = page | publisher | topic | event
 

@@ -5,6 +5,7 @@ part proofs/swaps
 import ./contender { Contender, Group }
 import ./contest { Contest, standing_is_fair }
 import ./fading { Score, bar_is_exact, is_beyond_margin }
+import ./limits { Limits }
 import ./lineup { is_settled }
 import ./moves { Slots }
 import ./pins { Slot }
@@ -172,9 +173,13 @@ pub fn seat_to_take(story: StoryId, vacated: [Seat], contest: Contest) -> Seat f
   ranking = contest.ranking
   if not ranking.stories.has(story) { fail Problem.unknown_story }
 
-  shown = contest.previous.keys().filter(other => share_event(story, other, ranking))
-  var seats = shown.filter_map(other => seat_of(other, contest))
-  seats.extend(vacated)
+  var seats = copy vacated
+  for other, _ in contest.previous {
+    if share_event(story, other, ranking) and seat_of(other, contest) is some(seat) {
+      seats.push(seat)
+    }
+  }
+
   highest = seats.min_by(seat => seat.slot) else fail Problem.event_not_shown
   if contest.pins.slots.any((other, _) => share_event(story, other, ranking)) {
     fail Problem.event_pinned
@@ -227,12 +232,26 @@ fn with_one_more(swaps: Swaps, due: Swaps, contest: Contest) -> Swaps? {
 
   var others = due.keys().filter(story => not swaps.has(story))
   others.sort_by(story => precedence(story, due, contest.ranking))
+  lowest = contest.ranking.stories[try others.first()].score
+  places = places_after(swaps, contest.previous)
+  top = Contest { ..contest, previous: places }.shown_down_to(lowest)
   for story in reverse others {
+    // A swap changes nothing before its story's turn, so one with no room by then needs no trial.
+    seated = Contender { ..contest.contender(story), previous_slot: due[story].slot }
+    if comes_too_late(seated, top, contest.limits) { continue }
+
     more = with_swap(swaps, story, due[story])
     if first_to_lapse(more, contest) is none { return more }
   }
 
   none
+}
+
+fn comes_too_late(story: Contender, page: [Contender], limits: Limits) -> Bool {
+  Group.all.any(
+    group => page.count(other => other.outranks(story) and story.shares(group, other))
+      >= story.limit(group, limits)
+  )
 }
 
 fn with_swap(take swaps: Swaps, story: StoryId, seat: Seat) -> Swaps {
