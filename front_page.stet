@@ -13,6 +13,7 @@ import ./src/contender { Contender }
 import ./src/contest { Contest }
 import ./src/coverage { Coverage, lists_the_rest, more_coverage }
 import ./src/fading { HalfLife, Margin, Weight, weight_at }
+import ./src/lapses { Lapse }
 import ./src/layout
 import ./src/limits { Limits, Natural, Quota }
 import ./src/moves { Move, lists_changes }
@@ -57,6 +58,8 @@ pub data Page {
   moves: List<Move>,     // What changed since the last refresh.
   // The high scorers that aren't shown, and the stories that just dropped off.
   left_off: List<LeftOff>,
+  // The stories whose swaps lapsed and that aren't shown, by the places that they'd have taken.
+  lapsed: List<Lapse>,
 }
 
 pub type FrontPage {
@@ -507,7 +510,7 @@ export fn FrontPage.refresh(edit self, now: Moment) -> Page {
 
   @previous = slots
   @waiting_swaps.clear()
-  Page { entries, moves: moved, left_off }
+  Page { entries, moves: moved, left_off, lapsed: [] }
 }
 
 fn FrontPage.contest(self) -> Contest {

@@ -3,6 +3,7 @@
 import random
 
 import ../front_page { FrontPage, Page, Place, Settings }
+import ../src/lapses { LapseReason }
 import ../src/moves { Move }
 import ../src/reasons { Reason }
 
@@ -42,6 +43,7 @@ fn FrontPage.group(edit self, stories: [Int], event: Str = "storm") {
 fn Page.ids(self) -> List<Int> { @entries.map(entry => entry.story) }
 fn Page.scores(self) -> List<(Int, F64)> { @entries.map(entry => (entry.story, entry.score)) }
 fn Page.reasons(self) -> List<(Int, Reason)> { @left_off.map(off => (off.story, off.reason)) }
+fn Page.lapses(self) -> List<(Int, LapseReason)> { @lapsed.map(swap => (swap.story, swap.reason)) }
 
 fn Page.own_scores(self) -> List<F64> { @entries.map(entry => entry.own_score) }
 
@@ -558,6 +560,7 @@ test "a swap replaces a story that was removed while it waited, and a new swap c
   expect front.swap_in(each(2, 3)) fails :event_not_shown
   page = front.refresh(noon)
   expect page.scores() == [(3, 30.0), (4, 32.0)] and page.listed(0) == [(2, 20.0)]
+  expect page.lapsed.is_empty()
   expect page.moves == [Move { story: 3, from: none, to: 0 }, Move { story: 1, from: 0, to: none }]
   expect front.refresh(noon) == Page { ..page, moves: [] }
 }
@@ -566,13 +569,15 @@ test "a removed story that's put back has no place to hand over" {
   var front = with_wrong_report_removed()
   front.put_story(1, "publisher 1", "topic 1")
   if each(false, true) { expect front.remove_story(1) }
-  expect front.ids() == [4, 2]
+  page = front.refresh(noon)
+  expect page.ids() == [4, 2] and page.lapsed.is_empty()
 }
 
 test "if a swap lapses, the removed story's place goes to nobody" {
   var front = with_wrong_report_removed()
   front.limit_publisher("publisher 3", 0)
-  expect front.ids() == [4, 2]
+  page = front.refresh(noon)
+  expect page.ids() == [4, 2] and page.lapses() == [(3, :publisher_full)]
 }
 
 test "a removed story hands over its room under its publisher and its topic" {
@@ -616,9 +621,9 @@ test "a swap isn't lost because of one that took its room and then lapsed" {
 
   for story in each([2, 4], [4, 2]) { front.swap_in(story) }
   page = front.refresh(noon)
-  expect page.ids() == [1, 4]
+  expect page.ids() == [1, 4] and page.lapses() == [(2, :publisher_full)]
   expect page.moves == [Move { story: 4, from: none, to: 1 }, Move { story: 3, from: 1, to: none }]
-  expect front.refresh(noon) == Page { ..page, moves: [] }
+  expect front.refresh(noon) == Page { ..page, moves: [], lapsed: [] }
 }
 
 test "a swap isn't lost because it only squeezed a story out with one that lapsed" {
@@ -632,11 +637,11 @@ test "a swap isn't lost because it only squeezed a story out with one that lapse
 
   front.swap_in(4)
   alone = front.refresh(noon)
-  expect alone.ids() == [1, 3, 5, 6]
+  expect alone.ids() == [1, 3, 5, 6] and alone.lapses() == [(4, :topic_full)]
 
   for story in each([2, 4], [4, 2]) { front.swap_in(story) }
   page = front.refresh(noon)
-  expect page.ids() == [2, 3, 5, 6]
+  expect page.ids() == [2, 3, 5, 6] and page.lapses() == [(4, :publisher_full)]
 }
 
 // Returns those of these stories that would be shown if they were all swapped in.
@@ -672,4 +677,58 @@ test "a swap never lapses if it could act together with those that do" {
       expect front.shown_by_swapping(acting + [story]) != acting + [story]
     }
   }
+}
+
+test "a swap lapses if its page would drop a story and show nothing that beats it" {
+  var front = site([52, 0, 50, 0, 10], Settings { ..wide, slots: 2, per_publisher: 1 })
+  front.give_to_post([2, 3, 4])
+  front.group([1, 2])
+  expect front.ids() == [1, 3]
+
+  front.raise(4, 56)
+  front.swap_in(2)
+  page = front.refresh(noon)
+  expect page.ids() == [1, 4] and page.lapses() == [(2, :publisher_full)]
+}
+
+test "lapsed swaps are listed by the places that they'd have taken, however few get a reason" {
+  var front = site([50, 0, 40, 0, 0, 0], Settings { ..wide, slots: 2, explain_top: 0 })
+  front.group([1, 2])
+  front.group([3, 4], "budget")
+  expect front.ids() == [1, 3]
+
+  for story in [4, 2] { front.swap_in(story) }
+  front.raise(3, each(40, 60))
+  front.raise(5, 100)
+  front.raise(6, 90)
+  page = front.refresh(noon)
+  expect page.ids() == [5, 6] and page.lapses() == [(2, :event_off_page), (4, :event_off_page)]
+}
+
+test "a swap whose story has room on the page lapsed since it would have kept another off" {
+  var front = site([52, 0, 50, 0], Settings { ..narrow, per_publisher: 2 })
+  front.give_to_post([2, 3])
+  front.put_story(1, "Times", "sport")
+  front.put_story(4, "Post", "sport")
+  front.group([1, 2])
+  expect front.ids() == [1, 3]
+
+  front.raise(4, 56)
+  front.swap_in(2)
+  page = front.refresh(noon)
+  expect page.ids() == [1, 3] and page.lapses() == [(2, :keeps_another_off)]
+}
+
+test "swaps that only work together may be lost beside one that lapses" {
+  var front = site([52, 0, 51, 0, 50, 0, 49], Settings { ..narrow, slots: 4, per_topic: 2 })
+  for story in 1..=6 { front.group([story], "{(story + 1) / 2}") }
+  front.put_story(2, "publisher 3", "topic 7")
+  front.share(:publisher, 4, 1)
+  front.put_story(6, "publisher 7", "topic 7")
+  expect front.ids() == [1, 3, 5, 7]
+  expect front.shown_by_swapping([2, 4]) == [2, 4]
+
+  for story in [2, 4, 6] { front.swap_in(story) }
+  expect front.refresh(noon).lapses()
+    == [(2, :publisher_full), (4, :publisher_full), (6, :publisher_full)]
 }
