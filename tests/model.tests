@@ -245,7 +245,8 @@ fn Model.enters(self, id: Int, is_in_group: fn(Story) -> Bool) -> Bool {
 
 fn Model.could_all_act(self, ids: [Int]) -> Bool { not ids.any(id => @lapses(id, ids)) }
 
-fn Model.after_swaps(self) -> Model {
+// Returns the stories whose swaps aren't dropped, by the places that they'd take.
+fn Model.due_swaps(self) -> List<Int> {
   var ids = List<Int>()
   for shown in @shown {
     replaced = shown else continue
@@ -256,15 +257,21 @@ fn Model.after_swaps(self) -> Model {
     }
   }
 
-  ids.sort_by(id => -@score(id))
+  ids
+}
+
+fn Model.acting_swaps(self) -> List<Int> {
+  ids = @due_swaps().sorted_by(id => -@score(id))
   var acting = copy ids
   while acting.find_where(id => @lapses(id, acting)) is some(at) { _ = acting.remove(at) }
   while ids.first_where(id => not acting.has(id) and @could_all_act(acting + [id])) is some(next) {
     acting.push(next)
   }
 
-  @having_shown(acting)
+  acting
 }
+
+fn Model.after_swaps(self) -> Model { @having_shown(@acting_swaps()) }
 
 // Returns the same stories, events, votes, limits, swaps and last page, with no pins and no margin.
 fn Model.plain(self) -> Model {
@@ -348,6 +355,33 @@ fn Model.expect_true_reasons(self, page: Page) {
   }
 }
 
+fn Model.expect_true_lapses(self, page: Page) {
+  ids = page.entries.map(entry => entry.story)
+  acting = @acting_swaps()
+  expect page.lapsed.map(swap => swap.story)
+    == @due_swaps().filter(id => not acting.has(id) and not ids.has(id))
+
+  for swap in page.lapsed {
+    id = swap.story
+    others = ids.filter(other => not @are_together(id, other))
+    if others == ids {
+      expect swap.reason == :event_off_page
+    } else if @is_publisher_full(id, others) {
+      expect swap.reason == :publisher_full
+    } else if @is_topic_full(id, others) {
+      expect swap.reason == :topic_full
+    } else {
+      expect swap.reason == :keeps_another_off
+
+      // With this swap too, its story would be shown, and another that had a place wouldn't.
+      trial = @having_shown(acting + [id])
+      chosen = trial.chosen()
+      expect chosen.has(id)
+      expect @stories.any((other, _) => trial.was_at(other) is not none and not chosen.has(other))
+    }
+  }
+}
+
 fn Model.expect_true_coverage(self, entry: Entry, next: [Int?]) {
   rest = @stories.keys().filter(id => @are_together(entry.story, id) and not next.has(some(id)))
   expect entry.more_coverage.map(listed => (listed.story, listed.own_score))
@@ -369,6 +403,7 @@ fn refresh_both(edit front: FrontPage, edit model: Model) {
   swapped.expect_fair(page)
   model.expect_true_moves(page, next)
   model.expect_true_reasons(page)
+  model.expect_true_lapses(page)
   model.shown = next
   model.swaps.clear()
   model.removed.clear()
@@ -376,7 +411,7 @@ fn refresh_both(edit front: FrontPage, edit model: Model) {
   // With nothing new to go on, nothing moves.
   later = now + 100h + 17m
   again = front.refresh(later)
-  expect again.moves.is_empty()
+  expect again.moves.is_empty() and again.lapsed.is_empty()
   for entry in again.entries { model.expect_faded(entry.story, entry.score, later) }
   for off in again.left_off { model.expect_faded(off.story, off.score, later) }
 }
