@@ -21,6 +21,7 @@ The ticket on swaps doesn't say what happens when the story that's swapped in ha
 13. A swap changes no vote, score, event or pin.
 14. A swap acts on one refresh at most.
 15. My swap never lapses if it could act together with those that do.
+16. What I'm told about a swap that lapsed is true of the page that I'm given.
 
 ## Other rules that a user would notice
 - A vote halves in worth every half-life.
@@ -38,6 +39,8 @@ The ticket on swaps doesn't say what happens when the story that's swapped in ha
 - A new swap never counts a removed story. If it's accepted, it cancels the waiting swap as usual, even one for the same story, and the removed story's place goes to nobody.
 - A swap lapses if its story wouldn't be shown. It also lapses if a story from the last page would be left off only because swapped-in stories that don't beat it by more than the margin took its room under a publisher or a topic. Room that the replaced story had there is theirs to take, and so is their own if they were on the last page too.
 - The swaps of one refresh are tried together, so two events can trade publishers. If some should lapse, the one with the highest score does, or of two that tie the higher on the page, and the rest are tried again. Then, for as long as another could act with those that are left, with none of them lapsing, it acts too. If several could, the highest score goes first, and then the higher place on the last page.
+- A page lists the stories whose swaps lapsed at that refresh and that it doesn't show, however few top scorers are explained. They go by the places that they'd have taken, from the top. A swap that was refused, canceled or dropped isn't listed, and nor is one whose story has itself become the one to replace.
+- Each of those gets the first of these that's true of the new page: no story of its event is shown; its publisher has no room, not counting its own event's entry; its topic has no room, counted likewise; it would have kept another story off.
 - An entry lists all of its event's stories that aren't shown, by own score and then greater id. Being listed uses no slot or limit, and isn't a move.
 - Pinned stories count toward the limits. Editors may pin past a limit, and then no other story of that publisher or topic is shown.
 - Of two stories with the same score, the one that's already on the page comes first, or the one that was higher on it. Otherwise the higher own score does, and then the greater id.

@@ -13,7 +13,7 @@ import ./src/contender { Contender }
 import ./src/contest { Contest }
 import ./src/coverage { Coverage, lists_the_rest, more_coverage }
 import ./src/fading { HalfLife, Margin, Weight, weight_at }
-import ./src/lapses { Lapse }
+import ./src/lapses { Lapse, explains_lapses, lapsed_swaps, lists_lapses }
 import ./src/layout
 import ./src/limits { Limits, Natural, Quota }
 import ./src/moves { Move, lists_changes }
@@ -22,7 +22,7 @@ import ./src/problem { Problem }
 import ./src/ranking { Ranking, StoryId }
 import ./src/reasons { Reason, is_first_true_reason, is_left_off, why_left_off }
 import ./src/swaps {
-  Seat, Waiting, acting_swaps, are_due, is_occupied, may_swap_in, places_after, seat_of,
+  Seat, Waiting, acting_swaps, are_due, due_swaps, is_occupied, may_swap_in, places_after, seat_of,
   seat_to_take, share_event,
 }
 import ./src/tally { ReaderId }
@@ -431,12 +431,13 @@ spec fn has_just(slots: Map<StoryId, Slot>, places: [Place]) -> Bool {
 // are reported.
 export fn FrontPage.refresh(edit self, now: Moment) -> Page {
   spec unswapped = (old self).contest()
-  spec acting = acting_swaps(old @waiting_swaps, unswapped)
+  spec were_due = due_swaps(old @waiting_swaps, unswapped)
+  spec acting = acting_swaps(were_due, unswapped)
   spec before = Contest { ..unswapped, previous: places_after(acting, old @previous) }
   spec bare = Contest { ..unswapped, pins: no_pins, margin: 0 }
   spec plain_before = Contest {
     ..bare,
-    previous: places_after(acting_swaps(old @waiting_swaps, bare), old @previous),
+    previous: places_after(acting_swaps(due_swaps(old @waiting_swaps, bare), bare), old @previous),
   }
 
   claim never panics except [weight_at]
@@ -478,6 +479,10 @@ export fn FrontPage.refresh(edit self, now: Moment) -> Page {
     any entry in result.entries { entry.story == story and not entry.is_pinned }
   }
 
+  // Each swap that was due is shown or listed, and what's said of it is true of this page.
+  claim lists_lapses(result.lapsed, were_due, @previous)
+  claim explains_lapses(result.lapsed, before.next_page(), before)
+
   claim if (old @waiting_swaps).is_empty() {
     shows(result.entries, unswapped.next_page(), weight_at(now, @half_life))
   }
@@ -495,22 +500,25 @@ export fn FrontPage.refresh(edit self, now: Moment) -> Page {
   }
 
   fresh = weight_at(now, @half_life)
-  places = places_after(acting_swaps(@waiting_swaps, @contest()), @previous)
+  due = due_swaps(@waiting_swaps, @contest())
+  places = places_after(acting_swaps(due, @contest()), @previous)
   contest = Contest { ..@contest(), previous: places }
   page = contest.next_page()
   entries = entries_for(page, @ranking, fresh)
   slots = Map.of(entries, entry => (entry.story, entry.slot))
   moved = moves.between(@previous, slots)
+  lapsed = lapsed_swaps(due, slots, page, contest)
 
   // With no pins and no margin, different swaps might act.
-  plain_places = places_after(acting_swaps(@waiting_swaps, @plain_contest()), @previous)
+  plain_due = due_swaps(@waiting_swaps, @plain_contest())
+  plain_places = places_after(acting_swaps(plain_due, @plain_contest()), @previous)
   plain = Contest { ..@plain_contest(), previous: plain_places }
   owed = contest.passed_over(slots, @previous, @explain_top)
   left_off = reasons_for(owed, page, contest, plain, fresh)
 
   @previous = slots
   @waiting_swaps.clear()
-  Page { entries, moves: moved, left_off, lapsed: [] }
+  Page { entries, moves: moved, left_off, lapsed }
 }
 
 fn FrontPage.contest(self) -> Contest {

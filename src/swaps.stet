@@ -59,6 +59,10 @@ pub spec fn are_due(swaps: Swaps, waiting: Waiting, contest: Contest) -> Bool {
   }
 }
 
+spec fn are_among(swaps: Swaps, due: Swaps) -> Bool {
+  every story, seat in swaps { due.get(story) == seat }
+}
+
 // The story already has its event's highest seat, so there's nothing for it to replace.
 spec fn has_highest_seat(story: StoryId, vacated: [Seat], contest: Contest) -> Bool {
   contest.previous.get(story) is some(own)
@@ -191,16 +195,15 @@ pub fn seat_to_take(story: StoryId, vacated: [Seat], contest: Contest) -> Seat f
 // Returns the swaps that act on the next page. They're tried together, since one may make room for
 // another. If one lapses, the story that it would have replaced is back, so the rest are tried
 // again. One that lapsed may only have had another such swap in its way, so each gets another try.
-pub fn acting_swaps(waiting: Waiting, contest: Contest) -> Swaps {
-  spec due = due_swaps(waiting, contest)
+pub fn acting_swaps(due: Swaps, contest: Contest) -> Swaps {
   spec trial = Contest { ..contest, previous: places_after(due, contest.previous) }
   spec all_fit =
     trial.next_page() returns _ and shows_all(trial.next_page(), trial.previous, contest)
 
   proved require every id, _ in contest.pins.slots { contest.ranking.stories.has(id) }
+  proved require every id, _ in due { contest.ranking.stories.has(id) }
 
-  claim are_due(result, waiting, contest)
-  claim if waiting.is_empty() { result.is_empty() }
+  claim are_among(result, due)
   claim {
     places = places_after(result, contest.previous)
     are_harmless(result, Contest { ..contest, previous: places }.next_page(), places, contest)
@@ -209,19 +212,16 @@ pub fn acting_swaps(waiting: Waiting, contest: Contest) -> Swaps {
   // None lapses if they can all be made with no story losing its place.
   claim if all_fit { identical(result, due) }
 
-  wanted = due_swaps(waiting, contest)
-  var swaps = copy wanted
+  var swaps = copy due
   loop {
-    invariant are_due(swaps, waiting, contest)
+    invariant are_among(swaps, due)
     invariant if all_fit { identical(swaps, due) }
 
     story = first_to_lapse(swaps, contest) else break
     swaps.swap_remove(story)
   }
 
-  loop {
-    swaps = with_one_more(swaps, wanted, contest) else return swaps
-  }
+  loop { swaps = with_one_more(swaps, due, contest) else return swaps }
 }
 
 // Adds the highest of the other swaps that could act with these, or returns none if none could.
@@ -267,7 +267,7 @@ fn precedence(story: StoryId, swaps: Swaps, ranking: Ranking) -> (Score, Int) {
 }
 
 // Returns the waiting swaps that can still be made. The rest are dropped.
-fn due_swaps(waiting: Waiting, contest: Contest) -> Swaps {
+pub fn due_swaps(waiting: Waiting, contest: Contest) -> Swaps {
   claim are_due(result, waiting, contest)
   claim every story, vacated in waiting {
     result.has(story)
