@@ -11,3 +11,4 @@ echo "$day" | grep "Otters.*ahead, but within the margin"
 echo "$day" | grep "More coverage: Where to see the comet"
 echo "$day" | grep "Where to see the comet.*covered by another story"
 echo "$day" | grep "More coverage: Comet visible tonight"
+echo "$day" | grep "Comet visible tonight.* lapsed: its publisher has no room"

@@ -85,6 +85,10 @@ func main() {
 
 	check(front.SwapIn(9))
 	show("The Times has the fuller report, so an editor swaps it in.")
+
+	check(front.LimitPublisher("Post", 0))
+	check(front.SwapIn(2))
+	show("The Post is given a limit of 0, so an editor can't swap its report back in.")
 }
 
 func printPage(page frontpage.Page) {
@@ -113,6 +117,9 @@ func printPage(page frontpage.Page) {
 	}
 	for _, off := range page.LeftOff {
 		fmt.Printf("  -  %s%s  (%s)\n", describe(off.Story, off.Score), notes[off.Story], off.Reason)
+	}
+	for _, lapse := range page.Lapsed {
+		fmt.Printf("  The swap of %q lapsed: %s\n", stories[lapse.Story].title, lapse.Reason)
 	}
 	fmt.Println()
 }

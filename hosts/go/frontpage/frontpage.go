@@ -181,7 +181,7 @@ func (f *FrontPage) Unpin(story StoryID) (bool, error) {
 // it waits, unless that story is put back.
 //
 // It lapses if the story has no room, or could only get room under its publisher or topic from a
-// story that it doesn't beat by more than the margin.
+// story that it doesn't beat by more than the margin. That Page's Lapsed then says why.
 func (f *FrontPage) SwapIn(story StoryID) error {
 	return f.do(func(s *state, result *C.front_page_NothingOrProblem) status {
 		return C.front_page_try_FrontPage_swap_in(&s.heap, &s.handle, C.int64_t(story), result)

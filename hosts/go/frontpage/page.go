@@ -13,6 +13,7 @@ type Page struct {
 	Entries []Entry   // From the top down. An empty slot has no entry.
 	Moves   []Move    // Each story whose slot changed since the last Refresh.
 	LeftOff []LeftOff // The high scorers that aren't shown, and those that just dropped off, best first.
+	Lapsed  []Lapse   // The swaps that just lapsed, by the places that they'd have taken, from the top.
 }
 
 // An Entry is a story on the page.
@@ -92,6 +93,41 @@ func (r Reason) String() string {
 	return fmt.Sprintf("Reason(%d)", int(r))
 }
 
+// A Lapse says why a story that was swapped in isn't shown. There's none for a swap that was
+// refused, canceled or dropped.
+type Lapse struct {
+	Story  StoryID
+	Reason LapseReason
+}
+
+// A LapseReason is why a swap lapsed. The first that's true of the new page is given.
+type LapseReason int
+
+const (
+	// EventOffPage means that no story of its event is shown.
+	EventOffPage LapseReason = C.front_page_LapseReason_event_off_page
+	// PublisherFull means that its publisher has no room, not counting its own event's entry.
+	PublisherFull LapseReason = C.front_page_LapseReason_publisher_full
+	// TopicFull means that its topic has no room, counted likewise.
+	TopicFull LapseReason = C.front_page_LapseReason_topic_full
+	// KeepsAnotherOff means that it would have kept another story off.
+	KeepsAnotherOff LapseReason = C.front_page_LapseReason_keeps_another_off
+)
+
+func (r LapseReason) String() string {
+	switch r {
+	case EventOffPage:
+		return "no story of its event is shown"
+	case PublisherFull:
+		return "its publisher has no room"
+	case TopicFull:
+		return "its topic has no room"
+	case KeepsAnotherOff:
+		return "it would have kept another story off"
+	}
+	return fmt.Sprintf("LapseReason(%d)", int(r))
+}
+
 // Refresh fills the page, and remembers it for next time. Its moves are relative to the last
 // Refresh by anyone, so have one goroutine call it and share the result.
 func (f *FrontPage) Refresh() (Page, error) {
@@ -111,6 +147,7 @@ func (f *FrontPage) Refresh() (Page, error) {
 			Entries: fromList(result.entries.data, result.entries.size, fromEntry),
 			Moves:   fromList(result.moves.data, result.moves.size, fromMove),
 			LeftOff: fromList(result.left_off.data, result.left_off.size, fromLeftOff),
+			Lapsed:  fromList(result.lapsed.data, result.lapsed.size, fromLapse),
 		}
 		return C.front_page_try_drop_Page(&s.heap, &result)
 	})
@@ -169,6 +206,10 @@ func fromSlot(slot C.front_page_IntOrNone) int {
 		return OffPage
 	}
 	return int(slot.value)
+}
+
+func fromLapse(lapse *C.front_page_Lapse) Lapse {
+	return Lapse{Story: StoryID(lapse.story), Reason: LapseReason(lapse.reason)}
 }
 
 func fromLeftOff(off *C.front_page_LeftOff) LeftOff {

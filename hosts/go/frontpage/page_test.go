@@ -73,6 +73,7 @@ func TestAPageArrivesWhole(t *testing.T) {
 			{Story: 3, Score: 20, Reason: frontpage.Outscored},
 			{Story: 8, Score: 0, Reason: frontpage.Outscored},
 		},
+		Lapsed: []frontpage.Lapse{},
 	})
 }
 
