@@ -6,7 +6,7 @@ package frontpage
 import "C"
 
 import (
-	_ "embed"
+	"embed"
 	"errors"
 	"fmt"
 	"runtime"
@@ -15,10 +15,11 @@ import (
 	"unsafe"
 )
 
-// Go's cache doesn't look at an archive in LDFLAGS, and this makes it notice each new build.
+// Go only knows that the package needs the files in lib/ if they're embedded. This has `go mod
+// vendor` copy them, and Go's cache notice each new build. The linker leaves the unused copy out.
 //
-//go:embed lib/libfront_page.a
-var _ string
+//go:embed lib
+var _ embed.FS
 
 // A call that returns one of these errors has changed nothing.
 var (
