@@ -22,8 +22,8 @@ import ./src/problem { Problem }
 import ./src/ranking { Ranking, StoryId }
 import ./src/reasons { Reason, is_first_true_reason, is_left_off, why_left_off }
 import ./src/swaps {
-  Seat, Waiting, acting_swaps, are_due, due_swaps, is_occupied, may_swap_in, places_after, seat_of,
-  seat_to_take, share_event,
+  Seat, Waiting, acting_swaps, are_due, are_vacant, due_swaps, has_one_per_event, is_occupied,
+  may_swap_in, places_after, seat_of, seat_to_take, share_event, take_back_seat,
 }
 import ./src/tally { ReaderId }
 
@@ -106,16 +106,9 @@ pub type FrontPage {
     put_in_event,
     take_out_of_event,
   ] { identical(@waiting_swaps, old @waiting_swaps) }
-  // An event has at most one swap waiting.
-  claim every story, _ in @waiting_swaps {
-    every other, _ in @waiting_swaps { other == story or not @ranking.are_together(story, other) }
-  }
-  // A seat is only kept for a swap while its story, which was on the last page, is gone.
-  claim every _, vacated in @waiting_swaps {
-    every seat in vacated {
-      @previous.get(seat.story) == seat.slot and not @ranking.stories.has(seat.story)
-    }
-  }
+  // An event has at most one swap waiting, which only keeps the seats of stories that are gone.
+  claim has_one_per_event(@waiting_swaps, @ranking)
+  claim are_vacant(@waiting_swaps, @ranking, @previous)
 
 spec fn FrontPage.settings(self) -> Settings {
   Settings {
@@ -200,15 +193,12 @@ export fn FrontPage.put_story(edit self, story: StoryId, publisher: Str, topic: 
     and filed.publisher == publisher
     and filed.topic == topic
   claim @ranking.keeps_other_stories(old @ranking, story)
-  claim every swap: StoryId {
-    @waiting_swaps.get(swap)
-      == (old @waiting_swaps).get(swap).map(vacated => vacated.filter(seat => seat.story != story))
+  claim @waiting_swaps.keys() == (old @waiting_swaps).keys()
+  claim every swap, vacated in old @waiting_swaps {
+    @waiting_swaps.get(swap) is some(kept) and kept == vacated.filter(seat => seat.story != story)
   }
 
-  if @previous.has(story) {
-    for _, edit vacated in @waiting_swaps { vacated.retain(seat => seat.story != story) }
-  }
-
+  if @previous.has(story) { take_back_seat(story, edit @waiting_swaps) }
   @ranking.put(story, publisher, topic)
 }
 

@@ -127,7 +127,8 @@ pub fn Contest.shown_among(self, ids: [StoryId]) -> Set<StoryId> {
 pub fn Contest.shown_down_to(self, score: Score) -> List<Contender> {
   proved require every id, _ in @pins.slots { @ranking.stories.has(id) }
 
-  claim result.all_distinct(story => story.id)
+  claim result.all_distinct(story => story.id) and keeps_limits(result, @limits)
+  claim @could_start_with(result)
   claim every story in result { @next_page().has(story) }
   claim every story: Contender {
     if @is_current(story) and story.standing() >= (false, score, false) {

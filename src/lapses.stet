@@ -53,9 +53,12 @@ pub fn lapsed_swaps(due: Swaps, shown: Slots, page: [Contender], contest: Contes
   proved require every id, _ in due { contest.ranking.stories.has(id) }
   proved require every story in page { shown.has(story.id) }
 
+  claim never panics
   claim lists_lapses(result, due, shown) and explains_lapses(result, page, contest)
 
   stories = due.keys().filter(story => not shown.has(story)).sorted_by(story => due[story].slot)
+  prove stories.all_distinct(story => story)
+  prove every id: StoryId { stories.has(id) == (due.has(id) and not shown.has(id)) }
   stories.map(story => Lapse {
     story,
     reason: why_lapsed(contest.contender(story), page, contest.limits),

@@ -3,10 +3,10 @@
 part proofs/swaps
 
 import ./contender { Contender, Group }
-import ./contest { Contest, standing_is_fair }
+import ./contest { Contest, latecomers_are_left_off, standing_is_fair }
 import ./fading { Score, bar_is_exact, is_beyond_margin }
 import ./limits { Limits }
-import ./lineup { is_settled }
+import ./lineup { is_settled, keeps_limits }
 import ./moves { Slots }
 import ./pins { Slot }
 import ./problem { Problem }
@@ -23,6 +23,21 @@ pub type Waiting = Map<StoryId, List<Seat>>
 
 // Each story that's swapped in, and the seat that it takes.
 pub type Swaps = Map<StoryId, Seat>
+
+pub spec fn has_one_per_event(waiting: Waiting, ranking: Ranking) -> Bool {
+  every story, _ in waiting {
+    every other, _ in waiting { other == story or not ranking.are_together(story, other) }
+  }
+}
+
+// Each seat that's kept for a swap is that of a story which was on the last page, and is gone.
+pub spec fn are_vacant(waiting: Waiting, ranking: Ranking, last_page: Slots) -> Bool {
+  every _, vacated in waiting {
+    every seat in vacated {
+      last_page.get(seat.story) == seat.slot and not ranking.stories.has(seat.story)
+    }
+  }
+}
 
 pub spec fn may_swap_in(story: StoryId, vacated: [Seat], contest: Contest) -> Bool {
   contest.ranking.stories.has(story)
@@ -76,6 +91,23 @@ spec fn has_highest_seat(story: StoryId, vacated: [Seat], contest: Contest) -> B
 spec fn shows_all(page: [Contender], places: Slots, contest: Contest) -> Bool {
   every id, _ in places {
     if contest.ranking.stories.has(id) { page.any(story => story.id == id) }
+  }
+}
+
+// None of the other swaps could act together with these.
+spec fn leaves_out_none(swaps: Swaps, due: Swaps, contest: Contest) -> Bool {
+  every story, seat in due { swaps.has(story) or cannot_join(story, seat, swaps, contest) }
+}
+
+// With this swap made too, one would lapse on the page that they'd give.
+spec fn cannot_join(story: StoryId, seat: Seat, swaps: Swaps, contest: Contest) -> Bool {
+  opaque
+
+  if with_swap(swaps, story, seat) returns more {
+    if places_after(more, contest.previous) returns places {
+      trial = Contest { ..contest, previous: places }
+      if trial.next_page() returns page { not has_no_fault(page, more, contest, places) }
+    }
   }
 }
 
@@ -168,6 +200,16 @@ pub fn seat_of(story: StoryId, contest: Contest) -> Seat? {
   Seat { story, slot, publisher: filed.publisher, topic: filed.topic }
 }
 
+// A story that's put back has no seat to hand over to the swap that was keeping it.
+pub fn take_back_seat(story: StoryId, edit waiting: Waiting) {
+  claim waiting.keys() == (old waiting).keys()
+  claim every swap, vacated in old waiting {
+    waiting.get(swap) is some(kept) and kept == vacated.filter(seat => seat.story != story)
+  }
+
+  for _, edit vacated in waiting { vacated.retain(seat => seat.story != story) }
+}
+
 // Returns the highest seat that this story's event had on the last page, or says why the story
 // can't be swapped in.
 pub fn seat_to_take(story: StoryId, vacated: [Seat], contest: Contest) -> Seat fails Problem {
@@ -179,6 +221,15 @@ pub fn seat_to_take(story: StoryId, vacated: [Seat], contest: Contest) -> Seat f
 
   var seats = copy vacated
   for other, _ in contest.previous {
+    invariant every seat in seats {
+      vacated.has(seat) or is_occupied(seat, contest) and ranking.are_together(story, seat.story)
+    }
+
+    invariant every seat in vacated { seats.has(seat) }
+    invariant every id, slot in contest.previous {
+      _rest.has(id) or not ranking.are_together(story, id) or seats.any(seat => seat.slot == slot)
+    }
+
     if share_event(story, other, ranking) and seat_of(other, contest) is some(seat) {
       seats.push(seat)
     }
@@ -201,9 +252,11 @@ pub fn acting_swaps(due: Swaps, contest: Contest) -> Swaps {
     trial.next_page() returns _ and shows_all(trial.next_page(), trial.previous, contest)
 
   proved require every id, _ in contest.pins.slots { contest.ranking.stories.has(id) }
-  proved require every id, _ in due { contest.ranking.stories.has(id) }
+  proved require are_sound(due, contest)
 
-  claim are_among(result, due)
+  claim never panics
+  claim are_among(result, due) and leaves_out_none(result, due, contest)
+  claim if due.is_empty() { result.is_empty() }
   claim {
     places = places_after(result, contest.previous)
     are_harmless(result, Contest { ..contest, previous: places }.next_page(), places, contest)
@@ -221,27 +274,53 @@ pub fn acting_swaps(due: Swaps, contest: Contest) -> Swaps {
     swaps.swap_remove(story)
   }
 
-  loop { swaps = with_one_more(swaps, due, contest) else return swaps }
+  loop {
+    invariant are_among(swaps, due)
+    invariant if all_fit { identical(swaps, due) }
+    invariant if places_after(swaps, contest.previous) returns places {
+      trying = Contest { ..contest, previous: places }
+      if trying.next_page() returns page { are_harmless(swaps, page, places, contest) }
+    }
+
+    swaps = with_one_more(swaps, due, contest) else return swaps
+  }
 }
 
 // Adds the highest of the other swaps that could act with these, or returns none if none could.
 fn with_one_more(swaps: Swaps, due: Swaps, contest: Contest) -> Swaps? {
   proved require every id, _ in contest.pins.slots { contest.ranking.stories.has(id) }
-  proved require every id, _ in due { contest.ranking.stories.has(id) }
-  proved require every id, _ in swaps { due.has(id) }
+  proved require are_sound(due, contest) and are_among(swaps, due)
+
+  claim never panics
+  claim if result is some(more) {
+    places = places_after(more, contest.previous)
+    are_harmless(more, Contest { ..contest, previous: places }.next_page(), places, contest)
+  } else {
+    leaves_out_none(swaps, due, contest)
+  }
+
+  claim if result is some(more) { are_among(more, due) }
+  claim if identical(swaps, due) { result is none }
 
   var others = due.keys().filter(story => not swaps.has(story))
   others.sort_by(story => precedence(story, due, contest.ranking))
   lowest = contest.ranking.stories[try others.first()].score
   places = places_after(swaps, contest.previous)
   top = Contest { ..contest, previous: places }.shown_down_to(lowest)
-  for story in reverse others {
+  prove every id: StoryId { others.has(id) == (due.has(id) and not swaps.has(id)) }
+  for at, story in reverse others {
+    invariant every id in others[at..] { cannot_join(id, due[id], swaps, contest) }
+
     // A swap changes nothing before its story's turn, so one with no room by then needs no trial.
     seated = Contender { ..contest.contender(story), previous_slot: due[story].slot }
-    if comes_too_late(seated, top, contest.limits) { continue }
+    if comes_too_late(seated, top, contest.limits) {
+      proof a_late_swap_cannot_join(seated, top, swaps, due, contest, places)
+      continue
+    }
 
     more = with_swap(swaps, story, due[story])
     if first_to_lapse(more, contest) is none { return more }
+    prove cannot_join(story, due[story], swaps, contest)
   }
 
   none
@@ -268,7 +347,11 @@ fn precedence(story: StoryId, swaps: Swaps, ranking: Ranking) -> (Score, Int) {
 
 // Returns the waiting swaps that can still be made. The rest are dropped.
 pub fn due_swaps(waiting: Waiting, contest: Contest) -> Swaps {
-  claim are_due(result, waiting, contest)
+  proved require has_one_per_event(waiting, contest.ranking)
+  proved require are_vacant(waiting, contest.ranking, contest.previous)
+
+  claim are_due(result, waiting, contest) and are_sound(result, contest)
+  claim if waiting.is_empty() { result.is_empty() }
   claim every story, vacated in waiting {
     result.has(story)
       or not may_swap_in(story, vacated, contest)
@@ -281,14 +364,13 @@ pub fn due_swaps(waiting: Waiting, contest: Contest) -> Swaps {
     if seat.story != story { swaps[story] = seat }
   }
 
+  proof due_swaps_are_sound(swaps, waiting, contest)
   swaps
 }
 
-// Returns the last page, with each story that's swapped in at the slot of the one that it replaces.
-pub fn places_after(swaps: Swaps, last_page: Slots) -> Slots {
-  claim if swaps.is_empty() { identical(result, last_page) }
-  claim every story: StoryId {
-    result.get(story)
+spec fn are_places_after(places: Slots, swaps: Swaps, last_page: Slots) -> Bool {
+  every story: StoryId {
+    places.get(story)
       == if swaps.get(story) is some(taken) {
         some(taken.slot)
       } else if swaps.any((_, seat) => seat.story == story) {
@@ -297,6 +379,12 @@ pub fn places_after(swaps: Swaps, last_page: Slots) -> Slots {
         last_page.get(story)
       }
   }
+}
+
+// Returns the last page, with each story that's swapped in at the slot of the one that it replaces.
+pub fn places_after(swaps: Swaps, last_page: Slots) -> Slots {
+  claim if swaps.is_empty() { identical(result, last_page) }
+  claim are_places_after(result, swaps, last_page)
 
   var places = copy last_page
   for _, seat in swaps {
@@ -329,9 +417,14 @@ fn first_to_lapse(swaps: Swaps, contest: Contest) -> StoryId? {
   spec after = Contest { ..contest, previous: places_after(swaps, contest.previous) }
 
   proved require every id, _ in contest.pins.slots { contest.ranking.stories.has(id) }
-  proved require every id, _ in swaps { contest.ranking.stories.has(id) }
+  proved require every id, _ in swaps {
+    contest.ranking.stories.has(id) and not contest.pins.slots.has(id)
+  }
 
+  claim never panics
   claim if result is some(story) { swaps.has(story) }
+  claim (result is none)
+    == (swaps.is_empty() or has_no_fault(after.next_page(), swaps, contest, after.previous))
   claim if shows_all(after.next_page(), after.previous, contest) { result is none }
   claim if result is none {
     are_harmless(swaps, after.next_page(), after.previous, contest)
@@ -344,12 +437,12 @@ fn first_to_lapse(swaps: Swaps, contest: Contest) -> StoryId? {
   top = trial.shown_down_to(lowest)
   lapsing = swaps_at_fault(top, swaps, contest, places)
   prove if lapsing.is_empty() and trial.next_page() returns page {
-    are_harmless(swaps, page, places, contest)
+    are_harmless(swaps, page, places, contest) and has_no_fault(page, swaps, contest, places)
   } by {
     checking_the_top_is_enough(lowest, top, trial.next_page(), swaps, contest, places)
   }
 
-  prove if trial.next_page() returns page and shows_all(page, places, contest) {
+  prove if trial.next_page() returns page and has_no_fault(page, swaps, contest, places) {
     lapsing.is_empty()
   } by {
     close_rivals_are_at_the_top(lowest, top, trial.next_page(), swaps, contest, places)
@@ -365,9 +458,11 @@ fn swaps_at_fault(
   contest: Contest,
   places: Slots,
 ) -> List<StoryId> {
+  proved require holds_swaps_to_limits(page, swaps, contest.limits)
+
   claim every id in result { swaps.has(id) }
   claim if result.is_empty() { has_no_fault(page, swaps, contest, places) }
-  claim if shows_close_rivals(page, swaps, contest, places) { result.is_empty() }
+  claim if spares_close_rivals(page, swaps, contest, places) { result.is_empty() }
 
   shown = Set.of(page.map(story => story.id))
   prove every id: StoryId { shown.has(id) == page.any(story => story.id == id) }
@@ -375,7 +470,7 @@ fn swaps_at_fault(
   trial = Contest { ..contest, previous: places }
   incumbents = trial.unpinned_incumbents()
   for at, story in incumbents {
-    invariant if shows_close_rivals(page, swaps, contest, places) { at_fault.is_empty() }
+    invariant if spares_close_rivals(page, swaps, contest, places) { at_fault.is_empty() }
     invariant if at_fault.is_empty() {
       every id, _ in swaps { shown.has(id) }
         and every other in incumbents[..at] { is_spared(other, page, swaps, contest) }
@@ -396,7 +491,10 @@ fn squeezing_out(
   swaps: Swaps,
   contest: Contest,
 ) -> List<StoryId> {
+  proved require holds_swaps_to_limits(page, swaps, contest.limits)
+
   claim every id in result { swaps.has(id) }
+  claim if has_no_room_anyway(story, page, swaps, contest) { result.is_empty() }
   claim result.is_empty() or page.any(rival => swaps.has(rival.id) and not rival.beats(story))
   claim if result.is_empty() and is_settled(story, page, contest.limits) {
     page.any(other => other.id == story.id) or has_no_room_anyway(story, page, swaps, contest)
@@ -405,6 +503,10 @@ fn squeezing_out(
   var intruders = List<StoryId>()
   for at, group in Group.all {
     invariant every id in intruders { swaps.has(id) }
+    invariant every done in Group.all[..at] {
+      rightful_rivals(story, done, page, swaps, contest).size < story.limit(done, contest.limits)
+    }
+
     invariant if intruders.is_empty() {
       every done in Group.all[..at] {
         page.count(other => story.shares(done, other) and other.turn() >= story.turn())
@@ -421,6 +523,7 @@ fn squeezing_out(
       return []
     }
 
+    proof an_intruder_took_the_room(story, group, page, swaps, contest)
     intruders.extend(in_group)
   }
 

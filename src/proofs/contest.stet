@@ -87,6 +87,12 @@ spec fn Contest.could_choose(self, chosen: [Contender]) -> Bool {
   @has_started(chosen) and keeps_limits(chosen, @limits)
 }
 
+pub spec fn Contest.could_start_with(self, chosen: [Contender]) -> Bool {
+  opaque
+
+  @could_choose(chosen) and @skips_no_turn(chosen)
+}
+
 spec fn first_in_turn(stories: [Contender]) -> Contender {
   require stories.size > 0
 
@@ -166,6 +172,86 @@ proof fn the_same_stories_leave_room(
         )
       }
     }
+  }
+}
+
+// Two contests that agree on all that outranks a story give out the same room before its turn.
+pub proof fn latecomers_are_left_off(
+  story: Contender,
+  top: [Contender],
+  contest: Contest,
+  page: [Contender],
+  trial: Contest,
+) {
+  require identical(trial, Contest { ..contest, previous: trial.previous })
+  require every other: Contender {
+    if other.outranks(story) { contest.is_current(other) == trial.is_current(other) }
+  }
+
+  require contest.could_start_with(top),
+    keeps_limits(page, trial.limits),
+    page.all_distinct(other => other.id)
+  require every other in page { trial.is_current(other) }
+  require every id, _ in trial.pins.slots {
+    any other in page { other.id == id }
+  }
+
+  require every other: Contender {
+    if trial.is_current(other) { is_settled(other, page, trial.limits) }
+  }
+
+  require trial.is_current(story), story.pin is none
+  require any group: Group {
+    top.count(other => other.outranks(story) and story.shares(group, other))
+      >= story.limit(group, contest.limits)
+  }
+
+  claim not page.any(other => other.id == story.id)
+
+  spec ahead = top.filter(other => other.outranks(story))
+  prove contest.could_choose(top) and contest.skips_no_turn(top)
+  prove trial.has_started(ahead)
+  prove keeps_limits(ahead, trial.limits)
+  prove every other: Contender {
+    if trial.is_current(other)
+        and ahead.any(later => later.pin is none and other.turn() >= later.turn()) {
+      is_settled(other, ahead, trial.limits)
+    }
+  } by {
+    prove other.outranks(story)
+    prove is_settled(other, top, trial.limits)
+    later_turns_settle_nothing(other, story, top, trial.limits)
+  }
+
+  prove every group: Group {
+    ahead.count(other => story.shares(group, other) and other.turn() >= story.turn())
+      == top.count(other => other.outranks(story) and story.shares(group, other))
+  }
+
+  prove is_settled(story, ahead, trial.limits)
+  stopping_changes_nothing(trial, [story], ahead, page)
+}
+
+proof fn later_turns_settle_nothing(
+  story: Contender,
+  later: Contender,
+  top: [Contender],
+  limits: Limits,
+) {
+  spec ahead = top.filter(other => other.outranks(later))
+
+  require story.outranks(later), is_settled(story, top, limits)
+  require every other in top { other.id != story.id or other.outranks(later) }
+
+  claim is_settled(story, ahead, limits)
+
+  prove every other in top {
+    if other.turn() >= story.turn() { other.outranks(later) }
+  }
+
+  prove every group: Group {
+    ahead.count(other => story.shares(group, other) and other.turn() >= story.turn())
+      == top.count(other => story.shares(group, other) and other.turn() >= story.turn())
   }
 }
 

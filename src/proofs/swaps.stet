@@ -60,8 +60,16 @@ spec fn has_no_fault(page: [Contender], swaps: Swaps, contest: Contest, places: 
   }
 }
 
-// The page shows the stories that are swapped in, and each incumbent that one of them doesn't beat.
-spec fn shows_close_rivals(
+spec fn holds_swaps_to_limits(page: [Contender], swaps: Swaps, limits: Limits) -> Bool {
+  opaque
+
+  keeps_limits(page, limits)
+    and every story in page { story.pin is none or not swaps.has(story.id) }
+}
+
+// The page shows the stories that are swapped in, and they squeeze out no incumbent that one of
+// them doesn't beat.
+spec fn spares_close_rivals(
   page: [Contender],
   swaps: Swaps,
   contest: Contest,
@@ -71,8 +79,10 @@ spec fn shows_close_rivals(
   every id, _ in swaps { page.any(story => story.id == id) } and every story: Contender {
     if trial.is_current(story)
         and story.previous_slot is not none
+        and story.pin is none
+        and contest.previous.has(story.id)
         and page.any(rival => swaps.has(rival.id) and not rival.beats(story)) {
-      page.any(other => other.id == story.id)
+      page.any(other => other.id == story.id) or has_no_room_anyway(story, page, swaps, contest)
     }
   }
 }
@@ -111,7 +121,11 @@ proof fn more_rivals_leave_no_more_room(
   swaps: Swaps,
   contest: Contest,
 ) {
-  require top.all_distinct(other => other.id), every other in top { page.has(other) }
+  require top.all_distinct(other => other.id)
+  require every other in top {
+    if other.turn() >= story.turn() { page.has(other) }
+  }
+
   require has_no_room_anyway(story, top, swaps, contest)
 
   claim has_no_room_anyway(story, page, swaps, contest)
@@ -206,7 +220,7 @@ proof fn a_story_keeps_its_room(
     or page.any(other => other.id == story.id)
     or has_no_room_anyway(story, top, swaps, contest)
 
-  claim is_not_squeezed_out(story, page, swaps, contest)
+  claim is_not_squeezed_out(story, page, swaps, contest) and is_spared(story, page, swaps, contest)
 
   if not page.any(other => other.id == story.id) {
     if story.bar < lowest {
@@ -243,11 +257,11 @@ proof fn checking_the_top_is_enough(
     }
   }
 
-  claim are_harmless(swaps, page, places, contest)
+  claim are_harmless(swaps, page, places, contest) and has_no_fault(page, swaps, contest, places)
 
   prove every story: Contender {
     if trial.is_current(story) and contest.previous.has(story.id) and places.has(story.id) {
-      is_not_squeezed_out(story, page, swaps, contest)
+      is_not_squeezed_out(story, page, swaps, contest) and is_spared(story, page, swaps, contest)
     }
   } by {
     a_story_keeps_its_room(story, lowest, top, page, swaps, contest, places)
@@ -264,14 +278,140 @@ proof fn close_rivals_are_at_the_top(
 ) {
   spec trial = Contest { ..contest, previous: places }
 
-  require shows_all(page, places, contest), score_at_least(lowest, swaps, contest)
+  require page.all_distinct(story => story.id)
+  require every story: Contender {
+    if trial.is_current(story) { is_settled(story, page, contest.limits) }
+  }
+
+  require has_no_fault(page, swaps, contest, places), score_at_least(lowest, swaps, contest)
   require every id, _ in swaps { places.has(id) }
   require every story in top { page.has(story) }
   require every story in page {
     trial.is_current(story) and if story.standing() >= (false, lowest, false) { top.has(story) }
   }
 
-  claim shows_close_rivals(top, swaps, contest, places)
+  claim spares_close_rivals(top, swaps, contest, places)
 
   prove every story in page { story.bar >= story.score }
+  prove every story: Contender {
+    if story.standing() >= (false, lowest, false)
+        and has_no_room_anyway(story, page, swaps, contest) {
+      has_no_room_anyway(story, top, swaps, contest)
+    }
+  } by {
+    more_rivals_leave_no_more_room(story, page, top, swaps, contest)
+  }
+}
+
+// The intruder kept the group's limit, so without it there's room.
+proof fn an_intruder_took_the_room(
+  story: Contender,
+  group: Group,
+  page: [Contender],
+  swaps: Swaps,
+  contest: Contest,
+) {
+  spec ahead = page.filter(other => story.shares(group, other) and other.turn() >= story.turn())
+
+  require holds_swaps_to_limits(page, swaps, contest.limits)
+  require not ahead.all(rival => not is_intruder(rival, story, group, swaps, contest))
+
+  claim rightful_rivals(story, group, page, swaps, contest).size
+    < story.limit(group, contest.limits)
+
+  if ahead.first_where(rival => is_intruder(rival, story, group, swaps, contest))
+      is some(intruder) {
+    prove page.has(intruder) and intruder.pin is none and story.shares(group, intruder)
+    prove intruder.limit(group, contest.limits) == story.limit(group, contest.limits)
+    prove every other in page { intruder.shares(group, other) == story.shares(group, other) }
+    prove rightful_rivals(story, group, page, swaps, contest).size
+      < page.count(other => intruder.shares(group, other))
+  }
+}
+
+// Each swap gives its story the turn of the one that it replaces, which is no later than its own.
+pub spec fn are_sound(swaps: Swaps, contest: Contest) -> Bool {
+  every id, seat in swaps {
+    contest.ranking.stories.get(id) is some(story)
+      and not contest.pins.slots.has(id)
+      and seat.slot <= (contest.previous.get(id) else seat.slot)
+      and if contest.ranking.stories.get(seat.story) is some(replaced) {
+        replaced.score == story.score
+          and contest.previous.get(seat.story) == seat.slot
+          and not contest.pins.slots.has(seat.story)
+          and not swaps.has(seat.story)
+      }
+  }
+}
+
+proof fn due_swaps_are_sound(swaps: Swaps, waiting: Waiting, contest: Contest) {
+  require are_due(swaps, waiting, contest), has_one_per_event(waiting, contest.ranking)
+  require are_vacant(waiting, contest.ranking, contest.previous)
+
+  claim are_sound(swaps, contest)
+}
+
+proof fn a_swap_changes_no_earlier_turn(
+  story: Contender,
+  other: Contender,
+  due: Swaps,
+  contest: Contest,
+  places: Slots,
+  later: Slots,
+) {
+  spec trial = Contest { ..contest, previous: later }
+
+  require are_sound(due, contest), trial.is_current(story), other.outranks(story)
+  require due.get(story.id) is some(seat)
+    and story.previous_slot == seat.slot
+    and if other.id == story.id {
+      places.get(other.id) is none or places.get(other.id) == contest.previous.get(other.id)
+    } else if other.id == seat.story and not due.has(other.id) {
+      later.get(other.id) is none
+        and (places.get(other.id) is none or places.get(other.id) == contest.previous.get(other.id))
+    } else {
+      later.get(other.id) == places.get(other.id)
+    }
+
+  claim Contest { ..contest, previous: places }.is_current(other) == trial.is_current(other)
+
+  prove story.bar >= story.score
+}
+
+proof fn a_late_swap_cannot_join(
+  story: Contender,
+  top: [Contender],
+  swaps: Swaps,
+  due: Swaps,
+  contest: Contest,
+  places: Slots,
+) {
+  spec before = Contest { ..contest, previous: places }
+
+  require every id, _ in contest.pins.slots { contest.ranking.stories.has(id) }
+  require are_sound(due, contest), are_among(swaps, due), due.has(story.id), not swaps.has(story.id)
+  require contest.is_current(Contender { ..story, previous_slot: contest.previous.get(story.id) })
+  require story.previous_slot == due[story.id].slot
+  require are_places_after(places, swaps, contest.previous), before.could_start_with(top)
+  require comes_too_late(story, top, contest.limits)
+
+  claim cannot_join(story.id, due[story.id], swaps, contest)
+
+  if with_swap(swaps, story.id, due[story.id]) returns more
+      and places_after(more, contest.previous) returns later
+      and Contest { ..contest, previous: later }.next_page() returns page {
+    spec trial = Contest { ..contest, previous: later }
+    prove more.get(story.id) == due[story.id]
+    prove every id, seat in swaps { more.get(id) == seat }
+    prove trial.is_current(story)
+    prove every other: Contender {
+      if other.outranks(story) { before.is_current(other) == trial.is_current(other) }
+    } by {
+      prove more.any((_, seat) => seat.story == other.id)
+        == (other.id == due[story.id].story or swaps.any((_, seat) => seat.story == other.id))
+      a_swap_changes_no_earlier_turn(story, other, due, contest, places, later)
+    }
+
+    latecomers_are_left_off(story, top, before, page, trial)
+  }
 }
