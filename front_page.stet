@@ -454,6 +454,13 @@ export fn FrontPage.refresh(edit self, now: Moment) -> Page {
     }
   }
 
+  // Each story that an editor has pinned is in its slot, and no other is said to be pinned.
+  claim every story, slot in @pins.slots {
+    any entry in result.entries { entry.story == story and entry.slot == slot }
+  }
+
+  claim every entry in result.entries { entry.is_pinned == @pins.slots.has(entry.story) }
+
   // A story that isn't pinned is never shown with another story of its event.
   claim every entry in result.entries {
     every other in result.entries {
@@ -512,6 +519,11 @@ export fn FrontPage.refresh(edit self, now: Moment) -> Page {
 }
 
 fn FrontPage.contest(self) -> Contest {
+  // The exports' claims call this too, so these are what tie them to what's stored.
+  claim identical(result.ranking, @ranking) and identical(result.limits, @limits)
+  claim result.margin == @margin and identical(result.pins, @pins)
+  claim identical(result.previous, @previous)
+
   Contest { ranking: @ranking, limits: @limits, margin: @margin, pins: @pins, previous: @previous }
 }
 
