@@ -225,7 +225,6 @@ pub fn seat_to_take(story: StoryId, vacated: [Seat], contest: Contest) -> Seat f
       vacated.has(seat) or is_occupied(seat, contest) and ranking.are_together(story, seat.story)
     }
 
-    invariant every seat in vacated { seats.has(seat) }
     invariant every id, slot in contest.previous {
       _rest.has(id) or not ranking.are_together(story, id) or seats.any(seat => seat.slot == slot)
     }

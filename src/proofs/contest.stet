@@ -245,10 +245,6 @@ proof fn later_turns_settle_nothing(
 
   claim is_settled(story, ahead, limits)
 
-  prove every other in top {
-    if other.turn() >= story.turn() { other.outranks(later) }
-  }
-
   prove every group: Group {
     ahead.count(other => story.shares(group, other) and other.turn() >= story.turn())
       == top.count(other => story.shares(group, other) and other.turn() >= story.turn())

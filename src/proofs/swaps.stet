@@ -323,7 +323,6 @@ proof fn an_intruder_took_the_room(
       is some(intruder) {
     prove page.has(intruder) and intruder.pin is none and story.shares(group, intruder)
     prove intruder.limit(group, contest.limits) == story.limit(group, contest.limits)
-    prove every other in page { intruder.shares(group, other) == story.shares(group, other) }
     prove rightful_rivals(story, group, page, swaps, contest).size
       < page.count(other => intruder.shares(group, other))
   }
@@ -374,8 +373,6 @@ proof fn a_swap_changes_no_earlier_turn(
     }
 
   claim Contest { ..contest, previous: places }.is_current(other) == trial.is_current(other)
-
-  prove story.bar >= story.score
 }
 
 proof fn a_late_swap_cannot_join(
