@@ -219,6 +219,7 @@ pub fn seat_to_take(story: StoryId, vacated: [Seat], contest: Contest) -> Seat f
   ranking = contest.ranking
   if not ranking.stories.has(story) { fail Problem.unknown_story }
 
+  event = ranking.stories[story].event
   var seats = copy vacated
   for other, _ in contest.previous {
     invariant every seat in seats {
@@ -229,9 +230,8 @@ pub fn seat_to_take(story: StoryId, vacated: [Seat], contest: Contest) -> Seat f
       _rest.has(id) or not ranking.are_together(story, id) or seats.any(seat => seat.slot == slot)
     }
 
-    if share_event(story, other, ranking) and seat_of(other, contest) is some(seat) {
-      seats.push(seat)
-    }
+    is_in_event = other == story or event is not none and ranking.stories.get(other)?.event == event
+    if is_in_event and seat_of(other, contest) is some(seat) { seats.push(seat) }
   }
 
   highest = seats.min_by(seat => seat.slot) else fail Problem.event_not_shown
