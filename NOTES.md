@@ -1,9 +1,7 @@
 # Notes
 
 ## Open questions about the spec
-The ticket on swaps doesn't say what happens when the story that's swapped in has a publisher or a topic that's full. Rules 5 and 6 outrank it, so in these two cases the swap *lapses*: it's used up, and the page is filled without it.
-- **May a swap push a third story off the page, within the margin?** Say that the Post may have one story, and has one with 58 votes. An editor swaps in the Post's report of an event with 60. The ticket only takes the margin from the story that's replaced, so the story with 58 stays. If the event had 64, it would go.
-- **Does the old story lose the margin if the new one isn't shown?** Nothing has then replaced it, so it keeps its place and the margin. Otherwise a swap with no room could hand the event's slot to a close rival.
+None.
 
 ## Rules that must always hold
 1. My vote for a story counts once, however often it's sent.
@@ -34,10 +32,12 @@ The ticket on swaps doesn't say what happens when the story that's swapped in ha
 - An editor can *swap in* a story. At the next refresh, it takes over the place of the highest story on the last page that's then in its event, and the margin protects it at once. It isn't pinned, so it can climb, sink or drop off, even at that refresh. The story that it replaces is listed and covered like the rest of the event. The moves, and which stories have dropped off, go by the page that was really shown.
 - Of two swaps for one event, the later counts. Swapping in the story that would be replaced just cancels any swap that's waiting, so it does nothing for a shown story that's in no event.
 - A swap is refused if its story is unknown, if no story of its event was on the last page, or if one is pinned. The first of those that's true is given.
-- A waiting swap is dropped if its story leaves the event or is removed, if a page is restored, or if it would be refused at the time of the refresh. A pin that comes and goes before then doesn't drop it.
+- A waiting swap is dropped if its story leaves the event or is removed, if a page is restored, or if it would be refused at the time of the refresh, apart from the next rule. A pin that comes and goes before then doesn't drop it.
 - A story from the last page that's removed while its event has a swap waiting still counts, for that swap alone, as one that it can replace. It hands over its place, and its room under the publisher and topic that it last had, but its votes go. Putting it back ends this. If the swap lapses, its place goes to nobody.
 - A new swap never counts a removed story. If it's accepted, it cancels the waiting swap as usual, even one for the same story, and the removed story's place goes to nobody.
-- A swap lapses if its story wouldn't be shown. It also lapses if a story from the last page would be left off only because swapped-in stories that don't beat it by more than the margin took its room under a publisher or a topic. Room that the replaced story had there is theirs to take, and so is their own if they were on the last page too.
+- A swap that *lapses* is used up, and the page is filled without it. The old story keeps its place and the margin.
+- Whether a swap lapses is judged on the page that it would give. It lapses if that page wouldn't show its story. It also lapses if that page would leave off a story from the last page that would have room there, but for swapped-in stories that don't beat it by more than the margin and take its room under a publisher or a topic. Room that the replaced story had there is theirs to take, and so is their own if they were on the last page too.
+- That holds even if, without the swap, a stronger rival would push that story off anyway. The swap's page would drop it and show nothing that beats it.
 - The swaps of one refresh are tried together, so two events can trade publishers. If some should lapse, the one with the highest score does, or of two that tie the higher on the page, and the rest are tried again. Then, for as long as another could act with those that are left, with none of them lapsing, it acts too. If several could, the highest score goes first, and then the higher place on the last page.
 - A page lists the stories whose swaps lapsed at that refresh and that it doesn't show, however few top scorers are explained. They go by the places that they'd have taken, from the top. A swap that was refused, canceled or dropped isn't listed, and nor is one whose story has itself become the one to replace.
 - Each of those gets the first of these that's true of the new page: no story of its event is shown; its publisher has no room, not counting its own event's entry; its topic has no room, counted likewise; it would have kept another story off.

@@ -15,6 +15,8 @@ To use it from another Go module, run this there, with the path to hosts/go:
 
     go mod edit -require example.com/fading@v0.0.0 -replace example.com/fading=PATH
 
+If that module vendors its dependencies, build the library before you run `go mod vendor`. The copy then has all that it needs.
+
 ```go
 package main
 
@@ -59,7 +61,11 @@ func check(err error) {
 
 When several stories report the same thing, call `PutInEvent(story, "comet")` for each. They then share one `Score`, which counts each reader once, and only one of them is shown, unless editors pin several. Its entry has its `OwnScore`, and lists the others in `MoreCoverage`. Those that get a reason are `Covered`, and name it in `CoveredBy`.
 
-To show another report of an event, call `SwapIn(story)`. At the next refresh, it takes over the place that its event had on the last page, with no pin. The call is refused with `ErrUnknownStory`, `ErrEventNotShown` or `ErrEventPinned`. A swap can't break a limit, or take a third story's room under a publisher or a topic without beating it by more than the margin. So if its story's publisher or topic is full, it may *lapse*, and the page is filled without it. The next page's entries say whether it acted.
+To show another report of an event, call `SwapIn(story)`. At the next refresh, it takes over the place that its event had on the last page, with no pin. The call is refused with `ErrUnknownStory`, `ErrEventNotShown` or `ErrEventPinned`. A swap can't break a limit, or take a third story's room under a publisher or a topic without beating it by more than the margin. So if its story's publisher or topic is full, it may *lapse*, and the page is filled without it. The next page's `Lapsed` then has its story, unless that's shown anyway, with a reason: `EventOffPage`, `PublisherFull`, `TopicFull` or `KeepsAnotherOff`.
+
+To replace a wrong report, swap in the right one first, and then remove the wrong one. The waiting swap still takes its place, but a new swap can't.
+
+A swap never lapses if it could act together with those that do. But swaps that only work together, as when two events trade publishers, may still be lost beside one that lapses. Make them again without that one.
 
 The server keeps the accounts, and the library doesn't remember a retraction. So the server has two jobs:
 - **Send each reader's actions in order.** A retraction that arrives before its vote does nothing, and a late copy of a retracted vote counts again.
@@ -94,12 +100,12 @@ Those calls take time in proportion to the number of stories in the event, so a 
 
 `Refresh` reads down the ranking until the page is full, so if it can't be filled, it reads every story while other calls wait. It reads nearly as many if the last slots can only go to low scorers, such as old stories on a rare topic. To tell whether pins crowded out a story that has just dropped off, it may read down to that story, if the limits would leave the page short without the pins. Choose limits that let the page fill, and remove stories that are too old to return.
 
-With swaps waiting, `Refresh` also reads down to the lowest of their stories twice, and twice more for each swap that lapses. That only matters if one of them is such a low scorer. A swap for the very last of a million stories made a refresh take three times as long, and with 27 others lapsing beside it, it took 27 s.
+With swaps waiting, `Refresh` also reads down to the lowest of their stories twice, and twice more for each swap that lapses. Those are then tried again, which takes two more reads, and two for each whose story has room. That starts over whenever one of them acts. It only matters if one of the swaps is for such a low scorer. A swap for the very last of a million stories made a refresh take three times as long, and with 27 others beside it, most of them lapsing, it took 28 to 36 s.
 
 ## What's proved
 These hold for every call of the Stet library that returns. The proofs stop at its exports, so they don't cover the Go package or the generated C.
 
-The rules on swaps and on the page are proved for the margin, pins, limits and last page that a refresh works from. That it picks up the stored ones is only tested.
+The rules on swaps and on the page are proved for the margin, pins, limits and last page that are stored. test/stored_terms.sh checks that ignoring any one of them fails a proof.
 
 **Votes and scores**
 - A reader has at most one vote for a story, and a second one changes no vote. A vote or a retraction touches nobody else's. A vote is refused just when its story is unknown or its time is in the future.
@@ -113,9 +119,12 @@ The rules on swaps and on the page are proved for the margin, pins, limits and l
 - A swap changes no vote, score, event or pin. It acts on one refresh at most, since none is left waiting after one.
 - The call is refused just when the story is unknown, no story of its event was on the last page, or one is pinned. Otherwise it cancels any swap that's waiting for that event, and then waits itself, unless it's the story that would be replaced.
 - A swap waits until the next refresh, unless it's canceled, its story leaves the event or is removed, or a page is restored.
-- A swap only acts if it wouldn't be refused at the refresh. Its story is then shown, with no pin, and starts from the place of its event's highest story on the last page. With no swap waiting, no place is handed over.
+- A story from the last page that's removed leaves its place, publisher and topic with the swap that's then waiting for its event, until it's put back. No other swap gets them.
+- A swap only acts if it wouldn't be refused at the refresh, counting those removed stories as its event's. Its story is then shown, with no pin, and starts from the place of its event's highest story on the last page. With no swap waiting, no place is handed over.
 - A swap doesn't push a third story off the page by taking new room under its publisher or topic, unless it beats that story by more than the margin. This, and that a swap's story is shown, are checked on every refresh, and a swap that fails the check lapses. The check doesn't cover a page that runs out of slots, as when a story is pinned.
-- The waiting swaps all act if, with all of them made, their stories are shown and no other story drops off the page. At any other refresh, it isn't proved that a swap acts, and some lapse that shouldn't (see REVIEWS.md).
+- The waiting swaps all act if, with all of them made, their stories are shown and no other story drops off the page.
+- A swap only lapses if making it together with those that act would leave one of their stories off, or squeeze a story out as above.
+- A page lists just the waiting swaps that weren't dropped and whose stories it doesn't show, once each, by the places that they'd have taken. Each gets the first of these that's true of that page: no story of its event is shown, its publisher has no room, its topic has no room. If none is, it's said that it would have kept another story off. That it would have is only tested.
 
 **The page.** For the margin and the holder, a story that's swapped in counts as being on the last page, and the one that it replaces doesn't.
 - A pinned story is on the page in its slot. No story is shown twice, no two share a slot, and none is past the last slot.
@@ -129,7 +138,7 @@ The rules on swaps and on the page are proved for the margin, pins, limits and l
 - Pins are only blamed for a story that the same refresh would show with no pins and no margin. Any other story that they'd be blamed for is called outscored.
 - A story that's within the margin is told which story to beat, the *holder*. That one was on the last page, competes for the same room, and is behind by no more than the margin. It and the stories ahead of it use up that room. Without it and those that score no more, there'd be room.
 
-The claims on limits, the margin and reasons are in src/rules.stet, src/reasons.stet and src/swaps.stet. They use none of the code's comparisons, and apply the margin exactly to the rounded scores. For what would be shown with no pins and no margin, they ask the code that fills every page.
+The claims on limits, the margin and reasons are in src/rules.stet, src/reasons.stet, src/swaps.stet and src/lapses.stet. They use none of the code's comparisons, and apply the margin exactly to the rounded scores. For what would be shown with no pins and no margin, they ask the code that fills every page. The claim on when a swap may lapse is the exception, since it shares the code's limits, its test of the margin and its order of giving out room.
 
 **Between refreshes**
 - The settings are stored as given, and never change. A publisher's or a topic's own limit only changes when it's set. The last page only changes by a refresh or a restore, which stores it as given.
@@ -149,12 +158,12 @@ If one of the library's checks fails, the call returns `ErrLost`, and the server
 
 ## What's only tested
 - How a vote fades within a half-life, including that an older one never counts for more, and how a score is turned into the number of votes that's reported, including that one too large for a `float64` is reported as the largest.
-- Which swaps lapse, when they don't all fit or a story drops off the page.
+- Which swaps act, when several compete and more than one choice would meet the rules.
 - That a page with no new input stays the same, and that a restart gives the same page.
 - That stories which join the page together are in order of score, as on the very first page.
 - How ties are broken, including which of an event's stories is shown first, which story goes when the rules allow several, and that the holder is what makes way once it's beaten.
 - The order of the moves and of the reasons, and that none is listed twice.
 - Which error a refused call returns, and that every call ends.
-- The Go package, including calls from many goroutines, and `ErrLost` when memory runs out.
+- The Go package, including calls from many goroutines, `ErrLost` when memory runs out, and that the example above runs when it's vendored.
 
-tests/model.tests runs the library beside a plain version that rescores and sorts everything, with votes at any minute, stories that are regrouped, swaps, restored pages and restarts.
+tests/model.tests runs the library beside a plain version that rescores and sorts everything, with votes at any minute, stories that are regrouped, swaps, removals while they wait, restored pages and restarts.
