@@ -1,8 +1,8 @@
 import random
 
-import ./tests/helpers { add, ids, next_ids, noon, raise, reasons, unrelated, usual }
+import ./tests/helpers { add, ids, next_ids, noon, raise, reasons, scores, unrelated, usual, wide }
 
-const explained = Settings { ..usual, half_life: 1h, per_publisher: 1, explain_top: 60 }
+const explained = Settings { ..wide, per_publisher: 1, per_topic: 2 }
 
 test "the page has the best stories, with their scores as of now" {
   var front = unrelated([2, 8, 1, 4])
@@ -26,6 +26,14 @@ test "a vote from the future, or for an unknown story, is refused" {
   expect front.vote(2, 50, noon, noon) fails :unknown_story
   expect front.retract(2, 50) fails :unknown_story
   expect front.refresh(noon).entries[0].score == 0.0
+}
+
+test "a vote that's cast while the clock is ahead keeps its extra weight until it's retracted" {
+  var front = unrelated([0, 1000], Settings { ..wide, slots: 1 })
+  expect front.vote(1, 50, noon + 24h, noon + 24h)
+  expect scores(front.refresh(noon)) == [(1, 16_777_216.0)]
+  expect front.retract(1, 50)
+  expect scores(front.refresh(noon)) == [(2, 1000.0)]
 }
 
 test "settings that make no sense are refused" {
@@ -63,6 +71,16 @@ test "a publisher or a topic can have a limit of its own" {
   expect next_ids(edit front) == [1, 2, 3]
   front.limit_topic("sport", 0)
   expect next_ids(edit front) == [1, 3]
+}
+
+test "publishers are compared byte for byte" {
+  var front = FrontPage.new(Settings { ..wide, per_publisher: 1 })
+  add(edit front, 1, "Post", "news", 30)
+  add(edit front, 2, "post", "sport", 20)
+  add(edit front, 3, "Post", "arts", 10)
+  page = front.refresh(noon)
+  expect page.entries.map(entry => (entry.slot, entry.story)) == [(0, 1), (1, 2)]
+  expect reasons(page) == [(3, :publisher_limit)]
 }
 
 test "a story that's removed leaves the page" {
@@ -185,6 +203,16 @@ test "a story that's unpinned keeps its place until it's beaten" {
   expect next_ids(edit front) == [4, 1, 2]
 }
 
+test "a story that's removed and put back before a refresh keeps its place" {
+  var front = unrelated([50, 0], Settings { ..wide, slots: 1 })
+  expect next_ids(edit front) == [1]
+  raise(edit front, 2, 52)
+  expect front.remove_story(1)
+  add(edit front, 1, "publisher 1", "topic 1", 50)
+  page = front.refresh(noon)
+  expect ids(page) == [1] and page.moves.is_empty() and reasons(page) == [(2, :within_margin(1))]
+}
+
 test "time alone changes nothing but the scores" {
   var front = unrelated([100, 90, 80, 70])
   expect next_ids(edit front) == [1, 2, 3]
@@ -245,6 +273,18 @@ test "a pin is only blamed for the story whose slot it took" {
   page = front.refresh(noon)
   expect ids(page) == [6, 1, 2]
   expect reasons(page) == [(3, :crowded_by_pins), (4, :outscored), (5, :outscored)]
+}
+
+test "a story that a pin pushes off is outscored if a close rival would have its slot" {
+  var front = unrelated([100, 50, 0, 0], Settings { ..wide, slots: 2 })
+  expect next_ids(edit front) == [1, 2]
+  raise(edit front, 3, 52)
+  front.pin(4, 0)
+  page = front.refresh(noon)
+  expect ids(page) == [4, 1] and reasons(page) == [(3, :crowded_by_pins), (2, :outscored)]
+
+  expect front.unpin(4)
+  expect next_ids(edit front) == [1, 3]
 }
 
 test "pins aren't blamed for a story whose publisher would be full without them" {
@@ -337,6 +377,20 @@ test "of two stories that tie, the holder is the lower one, which would go" {
   expect next_ids(edit front) == [1, 3, 2]
   raise(edit front, 4, 105)
   expect reasons(front.refresh(noon)) == [(4, :within_margin(2))]
+}
+
+test "beating the holder isn't enough if a story that has just joined is also in the way" {
+  var front = FrontPage.new(Settings { ..wide, slots: 2, per_publisher: 1, per_topic: 1 })
+  add(edit front, 1, "Post", "news", 50)
+  expect next_ids(edit front) == [1]
+  add(edit front, 2, "Times", "sport", 52)
+  add(edit front, 3, "Post", "sport", 54)
+  first = front.refresh(noon)
+  expect ids(first) == [1, 2] and reasons(first) == [(3, :within_margin(1))]
+
+  raise(edit front, 3, 56)
+  page = front.refresh(noon)
+  expect ids(page) == [1, 2] and reasons(page) == [(3, :within_margin(2))]
 }
 
 // Gives a story one vote after another. It has to get on just when it's beyond the holder's margin,

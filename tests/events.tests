@@ -112,6 +112,16 @@ test "if an event's best story has no room, the next one that has is shown" {
     == [(2, 40.0, :publisher_limit), (3, 40.0, :publisher_limit)]
 }
 
+test "a story whose publisher has a limit of 0 is still listed, and lends its votes" {
+  var front = unrelated([100, 1, 50], Settings { ..wide, slots: 2 })
+  front.put_story(1, "Spam", "topic 1")
+  front.limit_publisher("Spam", 0)
+  group(edit front, [1, 2])
+  page = front.refresh(noon)
+  expect scores(page) == [(2, 101.0), (3, 50.0)] and own_scores(page) == [1.0, 50.0]
+  expect listed(page, 0) == [(1, 100.0)] and reasons(page) == [(1, :covered_by(2))]
+}
+
 test "the story that's shown keeps its place, however many votes the others get" {
   settings = Settings { ..wide, slots: 2 }
   var front = unrelated([50, 40, 30], settings)

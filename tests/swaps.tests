@@ -169,6 +169,20 @@ test "a waiting swap is dropped if the story that it would replace has left the 
   expect next_ids(edit front) == [1]
 }
 
+test "a swap whose story has itself become the one to replace isn't listed as lapsed" {
+  var front = unrelated([50, 40, 0, 0], Settings { ..wide, slots: 2 })
+  expect next_ids(edit front) == [1, 2]
+  group(edit front, [1, 2])
+  front.swap_in(2)
+  expect front.take_out_of_event(1)
+
+  raise(edit front, 3, 100)
+  raise(edit front, 4, 90)
+  page = front.refresh(noon)
+  expect ids(page) == [3, 4] and reasons(page) == [(1, :outscored), (2, :outscored)]
+  expect page.lapsed.is_empty()
+}
+
 test "a waiting swap outlasts refused calls, and a pin that's taken off in time" {
   var front = with_waiting_swap()
   expect front.restore([Place { slot: -1, story: 1 }]) fails :no_such_slot
@@ -293,6 +307,22 @@ test "pins are blamed for the story that a swap would have shown without them" {
   front.pin(4, 0)
   page = front.refresh(noon)
   expect ids(page) == [4, 1] and reasons(page) == [(2, :outscored), (3, :crowded_by_pins)]
+}
+
+test "a swap can change which story a pin pushes off" {
+  var front = unrelated([52, 0, 50, 0], Settings { ..wide, slots: 2, per_publisher: 1 })
+  share(edit front, :publisher, 4, 1)
+  group(edit front, [1, 2])
+  expect next_ids(edit front) == [1, 3]
+
+  front.pin(4, 0)
+  var unswapped = copy front
+  expect next_ids(edit unswapped) == [4, 3]
+
+  front.swap_in(2)
+  page = front.refresh(noon)
+  expect ids(page) == [4, 2] and reasons(page) == [(1, :covered_by(2)), (3, :crowded_by_pins)]
+  expect page.lapsed.is_empty()
 }
 
 // Stories 1 and 4 were shown. Story 3 is waiting to replace 1, which has since been removed.
