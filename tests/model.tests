@@ -16,7 +16,7 @@ type Reader = Int where 0 <= it < 8
 type Few = Int where 0 <= it <= 3
 type Event = Int where 0 <= it < 5
 type Minute = Int where 0 <= it < 60
-type Slots = Int where 0 <= it <= 6
+type Several = Int where 0 <= it <= 6
 type AnySlot = Int where -1 <= it <= 8  // This may be off the page at either end.
 type Percent = Int where 0 <= it <= 100
 
@@ -27,7 +27,7 @@ type Step =
   | take_out_of_event(Id)
   | vote(Id, Reader, Few, Minute)
   | retract(Id, Reader)
-  | pin(Id, Slots)
+  | pin(Id, Several)
   | unpin(Id)
   | swap_in(Id)
   | limit_publisher(Few, Few)
@@ -36,7 +36,7 @@ type Step =
   | restore(List<(AnySlot, Id)>)
   | restart
 
-data Rules { slots: Slots, per_publisher: Few, per_topic: Few, percent: Percent, top: Slots }
+data Rules { slots: Several, per_publisher: Few, per_topic: Few, percent: Percent, top: Several }
 data Vote { hour: Few, minute: Minute }
 
 data Story {
@@ -52,7 +52,7 @@ data Model {
   stories: Map<Int, Story> = Map(),
   publisher_limits: Map<Int, Int> = Map(),
   topic_limits: Map<Int, Int> = Map(),
-  shown: List<Int?> = [],        // The story in each slot of the last page.
+  last_page: List<Int?> = [],    // The story in each slot of the last page.
   swaps: Map<Int, Int> = Map(),  // The story that's waiting to be swapped in, by its event.
   // The last page's stories that have been removed since their event's swap was made.
   removed: Map<Int, Story> = Map(),
@@ -106,7 +106,7 @@ fn Model.expect_faded(self, id: Int, score: F64, time: Moment) {
 fn in_votes(score: Int) -> F64 { F64(score) / F64(first_weight * 16) }
 
 fn Model.is_pinned(self, id: Int) -> Bool { @stories[id].pin is not none }
-fn Model.was_at(self, id: Int) -> Int? { @shown.find(some(id)) }
+fn Model.was_at(self, id: Int) -> Int? { @last_page.find(some(id)) }
 
 fn Model.beats(self, rival: Int, holder: Int) -> Bool {
   @score(rival) * 100 > @score(holder) * (100 + @rules.percent)
@@ -156,13 +156,14 @@ fn Model.chosen(self) -> List<Int> {
 fn Model.queue(self) -> List<Int> {
   @best_first().filter(id => not @is_pinned(id)).sorted_by(id => match @was_at(id) {
     some(slot) => (-@score(id) * (100 + @rules.percent), slot)
-    none => (-@score(id) * 100, @shown.size)
+    none => (-@score(id) * 100, @last_page.size)
   })
 }
 
 fn Model.next_page(self) -> List<Int?> {
   chosen = @chosen()
-  var order = chosen.filter(id => not @is_pinned(id)).sorted_by(id => @was_at(id) else @shown.size)
+  var order =
+    chosen.filter(id => not @is_pinned(id)).sorted_by(id => @was_at(id) else @last_page.size)
   while @first_climber(order) is some(at) { order.swap(at, at - 1) }
 
   var page = List<Int?>()
@@ -174,18 +175,19 @@ fn Model.next_page(self) -> List<Int?> {
   page
 }
 
-// Returns the highest story of this one's event on the last page.
-fn Model.to_replace(self, id: Int) -> Int? {
-  for shown in @shown {
+// Returns the story that a new swap would replace, which is the highest of this one's event on the
+// last page. A story that has been removed doesn't count.
+fn Model.replaced_by_new(self, id: Int) -> Int? {
+  for shown in @last_page {
     if shown is some(other) and @stories.has(other) and @are_together(id, other) { return other }
   }
 
   none
 }
 
-// The same for a swap that's waiting, which can also replace a story that has been removed since.
-fn Model.replaced_by(self, id: Int) -> Int? {
-  @shown
+// The same for a swap that's already waiting. A story that was removed while it waited does count.
+fn Model.replaced_by_waiting(self, id: Int) -> Int? {
+  @last_page
     .filter_map(shown => shown)
     .first_where(other => @as_last_filed(other)?.event == @stories[id].event)
 }
@@ -199,10 +201,10 @@ fn Model.is_event_pinned(self, id: Int) -> Bool {
 // Returns the model as if the last page had shown these stories for their events.
 fn Model.having_shown(self, ids: [Int]) -> Model {
   var swapped = copy self
-  swapped.shown = @shown.map(shown => {
+  swapped.last_page = @last_page.map(shown => {
     other = try shown
     if ids.has(other) { return none }
-    some(ids.first_where(id => @replaced_by(id) == other) else other)
+    some(ids.first_where(id => @replaced_by_waiting(id) == other) else other)
   })
 
   swapped
@@ -238,7 +240,7 @@ fn Model.lapses(self, id: Int, ids: [Int]) -> Bool {
 
 // Returns true if this story is in the group, and the one that it would replace isn't.
 fn Model.enters(self, id: Int, is_in_group: fn(Story) -> Bool) -> Bool {
-  replaced = @replaced_by(id) else panic("its event was shown")
+  replaced = @replaced_by_waiting(id) else panic("its event was shown")
   filed = @as_last_filed(replaced) else panic("it was found by its event")
   is_in_group(@stories[id]) and not is_in_group(filed)
 }
@@ -248,10 +250,10 @@ fn Model.could_all_act(self, ids: [Int]) -> Bool { not ids.any(id => @lapses(id,
 // Returns the stories whose swaps aren't dropped, by the places that they'd take.
 fn Model.due_swaps(self) -> List<Int> {
   var ids = List<Int>()
-  for shown in @shown {
+  for shown in @last_page {
     replaced = shown else continue
     for _, id in @swaps {
-      if @replaced_by(id) == replaced and id != replaced and not @is_event_pinned(id) {
+      if @replaced_by_waiting(id) == replaced and id != replaced and not @is_event_pinned(id) {
         ids.push(id)
       }
     }
@@ -388,52 +390,6 @@ fn Model.expect_true_coverage(self, entry: Entry, next: [Int?]) {
     == rest.sorted_by(id => (-@own_score(id), -id)).map(id => (id, in_votes(@own_score(id))))
 }
 
-fn refresh_both(edit front: FrontPage, edit model: Model) {
-  page = front.refresh(now)
-  swapped = model.after_swaps()
-  next = swapped.next_page()
-  expect page.entries.size == next.count(id => id is not none)
-  for entry in page.entries {
-    expect next[entry.slot] == entry.story and entry.is_pinned == model.is_pinned(entry.story)
-    expect entry.score == in_votes(model.score(entry.story))
-    expect entry.own_score == in_votes(model.own_score(entry.story))
-    model.expect_true_coverage(entry, next)
-  }
-
-  swapped.expect_fair(page)
-  model.expect_true_moves(page, next)
-  model.expect_true_reasons(page)
-  model.expect_true_lapses(page)
-  model.shown = next
-  model.swaps.clear()
-  model.removed.clear()
-
-  // With nothing new to go on, nothing moves.
-  later = now + 100h + 17m
-  again = front.refresh(later)
-  expect again.moves.is_empty() and again.lapsed.is_empty()
-  for entry in again.entries { model.expect_faded(entry.story, entry.score, later) }
-  for off in again.left_off { model.expect_faded(off.story, off.score, later) }
-}
-
-fn restore_both(edit front: FrontPage, edit model: Model, pairs: [(AnySlot, Id)]) {
-  places = pairs.map(((slot, story)) => Place { slot, story })
-  var shown = List<Int?>()
-  for place in places {
-    shown.grow_to(max(place.slot + 1, shown.size), none)
-    if place.slot < 0 or shown[place.slot] is not none or shown.has(some(place.story)) {
-      expect front.restore(places) fails :no_such_slot | :story_repeated | :slot_repeated
-      return
-    }
-
-    shown[place.slot] = place.story
-  }
-
-  front.restore(places)
-  model.shown = shown
-  model.swaps.clear()
-}
-
 // Loads a new library as README.md tells a server to, though not in the order that things happened.
 fn Model.load(self) -> FrontPage {
   var front = FrontPage.new(Settings {
@@ -463,7 +419,7 @@ fn Model.load(self) -> FrontPage {
   for topic, limit in @topic_limits { front.limit_topic("{topic}", limit) }
 
   var last_page = List<Place>()
-  for slot, id in reverse @shown {
+  for slot, id in reverse @last_page {
     if id is some(story) { last_page.push(Place { slot, story }) }
   }
 
@@ -471,109 +427,170 @@ fn Model.load(self) -> FrontPage {
   front
 }
 
-fn take_step(edit front: FrontPage, edit model: Model, step: Step) {
+// The library and the model, which are given the same steps.
+data Both { front: FrontPage, model: Model }
+
+fn Both.refresh(edit self) {
+  page = @front.refresh(now)
+  swapped = @model.after_swaps()
+  next = swapped.next_page()
+  expect page.entries.size == next.count(id => id is not none)
+  for entry in page.entries {
+    expect next[entry.slot] == entry.story and entry.is_pinned == @model.is_pinned(entry.story)
+    expect entry.score == in_votes(@model.score(entry.story))
+    expect entry.own_score == in_votes(@model.own_score(entry.story))
+    @model.expect_true_coverage(entry, next)
+  }
+
+  swapped.expect_fair(page)
+  @model.expect_true_moves(page, next)
+  @model.expect_true_reasons(page)
+  @model.expect_true_lapses(page)
+  @model.last_page = next
+  @model.swaps.clear()
+  @model.removed.clear()
+
+  // With nothing new to go on, nothing moves.
+  later = now + 100h + 17m
+  again = @front.refresh(later)
+  expect again.moves.is_empty() and again.lapsed.is_empty()
+  for entry in again.entries { @model.expect_faded(entry.story, entry.score, later) }
+  for off in again.left_off { @model.expect_faded(off.story, off.score, later) }
+}
+
+fn Both.restore(edit self, pairs: [(AnySlot, Id)]) {
+  places = pairs.map(((slot, story)) => Place { slot, story })
+  var shown = List<Int?>()
+  for place in places {
+    shown.grow_to(max(place.slot + 1, shown.size), none)
+    if place.slot < 0 or shown[place.slot] is not none or shown.has(some(place.story)) {
+      expect @front.restore(places) fails :no_such_slot | :story_repeated | :slot_repeated
+      return
+    }
+
+    shown[place.slot] = place.story
+  }
+
+  @front.restore(places)
+  @model.last_page = shown
+  @model.swaps.clear()
+}
+
+fn Both.apply(edit self, step: Step) {
   match step {
     :put(id, publisher, topic) => {
-      front.put_story(id, "{publisher}", "{topic}")
-      edit story = model.stories.get_or_insert(id, Story { publisher, topic })
+      @front.put_story(id, "{publisher}", "{topic}")
+      edit story = @model.stories.get_or_insert(id, Story { publisher, topic })
       story.publisher = publisher
       story.topic = topic
-      model.removed.swap_remove(id)
+      @model.removed.swap_remove(id)
     }
     :remove(id) => {
-      expect front.remove_story(id) == model.stories.has(id)
-      if model.stories.swap_remove(id) is some(story) and model.was_at(id) is not none {
-        model.removed[id] = story
+      expect @front.remove_story(id) == @model.stories.has(id)
+      if @model.stories.swap_remove(id) is some(story) and @model.was_at(id) is not none {
+        @model.removed[id] = story
       }
     }
-    :put_in_event(id, _) | :take_out_of_event(id) if not model.stories.has(id) => {
-      expect front.put_in_event(id, "0") fails :unknown_story
-      expect front.take_out_of_event(id) fails :unknown_story
+    :put_in_event(id, _) | :take_out_of_event(id) if not @model.stories.has(id) => {
+      expect @front.put_in_event(id, "0") fails :unknown_story
+      expect @front.take_out_of_event(id) fails :unknown_story
     }
     :put_in_event(id, event) => {
-      front.put_in_event(id, "{event}")
-      model.stories[id].event = event
+      @front.put_in_event(id, "{event}")
+      @model.stories[id].event = event
     }
     :take_out_of_event(id) => {
-      expect front.take_out_of_event(id) == (model.stories[id].event.take() is not none)
+      expect @front.take_out_of_event(id) == (@model.stories[id].event.take() is not none)
     }
-    :vote(id, _, _, _) | :retract(id, _) | :pin(id, _) if not model.stories.has(id) => {
-      expect front.vote(id, 0, now, now) fails :unknown_story
-      expect front.retract(id, 0) fails :unknown_story
-      expect front.pin(id, 0) fails :unknown_story
+    :vote(id, _, _, _) | :retract(id, _) | :pin(id, _) if not @model.stories.has(id) => {
+      expect @front.vote(id, 0, now, now) fails :unknown_story
+      expect @front.retract(id, 0) fails :unknown_story
+      expect @front.pin(id, 0) fails :unknown_story
     }
     :vote(id, reader, hour, minute) => {
       vote = Vote { hour, minute }
-      edit votes = model.stories[id].votes
-      expect front.vote(id, reader, vote.time(), now) == not votes.has(reader)
+      edit votes = @model.stories[id].votes
+      expect @front.vote(id, reader, vote.time(), now) == not votes.has(reader)
       if not votes.has(reader) { votes[reader] = vote }
     }
     :retract(id, reader) => {
-      had_voted = model.stories[id].votes.swap_remove(reader) is not none
-      expect front.retract(id, reader) == had_voted
+      had_voted = @model.stories[id].votes.swap_remove(reader) is not none
+      expect @front.retract(id, reader) == had_voted
     }
-    :pin(id, slot) if slot >= model.rules.slots => expect front.pin(id, slot) fails :no_such_slot
-    :pin(id, slot) if model.stories.any((other, story) => other != id and story.pin == slot) => {
-      expect front.pin(id, slot) fails :slot_taken
+    :pin(id, slot) if slot >= @model.rules.slots => expect @front.pin(id, slot) fails :no_such_slot
+    :pin(id, slot) if @model.stories.any((other, story) => other != id and story.pin == slot) => {
+      expect @front.pin(id, slot) fails :slot_taken
     }
     :pin(id, slot) => {
-      front.pin(id, slot)
-      model.stories[id].pin = slot
+      @front.pin(id, slot)
+      @model.stories[id].pin = slot
     }
     :unpin(id) => {
-      expect front.unpin(id) == (model.stories.has(id) and model.is_pinned(id))
-      if edit model.stories.get(id) is some(story) { story.pin = none }
+      expect @front.unpin(id) == (@model.stories.has(id) and @model.is_pinned(id))
+      if edit @model.stories.get(id) is some(story) { story.pin = none }
     }
-    :swap_in(id) if not model.stories.has(id) => expect front.swap_in(id) fails :unknown_story
-    :swap_in(id) if model.to_replace(id) is none => expect front.swap_in(id) fails :event_not_shown
-    :swap_in(id) if model.is_event_pinned(id) => expect front.swap_in(id) fails :event_pinned
+    :swap_in(id) if not @model.stories.has(id) => expect @front.swap_in(id) fails :unknown_story
+    :swap_in(id) if @model.replaced_by_new(id) is none =>
+      expect @front.swap_in(id) fails :event_not_shown
+    :swap_in(id) if @model.is_event_pinned(id) => expect @front.swap_in(id) fails :event_pinned
     :swap_in(id) => {
-      front.swap_in(id)
-      if model.stories[id].event is some(event) {
-        model.removed.retain((_, story) => story.event != event)
-        if model.to_replace(id) == id {
-          model.swaps.swap_remove(event)
+      @front.swap_in(id)
+      if @model.stories[id].event is some(event) {
+        @model.removed.retain((_, story) => story.event != event)
+        if @model.replaced_by_new(id) == id {
+          @model.swaps.swap_remove(event)
         } else {
-          model.swaps[event] = id
+          @model.swaps[event] = id
         }
       }
     }
     :limit_publisher(publisher, limit) => {
-      front.limit_publisher("{publisher}", limit)
-      model.publisher_limits[publisher] = limit
+      @front.limit_publisher("{publisher}", limit)
+      @model.publisher_limits[publisher] = limit
     }
     :limit_topic(topic, limit) => {
-      front.limit_topic("{topic}", limit)
-      model.topic_limits[topic] = limit
+      @front.limit_topic("{topic}", limit)
+      @model.topic_limits[topic] = limit
     }
-    :refresh => refresh_both(edit front, edit model)
-    :restore(pairs) => restore_both(edit front, edit model, pairs)
+    :refresh => @refresh()
+    :restore(pairs) => @restore(pairs)
     :restart => {
-      front = model.load()
-      model.swaps.clear()
+      @front = @model.load()
+      @model.swaps.clear()
     }
   }
 
-  model.swaps.retain((event, id) => model.stories.get(id)?.event == event)
-  model.removed.retain((_, story) => story.event is some(event) and model.swaps.has(event))
+  @model.swaps.retain((event, id) => @model.stories.get(id)?.event == event)
+  @model.removed.retain((_, story) => story.event is some(event) and @model.swaps.has(event))
 }
 
-fn run_both(rules: Rules, steps: [Step]) {
-  var model = Model { rules }
-  var front = model.load()
-  for step in steps { take_step(edit front, edit model, step) }
-  refresh_both(edit front, edit model)
+// Starts with no stories. Each round takes its own steps, and then the two pages are compared.
+fn run_rounds(rules: Rules, rounds: Int, take_steps: fn(edit Both, Int)) {
+  model = Model { rules }
+  var both = Both { front: model.load(), model }
+  for round in 0..rounds {
+    take_steps(edit both, round)
+    both.refresh()
+  }
+}
+
+fn run_steps(rules: Rules, steps: [Step]) {
+  run_rounds(rules, 1, (edit both, _) => {
+    for step in steps { both.apply(step) }
+  })
 }
 
 test "the library agrees with the model" (rules: Rules, steps: List<Step>) {
-  run_both(rules, steps)
+  run_steps(rules, steps)
 }
+
+fn filing_step(edit rng: random.Rng, id: Id) -> Step { :put(id, rng.below(4), rng.below(4)) }
 
 // Generated lists seldom fill a page, so this draws mostly votes, as a real day does.
 fn busy_step(edit rng: random.Rng, minutes_apart: Int) -> Step {
   id = rng.below(10)
   match rng.below(100) {
-    0..=7 => :put(id, rng.below(4), rng.below(4))
+    0..=7 => filing_step(edit rng, id)
     8 => :remove(id)
     9..=10 => :pin(id, rng.below(7))
     11..=16 => :unpin(id)
@@ -599,7 +616,7 @@ test "the library agrees with the model through a busy day" {
 
   // Votes that are cast on the hour often tie, or land exactly on the margin.
   minutes_apart = each(60, 30, 1)
-  run_both(rules, List.filled_by(600, _ => busy_step(edit rng, minutes_apart)))
+  run_steps(rules, List.filled_by(600, _ => busy_step(edit rng, minutes_apart)))
 }
 
 fn regrouping_step(edit rng: random.Rng) -> Step {
@@ -618,7 +635,7 @@ test "the library agrees with the model while stories are regrouped" {
   }
 
   minutes_apart = each(60, 1)
-  run_both(rules, List.filled_by(600, _ => {
+  run_steps(rules, List.filled_by(600, _ => {
     if rng.below(8) == 0 { regrouping_step(edit rng) } else { busy_step(edit rng, minutes_apart) }
   }))
 }
@@ -635,82 +652,73 @@ test "the library agrees with the model while editors swap stories in" {
   }
 
   minutes_apart = each(60, 1)
-  run_both(rules, List.filled_by(600, _ => match rng.below(10) {
+  run_steps(rules, List.filled_by(600, _ => match rng.below(10) {
     0 => regrouping_step(edit rng)
     1..=4 => :swap_in(rng.below(10))
     else => busy_step(edit rng, minutes_apart)
   }))
 }
 
+// These votes all weigh the same, so scores often tie.
+fn tying_vote(edit rng: random.Rng, id: Id) -> Step { :vote(id, rng.below(8), 0, 0) }
+
 // Each round refiles some stories and swaps in most of those that aren't shown, so the swaps get in
 // each other's way.
 test "the library agrees with the model when several swaps meet in one refresh" {
   var rng = random.new(each(0..200))
-  var model = Model {
-    rules: Rules {
-      slots: 3 + rng.below(4),
-      per_publisher: 1 + rng.below(2),
-      per_topic: 1 + rng.below(2),
-      percent: 50 * rng.below(3),
-      top: 6,
-    },
+  rules = Rules {
+    slots: 3 + rng.below(4),
+    per_publisher: 1 + rng.below(2),
+    per_topic: 1 + rng.below(2),
+    percent: 50 * rng.below(3),
+    top: 6,
   }
 
-  var front = model.load()
-  for round in 0..20 {
-    var steps = List<Step>()
+  run_rounds(rules, 20, (edit both, round) => {
     for id in 0..10 {
-      if round == 0 or rng.below(4) == 0 { steps.push(:put(id, rng.below(4), rng.below(4))) }
-      if round == 0 or rng.below(8) == 0 { steps.push(regrouping_step(edit rng)) }
-      if round == 0 { steps.push(:put_in_event(id, id % 4)) }
-      if rng.below(4) == 0 { steps.push(:vote(id, rng.below(8), 0, 0)) }
-      steps.push(:unpin(id))
-      if rng.below(4) < if model.was_at(id) is none { 3 } else { 1 } { steps.push(:swap_in(id)) }
+      if round == 0 or rng.below(4) == 0 { both.apply(filing_step(edit rng, id)) }
+      if round == 0 or rng.below(8) == 0 { both.apply(regrouping_step(edit rng)) }
+      if round == 0 { both.apply(:put_in_event(id, id % 4)) }
+      if rng.below(4) == 0 { both.apply(tying_vote(edit rng, id)) }
+      both.apply(:unpin(id))
+      chances = if both.model.was_at(id) is none { 3 } else { 1 }
+      if rng.below(4) < chances { both.apply(:swap_in(id)) }
     }
 
-    if rng.below(3) == 0 { steps.push(:pin(rng.below(10), rng.below(3))) }
-    for step in steps { take_step(edit front, edit model, step) }
-    refresh_both(edit front, edit model)
-  }
+    if rng.below(3) == 0 { both.apply(:pin(rng.below(10), rng.below(3))) }
+  })
 }
 
 // Five events have two stories each, and all that are shown are swapped at once. So several swaps
 // may get a second try, and compete for room again.
 test "the library agrees with the model when every event is swapped" {
   var rng = random.new(each(0..200))
-  var model = Model {
-    rules: Rules {
-      slots: 5,
-      per_publisher: 1 + rng.below(2),
-      per_topic: 1 + rng.below(2),
-      percent: 100,
-      top: 0,
-    },
+  rules = Rules {
+    slots: 5,
+    per_publisher: 1 + rng.below(2),
+    per_topic: 1 + rng.below(2),
+    percent: 100,
+    top: 0,
   }
 
-  var front = model.load()
-  for _ in 0..20 {
+  run_rounds(rules, 20, (edit both, _) => {
     for id in 0..10 {
-      take_step(edit front, edit model, :put(id, rng.below(4), rng.below(4)))
-      take_step(edit front, edit model, :put_in_event(id, id % 5))
-      if rng.below(8) == 0 {
-        take_step(edit front, edit model, :vote(id, rng.below(8), 0, 0))
-      }
+      both.apply(filing_step(edit rng, id))
+      both.apply(:put_in_event(id, id % 5))
+      if rng.below(8) == 0 { both.apply(tying_vote(edit rng, id)) }
     }
 
-    refresh_both(edit front, edit model)
+    both.refresh()
     for id in 0..10 {
-      if model.was_at(id) is none { take_step(edit front, edit model, :swap_in(id)) }
+      if both.model.was_at(id) is none { both.apply(:swap_in(id)) }
     }
-
-    refresh_both(edit front, edit model)
-  }
+  })
 }
 
 fn correcting_step(edit rng: random.Rng, model: Model) -> Step {
   id = rng.below(10)
   match rng.below(12) {
-    0..=4 => :remove(rng.choice(model.shown.filter_map(shown => shown)) else id)
+    0..=4 => :remove(rng.choice(model.last_page.filter_map(shown => shown)) else id)
     5..=6 => :put(rng.choice(model.removed.keys()) else id, rng.below(4), rng.below(4))
     7..=8 => :swap_in(id)
     9 => regrouping_step(edit rng)
@@ -722,33 +730,33 @@ fn correcting_step(edit rng: random.Rng, model: Model) -> Step {
 // swaps, and removes stories that were shown, among other calls.
 test "the library agrees with the model when stories are removed while swaps wait" {
   var rng = random.new(each(0..200))
-  var model = Model {
-    rules: Rules {
-      slots: 2 + rng.below(5),
-      per_publisher: 1 + rng.below(2),
-      per_topic: 1 + rng.below(3),
-      percent: 50 * rng.below(3),
-      top: rng.below(7),
-    },
+  rules = Rules {
+    slots: 2 + rng.below(5),
+    per_publisher: 1 + rng.below(2),
+    per_topic: 1 + rng.below(3),
+    percent: 50 * rng.below(3),
+    top: rng.below(7),
   }
 
-  var front = model.load()
-  for _ in 0..20 {
-    var steps = List<Step>()
+  run_rounds(rules, 20, (edit both, _) => {
     for id in 0..10 {
-      is_new = not model.stories.has(id)
-      if is_new or rng.below(4) == 0 { steps.push(:put(id, rng.below(4), rng.below(4))) }
-      if is_new or rng.below(4) == 0 { steps.push(:put_in_event(id, rng.below(4))) }
-      if rng.below(4) == 0 { steps.push(:vote(id, rng.below(8), 0, 0)) }
+      is_new = not both.model.stories.has(id)
+      if is_new or rng.below(4) == 0 { both.apply(filing_step(edit rng, id)) }
+      if is_new or rng.below(4) == 0 { both.apply(:put_in_event(id, rng.below(4))) }
+      if rng.below(4) == 0 { both.apply(tying_vote(edit rng, id)) }
     }
 
-    for _ in 0..6 { steps.push(:swap_in(rng.below(10))) }
-    for step in steps { take_step(edit front, edit model, step) }
-    for _ in 0..rng.below(7) {
-      take_step(edit front, edit model, correcting_step(edit rng, model))
-    }
+    for _ in 0..6 { both.apply(:swap_in(rng.below(10))) }
+    for _ in 0..rng.below(7) { both.apply(correcting_step(edit rng, both.model)) }
+  })
+}
 
-    refresh_both(edit front, edit model)
+// This asks a second library for the plain page, and not the model.
+fn Model.expect_pins_rightly_blamed(self) {
+  var pinned = @load(), plain = @plain().load()
+  shown = plain.refresh(now).entries.map(entry => entry.story)
+  for off in pinned.refresh(now).left_off {
+    if off.reason is :crowded_by_pins { expect shown.has(off.story) }
   }
 }
 
@@ -757,40 +765,26 @@ test "the library agrees with the model when stories are removed while swaps wai
 test "pins are only blamed for a story that's shown once they and the margin are gone" {
   var rng = random.new(each(0..200))
   has_events = each(false, true)
-  var model = Model {
-    rules: Rules {
-      slots: 2 + rng.below(5),
-      per_publisher: 1 + rng.below(3),
-      per_topic: 1 + rng.below(3),
-      percent: 50 * rng.below(3),
-      top: rng.below(7),
-    },
+  rules = Rules {
+    slots: 2 + rng.below(5),
+    per_publisher: 1 + rng.below(3),
+    per_topic: 1 + rng.below(3),
+    percent: 50 * rng.below(3),
+    top: rng.below(7),
   }
 
-  var front = model.load()
-  for id in 0..10 {
-    take_step(edit front, edit model, :put(id, rng.below(4), rng.below(4)))
-  }
+  run_rounds(rules, 10, (edit both, round) => {
+    if round == 0 {
+      for id in 0..10 { both.apply(filing_step(edit rng, id)) }
+    }
 
-  for _ in 0..10 {
     for id in 0..10 {
-      take_step(edit front, edit model, :unpin(id))
-      if has_events and rng.below(4) == 0 {
-        take_step(edit front, edit model, regrouping_step(edit rng))
-      }
-
-      if rng.below(5) == 0 { take_step(edit front, edit model, :pin(id, rng.below(3))) }
-      if rng.below(2) == 0 {
-        take_step(edit front, edit model, :vote(id, rng.below(8), 0, 0))
-      }
+      both.apply(:unpin(id))
+      if has_events and rng.below(4) == 0 { both.apply(regrouping_step(edit rng)) }
+      if rng.below(5) == 0 { both.apply(:pin(id, rng.below(3))) }
+      if rng.below(2) == 0 { both.apply(tying_vote(edit rng, id)) }
     }
 
-    var pinned = model.load(), plain = model.plain().load()
-    shown = plain.refresh(now).entries.map(entry => entry.story)
-    for off in pinned.refresh(now).left_off {
-      if off.reason is :crowded_by_pins { expect shown.has(off.story) }
-    }
-
-    refresh_both(edit front, edit model)
-  }
+    both.model.expect_pins_rightly_blamed()
+  })
 }
