@@ -4,7 +4,6 @@ import (
 	"encoding/json"
 	"fmt"
 	"math"
-	"reflect"
 	"sync"
 	"sync/atomic"
 	"testing"
@@ -12,30 +11,6 @@ import (
 
 	"example.com/fading/frontpage"
 )
-
-// add adds a story, with this many votes that were cast at noon.
-func add(t testing.TB, front *frontpage.FrontPage, story frontpage.StoryID, publisher, topic string, votes int) {
-	t.Helper()
-	wantErr(t, front.PutStory(story, publisher, topic), nil)
-	for reader := range frontpage.ReaderID(votes) {
-		_, err := front.Vote(story, reader, noon)
-		wantErr(t, err, nil)
-	}
-}
-
-func refresh(t testing.TB, front *frontpage.FrontPage) frontpage.Page {
-	t.Helper()
-	page, err := front.Refresh()
-	wantErr(t, err, nil)
-	return page
-}
-
-func wantEqual[T any](t testing.TB, got, want T) {
-	t.Helper()
-	if !reflect.DeepEqual(got, want) {
-		t.Fatalf("got  %+v\nwant %+v", got, want)
-	}
-}
 
 func TestAPageArrivesWhole(t *testing.T) {
 	front := open(t, usual())
