@@ -19,10 +19,11 @@ import ./src/limits { Limits, Natural, Quota }
 import ./src/moves { Move, lists_changes }
 import ./src/pins { Pins, Slot, no_pins }
 import ./src/problem { Problem }
-import ./src/ranking { Ranking, StoryId }
+import ./src/ranking { Ranking }
 import ./src/reasons { Reason, is_first_true_reason, is_left_off, why_left_off }
+import ./src/story { StoryId }
 import ./src/swaps {
-  Seat, Waiting, acting_swaps, are_due, are_vacant, due_swaps, has_one_per_event, is_occupied,
+  Waiting, acting_swaps, are_due, are_vacant, due_swaps, has_one_per_event, is_occupied,
   may_swap_in, places_after, seat_of, seat_to_take, share_event, take_back_seat,
 }
 import ./src/tally { ReaderId }

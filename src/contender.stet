@@ -3,7 +3,7 @@
 import ./fading { Score }
 import ./limits { Limits, Natural }
 import ./pins { Slot }
-import ./ranking { StoryId }
+import ./story { StoryId }
 
 pub data Contender {
   id: StoryId,

@@ -6,17 +6,16 @@ import sorted
 
 import ./contender { Contender, Group }
 import ./fading { Margin, Score, bar_for, bar_is_exact, is_beyond_margin, order_is_exact }
-import ./layout {
-  arrange, has_sound_bars, has_climbed, has_distinct_pins, has_no_unfair_pass, has_rising_slots,
-}
+import ./layout { arrange, has_climbed, has_no_unfair_pass, has_rising_slots, has_sound_bars }
 import ./limits { Limits, Natural }
 import ./lineup { Lineup, is_settled, keeps_limits }
 import ./pins { Pins, Slot }
-import ./ranking { Rank, Ranking, StoryId }
+import ./ranking { Rank, Ranking }
 import ./rules {
   has_no_story_held_back, is_fairly_ordered, is_shown_or_fairly_left_off, is_within_limits,
   may_come_first,
 }
+import ./story { StoryId }
 
 // All that the next page depends on. It's borrowed, so a contest on other terms copies no stories.
 pub data Contest {

@@ -1,7 +1,8 @@
 // The "More coverage" line under a story on the page.
 
 import ./fading { Weight }
-import ./ranking { Ranking, StoryId }
+import ./ranking { Ranking }
+import ./story { StoryId }
 
 pub data Coverage { story: StoryId, own_score: F64 }
 

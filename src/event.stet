@@ -2,8 +2,8 @@
 
 import ./exact { scaled_compares, scaled_shifts }
 import ./fading { Weight }
-import ./ranking { Ranking, Stories, StoryId, vote_in }
-import ./tally { ReaderId, Tally, same_votes_same_score }
+import ./story { Stories, StoryId, vote_in }
+import ./tally { ReaderId, Tally }
 
 // The tally has each reader's latest vote for any of the stories. Their earlier ones are only in
 // the stories' own tallies, and are looked up there if the latest goes.
@@ -120,42 +120,7 @@ pub fn Event.recount(edit self, reader: ReaderId, all: Stories) {
   if latest is some(vote) { _ = @tally.add(reader, vote) }
 }
 
-// The tally whose sum is this story's score.
-pub spec fn tally_for(ranking: Ranking, id: StoryId) -> Tally {
-  require ranking.stories.has(id)
-
-  if ranking.stories[id].event is some(name) and ranking.events.get(name) is some(event) {
-    event.tally
-  } else {
-    ranking.stories[id].tally
-  }
-}
-
-// A tally has one vote for each reader, so I count once toward a story's score. The vote that
-// counts is one that I cast for a story of its event, and none of my others for those is later.
-pub proof fn my_latest_vote_counts_once(ranking: Ranking, id: StoryId, reader: ReaderId) {
-  require ranking.stories.has(id)
-
-  spec counted = tally_for(ranking, id).votes.get(reader)
-
-  claim ranking.stories[id].score == tally_for(ranking, id).score()
-  claim counted is none or any other: StoryId {
-    ranking.are_together(id, other) and ranking.vote_of(other, reader) == counted
-  }
-
-  claim every other: StoryId {
-    if ranking.are_together(id, other) { is_as_late(counted, ranking.vote_of(other, reader)) }
-  }
-
-  if ranking.stories[id].event is some(name) {
-    prove ranking.events[name].counts_latest(reader, ranking.stories)
-    prove every other: StoryId {
-      ranking.events[name].stories.has(other) == ranking.are_together(id, other)
-    }
-  }
-}
-
-// So the vote that counts is also the one that's worth the most.
+// A reader's latest vote, which is the one that counts, is also the one that's worth the most.
 pub proof fn no_vote_outweighs_the_latest(latest: Weight, other: Weight) {
   require is_as_late(latest, other)
 
@@ -164,31 +129,4 @@ pub proof fn no_vote_outweighs_the_latest(latest: Weight, other: Weight) {
   scaled_shifts(latest.units, latest.era, other.era)
   if latest.era > other.era { pow2_grows(1, latest.era - other.era) }
   scaled_compares(other.units, latest.units * pow2(latest.era - other.era), other.era)
-}
-
-// Scores depend only on the standing votes and on which stories are together now, and not on what
-// the events are called or how they came about. So undoing a wrong grouping leaves no trace.
-pub proof fn grouping_leaves_no_trace(a: Ranking, b: Ranking, id: StoryId) {
-  require a.stories.has(id), b.stories.has(id), a.keeps_votes(b)
-  require every other: StoryId { a.are_together(id, other) == b.are_together(id, other) }
-
-  claim a.stories[id].scores() == b.stories[id].scores()
-
-  prove every reader: ReaderId {
-    tally_for(a, id).votes.get(reader) == tally_for(b, id).votes.get(reader)
-  } by {
-    my_latest_vote_counts_once(a, id, reader)
-    my_latest_vote_counts_once(b, id, reader)
-    prove is_as_late(tally_for(a, id).votes.get(reader), tally_for(b, id).votes.get(reader))
-    prove is_as_late(tally_for(b, id).votes.get(reader), tally_for(a, id).votes.get(reader))
-  }
-
-  prove every reader: ReaderId {
-    a.stories[id].tally.votes.get(reader) == b.stories[id].tally.votes.get(reader)
-  } by {
-    prove a.vote_of(id, reader) == b.vote_of(id, reader)
-  }
-
-  same_votes_same_score(tally_for(a, id), tally_for(b, id))
-  same_votes_same_score(a.stories[id].tally, b.stories[id].tally)
 }

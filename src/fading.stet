@@ -7,7 +7,7 @@
 
 part proofs/fading
 
-import ./exact { scaled, scaled_compares, scaled_multiplies, scaled_shifts }
+import ./exact { scaled, scaled_multiplies, scaled_shifts }
 
 pub type HalfLife = Duration where it > 0s
 

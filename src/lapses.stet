@@ -4,8 +4,8 @@ import ./contender { Contender, Group }
 import ./contest { Contest }
 import ./limits { Limits }
 import ./moves { Slots }
-import ./ranking { StoryId }
 import ./rules { covers, publisher_room, topic_room }
+import ./story { StoryId }
 import ./swaps { Swaps }
 
 // The first of these that's true of the new page is given.

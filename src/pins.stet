@@ -1,7 +1,7 @@
 // The slots that editors have given to stories.
 
 import ./limits { Natural }
-import ./ranking { StoryId }
+import ./story { StoryId }
 
 // A position on the page. The top one is 0.
 pub type Slot = Natural

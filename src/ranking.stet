@@ -1,29 +1,15 @@
 // Every story, kept in order of score. A vote moves only the stories of its own event, and time
 // moves none.
 
-part proofs/ranking
+part score_rules, proofs/ranking
 
 import sorted
 
-import ./event { Event }
-import ./fading { Score, Weight, no_votes }
+import ./event { Event, is_as_late }
+import ./fading { Score, Weight }
 import ./limits { Natural }
-import ./tally { ReaderId, Tally }
-
-pub type StoryId = Int
-
-pub type Story {
-  pub readonly publisher: Text,
-  pub readonly topic: Text,
-  pub readonly event: Text? = none,
-  pub readonly tally: Tally,
-  pub readonly own_score: Score,
-  pub readonly score: Score,  // Its event's score, or its own if it's in none.
-}
-
-pub type Stories = Map<StoryId, Story>
-
-pub fn Story.scores(self) -> (Score, Score) { (@score, @own_score) }
+import ./story { Stories, Story, StoryId, vote_in }
+import ./tally { ReaderId, Tally, same_votes_same_score }
 
 // If both scores tie, the greater id wins, since that's usually the newer story.
 pub type Rank = ((Score, Score), StoryId)
@@ -75,11 +61,6 @@ pub fn Ranking.new() -> Ranking {
 
 pub spec fn Ranking.vote_of(self, id: StoryId, reader: ReaderId) -> Weight? {
   vote_in(@stories, id, reader)
-}
-
-pub spec fn vote_in(stories: Stories, id: StoryId, reader: ReaderId) -> Weight? {
-  story = stories.get(id) else return none
-  story.tally.votes.get(reader)
 }
 
 // No vote differs between the two rankings.

@@ -7,8 +7,8 @@ import ./contest { Contest }
 import ./fading { Margin, Score, bar_is_exact, is_beyond_margin, order_is_exact }
 import ./limits { Limits }
 import ./lineup { is_settled }
-import ./ranking { StoryId }
 import ./rules { covers, is_within_limits, may_come_first, publisher_room, topic_room }
+import ./story { StoryId }
 
 // `covered_by` is given whenever it's true, and is only listed last so that the others keep the
 // numbers that hosts know them by. If several others are true, the first is given.

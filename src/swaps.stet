@@ -10,8 +10,9 @@ import ./lineup { is_settled, keeps_limits }
 import ./moves { Slots }
 import ./pins { Slot }
 import ./problem { Problem }
-import ./ranking { Ranking, StoryId }
+import ./ranking { Ranking }
 import ./rules { covers, may_come_first, publisher_room, topic_room }
+import ./story { StoryId }
 
 // What a story from the last page hands over: its place, and its room under its publisher and
 // topic.

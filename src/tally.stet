@@ -1,11 +1,11 @@
-// The votes for one story.
+// The votes that count for one story or one event, with at most one from each reader.
 //
 // Weights are added up as integers, with a separate total for each era. One running total would
 // have to round old votes away as it grew, and retracting a new vote couldn't bring them back.
 
 part proofs/tally
 
-import ./exact { scaled, scaled_adds, scaled_compares, scaled_multiplies, scaled_shifts }
+import ./exact { scaled, scaled_adds, scaled_shifts }
 import ./fading { Era, Score, Weight, no_votes }
 
 pub type ReaderId = Int
