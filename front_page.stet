@@ -17,10 +17,11 @@ import ./src/lapses { Lapse, explains_lapses, lapsed_swaps, lists_lapses }
 import ./src/layout
 import ./src/limits { Limits, Natural, Quota }
 import ./src/moves { Move, lists_changes }
-import ./src/pins { Pins, Slot, no_pins }
+import ./src/pins { Pins, no_pins }
 import ./src/problem { Problem }
 import ./src/ranking { Ranking }
 import ./src/reasons { Reason, is_first_true_reason, is_left_off, why_left_off }
+import ./src/slots { Slot, Slots }
 import ./src/story { StoryId }
 import ./src/swaps {
   Waiting, acting_swaps, are_due, are_vacant, due_swaps, has_one_per_event, is_occupied,
@@ -70,8 +71,8 @@ pub type FrontPage {
   limits: Limits,
   margin: Margin,
   pins: Pins,
-  previous: Map<StoryId, Slot> = Map(),  // The last page, from the top down.
-  waiting_swaps: Waiting = Map(),        // The stories to swap in at the next refresh.
+  last_page: Slots = Map(),        // What was last shown or restored, from the top down.
+  waiting_swaps: Waiting = Map(),  // The stories to swap in at the next refresh.
 }
   // A call that's refused changes nothing.
   claim every method {
@@ -84,7 +85,7 @@ pub type FrontPage {
   }
   claim every method except [limit_topic] { identical(@limits.topics, old @limits.topics) }
   // The page that the margin protects is the one that was last shown or restored.
-  claim every method except [refresh, restore] { identical(@previous, old @previous) }
+  claim every method except [refresh, restore] { identical(@last_page, old @last_page) }
   // A vote stays until it's retracted or its story is removed, and only `vote` adds one.
   claim every method except [vote, retract, remove_story] { @ranking.keeps_votes(old @ranking) }
   // A story stays, with its publisher and its topic, until it's put again or removed.
@@ -109,7 +110,7 @@ pub type FrontPage {
   ] { identical(@waiting_swaps, old @waiting_swaps) }
   // An event has at most one swap waiting, which only keeps the seats of stories that are gone.
   claim has_one_per_event(@waiting_swaps, @ranking)
-  claim are_vacant(@waiting_swaps, @ranking, @previous)
+  claim are_vacant(@waiting_swaps, @ranking, @last_page)
 
 spec fn FrontPage.settings(self) -> Settings {
   Settings {
@@ -151,7 +152,7 @@ spec fn FrontPage.is_blank(self) -> Bool {
   @ranking.stories.is_empty()
     and @ranking.events.is_empty()
     and @pins.slots.is_empty()
-    and @previous.is_empty()
+    and @last_page.is_empty()
     and @waiting_swaps.is_empty()
     and @limits.publishers.exceptions.is_empty()
     and @limits.topics.exceptions.is_empty()
@@ -199,7 +200,7 @@ export fn FrontPage.put_story(edit self, story: StoryId, publisher: Str, topic: 
     @waiting_swaps.get(swap) is some(kept) and kept == vacated.filter(seat => seat.story != story)
   }
 
-  if @previous.has(story) { take_back_seat(story, edit @waiting_swaps) }
+  if @last_page.has(story) { take_back_seat(story, edit @waiting_swaps) }
   @ranking.put(story, publisher, topic)
 }
 
@@ -387,34 +388,34 @@ pub data Place { slot: Int, story: StoryId }
 export fn FrontPage.restore(edit self, last_page: [Place]) fails Problem {
   claim never panics
   claim succeeds == could_be_shown(last_page)
-  claim if succeeds { has_just(@previous, last_page) }
+  claim if succeeds { has_just(@last_page, last_page) }
   claim if succeeds { @waiting_swaps.is_empty() }
 
-  var previous = Map<StoryId, Slot>()
-  places = last_page.sorted_by(place => place.slot)
-  for at, place in places {
-    invariant could_be_shown(places[..at]) and has_just(previous, places[..at])
+  var restored: Slots = Map()
+  top_down = last_page.sorted_by(place => place.slot)
+  for at, place in top_down {
+    invariant could_be_shown(top_down[..at]) and has_just(restored, top_down[..at])
 
     slot = Slot.of(place.slot) else fail Problem.no_such_slot
-    if previous.put(place.story, slot) is not none { fail Problem.story_repeated }
-    if at > 0 and places[at - 1].slot == slot { fail Problem.slot_repeated }
+    if restored.put(place.story, slot) is not none { fail Problem.story_repeated }
+    if at > 0 and top_down[at - 1].slot == slot { fail Problem.slot_repeated }
   }
 
-  @previous = previous
+  @last_page = restored
   @waiting_swaps.clear()
 }
 
-spec fn could_be_shown(places: [Place]) -> Bool {
-  places.all(place => place.slot >= 0)
-    and places.all_distinct(place => place.story)
-    and places.all_distinct(place => place.slot)
+spec fn could_be_shown(page: [Place]) -> Bool {
+  page.all(place => place.slot >= 0)
+    and page.all_distinct(place => place.story)
+    and page.all_distinct(place => place.slot)
 }
 
-// The map has these stories in these slots, and no others.
-spec fn has_just(slots: Map<StoryId, Slot>, places: [Place]) -> Bool {
-  every place in places { slots.get(place.story) is some(slot) and slot == place.slot }
+// The map has the page's stories in their slots, and no others.
+spec fn has_just(slots: Slots, page: [Place]) -> Bool {
+  every place in page { slots.get(place.story) is some(slot) and slot == place.slot }
     and every story, _ in slots {
-      any place in places { place.story == story }
+      any place in page { place.story == story }
     }
 }
 
@@ -424,11 +425,11 @@ export fn FrontPage.refresh(edit self, now: Moment) -> Page {
   spec unswapped = (old self).contest()
   spec were_due = due_swaps(old @waiting_swaps, unswapped)
   spec acting = acting_swaps(were_due, unswapped)
-  spec before = Contest { ..unswapped, previous: places_after(acting, old @previous) }
+  spec before = Contest { ..unswapped, previous: places_after(acting, old @last_page) }
   spec bare = Contest { ..unswapped, pins: no_pins, margin: 0 }
   spec plain_before = Contest {
     ..bare,
-    previous: places_after(acting_swaps(due_swaps(old @waiting_swaps, bare), bare), old @previous),
+    previous: places_after(acting_swaps(due_swaps(old @waiting_swaps, bare), bare), old @last_page),
   }
 
   claim never panics except [weight_at]
@@ -440,7 +441,7 @@ export fn FrontPage.refresh(edit self, now: Moment) -> Page {
   claim if plain_before.next_page() returns plain_page {
     explains(
       result.left_off,
-      before.passed_over(@previous, old @previous, @explain_top),
+      before.passed_over(@last_page, old @last_page, @explain_top),
       before.next_page(),
       plain_page,
       before,
@@ -478,7 +479,7 @@ export fn FrontPage.refresh(edit self, now: Moment) -> Page {
   }
 
   // Each swap that was due is shown or listed, and what's said of it is true of this page.
-  claim lists_lapses(result.lapsed, were_due, @previous)
+  claim lists_lapses(result.lapsed, were_due, @last_page)
   claim explains_lapses(result.lapsed, before.next_page(), before)
 
   claim if (old @waiting_swaps).is_empty() {
@@ -489,32 +490,32 @@ export fn FrontPage.refresh(edit self, now: Moment) -> Page {
   claim every off in result.left_off { off.score.is_finite() }
   claim every entry in result.entries { entry.slot < @limits.slots }
   claim identical(@ranking, old @ranking)
-  claim lists_changes(result.moves, old @previous, @previous)
+  claim lists_changes(result.moves, old @last_page, @last_page)
 
   // The next call's incumbents are this page's stories.
-  claim every entry in result.entries { @previous.get(entry.story) == entry.slot }
-  claim every story, _ in @previous {
+  claim every entry in result.entries { @last_page.get(entry.story) == entry.slot }
+  claim every story, _ in @last_page {
     any entry in result.entries { entry.story == story }
   }
 
   fresh = weight_at(now, @half_life)
   due = due_swaps(@waiting_swaps, @contest())
-  places = places_after(acting_swaps(due, @contest()), @previous)
+  places = places_after(acting_swaps(due, @contest()), @last_page)
   contest = Contest { ..@contest(), previous: places }
   page = contest.next_page()
   entries = entries_for(page, @ranking, fresh)
-  slots = Map.of(entries, entry => (entry.story, entry.slot))
-  moved = moves.between(@previous, slots)
-  lapsed = lapsed_swaps(due, slots, page, contest)
+  new_page = Map.of(entries, entry => (entry.story, entry.slot))
+  moved = moves.between(@last_page, new_page)
+  lapsed = lapsed_swaps(due, new_page, page, contest)
 
   // With no pins and no margin, different swaps might act.
   plain_due = due_swaps(@waiting_swaps, @plain_contest())
-  plain_places = places_after(acting_swaps(plain_due, @plain_contest()), @previous)
+  plain_places = places_after(acting_swaps(plain_due, @plain_contest()), @last_page)
   plain = Contest { ..@plain_contest(), previous: plain_places }
-  owed = contest.passed_over(slots, @previous, @explain_top)
+  owed = contest.passed_over(new_page, @last_page, @explain_top)
   left_off = reasons_for(owed, page, contest, plain, fresh)
 
-  @previous = slots
+  @last_page = new_page
   @waiting_swaps.clear()
   Page { entries, moves: moved, left_off, lapsed }
 }
@@ -523,9 +524,9 @@ fn FrontPage.contest(self) -> Contest {
   // The exports' claims call this too, so these are what tie them to what's stored.
   claim identical(result.ranking, @ranking) and identical(result.limits, @limits)
   claim result.margin == @margin and identical(result.pins, @pins)
-  claim identical(result.previous, @previous)
+  claim identical(result.previous, @last_page)
 
-  Contest { ranking: @ranking, limits: @limits, margin: @margin, pins: @pins, previous: @previous }
+  Contest { ranking: @ranking, limits: @limits, margin: @margin, pins: @pins, previous: @last_page }
 }
 
 fn FrontPage.plain_contest(self) -> Contest { Contest { ..@contest(), pins: no_pins, margin: 0 } }

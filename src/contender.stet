@@ -2,7 +2,7 @@
 
 import ./fading { Score }
 import ./limits { Limits, Natural }
-import ./pins { Slot }
+import ./slots { Slot }
 import ./story { StoryId }
 
 pub data Contender {
@@ -15,10 +15,10 @@ pub data Contender {
   bar: Score,  // Its score plus the margin.
   pin: Slot?,
   // Its place on the last page, or the one that a swap gave it. A story with one is an incumbent.
-  previous_slot: Slot?,
+  place: Slot?,
 }
 
-pub fn Contender.is_newcomer(self) -> Bool { @pin is none and @previous_slot is none }
+pub fn Contender.is_newcomer(self) -> Bool { @pin is none and @place is none }
 
 // Returns true if this story is ahead of the other by more than the margin.
 pub fn Contender.beats(self, other: Contender) -> Bool { @score > other.bar }
@@ -26,19 +26,19 @@ pub fn Contender.beats(self, other: Contender) -> Bool { @score > other.bar }
 // Room goes to the stories with the greatest standing. Pins come first. An incumbent counts with
 // the margin added, and wins a tie, so a newcomer only comes before one that it beats.
 pub fn Contender.standing(self) -> (Bool, Score, Bool) {
-  is_incumbent = @previous_slot is not none
+  is_incumbent = @place is not none
   (@pin is not none, if is_incumbent { @bar } else { @score }, is_incumbent)
 }
 
 // The greatest goes first, and no two stories tie. Of two with the same standing, the one that was
 // higher on the last page goes first, or else the higher own score, or else the greater id.
 pub fn Contender.turn(self) -> ((Bool, Score, Bool), Int, Score, StoryId) {
-  (@standing(), -(@previous_slot else 0), @own_score, @id)
+  (@standing(), -(@place else 0), @own_score, @id)
 }
 
 // Returns true if this story's turn comes first, whatever their own scores and ids are.
 pub fn Contender.outranks(self, other: Contender) -> Bool {
-  (@standing(), -(@previous_slot else 0)) > (other.standing(), -(other.previous_slot else 0))
+  (@standing(), -(@place else 0)) > (other.standing(), -(other.place else 0))
 }
 
 // A story competes for room in four groups: the whole page, its publisher, its topic and its event.

@@ -9,12 +9,13 @@ import ./fading { Margin, Score, bar_for, bar_is_exact, is_beyond_margin, order_
 import ./layout { arrange, has_climbed, has_no_unfair_pass, has_rising_slots, has_sound_bars }
 import ./limits { Limits, Natural }
 import ./lineup { Lineup, is_settled, keeps_limits }
-import ./pins { Pins, Slot }
+import ./pins { Pins }
 import ./ranking { Rank, Ranking }
 import ./rules {
   has_no_story_held_back, is_fairly_ordered, is_shown_or_fairly_left_off, is_within_limits,
   may_come_first,
 }
+import ./slots { Slots }
 import ./story { StoryId }
 
 // All that the next page depends on. It's borrowed, so a contest on other terms copies no stories.
@@ -25,7 +26,7 @@ pub data Contest {
   pins: read Pins,
   // The places that the margin protects. They're the last page's, unless a swap has handed one
   // over.
-  previous: read Map<StoryId, Slot>,
+  previous: read Slots,
 }
 
 pub fn Contest.contender(self, id: StoryId) -> Contender {
@@ -43,7 +44,7 @@ pub fn Contest.contender(self, id: StoryId) -> Contender {
     own_score: story.own_score,
     bar: story.score.plus_margin(@margin),
     pin: @pins.slots.get(id),
-    previous_slot: @previous.get(id),
+    place: @previous.get(id),
   }
 }
 
@@ -59,7 +60,7 @@ pub spec fn Contest.is_current(self, contender: Contender) -> Bool {
     and contender.own_score.is_in_range()
     and (contender.bar.exponent, contender.bar.mantissa) == bar_for(story.score, @margin)
     and contender.pin == @pins.slots.get(contender.id)
-    and contender.previous_slot == @previous.get(contender.id)
+    and contender.place == @previous.get(contender.id)
 }
 
 // Returns the stories of the next page, from the top down.
@@ -246,16 +247,14 @@ fn Contest.winners(
 // Returns them in turn.
 pub fn Contest.unpinned_incumbents(self) -> List<Contender> {
   claim every story in result { @is_current(story) }
-  claim every story in result { story.pin is none and story.previous_slot is not none }
+  claim every story in result { story.pin is none and story.place is not none }
   claim result.all_distinct(story => story.id)
   claim every j in 0..result.size {
     every i in 0..j { result[i].turn() >= result[j].turn() }
   }
 
   claim every story: Contender {
-    if @is_current(story) and story.pin is none and story.previous_slot is not none {
-      result.has(story)
-    }
+    if @is_current(story) and story.pin is none and story.place is not none { result.has(story) }
   }
 
   ids = @previous.keys().filter(id => @ranking.stories.has(id) and not @pins.slots.has(id))
@@ -276,18 +275,18 @@ fn Contest.contenders(self, ids: [StoryId]) -> List<Contender> {
   stories
 }
 
-// Returns the stories that are owed a reason for not being on this page, with the best first.
+// Returns the stories that are owed a reason for not being on the new page, with the best first.
 // They're the stories of the `top` best events, and those that were on the last page.
 pub fn Contest.passed_over(
   self,
-  page: Map<StoryId, Slot>,
-  last_page: Map<StoryId, Slot>,
+  new_page: Slots,
+  last_page: Slots,
   top: Natural,
 ) -> List<Contender> {
-  claim every story in result { @is_current(story) and not page.has(story.id) }
+  claim every story in result { @is_current(story) and not new_page.has(story.id) }
   claim every id, _ in @ranking.stories {
     result.any(story => story.id == id)
-      == (not page.has(id) and (last_page.has(id) or @ranking.is_in_top_events(id, top)))
+      == (not new_page.has(id) and (last_page.has(id) or @ranking.is_in_top_events(id, top)))
   }
 
   var ids = @ranking.stories_of_top_events(top)
@@ -296,8 +295,8 @@ pub fn Contest.passed_over(
     ids.has(id) == (last_page.has(id) or @ranking.is_in_top_events(id, top))
   }
 
-  owed = ids.keys().filter(id => not page.has(id))
-  prove every id: StoryId { owed.has(id) == (ids.has(id) and not page.has(id)) }
+  owed = ids.keys().filter(id => not new_page.has(id))
+  prove every id: StoryId { owed.has(id) == (ids.has(id) and not new_page.has(id)) }
   prove every id in owed { @ranking.stories.has(id) }  // Without this, the proof is far slower.
   var stories = @contenders(owed)
   prove every id: StoryId { stories.any(story => story.id == id) == owed.has(id) }

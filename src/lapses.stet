@@ -3,8 +3,8 @@
 import ./contender { Contender, Group }
 import ./contest { Contest }
 import ./limits { Limits }
-import ./moves { Slots }
 import ./rules { covers, publisher_room, topic_room }
+import ./slots { Slots }
 import ./story { StoryId }
 import ./swaps { Swaps }
 
@@ -18,9 +18,9 @@ pub type LapseReason =
 pub data Lapse { story: StoryId, reason: LapseReason }
 
 // The list has just the swaps that were due and whose stories aren't shown, by their seats.
-pub spec fn lists_lapses(lapsed: [Lapse], due: Swaps, shown: Slots) -> Bool {
+pub spec fn lists_lapses(lapsed: [Lapse], due: Swaps, new_page: Slots) -> Bool {
   every id: StoryId {
-    lapsed.any(swap => swap.story == id) == (due.has(id) and not shown.has(id))
+    lapsed.any(swap => swap.story == id) == (due.has(id) and not new_page.has(id))
   }
     and lapsed.all_distinct(swap => swap.story)
     and every j, lower in lapsed {
@@ -49,16 +49,21 @@ spec fn first_true_reason(story: Contender, page: [Contender], limits: Limits) -
 }
 
 // A swap that acts has its story shown, so any other that was due has lapsed.
-pub fn lapsed_swaps(due: Swaps, shown: Slots, page: [Contender], contest: Contest) -> List<Lapse> {
+pub fn lapsed_swaps(
+  due: Swaps,
+  new_page: Slots,
+  page: [Contender],
+  contest: Contest,
+) -> List<Lapse> {
   proved require every id, _ in due { contest.ranking.stories.has(id) }
-  proved require every story in page { shown.has(story.id) }
+  proved require every story in page { new_page.has(story.id) }
 
   claim never panics
-  claim lists_lapses(result, due, shown) and explains_lapses(result, page, contest)
+  claim lists_lapses(result, due, new_page) and explains_lapses(result, page, contest)
 
-  stories = due.keys().filter(story => not shown.has(story)).sorted_by(story => due[story].slot)
+  stories = due.keys().filter(story => not new_page.has(story)).sorted_by(story => due[story].slot)
   prove stories.all_distinct(story => story)
-  prove every id: StoryId { stories.has(id) == (due.has(id) and not shown.has(id)) }
+  prove every id: StoryId { stories.has(id) == (due.has(id) and not new_page.has(id)) }
   stories.map(story => Lapse {
     story,
     reason: why_lapsed(contest.contender(story), page, contest.limits),

@@ -1,7 +1,7 @@
 // Decides where on the page each chosen story goes.
 
 import ./contender { Contender }
-import ./pins { Slot }
+import ./slots { Slot }
 
 // Returns the stories from the top of the page down. Those that aren't pinned fill the free slots.
 pub fn arrange(chosen: [Contender]) -> List<Contender> {
@@ -66,7 +66,7 @@ fn settle(stories: [Contender]) -> List<Contender> {
 }
 
 fn starting_place(story: Contender) -> (Bool, Slot) {
-  if story.previous_slot is some(slot) { (false, slot) } else { (true, 0) }
+  if story.place is some(slot) { (false, slot) } else { (true, 0) }
 }
 
 fn pinned_slot(story: Contender) -> Slot { story.pin else panic("only pinned stories get here") }
@@ -100,10 +100,10 @@ pub spec fn has_no_unfair_pass(page: [Contender]) -> Bool {
 }
 
 spec fn may_be_above(upper: Contender, lower: Contender) -> Bool {
-  lower_was_at = lower.previous_slot else return true
+  lower_was_at = lower.place else return true
   upper.pin is not none
     or lower.pin is not none
-    or upper.previous_slot is some(slot) and slot <= lower_was_at
+    or upper.place is some(slot) and slot <= lower_was_at
     or upper.beats(lower)
 }
 

@@ -1,12 +1,9 @@
 // The slots that editors have given to stories.
 
-import ./limits { Natural }
+import ./slots { Slot, Slots }
 import ./story { StoryId }
 
-// A position on the page. The top one is 0.
-pub type Slot = Natural
-
-pub type Pins { pub readonly slots: Map<StoryId, Slot> = Map() }
+pub type Pins { pub readonly slots: Slots = Map() }
   // No two stories are pinned to one slot.
   claim every story, slot in @slots {
     every other, other_slot in @slots { other == story or other_slot != slot }

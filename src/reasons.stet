@@ -68,7 +68,7 @@ spec fn ahead_of(story: Contender, page: [Contender]) -> [Contender] {
 
 // The holder was on the last page and isn't pinned, and the story outscores it, but not by enough.
 spec fn is_within_margin(story: Contender, holder: Contender, margin: Margin) -> Bool {
-  holder.previous_slot is not none
+  holder.place is not none
     and holder.pin is none
     and story.score.value() > holder.score.value()
     and not is_beyond_margin(story.score, holder.score, margin)
@@ -225,7 +225,7 @@ fn holder_in(group: Group, story: Contender, page: [Contender], contest: Contest
 
 // The story with the least of this is the first to go. Of two that tie, that's the lower one.
 fn staying_power(story: Contender) -> (Bool, Score, Int) {
-  (story.pin is not none, story.score, -(story.previous_slot else 0))
+  (story.pin is not none, story.score, -(story.place else 0))
 }
 
 // Returns true if the group would have no room for the story even without a margin.

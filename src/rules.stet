@@ -58,9 +58,9 @@ pub spec fn is_shown_or_fairly_left_off(
 pub spec fn may_come_first(other: Contender, story: Contender, margin: Margin) -> Bool {
   if other.pin is not none {
     true
-  } else if other.previous_slot is not none {
+  } else if other.place is not none {
     not is_beyond_margin(story.score, other.score, margin)
-  } else if story.previous_slot is not none {
+  } else if story.place is not none {
     is_beyond_margin(other.score, story.score, margin)
   } else {
     other.score.value() >= story.score.value()
@@ -72,8 +72,8 @@ pub spec fn may_come_first(other: Contender, story: Contender, margin: Margin) -
 pub spec fn is_fairly_ordered(page: [Contender], margin: Margin) -> Bool {
   every j, lower in page {
     every upper in page[..j] {
-      if lower.previous_slot is some(was_at) and upper.pin is none and lower.pin is none {
-        upper.previous_slot is some(slot) and slot <= was_at
+      if lower.place is some(was_at) and upper.pin is none and lower.pin is none {
+        upper.place is some(slot) and slot <= was_at
           or is_beyond_margin(upper.score, lower.score, margin)
       }
     }

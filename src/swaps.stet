@@ -7,11 +7,10 @@ import ./contest { Contest, latecomers_are_left_off, standing_is_fair }
 import ./fading { Score, bar_is_exact, is_beyond_margin }
 import ./limits { Limits }
 import ./lineup { is_settled, keeps_limits }
-import ./moves { Slots }
-import ./pins { Slot }
 import ./problem { Problem }
 import ./ranking { Ranking }
 import ./rules { covers, may_come_first, publisher_room, topic_room }
+import ./slots { Slot, Slots }
 import ./story { StoryId }
 
 // What a story from the last page hands over: its place, and its room under its publisher and
@@ -312,7 +311,7 @@ fn with_one_more(swaps: Swaps, due: Swaps, contest: Contest) -> Swaps? {
     invariant every id in others[at..] { cannot_join(id, due[id], swaps, contest) }
 
     // A swap changes nothing before its story's turn, so one with no room by then needs no trial.
-    seated = Contender { ..contest.contender(story), previous_slot: due[story].slot }
+    seated = Contender { ..contest.contender(story), place: due[story].slot }
     if comes_too_late(seated, top, contest.limits) {
       proof a_late_swap_cannot_join(seated, top, swaps, due, contest, places)
       continue

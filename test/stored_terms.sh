@@ -9,7 +9,7 @@ cp -r package.stet src proofs "$work"
 cd "$work"
 
 must_not_prove() {
-  sed "/^fn FrontPage.contest(/,/^}/ s/$1: @$1/$1: $2/" "$project/front_page.stet" > front_page.stet
+  sed "/^fn FrontPage.contest(/,/^}/ s/$1: @[a-z_]*/$1: $2/" "$project/front_page.stet" > front_page.stet
   cat >> front_page.stet <<END
 
 const no_page = Map<StoryId, Slot>()

@@ -54,7 +54,7 @@ spec fn is_spared(story: Contender, page: [Contender], swaps: Swaps, contest: Co
 spec fn has_no_fault(page: [Contender], swaps: Swaps, contest: Contest, places: Slots) -> Bool {
   trial = Contest { ..contest, previous: places }
   every id, _ in swaps { page.any(story => story.id == id) } and every story: Contender {
-    if trial.is_current(story) and story.pin is none and story.previous_slot is not none {
+    if trial.is_current(story) and story.pin is none and story.place is not none {
       is_spared(story, page, swaps, contest)
     }
   }
@@ -78,7 +78,7 @@ spec fn spares_close_rivals(
   trial = Contest { ..contest, previous: places }
   every id, _ in swaps { page.any(story => story.id == id) } and every story: Contender {
     if trial.is_current(story)
-        and story.previous_slot is not none
+        and story.place is not none
         and story.pin is none
         and contest.previous.has(story.id)
         and page.any(rival => swaps.has(rival.id) and not rival.beats(story)) {
@@ -362,7 +362,7 @@ proof fn a_swap_changes_no_earlier_turn(
 
   require are_sound(due, contest), trial.is_current(story), other.outranks(story)
   require due.get(story.id) is some(seat)
-    and story.previous_slot == seat.slot
+    and story.place == seat.slot
     and if other.id == story.id {
       places.get(other.id) is none or places.get(other.id) == contest.previous.get(other.id)
     } else if other.id == seat.story and not due.has(other.id) {
@@ -387,8 +387,8 @@ proof fn a_late_swap_cannot_join(
 
   require every id, _ in contest.pins.slots { contest.ranking.stories.has(id) }
   require are_sound(due, contest), are_among(swaps, due), due.has(story.id), not swaps.has(story.id)
-  require contest.is_current(Contender { ..story, previous_slot: contest.previous.get(story.id) })
-  require story.previous_slot == due[story.id].slot
+  require contest.is_current(Contender { ..story, place: contest.previous.get(story.id) })
+  require story.place == due[story.id].slot
   require are_places_after(places, swaps, contest.previous), before.could_start_with(top)
   require comes_too_late(story, top, contest.limits)
 
