@@ -10,7 +10,7 @@ must only panic explicitly
 import sorted
 
 import ./src/contender { Contender }
-import ./src/contest { Contest }
+import ./src/contest { Contest, Terms }
 import ./src/coverage { Coverage, lists_the_rest, more_coverage }
 import ./src/fading { HalfLife, Margin, Weight, weight_at }
 import ./src/lapses { Lapse, explains_lapses, lapsed_swaps, lists_lapses }
@@ -25,7 +25,7 @@ import ./src/slots { Slot, Slots }
 import ./src/story { StoryId }
 import ./src/swaps {
   Waiting, acting_swaps, are_due, are_vacant, due_swaps, has_one_per_event, is_occupied,
-  may_swap_in, places_after, seat_of, seat_to_take, share_event, take_back_seat,
+  may_swap_in, contest_after, seat_of, seat_to_take, share_event, take_back_seat,
 }
 import ./src/tally { ReaderId }
 
@@ -216,11 +216,11 @@ export fn FrontPage.remove_story(edit self, story: StoryId) -> Bool {
   claim not @waiting_swaps.has(story)
   claim every swap: StoryId {
     swap == story
-      or leaves_seat(story, swap, @waiting_swaps, old @waiting_swaps, (old self).contest())
+      or leaves_seat(story, swap, @waiting_swaps, old @waiting_swaps, (old self).terms())
   }
 
   @waiting_swaps.swap_remove(story)
-  if seat_of(story, @contest()) is some(seat) {
+  if seat_of(story, @terms()) is some(seat) {
     for swap, edit vacated in @waiting_swaps {
       if share_event(story, swap, @ranking) { vacated.push(seat) }
     }
@@ -236,16 +236,16 @@ spec fn leaves_seat(
   swap: StoryId,
   waiting: Waiting,
   before: Waiting,
-  contest: Contest,
+  terms: Terms,
 ) -> Bool {
   if before.get(swap) is some(earlier)
-      and contest.previous.has(story)
-      and contest.ranking.are_together(story, swap) {
+      and terms.last_page.has(story)
+      and terms.ranking.are_together(story, swap) {
     waiting.get(swap) is some(vacated)
       and vacated.last() is some(seat)
       and vacated == earlier + [seat]
       and seat.story == story
-      and is_occupied(seat, contest)
+      and is_occupied(seat, terms)
   } else {
     waiting.get(swap) == before.get(swap)
   }
@@ -357,9 +357,9 @@ spec fn keeps_other_pins(pins: Pins, before: Pins, story: StoryId) -> Bool {
 // It cancels any swap that's waiting for that event.
 export fn FrontPage.swap_in(edit self, story: StoryId) fails Problem {
   claim never panics
-  claim succeeds == may_swap_in(story, [], (old self).contest())
+  claim succeeds == may_swap_in(story, [], (old self).terms())
   claim identical(self, FrontPage { ..old self, waiting_swaps: @waiting_swaps })
-  claim if seat_to_take(story, [], (old self).contest()) returns highest {
+  claim if seat_to_take(story, [], (old self).terms()) returns highest {
     every other: StoryId {
       if not @ranking.are_together(story, other) {
         @waiting_swaps.get(other) == (old @waiting_swaps).get(other)
@@ -371,7 +371,7 @@ export fn FrontPage.swap_in(edit self, story: StoryId) fails Problem {
     }
   }
 
-  seat = seat_to_take(story, [], @contest())
+  seat = seat_to_take(story, [], @terms())
   @waiting_swaps.retain((other, _) => not share_event(story, other, @ranking))
   if story != seat.story { @waiting_swaps[story] = [] }
 }
@@ -422,15 +422,12 @@ spec fn has_just(slots: Slots, page: [Place]) -> Bool {
 // Fills the page, and remembers it for next time. The time only sets the scale of the scores that
 // are reported.
 export fn FrontPage.refresh(edit self, now: Moment) -> Page {
-  spec unswapped = (old self).contest()
+  spec unswapped = (old self).terms()
   spec were_due = due_swaps(old @waiting_swaps, unswapped)
   spec acting = acting_swaps(were_due, unswapped)
-  spec before = Contest { ..unswapped, previous: places_after(acting, old @last_page) }
-  spec bare = Contest { ..unswapped, pins: no_pins, margin: 0 }
-  spec plain_before = Contest {
-    ..bare,
-    previous: places_after(acting_swaps(due_swaps(old @waiting_swaps, bare), bare), old @last_page),
-  }
+  spec before = contest_after(acting, unswapped)
+  spec bare = Terms { ..unswapped, pins: no_pins, margin: 0 }
+  spec plain_before = contest_after(acting_swaps(due_swaps(old @waiting_swaps, bare), bare), bare)
 
   claim never panics except [weight_at]
 
@@ -441,7 +438,7 @@ export fn FrontPage.refresh(edit self, now: Moment) -> Page {
   claim if plain_before.next_page() returns plain_page {
     explains(
       result.left_off,
-      before.passed_over(@last_page, old @last_page, @explain_top),
+      before.passed_over(@last_page, @explain_top),
       before.next_page(),
       plain_page,
       before,
@@ -482,9 +479,7 @@ export fn FrontPage.refresh(edit self, now: Moment) -> Page {
   claim lists_lapses(result.lapsed, were_due, @last_page)
   claim explains_lapses(result.lapsed, before.next_page(), before)
 
-  claim if (old @waiting_swaps).is_empty() {
-    shows(result.entries, unswapped.next_page(), weight_at(now, @half_life))
-  }
+  claim if (old @waiting_swaps).is_empty() { identical(before.places, old @last_page) }
 
   claim has_finite_scores(result.entries)
   claim every off in result.left_off { off.score.is_finite() }
@@ -499,9 +494,8 @@ export fn FrontPage.refresh(edit self, now: Moment) -> Page {
   }
 
   fresh = weight_at(now, @half_life)
-  due = due_swaps(@waiting_swaps, @contest())
-  places = places_after(acting_swaps(due, @contest()), @last_page)
-  contest = Contest { ..@contest(), previous: places }
+  due = due_swaps(@waiting_swaps, @terms())
+  contest = contest_after(acting_swaps(due, @terms()), @terms())
   page = contest.next_page()
   entries = entries_for(page, @ranking, fresh)
   new_page = Map.of(entries, entry => (entry.story, entry.slot))
@@ -509,10 +503,9 @@ export fn FrontPage.refresh(edit self, now: Moment) -> Page {
   lapsed = lapsed_swaps(due, new_page, page, contest)
 
   // With no pins and no margin, different swaps might act.
-  plain_due = due_swaps(@waiting_swaps, @plain_contest())
-  plain_places = places_after(acting_swaps(plain_due, @plain_contest()), @last_page)
-  plain = Contest { ..@plain_contest(), previous: plain_places }
-  owed = contest.passed_over(new_page, @last_page, @explain_top)
+  plain_due = due_swaps(@waiting_swaps, @plain_terms())
+  plain = contest_after(acting_swaps(plain_due, @plain_terms()), @plain_terms())
+  owed = contest.passed_over(new_page, @explain_top)
   left_off = reasons_for(owed, page, contest, plain, fresh)
 
   @last_page = new_page
@@ -520,16 +513,16 @@ export fn FrontPage.refresh(edit self, now: Moment) -> Page {
   Page { entries, moves: moved, left_off, lapsed }
 }
 
-fn FrontPage.contest(self) -> Contest {
+fn FrontPage.terms(self) -> Terms {
   // The exports' claims call this too, so these are what tie them to what's stored.
   claim identical(result.ranking, @ranking) and identical(result.limits, @limits)
   claim result.margin == @margin and identical(result.pins, @pins)
-  claim identical(result.previous, @last_page)
+  claim identical(result.last_page, @last_page)
 
-  Contest { ranking: @ranking, limits: @limits, margin: @margin, pins: @pins, previous: @last_page }
+  Terms { ranking: @ranking, limits: @limits, margin: @margin, pins: @pins, last_page: @last_page }
 }
 
-fn FrontPage.plain_contest(self) -> Contest { Contest { ..@contest(), pins: no_pins, margin: 0 } }
+fn FrontPage.plain_terms(self) -> Terms { Terms { ..@terms(), pins: no_pins, margin: 0 } }
 
 spec fn shows(entries: [Entry], page: [Contender], fresh: Weight) -> Bool {
   entries.size == page.size and every at, entry in entries {

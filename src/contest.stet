@@ -18,15 +18,34 @@ import ./rules {
 import ./slots { Slots }
 import ./story { StoryId }
 
-// All that the next page depends on. It's borrowed, so a contest on other terms copies no stories.
+// What a refresh starts from, before any swap is made. It's borrowed, so trying other terms copies
+// no stories.
+pub data Terms {
+  ranking: read Ranking,
+  limits: read Limits,
+  margin: Margin,
+  pins: read Pins,
+  last_page: read Slots,
+}
+
+// All that the next page depends on, which is the terms and the outcome of some swaps.
 pub data Contest {
   ranking: read Ranking,
   limits: read Limits,
   margin: Margin,
   pins: read Pins,
+  last_page: read Slots,
   // The places that the margin protects. They're the last page's, unless a swap has handed one
   // over.
-  previous: read Slots,
+  places: Slots,
+}
+
+pub spec fn Contest.has_terms(self, terms: Terms) -> Bool {
+  identical(@ranking, terms.ranking)
+    and identical(@limits, terms.limits)
+    and @margin == terms.margin
+    and identical(@pins, terms.pins)
+    and identical(@last_page, terms.last_page)
 }
 
 pub fn Contest.contender(self, id: StoryId) -> Contender {
@@ -44,7 +63,7 @@ pub fn Contest.contender(self, id: StoryId) -> Contender {
     own_score: story.own_score,
     bar: story.score.plus_margin(@margin),
     pin: @pins.slots.get(id),
-    place: @previous.get(id),
+    place: @places.get(id),
   }
 }
 
@@ -60,7 +79,7 @@ pub spec fn Contest.is_current(self, contender: Contender) -> Bool {
     and contender.own_score.is_in_range()
     and (contender.bar.exponent, contender.bar.mantissa) == bar_for(story.score, @margin)
     and contender.pin == @pins.slots.get(contender.id)
-    and contender.place == @previous.get(contender.id)
+    and contender.place == @places.get(contender.id)
 }
 
 // Returns the stories of the next page, from the top down.
@@ -257,7 +276,7 @@ pub fn Contest.unpinned_incumbents(self) -> List<Contender> {
     if @is_current(story) and story.pin is none and story.place is not none { result.has(story) }
   }
 
-  ids = @previous.keys().filter(id => @ranking.stories.has(id) and not @pins.slots.has(id))
+  ids = @places.keys().filter(id => @ranking.stories.has(id) and not @pins.slots.has(id))
   var stories = @contenders(ids)
   stories.sort_with((a, b) => a.turn() > b.turn())
   stories
@@ -277,22 +296,17 @@ fn Contest.contenders(self, ids: [StoryId]) -> List<Contender> {
 
 // Returns the stories that are owed a reason for not being on the new page, with the best first.
 // They're the stories of the `top` best events, and those that were on the last page.
-pub fn Contest.passed_over(
-  self,
-  new_page: Slots,
-  last_page: Slots,
-  top: Natural,
-) -> List<Contender> {
+pub fn Contest.passed_over(self, new_page: Slots, top: Natural) -> List<Contender> {
   claim every story in result { @is_current(story) and not new_page.has(story.id) }
   claim every id, _ in @ranking.stories {
     result.any(story => story.id == id)
-      == (not new_page.has(id) and (last_page.has(id) or @ranking.is_in_top_events(id, top)))
+      == (not new_page.has(id) and (@last_page.has(id) or @ranking.is_in_top_events(id, top)))
   }
 
   var ids = @ranking.stories_of_top_events(top)
-  ids.extend(last_page.keys().filter(id => @ranking.stories.has(id)))
+  ids.extend(@last_page.keys().filter(id => @ranking.stories.has(id)))
   prove every id, _ in @ranking.stories {
-    ids.has(id) == (last_page.has(id) or @ranking.is_in_top_events(id, top))
+    ids.has(id) == (@last_page.has(id) or @ranking.is_in_top_events(id, top))
   }
 
   owed = ids.keys().filter(id => not new_page.has(id))

@@ -3,7 +3,7 @@
 part proofs/swaps
 
 import ./contender { Contender, Group }
-import ./contest { Contest, latecomers_are_left_off, standing_is_fair }
+import ./contest { Contest, Terms, latecomers_are_left_off, standing_is_fair }
 import ./fading { Score, bar_is_exact, is_beyond_margin }
 import ./limits { Limits }
 import ./lineup { is_settled, keeps_limits }
@@ -39,37 +39,36 @@ pub spec fn are_vacant(waiting: Waiting, ranking: Ranking, last_page: Slots) -> 
   }
 }
 
-pub spec fn may_swap_in(story: StoryId, vacated: [Seat], contest: Contest) -> Bool {
-  contest.ranking.stories.has(story)
+pub spec fn may_swap_in(story: StoryId, vacated: [Seat], terms: Terms) -> Bool {
+  terms.ranking.stories.has(story)
     and (vacated.size > 0
-      or any other, _ in contest.previous { contest.ranking.are_together(story, other) })
-    and every other, _ in contest.pins.slots { not contest.ranking.are_together(story, other) }
+      or any other, _ in terms.last_page { terms.ranking.are_together(story, other) })
+    and every other, _ in terms.pins.slots { not terms.ranking.are_together(story, other) }
 }
 
 // The seat's story is still there, and the seat has the facts about it right.
-pub spec fn is_occupied(seat: Seat, contest: Contest) -> Bool {
-  contest.previous.get(seat.story) == seat.slot
-    and contest.ranking.stories.get(seat.story) is some(story)
+pub spec fn is_occupied(seat: Seat, terms: Terms) -> Bool {
+  terms.last_page.get(seat.story) == seat.slot
+    and terms.ranking.stories.get(seat.story) is some(story)
     and story.publisher == seat.publisher
     and story.topic == seat.topic
 }
 
 // It's the highest seat that this story's event had on the last page, counting the vacated ones.
-spec fn is_highest_of_event(seat: Seat, story: StoryId, vacated: [Seat], contest: Contest) -> Bool {
-  (vacated.has(seat)
-      or is_occupied(seat, contest) and contest.ranking.are_together(story, seat.story))
+spec fn is_highest_of_event(seat: Seat, story: StoryId, vacated: [Seat], terms: Terms) -> Bool {
+  (vacated.has(seat) or is_occupied(seat, terms) and terms.ranking.are_together(story, seat.story))
     and every other in vacated { seat.slot <= other.slot }
-    and every other, slot in contest.previous {
-      if contest.ranking.are_together(story, other) { seat.slot <= slot }
+    and every other, slot in terms.last_page {
+      if terms.ranking.are_together(story, other) { seat.slot <= slot }
     }
 }
 
 // Each swap was waiting, can still be made, and takes the right seat.
-pub spec fn are_due(swaps: Swaps, waiting: Waiting, contest: Contest) -> Bool {
+pub spec fn are_due(swaps: Swaps, waiting: Waiting, terms: Terms) -> Bool {
   every story, seat in swaps {
     waiting.get(story) is some(vacated)
-      and may_swap_in(story, vacated, contest)
-      and is_highest_of_event(seat, story, vacated, contest)
+      and may_swap_in(story, vacated, terms)
+      and is_highest_of_event(seat, story, vacated, terms)
       and seat.story != story
   }
 }
@@ -79,48 +78,45 @@ spec fn are_among(swaps: Swaps, due: Swaps) -> Bool {
 }
 
 // The story already has its event's highest seat, so there's nothing for it to replace.
-spec fn has_highest_seat(story: StoryId, vacated: [Seat], contest: Contest) -> Bool {
-  contest.previous.get(story) is some(own)
+spec fn has_highest_seat(story: StoryId, vacated: [Seat], terms: Terms) -> Bool {
+  terms.last_page.get(story) is some(own)
     and every other in vacated { own <= other.slot }
-    and every other, slot in contest.previous {
-      if contest.ranking.are_together(story, other) { own <= slot }
+    and every other, slot in terms.last_page {
+      if terms.ranking.are_together(story, other) { own <= slot }
     }
 }
 
 // The page shows each story that has a place and still exists.
-spec fn shows_all(page: [Contender], places: Slots, contest: Contest) -> Bool {
-  every id, _ in places {
-    if contest.ranking.stories.has(id) { page.any(story => story.id == id) }
+spec fn shows_all(page: [Contender], trial: Contest) -> Bool {
+  every id, _ in trial.places {
+    if trial.ranking.stories.has(id) { page.any(story => story.id == id) }
   }
 }
 
 // None of the other swaps could act together with these.
-spec fn leaves_out_none(swaps: Swaps, due: Swaps, contest: Contest) -> Bool {
-  every story, seat in due { swaps.has(story) or cannot_join(story, seat, swaps, contest) }
+spec fn leaves_out_none(swaps: Swaps, due: Swaps, terms: Terms) -> Bool {
+  every story, seat in due { swaps.has(story) or cannot_join(story, seat, swaps, terms) }
 }
 
 // With this swap made too, one would lapse on the page that they'd give.
-spec fn cannot_join(story: StoryId, seat: Seat, swaps: Swaps, contest: Contest) -> Bool {
+spec fn cannot_join(story: StoryId, seat: Seat, swaps: Swaps, terms: Terms) -> Bool {
   opaque
 
   if with_swap(swaps, story, seat) returns more {
-    if places_after(more, contest.previous) returns places {
-      trial = Contest { ..contest, previous: places }
-      if trial.next_page() returns page { not has_no_fault(page, more, contest, places) }
+    if contest_after(more, terms) returns trial {
+      if trial.next_page() returns page { not has_no_fault(page, more, trial) }
     }
   }
 }
 
 // The page shows each story that's swapped in, and they squeeze out none from the last page.
-spec fn are_harmless(swaps: Swaps, page: [Contender], places: Slots, contest: Contest) -> Bool {
+spec fn are_harmless(swaps: Swaps, page: [Contender], trial: Contest) -> Bool {
   opaque
 
   if swaps.is_empty() { return true }
   every id, _ in swaps { page.any(story => story.id == id) } and every story: Contender {
-    if Contest { ..contest, previous: places }.is_current(story)
-        and contest.previous.has(story.id)
-        and places.has(story.id) {
-      is_not_squeezed_out(story, page, swaps, contest)
+    if trial.is_current(story) and trial.last_page.has(story.id) and trial.places.has(story.id) {
+      is_not_squeezed_out(story, page, swaps, trial)
     }
   }
 }
@@ -132,17 +128,17 @@ spec fn is_not_squeezed_out(
   story: Contender,
   page: [Contender],
   swaps: Swaps,
-  contest: Contest,
+  trial: Contest,
 ) -> Bool {
   opaque
 
-  ahead = page.filter(other => may_come_first(other, story, contest.margin))
-  under_publisher = ahead.filter(other => may_take_publisher_room(other, story, swaps, contest))
-  under_topic = ahead.filter(other => may_take_topic_room(other, story, swaps, contest))
+  ahead = page.filter(other => may_come_first(other, story, trial.margin))
+  under_publisher = ahead.filter(other => may_take_publisher_room(other, story, swaps, trial))
+  under_topic = ahead.filter(other => may_take_topic_room(other, story, swaps, trial))
   page.any(other => other.id == story.id)
-    or ahead.size >= contest.limits.slots
-    or publisher_room(story, under_publisher, contest.limits) <= 0
-    or topic_room(story, under_topic, contest.limits) <= 0
+    or ahead.size >= trial.limits.slots
+    or publisher_room(story, under_publisher, trial.limits) <= 0
+    or topic_room(story, under_topic, trial.limits) <= 0
     or ahead.any(other => covers(other, story))
 }
 
@@ -150,9 +146,9 @@ spec fn may_take_publisher_room(
   rival: Contender,
   story: Contender,
   swaps: Swaps,
-  contest: Contest,
+  trial: Contest,
 ) -> Bool {
-  replaced = replaced_by_close(rival, story, swaps, contest) else return true
+  replaced = replaced_by_close(rival, story, swaps, trial) else return true
   replaced.publisher == story.publisher
 }
 
@@ -160,9 +156,9 @@ spec fn may_take_topic_room(
   rival: Contender,
   story: Contender,
   swaps: Swaps,
-  contest: Contest,
+  trial: Contest,
 ) -> Bool {
-  replaced = replaced_by_close(rival, story, swaps, contest) else return true
+  replaced = replaced_by_close(rival, story, swaps, trial) else return true
   replaced.topic == story.topic
 }
 
@@ -171,9 +167,9 @@ spec fn replaced_by_close(
   rival: Contender,
   story: Contender,
   swaps: Swaps,
-  contest: Contest,
+  trial: Contest,
 ) -> Seat? {
-  if contest.previous.has(rival.id) or is_beyond_margin(rival.score, story.score, contest.margin) {
+  if trial.last_page.has(rival.id) or is_beyond_margin(rival.score, story.score, trial.margin) {
     return none
   }
 
@@ -191,12 +187,12 @@ pub fn share_event(story: StoryId, other: StoryId, ranking: Ranking) -> Bool {
 }
 
 // Returns none if the story is unknown, or wasn't on the last page.
-pub fn seat_of(story: StoryId, contest: Contest) -> Seat? {
-  claim (result is not none) == (contest.previous.has(story) and contest.ranking.stories.has(story))
-  claim if result is some(seat) { seat.story == story and is_occupied(seat, contest) }
+pub fn seat_of(story: StoryId, terms: Terms) -> Seat? {
+  claim (result is not none) == (terms.last_page.has(story) and terms.ranking.stories.has(story))
+  claim if result is some(seat) { seat.story == story and is_occupied(seat, terms) }
 
-  slot = try contest.previous.get(story)
-  filed = try contest.ranking.stories.get(story)
+  slot = try terms.last_page.get(story)
+  filed = try terms.ranking.stories.get(story)
   Seat { story, slot, publisher: filed.publisher, topic: filed.topic }
 }
 
@@ -212,30 +208,30 @@ pub fn take_back_seat(story: StoryId, edit waiting: Waiting) {
 
 // Returns the highest seat that this story's event had on the last page, or says why the story
 // can't be swapped in.
-pub fn seat_to_take(story: StoryId, vacated: [Seat], contest: Contest) -> Seat fails Problem {
-  claim succeeds == may_swap_in(story, vacated, contest)
-  claim if succeeds { is_highest_of_event(result, story, vacated, contest) }
+pub fn seat_to_take(story: StoryId, vacated: [Seat], terms: Terms) -> Seat fails Problem {
+  claim succeeds == may_swap_in(story, vacated, terms)
+  claim if succeeds { is_highest_of_event(result, story, vacated, terms) }
 
-  ranking = contest.ranking
+  ranking = terms.ranking
   if not ranking.stories.has(story) { fail Problem.unknown_story }
 
   event = ranking.stories[story].event
   var seats = copy vacated
-  for other, _ in contest.previous {
+  for other, _ in terms.last_page {
     invariant every seat in seats {
-      vacated.has(seat) or is_occupied(seat, contest) and ranking.are_together(story, seat.story)
+      vacated.has(seat) or is_occupied(seat, terms) and ranking.are_together(story, seat.story)
     }
 
-    invariant every id, slot in contest.previous {
+    invariant every id, slot in terms.last_page {
       _rest.has(id) or not ranking.are_together(story, id) or seats.any(seat => seat.slot == slot)
     }
 
     is_in_event = other == story or event is not none and ranking.stories.get(other)?.event == event
-    if is_in_event and seat_of(other, contest) is some(seat) { seats.push(seat) }
+    if is_in_event and seat_of(other, terms) is some(seat) { seats.push(seat) }
   }
 
   highest = seats.min_by(seat => seat.slot) else fail Problem.event_not_shown
-  if contest.pins.slots.any((other, _) => share_event(story, other, ranking)) {
+  if terms.pins.slots.any((other, _) => share_event(story, other, ranking)) {
     fail Problem.event_pinned
   }
 
@@ -245,20 +241,19 @@ pub fn seat_to_take(story: StoryId, vacated: [Seat], contest: Contest) -> Seat f
 // Returns the swaps that act on the next page. They're tried together, since one may make room for
 // another. If one lapses, the story that it would have replaced is back, so the rest are tried
 // again. One that lapsed may only have had another such swap in its way, so each gets another try.
-pub fn acting_swaps(due: Swaps, contest: Contest) -> Swaps {
-  spec trial = Contest { ..contest, previous: places_after(due, contest.previous) }
-  spec all_fit =
-    trial.next_page() returns _ and shows_all(trial.next_page(), trial.previous, contest)
+pub fn acting_swaps(due: Swaps, terms: Terms) -> Swaps {
+  spec trial = contest_after(due, terms)
+  spec all_fit = trial.next_page() returns _ and shows_all(trial.next_page(), trial)
 
-  proved require every id, _ in contest.pins.slots { contest.ranking.stories.has(id) }
-  proved require are_sound(due, contest)
+  proved require every id, _ in terms.pins.slots { terms.ranking.stories.has(id) }
+  proved require are_sound(due, terms)
 
   claim never panics
-  claim are_among(result, due) and leaves_out_none(result, due, contest)
+  claim are_among(result, due) and leaves_out_none(result, due, terms)
   claim if due.is_empty() { result.is_empty() }
   claim {
-    places = places_after(result, contest.previous)
-    are_harmless(result, Contest { ..contest, previous: places }.next_page(), places, contest)
+    contest = contest_after(result, terms)
+    are_harmless(result, contest.next_page(), contest)
   }
 
   // None lapses if they can all be made with no story losing its place.
@@ -269,57 +264,56 @@ pub fn acting_swaps(due: Swaps, contest: Contest) -> Swaps {
     invariant are_among(swaps, due)
     invariant if all_fit { identical(swaps, due) }
 
-    story = first_to_lapse(swaps, contest) else break
+    story = first_to_lapse(swaps, terms) else break
     swaps.swap_remove(story)
   }
 
   loop {
     invariant are_among(swaps, due)
     invariant if all_fit { identical(swaps, due) }
-    invariant if places_after(swaps, contest.previous) returns places {
-      trying = Contest { ..contest, previous: places }
-      if trying.next_page() returns page { are_harmless(swaps, page, places, contest) }
+    invariant if contest_after(swaps, terms) returns trying {
+      if trying.next_page() returns page { are_harmless(swaps, page, trying) }
     }
 
-    swaps = with_one_more(swaps, due, contest) else return swaps
+    swaps = with_one_more(swaps, due, terms) else return swaps
   }
 }
 
 // Adds the highest of the other swaps that could act with these, or returns none if none could.
-fn with_one_more(swaps: Swaps, due: Swaps, contest: Contest) -> Swaps? {
-  proved require every id, _ in contest.pins.slots { contest.ranking.stories.has(id) }
-  proved require are_sound(due, contest) and are_among(swaps, due)
+fn with_one_more(swaps: Swaps, due: Swaps, terms: Terms) -> Swaps? {
+  proved require every id, _ in terms.pins.slots { terms.ranking.stories.has(id) }
+  proved require are_sound(due, terms) and are_among(swaps, due)
 
   claim never panics
   claim if result is some(more) {
-    places = places_after(more, contest.previous)
-    are_harmless(more, Contest { ..contest, previous: places }.next_page(), places, contest)
+    trial = contest_after(more, terms)
+    are_harmless(more, trial.next_page(), trial)
   } else {
-    leaves_out_none(swaps, due, contest)
+    leaves_out_none(swaps, due, terms)
   }
 
   claim if result is some(more) { are_among(more, due) }
   claim if identical(swaps, due) { result is none }
 
   var others = due.keys().filter(story => not swaps.has(story))
-  others.sort_by(story => precedence(story, due, contest.ranking))
-  lowest = contest.ranking.stories[try others.first()].score
-  places = places_after(swaps, contest.previous)
-  top = Contest { ..contest, previous: places }.shown_down_to(lowest)
+  others.sort_by(story => precedence(story, due, terms.ranking))
+  lowest = terms.ranking.stories[try others.first()].score
+  contest = contest_after(swaps, terms)
+  top = contest.shown_down_to(lowest)
   prove every id: StoryId { others.has(id) == (due.has(id) and not swaps.has(id)) }
   for at, story in reverse others {
-    invariant every id in others[at..] { cannot_join(id, due[id], swaps, contest) }
+    invariant every id in others[at..] { cannot_join(id, due[id], swaps, terms) }
 
     // A swap changes nothing before its story's turn, so one with no room by then needs no trial.
     seated = Contender { ..contest.contender(story), place: due[story].slot }
-    if comes_too_late(seated, top, contest.limits) {
-      proof a_late_swap_cannot_join(seated, top, swaps, due, contest, places)
+    if comes_too_late(seated, top, terms.limits) {
+      proof a_late_swap_cannot_join(seated, top, swaps, due, terms, contest)
       continue
     }
 
     more = with_swap(swaps, story, due[story])
-    if first_to_lapse(more, contest) is none { return more }
-    prove cannot_join(story, due[story], swaps, contest)
+    if first_to_lapse(more, terms) is none { return more }
+    prove cannot_join(story, due[story], swaps, terms)
   }
 
   none
@@ -345,26 +339,44 @@ fn precedence(story: StoryId, swaps: Swaps, ranking: Ranking) -> (Score, Int) {
 }
 
 // Returns the waiting swaps that can still be made. The rest are dropped.
-pub fn due_swaps(waiting: Waiting, contest: Contest) -> Swaps {
-  proved require has_one_per_event(waiting, contest.ranking)
-  proved require are_vacant(waiting, contest.ranking, contest.previous)
+pub fn due_swaps(waiting: Waiting, terms: Terms) -> Swaps {
+  proved require has_one_per_event(waiting, terms.ranking)
+  proved require are_vacant(waiting, terms.ranking, terms.last_page)
 
-  claim are_due(result, waiting, contest) and are_sound(result, contest)
+  claim are_due(result, waiting, terms) and are_sound(result, terms)
   claim if waiting.is_empty() { result.is_empty() }
   claim every story, vacated in waiting {
     result.has(story)
-      or not may_swap_in(story, vacated, contest)
-      or has_highest_seat(story, vacated, contest)
+      or not may_swap_in(story, vacated, terms)
+      or has_highest_seat(story, vacated, terms)
   }
 
   var swaps: Swaps = Map()
   for story, vacated in waiting {
-    seat = seat_to_take(story, vacated, contest) catch _ { continue }
+    seat = seat_to_take(story, vacated, terms) catch _ { continue }
     if seat.story != story { swaps[story] = seat }
   }
 
-  proof due_swaps_are_sound(swaps, waiting, contest)
+  proof due_swaps_are_sound(swaps, waiting, terms)
   swaps
+}
+
+// Returns the contest for the next page, if just these swaps are made.
+pub fn contest_after(swaps: Swaps, terms: Terms) -> Contest {
+  from terms
+
+  // The claims on swaps and on a refresh call this too, so these are what tie them to the terms.
+  claim result.has_terms(terms) and are_places_after(result.places, swaps, terms.last_page)
+  claim if swaps.is_empty() { identical(result.places, terms.last_page) }
+
+  Contest {
+    ranking: terms.ranking,
+    limits: terms.limits,
+    margin: terms.margin,
+    pins: terms.pins,
+    last_page: terms.last_page,
+    places: places_after(swaps, terms.last_page),
+  }
 }
 
 spec fn are_places_after(places: Slots, swaps: Swaps, last_page: Slots) -> Bool {
@@ -381,7 +393,7 @@ spec fn are_places_after(places: Slots, swaps: Swaps, last_page: Slots) -> Bool 
 }
 
 // Returns the last page, with each story that's swapped in at the slot of the one that it replaces.
-pub fn places_after(swaps: Swaps, last_page: Slots) -> Slots {
+fn places_after(swaps: Swaps, last_page: Slots) -> Slots {
   claim if swaps.is_empty() { identical(result, last_page) }
   claim are_places_after(result, swaps, last_page)
 
@@ -412,71 +424,61 @@ pub fn places_after(swaps: Swaps, last_page: Slots) -> Slots {
 
 // A swap lapses if its story wouldn't be shown, or would squeeze out a story from the last page.
 // Returns the story of the highest such swap, since it may be what's in the way of the others.
-fn first_to_lapse(swaps: Swaps, contest: Contest) -> StoryId? {
-  spec after = Contest { ..contest, previous: places_after(swaps, contest.previous) }
+fn first_to_lapse(swaps: Swaps, terms: Terms) -> StoryId? {
+  spec after = contest_after(swaps, terms)
 
-  proved require every id, _ in contest.pins.slots { contest.ranking.stories.has(id) }
+  proved require every id, _ in terms.pins.slots { terms.ranking.stories.has(id) }
   proved require every id, _ in swaps {
-    contest.ranking.stories.has(id) and not contest.pins.slots.has(id)
+    terms.ranking.stories.has(id) and not terms.pins.slots.has(id)
   }
 
   claim never panics
   claim if result is some(story) { swaps.has(story) }
-  claim (result is none)
-    == (swaps.is_empty() or has_no_fault(after.next_page(), swaps, contest, after.previous))
-  claim if shows_all(after.next_page(), after.previous, contest) { result is none }
-  claim if result is none {
-    are_harmless(swaps, after.next_page(), after.previous, contest)
-  }
+  claim (result is none) == (swaps.is_empty() or has_no_fault(after.next_page(), swaps, after))
+  claim if shows_all(after.next_page(), after) { result is none }
+  claim if result is none { are_harmless(swaps, after.next_page(), after) }
 
-  stories = contest.ranking.stories
+  stories = terms.ranking.stories
   lowest = try swaps.keys().map(story => stories[story].score).min()
-  places = places_after(swaps, contest.previous)
-  trial = Contest { ..contest, previous: places }
+  trial = contest_after(swaps, terms)
   top = trial.shown_down_to(lowest)
-  lapsing = swaps_at_fault(top, swaps, contest, places)
+  lapsing = swaps_at_fault(top, swaps, trial)
   prove if lapsing.is_empty() and trial.next_page() returns page {
-    are_harmless(swaps, page, places, contest) and has_no_fault(page, swaps, contest, places)
+    are_harmless(swaps, page, trial) and has_no_fault(page, swaps, trial)
   } by {
-    checking_the_top_is_enough(lowest, top, trial.next_page(), swaps, contest, places)
+    checking_the_top_is_enough(lowest, top, trial.next_page(), swaps, trial)
   }
 
-  prove if trial.next_page() returns page and has_no_fault(page, swaps, contest, places) {
+  prove if trial.next_page() returns page and has_no_fault(page, swaps, trial) {
     lapsing.is_empty()
   } by {
-    close_rivals_are_at_the_top(lowest, top, trial.next_page(), swaps, contest, places)
+    close_rivals_are_at_the_top(lowest, top, trial.next_page(), swaps, trial)
   }
 
-  lapsing.max_by(story => precedence(story, swaps, contest.ranking))
+  lapsing.max_by(story => precedence(story, swaps, terms.ranking))
 }
 
 // Returns the swapped-in stories that this page doesn't show, and those that squeeze another out.
-fn swaps_at_fault(
-  page: [Contender],
-  swaps: Swaps,
-  contest: Contest,
-  places: Slots,
-) -> List<StoryId> {
-  proved require holds_swaps_to_limits(page, swaps, contest.limits)
+fn swaps_at_fault(page: [Contender], swaps: Swaps, trial: Contest) -> List<StoryId> {
+  proved require holds_swaps_to_limits(page, swaps, trial.limits)
 
   claim every id in result { swaps.has(id) }
-  claim if result.is_empty() { has_no_fault(page, swaps, contest, places) }
-  claim if spares_close_rivals(page, swaps, contest, places) { result.is_empty() }
+  claim if result.is_empty() { has_no_fault(page, swaps, trial) }
+  claim if spares_close_rivals(page, swaps, trial) { result.is_empty() }
 
   shown = Set.of(page.map(story => story.id))
   prove every id: StoryId { shown.has(id) == page.any(story => story.id == id) }
   var at_fault = swaps.keys().filter(story => not shown.has(story))
-  trial = Contest { ..contest, previous: places }
   incumbents = trial.unpinned_incumbents()
   for at, story in incumbents {
-    invariant if spares_close_rivals(page, swaps, contest, places) { at_fault.is_empty() }
+    invariant if spares_close_rivals(page, swaps, trial) { at_fault.is_empty() }
     invariant if at_fault.is_empty() {
       every id, _ in swaps { shown.has(id) }
-        and every other in incumbents[..at] { is_spared(other, page, swaps, contest) }
+        and every other in incumbents[..at] { is_spared(other, page, swaps, trial) }
     }
 
-    if contest.previous.has(story.id) and not shown.has(story.id) {
-      at_fault.extend(squeezing_out(story, page, swaps, contest))
+    if trial.last_page.has(story.id) and not shown.has(story.id) {
+      at_fault.extend(squeezing_out(story, page, swaps, trial))
     }
   }
 
@@ -488,41 +490,41 @@ fn squeezing_out(
   story: Contender,
   page: [Contender],
   swaps: Swaps,
-  contest: Contest,
+  trial: Contest,
 ) -> List<StoryId> {
-  proved require holds_swaps_to_limits(page, swaps, contest.limits)
+  proved require holds_swaps_to_limits(page, swaps, trial.limits)
 
   claim every id in result { swaps.has(id) }
-  claim if has_no_room_anyway(story, page, swaps, contest) { result.is_empty() }
+  claim if has_no_room_anyway(story, page, swaps, trial) { result.is_empty() }
   claim result.is_empty() or page.any(rival => swaps.has(rival.id) and not rival.beats(story))
-  claim if result.is_empty() and is_settled(story, page, contest.limits) {
-    page.any(other => other.id == story.id) or has_no_room_anyway(story, page, swaps, contest)
+  claim if result.is_empty() and is_settled(story, page, trial.limits) {
+    page.any(other => other.id == story.id) or has_no_room_anyway(story, page, swaps, trial)
   }
 
   var intruders = List<StoryId>()
   for at, group in Group.all {
     invariant every id in intruders { swaps.has(id) }
     invariant every done in Group.all[..at] {
-      rightful_rivals(story, done, page, swaps, contest).size < story.limit(done, contest.limits)
+      rightful_rivals(story, done, page, swaps, trial).size < story.limit(done, trial.limits)
     }
 
     invariant if intruders.is_empty() {
       every done in Group.all[..at] {
         page.count(other => story.shares(done, other) and other.turn() >= story.turn())
-          < story.limit(done, contest.limits)
+          < story.limit(done, trial.limits)
       }
     }
 
     ahead = page.filter(other => story.shares(group, other) and other.turn() >= story.turn())
-    if ahead.size < story.limit(group, contest.limits) { continue }
+    if ahead.size < story.limit(group, trial.limits) { continue }
 
-    in_group = intruders_among(ahead, story, group, swaps, contest)
+    in_group = intruders_among(ahead, story, group, swaps, trial)
     if in_group.is_empty() {
-      proof a_group_is_rightly_full(story, group, page, swaps, contest)
+      proof a_group_is_rightly_full(story, group, page, swaps, trial)
       return []
     }
 
-    proof an_intruder_took_the_room(story, group, page, swaps, contest)
+    proof an_intruder_took_the_room(story, group, page, swaps, trial)
     intruders.extend(in_group)
   }
 
@@ -537,16 +539,15 @@ fn intruders_among(
   story: Contender,
   group: Group,
   swaps: Swaps,
-  contest: Contest,
+  trial: Contest,
 ) -> List<StoryId> {
   claim every id in result { swaps.has(id) }
-  claim result.is_empty()
-    == rivals.all(rival => not is_intruder(rival, story, group, swaps, contest))
+  claim result.is_empty() == rivals.all(rival => not is_intruder(rival, story, group, swaps, trial))
 
   var intruders = List<StoryId>()
   for rival in rivals {
     seat = swaps.get(rival.id) else continue
-    if contest.previous.has(rival.id) or rival.beats(story) { continue }
+    if trial.last_page.has(rival.id) or rival.beats(story) { continue }
     if not seat.shares(group, story) { intruders.push(rival.id) }
   }
 

@@ -5,24 +5,38 @@ set -e
 project=$PWD
 work=$(mktemp -d)
 trap 'rm -rf "$work"' EXIT
-cp -r package.stet src proofs "$work"
+cp -r package.stet front_page.stet src proofs "$work"
 cd "$work"
 
-must_not_prove() {
-  sed "/^fn FrontPage.contest(/,/^}/ s/$1: @[a-z_]*/$1: $2/" "$project/front_page.stet" > front_page.stet
-  cat >> front_page.stet <<END
+cat > src/slips.stet <<END
+import ./limits { Limits, Quota }
+import ./pins
+import ./slots { Slots }
 
-const no_page = Map<StoryId, Slot>()
-const no_room = Limits { slots: 0, publishers: Quota { usual: 0 }, topics: Quota { usual: 0 } }
+pub const no_pins = pins.no_pins
+pub const no_page: Slots = Map()
+pub const no_room = Limits { slots: 0, publishers: Quota { usual: 0 }, topics: Quota { usual: 0 } }
 END
-  if stet prove > verdict 2>&1 || ! grep -E "claim is false|not proved" verdict; then
+
+# Has one function give a field the wrong value, in the copy of its file.
+must_not_prove() {
+  file=$1 function=$2 field=$3 value=$4
+  echo "import /src/slips" > "$file"
+  sed "/fn $function(/,/^}/ s/$field: [@a-z_.]*/$field: $value/" "$project/$file" >> "$file"
+  if stet prove "$function" > verdict 2>&1 || ! grep -E "claim is false|not proved" verdict; then
     cat verdict
-    echo "No claim fails when a refresh ignores the stored $1."
+    echo "No claim fails when $function ignores the stored $field."
     exit 1
   fi
+  cp "$project/$file" "$file"
 }
 
-must_not_prove pins no_pins
-must_not_prove margin 0
-must_not_prove limits no_room
-must_not_prove previous no_page
+must_keep_terms() {
+  must_not_prove "$1" "$2" pins slips.no_pins
+  must_not_prove "$1" "$2" margin 0
+  must_not_prove "$1" "$2" limits slips.no_room
+  must_not_prove "$1" "$2" last_page slips.no_page
+}
+
+must_keep_terms front_page.stet FrontPage.terms
+must_keep_terms src/swaps.stet contest_after

@@ -183,7 +183,7 @@ pub proof fn latecomers_are_left_off(
   page: [Contender],
   trial: Contest,
 ) {
-  require identical(trial, Contest { ..contest, previous: trial.previous })
+  require identical(trial, Contest { ..contest, places: trial.places })
   require every other: Contender {
     if other.outranks(story) { contest.is_current(other) == trial.is_current(other) }
   }

@@ -7,12 +7,12 @@ spec fn rightful_rivals(
   group: Group,
   page: [Contender],
   swaps: Swaps,
-  contest: Contest,
+  trial: Contest,
 ) -> [Contender] {
   page.filter(
     other => story.shares(group, other)
       and other.turn() >= story.turn()
-      and not is_intruder(other, story, group, swaps, contest)
+      and not is_intruder(other, story, group, swaps, trial)
   )
 }
 
@@ -21,10 +21,10 @@ spec fn is_intruder(
   story: Contender,
   group: Group,
   swaps: Swaps,
-  contest: Contest,
+  trial: Contest,
 ) -> Bool {
   replaced = swaps.get(rival.id) else return false
-  not contest.previous.has(rival.id) and not rival.beats(story) and match group {
+  not trial.last_page.has(rival.id) and not rival.beats(story) and match group {
     :page | :event => false
     :publisher => replaced.publisher != story.publisher
     :topic => replaced.topic != story.topic
@@ -35,27 +35,26 @@ spec fn has_no_room_anyway(
   story: Contender,
   page: [Contender],
   swaps: Swaps,
-  contest: Contest,
+  trial: Contest,
 ) -> Bool {
   opaque
 
   any group: Group {
-    rightful_rivals(story, group, page, swaps, contest).size >= story.limit(group, contest.limits)
+    rightful_rivals(story, group, page, swaps, trial).size >= story.limit(group, trial.limits)
   }
 }
 
-spec fn is_spared(story: Contender, page: [Contender], swaps: Swaps, contest: Contest) -> Bool {
-  not contest.previous.has(story.id)
-    or not is_settled(story, page, contest.limits)
+spec fn is_spared(story: Contender, page: [Contender], swaps: Swaps, trial: Contest) -> Bool {
+  not trial.last_page.has(story.id)
+    or not is_settled(story, page, trial.limits)
     or page.any(other => other.id == story.id)
-    or has_no_room_anyway(story, page, swaps, contest)
+    or has_no_room_anyway(story, page, swaps, trial)
 }
 
-spec fn has_no_fault(page: [Contender], swaps: Swaps, contest: Contest, places: Slots) -> Bool {
-  trial = Contest { ..contest, previous: places }
+spec fn has_no_fault(page: [Contender], swaps: Swaps, trial: Contest) -> Bool {
   every id, _ in swaps { page.any(story => story.id == id) } and every story: Contender {
     if trial.is_current(story) and story.pin is none and story.place is not none {
-      is_spared(story, page, swaps, contest)
+      is_spared(story, page, swaps, trial)
     }
   }
 }
@@ -69,27 +68,21 @@ spec fn holds_swaps_to_limits(page: [Contender], swaps: Swaps, limits: Limits) -
 
 // The page shows the stories that are swapped in, and they squeeze out no incumbent that one of
 // them doesn't beat.
-spec fn spares_close_rivals(
-  page: [Contender],
-  swaps: Swaps,
-  contest: Contest,
-  places: Slots,
-) -> Bool {
-  trial = Contest { ..contest, previous: places }
+spec fn spares_close_rivals(page: [Contender], swaps: Swaps, trial: Contest) -> Bool {
   every id, _ in swaps { page.any(story => story.id == id) } and every story: Contender {
     if trial.is_current(story)
         and story.place is not none
         and story.pin is none
-        and contest.previous.has(story.id)
+        and trial.last_page.has(story.id)
         and page.any(rival => swaps.has(rival.id) and not rival.beats(story)) {
-      page.any(other => other.id == story.id) or has_no_room_anyway(story, page, swaps, contest)
+      page.any(other => other.id == story.id) or has_no_room_anyway(story, page, swaps, trial)
     }
   }
 }
 
-spec fn score_at_least(lowest: Score, swaps: Swaps, contest: Contest) -> Bool {
+spec fn score_at_least(lowest: Score, swaps: Swaps, trial: Contest) -> Bool {
   every id, _ in swaps {
-    contest.ranking.stories.get(id) is some(story) and story.score >= lowest
+    trial.ranking.stories.get(id) is some(story) and story.score >= lowest
   }
 }
 
@@ -98,18 +91,18 @@ proof fn a_group_is_rightly_full(
   group: Group,
   page: [Contender],
   swaps: Swaps,
-  contest: Contest,
+  trial: Contest,
 ) {
   spec ahead = page.filter(other => story.shares(group, other) and other.turn() >= story.turn())
 
-  require ahead.size >= story.limit(group, contest.limits)
-  require ahead.all(rival => not is_intruder(rival, story, group, swaps, contest))
+  require ahead.size >= story.limit(group, trial.limits)
+  require ahead.all(rival => not is_intruder(rival, story, group, swaps, trial))
 
-  claim has_no_room_anyway(story, page, swaps, contest)
+  claim has_no_room_anyway(story, page, swaps, trial)
 
   prove every other in page {
     if story.shares(group, other) and other.turn() >= story.turn() {
-      not is_intruder(other, story, group, swaps, contest)
+      not is_intruder(other, story, group, swaps, trial)
     }
   }
 }
@@ -119,25 +112,25 @@ proof fn more_rivals_leave_no_more_room(
   top: [Contender],
   page: [Contender],
   swaps: Swaps,
-  contest: Contest,
+  trial: Contest,
 ) {
   require top.all_distinct(other => other.id)
   require every other in top {
     if other.turn() >= story.turn() { page.has(other) }
   }
 
-  require has_no_room_anyway(story, top, swaps, contest)
+  require has_no_room_anyway(story, top, swaps, trial)
 
-  claim has_no_room_anyway(story, page, swaps, contest)
+  claim has_no_room_anyway(story, page, swaps, trial)
 
   prove every group: Group {
-    rightful_rivals(story, group, top, swaps, contest).size
-      <= rightful_rivals(story, group, page, swaps, contest).size
+    rightful_rivals(story, group, top, swaps, trial).size
+      <= rightful_rivals(story, group, page, swaps, trial).size
   } by {
     pigeonhole(
-      rightful_rivals(story, group, top, swaps, contest),
+      rightful_rivals(story, group, top, swaps, trial),
       other => other,
-      rightful_rivals(story, group, page, swaps, contest),
+      rightful_rivals(story, group, page, swaps, trial),
     )
   }
 }
@@ -146,17 +139,17 @@ proof fn clear_winners_do_not_intrude(
   story: Contender,
   page: [Contender],
   swaps: Swaps,
-  contest: Contest,
+  trial: Contest,
 ) {
-  require is_settled(story, page, contest.limits), not page.any(other => other.id == story.id)
+  require is_settled(story, page, trial.limits), not page.any(other => other.id == story.id)
   require every other in page {
     if swaps.has(other.id) { other.beats(story) }
   }
 
-  claim has_no_room_anyway(story, page, swaps, contest)
+  claim has_no_room_anyway(story, page, swaps, trial)
 
   prove every group: Group {
-    rightful_rivals(story, group, page, swaps, contest).size
+    rightful_rivals(story, group, page, swaps, trial).size
       == page.count(other => story.shares(group, other) and other.turn() >= story.turn())
   }
 }
@@ -165,35 +158,32 @@ proof fn rightful_rivals_are_fair(
   story: Contender,
   page: [Contender],
   swaps: Swaps,
-  contest: Contest,
-  places: Slots,
+  trial: Contest,
 ) {
-  spec trial = Contest { ..contest, previous: places }
-
   require trial.is_current(story), every other in page { trial.is_current(other) }
-  require page.any(other => other.id == story.id) or has_no_room_anyway(story, page, swaps, contest)
+  require page.any(other => other.id == story.id) or has_no_room_anyway(story, page, swaps, trial)
 
-  claim is_not_squeezed_out(story, page, swaps, contest)
+  claim is_not_squeezed_out(story, page, swaps, trial)
 
   prove every other in page {
-    other.beats(story) == is_beyond_margin(other.score, story.score, contest.margin)
-      and if other.turn() >= story.turn() { may_come_first(other, story, contest.margin) }
+    other.beats(story) == is_beyond_margin(other.score, story.score, trial.margin)
+      and if other.turn() >= story.turn() { may_come_first(other, story, trial.margin) }
   } by {
-    bar_is_exact(other.score, story.score, contest.margin)
+    bar_is_exact(other.score, story.score, trial.margin)
     standing_is_fair(trial, other, story)
   }
 
-  spec ahead = page.filter(other => may_come_first(other, story, contest.margin))
-  prove rightful_rivals(story, :page, page, swaps, contest).size <= ahead.size
-  prove rightful_rivals(story, :publisher, page, swaps, contest).size
+  spec ahead = page.filter(other => may_come_first(other, story, trial.margin))
+  prove rightful_rivals(story, :page, page, swaps, trial).size <= ahead.size
+  prove rightful_rivals(story, :publisher, page, swaps, trial).size
     <= ahead
-      .filter(other => may_take_publisher_room(other, story, swaps, contest))
+      .filter(other => may_take_publisher_room(other, story, swaps, trial))
       .count(other => other.publisher == story.publisher)
-  prove rightful_rivals(story, :topic, page, swaps, contest).size
+  prove rightful_rivals(story, :topic, page, swaps, trial).size
     <= ahead
-      .filter(other => may_take_topic_room(other, story, swaps, contest))
+      .filter(other => may_take_topic_room(other, story, swaps, trial))
       .count(other => other.topic == story.topic)
-  prove every other in rightful_rivals(story, :event, page, swaps, contest) {
+  prove every other in rightful_rivals(story, :event, page, swaps, trial) {
     ahead.has(other) and (other.id == story.id or covers(other, story))
   }
 }
@@ -204,13 +194,10 @@ proof fn a_story_keeps_its_room(
   top: [Contender],
   page: [Contender],
   swaps: Swaps,
-  contest: Contest,
-  places: Slots,
+  trial: Contest,
 ) {
-  spec trial = Contest { ..contest, previous: places }
-
   require trial.is_current(story), every other in page { trial.is_current(other) }
-  require is_settled(story, page, contest.limits)
+  require is_settled(story, page, trial.limits)
   require top.all_distinct(other => other.id), every other in top { page.has(other) }
   require every other in page {
     if swaps.has(other.id) { other.score >= lowest }
@@ -218,19 +205,19 @@ proof fn a_story_keeps_its_room(
 
   require story.bar < lowest
     or page.any(other => other.id == story.id)
-    or has_no_room_anyway(story, top, swaps, contest)
+    or has_no_room_anyway(story, top, swaps, trial)
 
-  claim is_not_squeezed_out(story, page, swaps, contest) and is_spared(story, page, swaps, contest)
+  claim is_not_squeezed_out(story, page, swaps, trial) and is_spared(story, page, swaps, trial)
 
   if not page.any(other => other.id == story.id) {
     if story.bar < lowest {
-      clear_winners_do_not_intrude(story, page, swaps, contest)
+      clear_winners_do_not_intrude(story, page, swaps, trial)
     } else {
-      more_rivals_leave_no_more_room(story, top, page, swaps, contest)
+      more_rivals_leave_no_more_room(story, top, page, swaps, trial)
     }
   }
 
-  rightful_rivals_are_fair(story, page, swaps, contest, places)
+  rightful_rivals_are_fair(story, page, swaps, trial)
 }
 
 proof fn checking_the_top_is_enough(
@@ -238,33 +225,30 @@ proof fn checking_the_top_is_enough(
   top: [Contender],
   page: [Contender],
   swaps: Swaps,
-  contest: Contest,
-  places: Slots,
+  trial: Contest,
 ) {
-  spec trial = Contest { ..contest, previous: places }
-
   require every story in page { trial.is_current(story) }
   require every story: Contender {
-    if trial.is_current(story) { is_settled(story, page, contest.limits) }
+    if trial.is_current(story) { is_settled(story, page, trial.limits) }
   }
 
   require top.all_distinct(story => story.id), every story in top { page.has(story) }
-  require has_no_fault(top, swaps, contest, places), score_at_least(lowest, swaps, contest)
-  require every id, _ in contest.pins.slots { page.any(story => story.id == id) }
+  require has_no_fault(top, swaps, trial), score_at_least(lowest, swaps, trial)
+  require every id, _ in trial.pins.slots { page.any(story => story.id == id) }
   require every story: Contender {
     if trial.is_current(story) and story.standing() >= (false, lowest, false) {
-      is_settled(story, top, contest.limits)
+      is_settled(story, top, trial.limits)
     }
   }
 
-  claim are_harmless(swaps, page, places, contest) and has_no_fault(page, swaps, contest, places)
+  claim are_harmless(swaps, page, trial) and has_no_fault(page, swaps, trial)
 
   prove every story: Contender {
-    if trial.is_current(story) and contest.previous.has(story.id) and places.has(story.id) {
-      is_not_squeezed_out(story, page, swaps, contest) and is_spared(story, page, swaps, contest)
+    if trial.is_current(story) and trial.last_page.has(story.id) and trial.places.has(story.id) {
+      is_not_squeezed_out(story, page, swaps, trial) and is_spared(story, page, swaps, trial)
     }
   } by {
-    a_story_keeps_its_room(story, lowest, top, page, swaps, contest, places)
+    a_story_keeps_its_room(story, lowest, top, page, swaps, trial)
   }
 }
 
@@ -273,33 +257,30 @@ proof fn close_rivals_are_at_the_top(
   top: [Contender],
   page: [Contender],
   swaps: Swaps,
-  contest: Contest,
-  places: Slots,
+  trial: Contest,
 ) {
-  spec trial = Contest { ..contest, previous: places }
-
   require page.all_distinct(story => story.id)
   require every story: Contender {
-    if trial.is_current(story) { is_settled(story, page, contest.limits) }
+    if trial.is_current(story) { is_settled(story, page, trial.limits) }
   }
 
-  require has_no_fault(page, swaps, contest, places), score_at_least(lowest, swaps, contest)
-  require every id, _ in swaps { places.has(id) }
+  require has_no_fault(page, swaps, trial), score_at_least(lowest, swaps, trial)
+  require every id, _ in swaps { trial.places.has(id) }
   require every story in top { page.has(story) }
   require every story in page {
     trial.is_current(story) and if story.standing() >= (false, lowest, false) { top.has(story) }
   }
 
-  claim spares_close_rivals(top, swaps, contest, places)
+  claim spares_close_rivals(top, swaps, trial)
 
   prove every story in page { story.bar >= story.score }
   prove every story: Contender {
     if story.standing() >= (false, lowest, false)
-        and has_no_room_anyway(story, page, swaps, contest) {
-      has_no_room_anyway(story, top, swaps, contest)
+        and has_no_room_anyway(story, page, swaps, trial) {
+      has_no_room_anyway(story, top, swaps, trial)
     }
   } by {
-    more_rivals_leave_no_more_room(story, page, top, swaps, contest)
+    more_rivals_leave_no_more_room(story, page, top, swaps, trial)
   }
 }
 
@@ -309,70 +290,69 @@ proof fn an_intruder_took_the_room(
   group: Group,
   page: [Contender],
   swaps: Swaps,
-  contest: Contest,
+  trial: Contest,
 ) {
   spec ahead = page.filter(other => story.shares(group, other) and other.turn() >= story.turn())
 
-  require holds_swaps_to_limits(page, swaps, contest.limits)
-  require not ahead.all(rival => not is_intruder(rival, story, group, swaps, contest))
+  require holds_swaps_to_limits(page, swaps, trial.limits)
+  require not ahead.all(rival => not is_intruder(rival, story, group, swaps, trial))
 
-  claim rightful_rivals(story, group, page, swaps, contest).size
-    < story.limit(group, contest.limits)
+  claim rightful_rivals(story, group, page, swaps, trial).size < story.limit(group, trial.limits)
 
-  if ahead.first_where(rival => is_intruder(rival, story, group, swaps, contest))
-      is some(intruder) {
+  if ahead.first_where(rival => is_intruder(rival, story, group, swaps, trial)) is some(intruder) {
     prove page.has(intruder) and intruder.pin is none and story.shares(group, intruder)
-    prove intruder.limit(group, contest.limits) == story.limit(group, contest.limits)
-    prove rightful_rivals(story, group, page, swaps, contest).size
+    prove intruder.limit(group, trial.limits) == story.limit(group, trial.limits)
+    prove rightful_rivals(story, group, page, swaps, trial).size
       < page.count(other => intruder.shares(group, other))
   }
 }
 
 // Each swap gives its story the turn of the one that it replaces, which is no later than its own.
-pub spec fn are_sound(swaps: Swaps, contest: Contest) -> Bool {
+pub spec fn are_sound(swaps: Swaps, terms: Terms) -> Bool {
   every id, seat in swaps {
-    contest.ranking.stories.get(id) is some(story)
-      and not contest.pins.slots.has(id)
-      and seat.slot <= (contest.previous.get(id) else seat.slot)
-      and if contest.ranking.stories.get(seat.story) is some(replaced) {
+    terms.ranking.stories.get(id) is some(story)
+      and not terms.pins.slots.has(id)
+      and seat.slot <= (terms.last_page.get(id) else seat.slot)
+      and if terms.ranking.stories.get(seat.story) is some(replaced) {
         replaced.score == story.score
-          and contest.previous.get(seat.story) == seat.slot
-          and not contest.pins.slots.has(seat.story)
+          and terms.last_page.get(seat.story) == seat.slot
+          and not terms.pins.slots.has(seat.story)
           and not swaps.has(seat.story)
       }
   }
 }
 
-proof fn due_swaps_are_sound(swaps: Swaps, waiting: Waiting, contest: Contest) {
-  require are_due(swaps, waiting, contest), has_one_per_event(waiting, contest.ranking)
-  require are_vacant(waiting, contest.ranking, contest.previous)
+proof fn due_swaps_are_sound(swaps: Swaps, waiting: Waiting, terms: Terms) {
+  require are_due(swaps, waiting, terms), has_one_per_event(waiting, terms.ranking)
+  require are_vacant(waiting, terms.ranking, terms.last_page)
 
-  claim are_sound(swaps, contest)
+  claim are_sound(swaps, terms)
 }
 
 proof fn a_swap_changes_no_earlier_turn(
   story: Contender,
   other: Contender,
   due: Swaps,
+  terms: Terms,
   contest: Contest,
-  places: Slots,
-  later: Slots,
+  trial: Contest,
 ) {
-  spec trial = Contest { ..contest, previous: later }
+  spec place = contest.places.get(other.id)
 
-  require are_sound(due, contest), trial.is_current(story), other.outranks(story)
+  require contest.has_terms(terms), trial.has_terms(terms)
+  require are_sound(due, terms), trial.is_current(story), other.outranks(story)
   require due.get(story.id) is some(seat)
     and story.place == seat.slot
     and if other.id == story.id {
-      places.get(other.id) is none or places.get(other.id) == contest.previous.get(other.id)
+      place is none or place == terms.last_page.get(other.id)
     } else if other.id == seat.story and not due.has(other.id) {
-      later.get(other.id) is none
-        and (places.get(other.id) is none or places.get(other.id) == contest.previous.get(other.id))
+      trial.places.get(other.id) is none
+        and (place is none or place == terms.last_page.get(other.id))
     } else {
-      later.get(other.id) == places.get(other.id)
+      trial.places.get(other.id) == place
     }
 
-  claim Contest { ..contest, previous: places }.is_current(other) == trial.is_current(other)
+  claim contest.is_current(other) == trial.is_current(other)
 }
 
 proof fn a_late_swap_cannot_join(
@@ -380,35 +360,32 @@ proof fn a_late_swap_cannot_join(
   top: [Contender],
   swaps: Swaps,
   due: Swaps,
+  terms: Terms,
   contest: Contest,
-  places: Slots,
 ) {
-  spec before = Contest { ..contest, previous: places }
-
-  require every id, _ in contest.pins.slots { contest.ranking.stories.has(id) }
-  require are_sound(due, contest), are_among(swaps, due), due.has(story.id), not swaps.has(story.id)
-  require contest.is_current(Contender { ..story, place: contest.previous.get(story.id) })
+  require every id, _ in terms.pins.slots { terms.ranking.stories.has(id) }
+  require are_sound(due, terms), are_among(swaps, due), due.has(story.id), not swaps.has(story.id)
+  require contest.has_terms(terms), are_places_after(contest.places, swaps, terms.last_page)
+  require contest.is_current(Contender { ..story, place: contest.places.get(story.id) })
   require story.place == due[story.id].slot
-  require are_places_after(places, swaps, contest.previous), before.could_start_with(top)
-  require comes_too_late(story, top, contest.limits)
+  require contest.could_start_with(top), comes_too_late(story, top, terms.limits)
 
-  claim cannot_join(story.id, due[story.id], swaps, contest)
+  claim cannot_join(story.id, due[story.id], swaps, terms)
 
   if with_swap(swaps, story.id, due[story.id]) returns more
-      and places_after(more, contest.previous) returns later
-      and Contest { ..contest, previous: later }.next_page() returns page {
-    spec trial = Contest { ..contest, previous: later }
+      and contest_after(more, terms) returns trial
+      and trial.next_page() returns page {
     prove more.get(story.id) == due[story.id]
     prove every id, seat in swaps { more.get(id) == seat }
     prove trial.is_current(story)
     prove every other: Contender {
-      if other.outranks(story) { before.is_current(other) == trial.is_current(other) }
+      if other.outranks(story) { contest.is_current(other) == trial.is_current(other) }
     } by {
       prove more.any((_, seat) => seat.story == other.id)
         == (other.id == due[story.id].story or swaps.any((_, seat) => seat.story == other.id))
-      a_swap_changes_no_earlier_turn(story, other, due, contest, places, later)
+      a_swap_changes_no_earlier_turn(story, other, due, terms, contest, trial)
     }
 
-    latecomers_are_left_off(story, top, before, page, trial)
+    latecomers_are_left_off(story, top, contest, page, trial)
   }
 }
