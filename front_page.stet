@@ -21,13 +21,15 @@ import ./src/pins { Pins, no_pins }
 import ./src/problem { Problem }
 import ./src/ranking { Ranking }
 import ./src/reasons { Reason, is_first_true_reason, is_left_off, why_left_off }
+import ./src/seats { contest_after }
 import ./src/slots { Slot, Slots }
 import ./src/story { StoryId }
-import ./src/swaps {
-  Waiting, acting_swaps, are_due, are_vacant, due_swaps, has_one_per_event, is_occupied,
-  may_swap_in, contest_after, seat_of, seat_to_take, share_event, take_back_seat,
-}
+import ./src/swaps { acting_swaps }
 import ./src/tally { ReaderId }
+import ./src/waiting {
+  Waiting, are_due, are_vacant, drops_swap, due_swaps, has_one_per_event, leave_seat, leaves_seat,
+  may_swap_in, seat_of, seat_to_take, share_event, take_back_seat,
+}
 
 pub data Settings {
   half_life: Duration,  // How long a vote takes to lose half of its worth.
@@ -220,35 +222,9 @@ export fn FrontPage.remove_story(edit self, story: StoryId) -> Bool {
   }
 
   @waiting_swaps.swap_remove(story)
-  if seat_of(story, @terms()) is some(seat) {
-    for swap, edit vacated in @waiting_swaps {
-      if share_event(story, swap, @ranking) { vacated.push(seat) }
-    }
-  }
-
+  if seat_of(story, @terms()) is some(seat) { leave_seat(seat, edit @waiting_swaps, @ranking) }
   _ = @pins.unpin(story)
   @ranking.remove(story)
-}
-
-// The swap gains the story's seat, if it has one and they share an event. Otherwise it's unchanged.
-spec fn leaves_seat(
-  story: StoryId,
-  swap: StoryId,
-  waiting: Waiting,
-  before: Waiting,
-  terms: Terms,
-) -> Bool {
-  if before.get(swap) is some(earlier)
-      and terms.last_page.has(story)
-      and terms.ranking.are_together(story, swap) {
-    waiting.get(swap) is some(vacated)
-      and vacated.last() is some(seat)
-      and vacated == earlier + [seat]
-      and seat.story == story
-      and is_occupied(seat, terms)
-  } else {
-    waiting.get(swap) == before.get(swap)
-  }
 }
 
 // Puts a story in an event, and takes it out of any other.
@@ -374,11 +350,6 @@ export fn FrontPage.swap_in(edit self, story: StoryId) fails Problem {
   seat = seat_to_take(story, [], @terms())
   @waiting_swaps.retain((other, _) => not share_event(story, other, @ranking))
   if story != seat.story { @waiting_swaps[story] = [] }
-}
-
-spec fn drops_swap(waiting: Waiting, before: Waiting, story: StoryId) -> Bool {
-  not waiting.has(story)
-    and every other: StoryId { other == story or waiting.get(other) == before.get(other) }
 }
 
 pub data Place { slot: Int, story: StoryId }

@@ -4,9 +4,9 @@ import ./contender { Contender, Group }
 import ./contest { Contest }
 import ./limits { Limits }
 import ./rules { covers, publisher_room, topic_room }
+import ./seats { Swaps }
 import ./slots { Slots }
 import ./story { StoryId }
-import ./swaps { Swaps }
 
 // The first of these that's true of the new page is given.
 pub type LapseReason =

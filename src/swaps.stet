@@ -1,4 +1,4 @@
-// An editor's swap gives one story the place that another of its event had on the last page.
+// Chooses which of the swaps that are due act on the next page.
 
 part proofs/swaps
 
@@ -7,84 +7,10 @@ import ./contest { Contest, Terms, latecomers_are_left_off, standing_is_fair }
 import ./fading { Score, bar_is_exact, is_beyond_margin }
 import ./limits { Limits }
 import ./lineup { is_settled, keeps_limits }
-import ./problem { Problem }
 import ./ranking { Ranking }
 import ./rules { covers, may_come_first, publisher_room, topic_room }
-import ./slots { Slot, Slots }
+import ./seats { Seat, Swaps, are_among, are_places_after, are_sound, contest_after, with_swap }
 import ./story { StoryId }
-
-// What a story from the last page hands over: its place, and its room under its publisher and
-// topic.
-pub data Seat { story: StoryId, slot: Slot, publisher: Text, topic: Text }
-
-// Each story that's waiting to be swapped in, and the seats of the stories that have been removed
-// from its event since. No other swap can take those.
-pub type Waiting = Map<StoryId, List<Seat>>
-
-// Each story that's swapped in, and the seat that it takes.
-pub type Swaps = Map<StoryId, Seat>
-
-pub spec fn has_one_per_event(waiting: Waiting, ranking: Ranking) -> Bool {
-  every story, _ in waiting {
-    every other, _ in waiting { other == story or not ranking.are_together(story, other) }
-  }
-}
-
-// Each seat that's kept for a swap is that of a story which was on the last page, and is gone.
-pub spec fn are_vacant(waiting: Waiting, ranking: Ranking, last_page: Slots) -> Bool {
-  every _, vacated in waiting {
-    every seat in vacated {
-      last_page.get(seat.story) == seat.slot and not ranking.stories.has(seat.story)
-    }
-  }
-}
-
-pub spec fn may_swap_in(story: StoryId, vacated: [Seat], terms: Terms) -> Bool {
-  terms.ranking.stories.has(story)
-    and (vacated.size > 0
-      or any other, _ in terms.last_page { terms.ranking.are_together(story, other) })
-    and every other, _ in terms.pins.slots { not terms.ranking.are_together(story, other) }
-}
-
-// The seat's story is still there, and the seat has the facts about it right.
-pub spec fn is_occupied(seat: Seat, terms: Terms) -> Bool {
-  terms.last_page.get(seat.story) == seat.slot
-    and terms.ranking.stories.get(seat.story) is some(story)
-    and story.publisher == seat.publisher
-    and story.topic == seat.topic
-}
-
-// It's the highest seat that this story's event had on the last page, counting the vacated ones.
-spec fn is_highest_of_event(seat: Seat, story: StoryId, vacated: [Seat], terms: Terms) -> Bool {
-  (vacated.has(seat) or is_occupied(seat, terms) and terms.ranking.are_together(story, seat.story))
-    and every other in vacated { seat.slot <= other.slot }
-    and every other, slot in terms.last_page {
-      if terms.ranking.are_together(story, other) { seat.slot <= slot }
-    }
-}
-
-// Each swap was waiting, can still be made, and takes the right seat.
-pub spec fn are_due(swaps: Swaps, waiting: Waiting, terms: Terms) -> Bool {
-  every story, seat in swaps {
-    waiting.get(story) is some(vacated)
-      and may_swap_in(story, vacated, terms)
-      and is_highest_of_event(seat, story, vacated, terms)
-      and seat.story != story
-  }
-}
-
-spec fn are_among(swaps: Swaps, due: Swaps) -> Bool {
-  every story, seat in swaps { due.get(story) == seat }
-}
-
-// The story already has its event's highest seat, so there's nothing for it to replace.
-spec fn has_highest_seat(story: StoryId, vacated: [Seat], terms: Terms) -> Bool {
-  terms.last_page.get(story) is some(own)
-    and every other in vacated { own <= other.slot }
-    and every other, slot in terms.last_page {
-      if terms.ranking.are_together(story, other) { own <= slot }
-    }
-}
 
 // The page shows each story that has a place and still exists.
 spec fn shows_all(page: [Contender], trial: Contest) -> Bool {
@@ -176,68 +102,6 @@ spec fn replaced_by_close(
   swaps.get(rival.id)
 }
 
-// A story that's in no event counts as an event by itself.
-pub fn share_event(story: StoryId, other: StoryId, ranking: Ranking) -> Bool {
-  claim result == ranking.are_together(story, other)
-
-  if story == other { return true }
-  one = ranking.stories.get(story) else return false
-  another = ranking.stories.get(other) else return false
-  one.event is not none and one.event == another.event
-}
-
-// Returns none if the story is unknown, or wasn't on the last page.
-pub fn seat_of(story: StoryId, terms: Terms) -> Seat? {
-  claim (result is not none) == (terms.last_page.has(story) and terms.ranking.stories.has(story))
-  claim if result is some(seat) { seat.story == story and is_occupied(seat, terms) }
-
-  slot = try terms.last_page.get(story)
-  filed = try terms.ranking.stories.get(story)
-  Seat { story, slot, publisher: filed.publisher, topic: filed.topic }
-}
-
-// A story that's put back has no seat to hand over to the swap that was keeping it.
-pub fn take_back_seat(story: StoryId, edit waiting: Waiting) {
-  claim waiting.keys() == (old waiting).keys()
-  claim every swap, vacated in old waiting {
-    waiting.get(swap) is some(kept) and kept == vacated.filter(seat => seat.story != story)
-  }
-
-  for _, edit vacated in waiting { vacated.retain(seat => seat.story != story) }
-}
-
-// Returns the highest seat that this story's event had on the last page, or says why the story
-// can't be swapped in.
-pub fn seat_to_take(story: StoryId, vacated: [Seat], terms: Terms) -> Seat fails Problem {
-  claim succeeds == may_swap_in(story, vacated, terms)
-  claim if succeeds { is_highest_of_event(result, story, vacated, terms) }
-
-  ranking = terms.ranking
-  if not ranking.stories.has(story) { fail Problem.unknown_story }
-
-  event = ranking.stories[story].event
-  var seats = copy vacated
-  for other, _ in terms.last_page {
-    invariant every seat in seats {
-      vacated.has(seat) or is_occupied(seat, terms) and ranking.are_together(story, seat.story)
-    }
-
-    invariant every id, slot in terms.last_page {
-      _rest.has(id) or not ranking.are_together(story, id) or seats.any(seat => seat.slot == slot)
-    }
-
-    is_in_event = other == story or event is not none and ranking.stories.get(other)?.event == event
-    if is_in_event and seat_of(other, terms) is some(seat) { seats.push(seat) }
-  }
-
-  highest = seats.min_by(seat => seat.slot) else fail Problem.event_not_shown
-  if terms.pins.slots.any((other, _) => share_event(story, other, ranking)) {
-    fail Problem.event_pinned
-  }
-
-  highest
-}
-
 // Returns the swaps that act on the next page. They're tried together, since one may make room for
 // another. If one lapses, the story that it would have replaced is back, so the rest are tried
 // again. One that lapsed may only have had another such swap in its way, so each gets another try.
@@ -326,100 +190,11 @@ fn comes_too_late(story: Contender, page: [Contender], limits: Limits) -> Bool {
   )
 }
 
-fn with_swap(take swaps: Swaps, story: StoryId, seat: Seat) -> Swaps {
-  swaps[story] = seat
-  swaps
-}
-
 // The highest score goes first, and then the higher place on the last page.
 fn precedence(story: StoryId, swaps: Swaps, ranking: Ranking) -> (Score, Int) {
   proved require swaps.has(story) and ranking.stories.has(story)
 
   (ranking.stories[story].score, -swaps[story].slot)
-}
-
-// Returns the waiting swaps that can still be made. The rest are dropped.
-pub fn due_swaps(waiting: Waiting, terms: Terms) -> Swaps {
-  proved require has_one_per_event(waiting, terms.ranking)
-  proved require are_vacant(waiting, terms.ranking, terms.last_page)
-
-  claim are_due(result, waiting, terms) and are_sound(result, terms)
-  claim if waiting.is_empty() { result.is_empty() }
-  claim every story, vacated in waiting {
-    result.has(story)
-      or not may_swap_in(story, vacated, terms)
-      or has_highest_seat(story, vacated, terms)
-  }
-
-  var swaps: Swaps = Map()
-  for story, vacated in waiting {
-    seat = seat_to_take(story, vacated, terms) catch _ { continue }
-    if seat.story != story { swaps[story] = seat }
-  }
-
-  proof due_swaps_are_sound(swaps, waiting, terms)
-  swaps
-}
-
-// Returns the contest for the next page, if just these swaps are made.
-pub fn contest_after(swaps: Swaps, terms: Terms) -> Contest {
-  from terms
-
-  // The claims on swaps and on a refresh call this too, so these are what tie them to the terms.
-  claim result.has_terms(terms) and are_places_after(result.places, swaps, terms.last_page)
-  claim if swaps.is_empty() { identical(result.places, terms.last_page) }
-
-  Contest {
-    ranking: terms.ranking,
-    limits: terms.limits,
-    margin: terms.margin,
-    pins: terms.pins,
-    last_page: terms.last_page,
-    places: places_after(swaps, terms.last_page),
-  }
-}
-
-spec fn are_places_after(places: Slots, swaps: Swaps, last_page: Slots) -> Bool {
-  every story: StoryId {
-    places.get(story)
-      == if swaps.get(story) is some(taken) {
-        some(taken.slot)
-      } else if swaps.any((_, seat) => seat.story == story) {
-        none
-      } else {
-        last_page.get(story)
-      }
-  }
-}
-
-// Returns the last page, with each story that's swapped in at the slot of the one that it replaces.
-fn places_after(swaps: Swaps, last_page: Slots) -> Slots {
-  claim if swaps.is_empty() { identical(result, last_page) }
-  claim are_places_after(result, swaps, last_page)
-
-  var places = copy last_page
-  for _, seat in swaps {
-    invariant if swaps.is_empty() { identical(places, last_page) }
-    invariant every id: StoryId {
-      is_gone = any done, other in swaps { other.story == id and not _rest.has(done) }
-      places.get(id) == if is_gone { none } else { last_page.get(id) }
-    }
-
-    places.swap_remove(seat.story)
-  }
-
-  spec kept = places
-  for story, seat in swaps {
-    invariant if swaps.is_empty() { identical(places, last_page) }
-    invariant every id: StoryId {
-      places.get(id)
-        == if swaps.has(id) and not _rest.has(id) { some(swaps[id].slot) } else { kept.get(id) }
-    }
-
-    places[story] = seat.slot
-  }
-
-  places
 }
 
 // A swap lapses if its story wouldn't be shown, or would squeeze out a story from the last page.
@@ -548,17 +323,8 @@ fn intruders_among(
   for rival in rivals {
     seat = swaps.get(rival.id) else continue
     if trial.last_page.has(rival.id) or rival.beats(story) { continue }
-    if not seat.shares(group, story) { intruders.push(rival.id) }
+    if not seat.brings_room_in(group, story) { intruders.push(rival.id) }
   }
 
   intruders
-}
-
-// Returns true if the seat comes with room in this group, which its new story shares with another.
-fn Seat.shares(self, group: Group, other: Contender) -> Bool {
-  match group {
-    :page | :event => true
-    :publisher => @publisher == other.publisher
-    :topic => @topic == other.topic
-  }
 }

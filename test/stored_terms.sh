@@ -39,4 +39,4 @@ must_keep_terms() {
 }
 
 must_keep_terms front_page.stet FrontPage.terms
-must_keep_terms src/swaps.stet contest_after
+must_keep_terms src/seats.stet contest_after

@@ -307,28 +307,6 @@ proof fn an_intruder_took_the_room(
   }
 }
 
-// Each swap gives its story the turn of the one that it replaces, which is no later than its own.
-pub spec fn are_sound(swaps: Swaps, terms: Terms) -> Bool {
-  every id, seat in swaps {
-    terms.ranking.stories.get(id) is some(story)
-      and not terms.pins.slots.has(id)
-      and seat.slot <= (terms.last_page.get(id) else seat.slot)
-      and if terms.ranking.stories.get(seat.story) is some(replaced) {
-        replaced.score == story.score
-          and terms.last_page.get(seat.story) == seat.slot
-          and not terms.pins.slots.has(seat.story)
-          and not swaps.has(seat.story)
-      }
-  }
-}
-
-proof fn due_swaps_are_sound(swaps: Swaps, waiting: Waiting, terms: Terms) {
-  require are_due(swaps, waiting, terms), has_one_per_event(waiting, terms.ranking)
-  require are_vacant(waiting, terms.ranking, terms.last_page)
-
-  claim are_sound(swaps, terms)
-}
-
 proof fn a_swap_changes_no_earlier_turn(
   story: Contender,
   other: Contender,
