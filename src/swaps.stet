@@ -1,6 +1,6 @@
 // Chooses which of the swaps that are due act on the next page.
 
-part proofs/swaps
+part proofs/swaps, proofs/late_swaps
 
 import ./contender { Contender, Group }
 import ./contest { Contest, Terms, latecomers_are_left_off, standing_is_fair }
@@ -8,98 +8,13 @@ import ./fading { Score, bar_is_exact, is_beyond_margin }
 import ./limits { Limits }
 import ./lineup { is_settled, keeps_limits }
 import ./ranking { Ranking }
-import ./rules { covers, may_come_first, publisher_room, topic_room }
-import ./seats { Seat, Swaps, are_among, are_places_after, are_sound, contest_after, with_swap }
+import ./rules { covers, may_come_first }
+import ./seats { Swaps, are_among, are_places_after, are_sound, contest_after, with_swap }
 import ./story { StoryId }
-
-// The page shows each story that has a place and still exists.
-spec fn shows_all(page: [Contender], trial: Contest) -> Bool {
-  every id, _ in trial.places {
-    if trial.ranking.stories.has(id) { page.any(story => story.id == id) }
-  }
-}
-
-// None of the other swaps could act together with these.
-spec fn leaves_out_none(swaps: Swaps, due: Swaps, terms: Terms) -> Bool {
-  every story, seat in due { swaps.has(story) or cannot_join(story, seat, swaps, terms) }
-}
-
-// With this swap made too, one would lapse on the page that they'd give.
-spec fn cannot_join(story: StoryId, seat: Seat, swaps: Swaps, terms: Terms) -> Bool {
-  opaque
-
-  if with_swap(swaps, story, seat) returns more {
-    if contest_after(more, terms) returns trial {
-      if trial.next_page() returns page { not has_no_fault(page, more, trial) }
-    }
-  }
-}
-
-// The page shows each story that's swapped in, and they squeeze out none from the last page.
-spec fn are_harmless(swaps: Swaps, page: [Contender], trial: Contest) -> Bool {
-  opaque
-
-  if swaps.is_empty() { return true }
-  every id, _ in swaps { page.any(story => story.id == id) } and every story: Contender {
-    if trial.is_current(story) and trial.last_page.has(story.id) and trial.places.has(story.id) {
-      is_not_squeezed_out(story, page, swaps, trial)
-    }
-  }
-}
-
-// The story is shown. Or else there's no room for it, even if a close rival that's swapped in only
-// counts toward the limits that the replaced story did. Like rules.stet, this calls none of the
-// code that it judges.
-spec fn is_not_squeezed_out(
-  story: Contender,
-  page: [Contender],
-  swaps: Swaps,
-  trial: Contest,
-) -> Bool {
-  opaque
-
-  ahead = page.filter(other => may_come_first(other, story, trial.margin))
-  under_publisher = ahead.filter(other => may_take_publisher_room(other, story, swaps, trial))
-  under_topic = ahead.filter(other => may_take_topic_room(other, story, swaps, trial))
-  page.any(other => other.id == story.id)
-    or ahead.size >= trial.limits.slots
-    or publisher_room(story, under_publisher, trial.limits) <= 0
-    or topic_room(story, under_topic, trial.limits) <= 0
-    or ahead.any(other => covers(other, story))
-}
-
-spec fn may_take_publisher_room(
-  rival: Contender,
-  story: Contender,
-  swaps: Swaps,
-  trial: Contest,
-) -> Bool {
-  replaced = replaced_by_close(rival, story, swaps, trial) else return true
-  replaced.publisher == story.publisher
-}
-
-spec fn may_take_topic_room(
-  rival: Contender,
-  story: Contender,
-  swaps: Swaps,
-  trial: Contest,
-) -> Bool {
-  replaced = replaced_by_close(rival, story, swaps, trial) else return true
-  replaced.topic == story.topic
-}
-
-// Returns the seat that the rival takes, if it's new to the page and doesn't beat the story.
-spec fn replaced_by_close(
-  rival: Contender,
-  story: Contender,
-  swaps: Swaps,
-  trial: Contest,
-) -> Seat? {
-  if trial.last_page.has(rival.id) or is_beyond_margin(rival.score, story.score, trial.margin) {
-    return none
-  }
-
-  swaps.get(rival.id)
+import ./swap_rules {
+  cannot_join, could_act_together, harm_no_story, has_no_room_anyway, is_intruder, is_unharmed,
+  lets_swaps_act, may_take_publisher_room, may_take_topic_room, none_lapses_needlessly,
+  rightful_rivals, shows_all,
 }
 
 // Returns the swaps that act on the next page. They're tried together, since one may make room for
@@ -113,11 +28,11 @@ pub fn acting_swaps(due: Swaps, terms: Terms) -> Swaps {
   proved require are_sound(due, terms)
 
   claim never panics
-  claim are_among(result, due) and leaves_out_none(result, due, terms)
+  claim are_among(result, due) and none_lapses_needlessly(result, due, terms)
   claim if due.is_empty() { result.is_empty() }
   claim {
     contest = contest_after(result, terms)
-    are_harmless(result, contest.next_page(), contest)
+    harm_no_story(result, contest.next_page(), contest)
   }
 
   // None lapses if they can all be made with no story losing its place.
@@ -136,7 +51,7 @@ pub fn acting_swaps(due: Swaps, terms: Terms) -> Swaps {
     invariant are_among(swaps, due)
     invariant if all_fit { identical(swaps, due) }
     invariant if contest_after(swaps, terms) returns trying {
-      if trying.next_page() returns page { are_harmless(swaps, page, trying) }
+      if trying.next_page() returns page { harm_no_story(swaps, page, trying) }
     }
 
     swaps = with_one_more(swaps, due, terms) else return swaps
@@ -151,9 +66,9 @@ fn with_one_more(swaps: Swaps, due: Swaps, terms: Terms) -> Swaps? {
   claim never panics
   claim if result is some(more) {
     trial = contest_after(more, terms)
-    are_harmless(more, trial.next_page(), trial)
+    harm_no_story(more, trial.next_page(), trial)
   } else {
-    leaves_out_none(swaps, due, terms)
+    none_lapses_needlessly(swaps, due, terms)
   }
 
   claim if result is some(more) { are_among(more, due) }
@@ -209,9 +124,10 @@ fn first_to_lapse(swaps: Swaps, terms: Terms) -> StoryId? {
 
   claim never panics
   claim if result is some(story) { swaps.has(story) }
-  claim (result is none) == (swaps.is_empty() or has_no_fault(after.next_page(), swaps, after))
+  claim (result is none)
+    == (swaps.is_empty() or could_act_together(swaps, after.next_page(), after))
   claim if shows_all(after.next_page(), after) { result is none }
-  claim if result is none { are_harmless(swaps, after.next_page(), after) }
+  claim if result is none { harm_no_story(swaps, after.next_page(), after) }
 
   stories = terms.ranking.stories
   lowest = try swaps.keys().map(story => stories[story].score).min()
@@ -219,12 +135,12 @@ fn first_to_lapse(swaps: Swaps, terms: Terms) -> StoryId? {
   top = trial.shown_down_to(lowest)
   lapsing = swaps_at_fault(top, swaps, trial)
   prove if lapsing.is_empty() and trial.next_page() returns page {
-    are_harmless(swaps, page, trial) and has_no_fault(page, swaps, trial)
+    harm_no_story(swaps, page, trial) and could_act_together(swaps, page, trial)
   } by {
     checking_the_top_is_enough(lowest, top, trial.next_page(), swaps, trial)
   }
 
-  prove if trial.next_page() returns page and has_no_fault(page, swaps, trial) {
+  prove if trial.next_page() returns page and could_act_together(swaps, page, trial) {
     lapsing.is_empty()
   } by {
     close_rivals_are_at_the_top(lowest, top, trial.next_page(), swaps, trial)
@@ -238,18 +154,18 @@ fn swaps_at_fault(page: [Contender], swaps: Swaps, trial: Contest) -> List<Story
   proved require holds_swaps_to_limits(page, swaps, trial.limits)
 
   claim every id in result { swaps.has(id) }
-  claim if result.is_empty() { has_no_fault(page, swaps, trial) }
-  claim if spares_close_rivals(page, swaps, trial) { result.is_empty() }
+  claim if result.is_empty() { could_act_together(swaps, page, trial) }
+  claim if top_passes_check(page, swaps, trial) { result.is_empty() }
 
   shown = Set.of(page.map(story => story.id))
   prove every id: StoryId { shown.has(id) == page.any(story => story.id == id) }
   var at_fault = swaps.keys().filter(story => not shown.has(story))
   incumbents = trial.unpinned_incumbents()
   for at, story in incumbents {
-    invariant if spares_close_rivals(page, swaps, trial) { at_fault.is_empty() }
+    invariant if top_passes_check(page, swaps, trial) { at_fault.is_empty() }
     invariant if at_fault.is_empty() {
       every id, _ in swaps { shown.has(id) }
-        and every other in incumbents[..at] { is_spared(other, page, swaps, trial) }
+        and every other in incumbents[..at] { lets_swaps_act(other, page, swaps, trial) }
     }
 
     if trial.last_page.has(story.id) and not shown.has(story.id) {
