@@ -9,18 +9,17 @@ must only panic explicitly
 
 import sorted
 
-import ./src/contender { Contender }
-import ./src/contest { Contest, Terms }
-import ./src/coverage { Coverage, lists_the_rest, more_coverage }
-import ./src/fading { HalfLife, Margin, Weight, weight_at }
-import ./src/lapses { Lapse, explains_lapses, lapsed_swaps, lists_lapses }
-import ./src/layout
+import ./src/contest { Terms }
+import ./src/fading { HalfLife, Margin, weight_at }
+import ./src/lapses { explains_lapses, lapsed_swaps, lists_lapses }
 import ./src/limits { Limits, Natural, Quota }
-import ./src/moves { Move, lists_changes }
+import ./src/moves { lists_changes }
+import ./src/page {
+  Page, entries_for, explains, has_coverage, has_finite_scores, reasons_for, shows,
+}
 import ./src/pins { Pins, no_pins }
 import ./src/problem { Problem }
 import ./src/ranking { Ranking }
-import ./src/reasons { Reason, is_first_true_reason, is_left_off, why_left_off }
 import ./src/seats { contest_after }
 import ./src/slots { Slot, Slots }
 import ./src/story { StoryId }
@@ -41,29 +40,6 @@ pub data Settings {
   // How many of the highest scorers get a reason if they're left off. An event counts once, and
   // brings in all of its stories.
   explain_top: Int,
-}
-
-pub data Entry {
-  slot: Slot,  // The top slot is 0.
-  story: StoryId,
-  publisher: Text,
-  topic: Text,
-  score: F64,  // How many fresh votes its event's votes are worth, up to the largest finite F64.
-  own_score: F64,  // The same for just this story's votes.
-  is_pinned: Bool,
-  // The stories of its event that aren't shown, with the best first.
-  more_coverage: List<Coverage>,
-}
-
-pub data LeftOff { story: StoryId, score: F64, reason: Reason }
-
-pub data Page {
-  entries: List<Entry>,  // From the top down. An empty slot has no entry.
-  moves: List<Move>,     // What changed since the last refresh.
-  // The high scorers that aren't shown, and the stories that just dropped off.
-  left_off: List<LeftOff>,
-  // The stories whose swaps lapsed and that aren't shown, by the places that they'd have taken.
-  lapsed: List<Lapse>,
 }
 
 pub type FrontPage {
@@ -494,100 +470,3 @@ fn FrontPage.terms(self) -> Terms {
 }
 
 fn FrontPage.plain_terms(self) -> Terms { Terms { ..@terms(), pins: no_pins, margin: 0 } }
-
-spec fn shows(entries: [Entry], page: [Contender], fresh: Weight) -> Bool {
-  entries.size == page.size and every at, entry in entries {
-    entry.slot == (page[at].pin else at)
-      and entry.story == page[at].id
-      and entry.publisher == page[at].publisher
-      and entry.topic == page[at].topic
-      and identical(entry.score, page[at].score.in_votes(fresh))
-      and identical(entry.own_score, page[at].own_score.in_votes(fresh))
-      and entry.is_pinned == (page[at].pin is not none)
-  }
-}
-
-spec fn has_coverage(entries: [Entry], ranking: Ranking, fresh: Weight) -> Bool {
-  shown = Set.of(entries.map(entry => entry.story))
-  every entry in entries {
-    lists_the_rest(entry.more_coverage, entry.story, shown, ranking, fresh)
-  }
-}
-
-spec fn has_finite_scores(entries: [Entry]) -> Bool {
-  every entry in entries {
-    entry.score.is_finite()
-      and entry.own_score.is_finite()
-      and every listed in entry.more_coverage { listed.own_score.is_finite() }
-  }
-}
-
-fn entries_for(page: [Contender], ranking: Ranking, fresh: Weight) -> List<Entry> {
-  proved require every story in page {
-    ranking.stories.has(story.id) and story.score.is_in_range() and story.own_score.is_in_range()
-  }
-
-  claim shows(result, page, fresh) and has_coverage(result, ranking, fresh)
-  claim has_finite_scores(result)
-
-  shown = Set.of(page.map(story => story.id))
-  var entries = List<Entry>()
-  for at, story in page {
-    entries.push(Entry {
-      slot: layout.slot_at(page, at),
-      story: story.id,
-      publisher: story.publisher,
-      topic: story.topic,
-      score: story.score.in_votes(fresh),
-      own_score: story.own_score.in_votes(fresh),
-      is_pinned: story.pin is not none,
-      more_coverage: more_coverage(story.id, shown, ranking, fresh),
-    })
-  }
-
-  entries
-}
-
-spec fn explains(
-  left_off: [LeftOff],
-  owed: [Contender],
-  page: [Contender],
-  plain_page: [Contender],
-  contest: Contest,
-  fresh: Weight,
-) -> Bool {
-  left_off.size == owed.size and every at, off in left_off {
-    off.story == owed[at].id
-      and identical(off.score, owed[at].score.in_votes(fresh))
-      and is_first_true_reason(
-        off.reason,
-        owed[at],
-        page,
-        contest,
-        is_on_plain_page: plain_page.any(story => story.id == off.story),
-      )
-  }
-}
-
-fn reasons_for(
-  owed: [Contender],
-  page: [Contender],
-  contest: Contest,
-  plain: Contest,
-  fresh: Weight,
-) -> List<LeftOff> {
-  spec plain_page = plain.next_page()
-
-  proved require identical(plain.ranking, contest.ranking) and plain.pins.slots.is_empty()
-  proved require every story in owed { is_left_off(story, page, contest) }
-
-  claim explains(result, owed, page, plain_page, contest, fresh)
-  claim every off in result { off.score.is_finite() }
-
-  why = why_left_off(owed, page, contest, plain)
-  List.filled_by(owed.size, at => LeftOff {
-    story: owed[at].id,
-    score: owed[at].score.in_votes(fresh),
-    reason: why[at],
-  })
-}

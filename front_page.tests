@@ -1,5 +1,6 @@
 import random
 
+import ./src/page { Entry, LeftOff }
 import ./tests/helpers { add, ids, next_ids, noon, raise, reasons, scores, unrelated, usual, wide }
 
 const explained = Settings { ..wide, per_publisher: 1, per_topic: 2 }

@@ -1,6 +1,7 @@
 // Builds front pages for the tests, and reads their answers.
 
-import ../front_page { FrontPage, Page, Settings }
+import ../front_page { FrontPage, Settings }
+import ../src/page { Page }
 import ../src/reasons { Reason }
 
 pub const noon = Moment.from_seconds(1_800_000_000)

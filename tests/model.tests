@@ -2,7 +2,8 @@
 
 import random
 
-import ../front_page { Entry, FrontPage, Page, Place, Settings }
+import ../front_page { FrontPage, Place, Settings }
+import ../src/page { Entry, Page }
 
 // An hour is the half-life, and the votes are cast in the four hours before `now`.
 const start = Moment.from_seconds(1_800_000_000)

@@ -2,9 +2,10 @@
 
 import random
 
-import ../front_page { FrontPage, Page, Place, Settings }
+import ../front_page { FrontPage, Place, Settings }
 import ../src/lapses { LapseReason }
 import ../src/moves { Move }
+import ../src/page { Page }
 import ./helpers {
   group, ids, listed, next_ids, noon, raise, reader_of, reasons, scores, unrelated, wide,
 }
