@@ -15,19 +15,18 @@ import ./src/lapses { explains_lapses, lapsed_swaps, lists_lapses }
 import ./src/limits { Limits, Natural, Quota }
 import ./src/moves { lists_changes }
 import ./src/page {
-  Page, entries_for, explains, has_coverage, has_finite_scores, reasons_for, shows,
+  Page, explains, entries_for, reasons_for, has_coverage, has_finite_scores, shows,
 }
 import ./src/pins { Pins, no_pins }
 import ./src/problem { Problem }
 import ./src/ranking { Ranking }
-import ./src/seats { contest_after }
 import ./src/slots { Slot, Slots }
 import ./src/story { StoryId }
-import ./src/swaps { acting_swaps }
+import ./src/swaps { make_swaps }
 import ./src/tally { ReaderId }
 import ./src/waiting {
-  Waiting, are_due, are_vacant, drops_swap, due_swaps, has_one_per_event, leave_seat, leaves_seat,
-  may_swap_in, seat_of, seat_to_take, share_event, take_back_seat,
+  Waiting, are_due, are_vacant, drops_swap, has_one_per_event, leave_seat, leaves_seat, may_swap_in,
+  seat_of, seat_to_take, share_event, take_back_seat,
 }
 
 pub data Settings {
@@ -369,32 +368,29 @@ spec fn has_just(slots: Slots, page: [Place]) -> Bool {
 // Fills the page, and remembers it for next time. The time only sets the scale of the scores that
 // are reported.
 export fn FrontPage.refresh(edit self, now: Moment) -> Page {
-  spec unswapped = (old self).terms()
-  spec were_due = due_swaps(old @waiting_swaps, unswapped)
-  spec acting = acting_swaps(were_due, unswapped)
-  spec before = contest_after(acting, unswapped)
-  spec bare = Terms { ..unswapped, pins: no_pins, margin: 0 }
-  spec plain_before = contest_after(acting_swaps(due_swaps(old @waiting_swaps, bare), bare), bare)
+  spec terms = (old self).terms()
+  spec real = make_swaps(old @waiting_swaps, terms)
+  spec plain = make_swaps(old @waiting_swaps, Terms { ..terms, pins: no_pins, margin: 0 })
 
   claim never panics except [weight_at]
 
   // The caller gets just the page that `next_page`'s claims describe, and a true reason for just
   // the stories that `passed_over`'s do.
-  claim shows(result.entries, before.next_page(), weight_at(now, @half_life))
+  claim shows(result.entries, real.contest.next_page(), weight_at(now, @half_life))
   claim has_coverage(result.entries, @ranking, weight_at(now, @half_life))
-  claim if plain_before.next_page() returns plain_page {
+  claim if plain.contest.next_page() returns plain_page {
     explains(
       result.left_off,
-      before.passed_over(@last_page, @explain_top),
-      before.next_page(),
+      real.contest.passed_over(@last_page, @explain_top),
+      real.contest.next_page(),
       plain_page,
-      before,
+      real.contest,
       weight_at(now, @half_life),
     )
   }
 
   // Pins are only blamed for a story that would be shown with no pins and no margin.
-  claim if plain_before.next_page() returns plain_page {
+  claim if plain.contest.next_page() returns plain_page {
     every off in result.left_off {
       if off.reason is :crowded_by_pins { plain_page.any(story => story.id == off.story) }
     }
@@ -417,16 +413,16 @@ export fn FrontPage.refresh(edit self, now: Moment) -> Page {
   }
 
   // Only a swap that was waiting acts, and none is left for a later refresh.
-  claim are_due(acting, old @waiting_swaps, unswapped) and @waiting_swaps.is_empty()
-  claim every story, _ in acting {
+  claim are_due(real.acting, old @waiting_swaps, terms) and @waiting_swaps.is_empty()
+  claim every story, _ in real.acting {
     any entry in result.entries { entry.story == story and not entry.is_pinned }
   }
 
   // Each swap that was due is shown or listed, and what's said of it is true of this page.
-  claim lists_lapses(result.lapsed, were_due, @last_page)
-  claim explains_lapses(result.lapsed, before.next_page(), before)
+  claim lists_lapses(result.lapsed, real.due, @last_page)
+  claim explains_lapses(result.lapsed, real.contest.next_page(), real.contest)
 
-  claim if (old @waiting_swaps).is_empty() { identical(before.places, old @last_page) }
+  claim if (old @waiting_swaps).is_empty() { identical(real.contest.places, old @last_page) }
 
   claim has_finite_scores(result.entries)
   claim every off in result.left_off { off.score.is_finite() }
@@ -440,20 +436,20 @@ export fn FrontPage.refresh(edit self, now: Moment) -> Page {
     any entry in result.entries { entry.story == story }
   }
 
+  // With no pins and no margin, different swaps might act.
+  real = make_swaps(@waiting_swaps, @terms())
+  plain = make_swaps(@waiting_swaps, Terms { ..@terms(), pins: no_pins, margin: 0 })
+
   fresh = weight_at(now, @half_life)
-  due = due_swaps(@waiting_swaps, @terms())
-  contest = contest_after(acting_swaps(due, @terms()), @terms())
-  page = contest.next_page()
+  page = real.contest.next_page()
+  prove every story in page { story.pin == @pins.slots.get(story.id) }
   entries = entries_for(page, @ranking, fresh)
+  prove every entry in entries { entry.is_pinned == @pins.slots.has(entry.story) }
   new_page = Map.of(entries, entry => (entry.story, entry.slot))
   moved = moves.between(@last_page, new_page)
-  lapsed = lapsed_swaps(due, new_page, page, contest)
-
-  // With no pins and no margin, different swaps might act.
-  plain_due = due_swaps(@waiting_swaps, @plain_terms())
-  plain = contest_after(acting_swaps(plain_due, @plain_terms()), @plain_terms())
-  owed = contest.passed_over(new_page, @explain_top)
-  left_off = reasons_for(owed, page, contest, plain, fresh)
+  lapsed = lapsed_swaps(real.due, new_page, page, real.contest)
+  owed = real.contest.passed_over(new_page, @explain_top)
+  left_off = reasons_for(owed, page, real.contest, plain.contest, fresh)
 
   @last_page = new_page
   @waiting_swaps.clear()
@@ -468,5 +464,3 @@ fn FrontPage.terms(self) -> Terms {
 
   Terms { ranking: @ranking, limits: @limits, margin: @margin, pins: @pins, last_page: @last_page }
 }
-
-fn FrontPage.plain_terms(self) -> Terms { Terms { ..@terms(), pins: no_pins, margin: 0 } }

@@ -1,4 +1,4 @@
-// Chooses which of the swaps that are due act on the next page.
+// Chooses which of the waiting swaps act on the next page.
 
 part proofs/swaps, proofs/late_swaps
 
@@ -16,11 +16,41 @@ import ./swap_rules {
   lets_swaps_act, may_take_publisher_room, may_take_topic_room, none_lapses_needlessly,
   rightful_rivals, shows_all,
 }
+import ./waiting { Waiting, are_due, are_vacant, due_swaps, has_one_per_event }
+
+// What comes of the waiting swaps at one refresh.
+pub data Outcome {
+  due: Swaps,        // Those that weren't dropped.
+  acting: Swaps,     // Those of them that didn't lapse.
+  contest: Contest,  // The contest for the page, once they're made.
+}
+
+pub fn make_swaps(waiting: Waiting, terms: Terms) -> Outcome {
+  from terms
+  proved require every id, _ in terms.pins.slots { terms.ranking.stories.has(id) }
+  proved require has_one_per_event(waiting, terms.ranking)
+  proved require are_vacant(waiting, terms.ranking, terms.last_page)
+
+  // The claims on a refresh call this too, so these are what tie them to the claims on each step.
+  claim identical(result.due, due_swaps(waiting, terms))
+  claim identical(result.acting, acting_swaps(result.due, terms))
+  claim identical(result.contest, contest_after(result.acting, terms))
+
+  claim result.contest.has_terms(terms) and are_due(result.acting, waiting, terms)
+  claim every id, _ in result.acting {
+    any story in result.contest.next_page() { story.id == id and story.pin is none }
+  }
+
+  due = due_swaps(waiting, terms)
+  acting = acting_swaps(due, terms)
+  contest = contest_after(acting, terms)
+  Outcome { due, acting, contest }
+}
 
 // Returns the swaps that act on the next page. They're tried together, since one may make room for
 // another. If one lapses, the story that it would have replaced is back, so the rest are tried
 // again. One that lapsed may only have had another such swap in its way, so each gets another try.
-pub fn acting_swaps(due: Swaps, terms: Terms) -> Swaps {
+fn acting_swaps(due: Swaps, terms: Terms) -> Swaps {
   spec trial = contest_after(due, terms)
   spec all_fit = trial.next_page() returns _ and shows_all(trial.next_page(), trial)
 
