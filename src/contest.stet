@@ -6,6 +6,7 @@ import sorted
 
 import ./contender { Contender, Group }
 import ./fading { Margin, Score, bar_for, bar_is_exact, is_beyond_margin, order_is_exact }
+import ./goal { Goal }
 import ./layout { arrange, has_climbed, has_no_unfair_pass, has_rising_slots, has_sound_bars }
 import ./limits { Limits, Natural }
 import ./lineup { Lineup, is_settled, keeps_limits }
@@ -112,7 +113,7 @@ pub fn Contest.next_page(self) -> List<Contender> {
     if @is_current(story) { is_settled(story, result, @limits) }
   }
 
-  chosen = @winners()
+  chosen = @winners(:whole_page)
   page = arrange(chosen)
 
   proof limits_agree(page, @limits)
@@ -137,7 +138,7 @@ pub fn Contest.shown_among(self, ids: [StoryId]) -> Set<StoryId> {
 
   if ids.is_empty() { return Set() }
   asked = @contenders(ids)
-  chosen = @winners(until_decided: asked)
+  chosen = @winners(:deciding(asked))
   proof stopping_changes_nothing(self, asked, chosen, @next_page())
   Set.of(chosen.map(story => story.id)).intersection(Set.of(ids))
 }
@@ -159,26 +160,17 @@ pub fn Contest.shown_down_to(self, score: Score) -> List<Contender> {
     if story.standing() >= (false, score, false) { result.has(story) }
   }
 
-  chosen = @winners(down_to: score)
+  chosen = @winners(:down_to(score))
   proof stopping_changes_nothing(self, chosen, chosen, @next_page())
   chosen
 }
 
-// Takes the pinned stories, and then each other story that there's room for, in turn.
-// The ranking already has the newcomers in that order, so only the incumbents are sorted.
-//
-// Given some stories, it stops once each has had its turn or has no room left. Given a score, it
-// stops at the first newcomer below that. Filling the rest of the page could mean reading the whole
-// ranking.
-fn Contest.winners(
-  self,
-  until_decided: [Contender]? = none,
-  down_to: Score? = none,
-) -> List<Contender> {
+// Takes the pinned stories, and then each other story that there's room for, in turn, until the
+// goal is met. The ranking already has the newcomers in that order, so only the incumbents are
+// sorted.
+fn Contest.winners(self, goal: Goal) -> List<Contender> {
+  from self
   proved require every id, _ in @pins.slots { @ranking.stories.has(id) }
-  proved require if until_decided is some(asked) {
-    down_to is none and every story in asked { @is_current(story) }
-  }
 
   claim every story in result { @is_current(story) }
   claim keeps_limits(result, @limits)
@@ -188,30 +180,20 @@ fn Contest.winners(
   }
 
   claim @skips_no_turn(result)
-  claim if down_to is some(lowest) {
-    every story: Contender {
-      if @is_current(story) and story.standing() >= (false, lowest, false) {
-        is_settled(story, result, @limits)
-      }
-    }
-  } else if until_decided is some(asked) {
-    every story in asked { is_settled(story, result, @limits) }
-  } else {
-    every story: Contender {
-      if @is_current(story) { is_settled(story, result, @limits) }
-    }
+  claim every story: Contender {
+    if @is_current(story) and goal.needs(story) { is_settled(story, result, @limits) }
   }
 
   var lineup = Lineup.new(@contenders(@pins.slots.keys()), @limits)
   incumbents = @unpinned_incumbents()
-  var next = 0, decided = 0
+  var next = 0, remaining = goal
   walk = @ranking.best_first()
   spec ranks = walk.remaining()
   spec var seen = 0
   for entry in walk {
     invariant @is_under_way(lineup.chosen, incumbents, next, ranks, seen)
     invariant identical(_rest.remaining(), ranks[seen..])
-    invariant has_decided(until_decided, decided, lineup.chosen, @limits)
+    invariant @has_settled_the_rest(remaining, goal, lineup.chosen)
 
     if lineup.is_full() {
       prove @has_served_newcomers(lineup.chosen, ranks, ranks.size)
@@ -223,7 +205,7 @@ fn Contest.winners(
     if story.is_newcomer() {
       while next < incumbents.size and not story.beats(incumbents[next]) {
         invariant @is_under_way(lineup.chosen, incumbents, next, ranks, seen)
-        invariant has_decided(until_decided, decided, lineup.chosen, @limits)
+        invariant @has_settled_the_rest(remaining, goal, lineup.chosen)
 
         lineup.offer(incumbents[next])
         next += 1
@@ -238,17 +220,7 @@ fn Contest.winners(
         }
       }
 
-      if down_to is some(lowest) and story.score < lowest { return lineup.chosen }
-      if until_decided is some(asked) {
-        while decided < asked.size
-            and (asked[decided].turn() >= story.turn() or not lineup.has_room_for(asked[decided])) {
-          invariant has_decided(until_decided, decided, lineup.chosen, @limits)
-
-          decided += 1
-        }
-
-        if decided == asked.size { return lineup.chosen }
-      }
+      if remaining.advance(story, lineup) { return lineup.chosen }
     }
 
     spec seen += 1

@@ -62,15 +62,18 @@ spec fn Contest.has_served_newcomers(self, chosen: [Contender], ranks: Ranks, se
     }
 }
 
-spec fn has_decided(
-  asked: [Contender]?,
-  decided: Int,
+// Each story that the goal needs is settled, unless what remains of it still does.
+spec fn Contest.has_settled_the_rest(
+  self,
+  remaining: Goal,
+  goal: Goal,
   chosen: [Contender],
-  limits: Limits,
 ) -> Bool {
-  stories = asked else return true
-  0 <= decided <= stories.size
-    and every at in 0..decided { is_settled(stories[at], chosen, limits) }
+  every story: Contender {
+    if @is_current(story) and goal.needs(story) and not remaining.needs(story) {
+      is_settled(story, chosen, @limits)
+    }
+  }
 }
 
 // No story was chosen until all of those before it were settled.
