@@ -18,6 +18,9 @@ pub data Contender {
   place: Slot?,
 }
 
+pub type Standing = (Bool, Score, Bool)
+pub type Priority = (Standing, Int)
+
 pub fn Contender.is_newcomer(self) -> Bool { @pin is none and @place is none }
 
 // Returns true if this story is ahead of the other by more than the margin.
@@ -25,21 +28,22 @@ pub fn Contender.beats(self, other: Contender) -> Bool { @score > other.bar }
 
 // Room goes to the stories with the greatest standing. Pins come first. An incumbent counts with
 // the margin added, and wins a tie, so a newcomer only comes before one that it beats.
-pub fn Contender.standing(self) -> (Bool, Score, Bool) {
+pub fn Contender.standing(self) -> Standing {
   is_incumbent = @place is not none
   (@pin is not none, if is_incumbent { @bar } else { @score }, is_incumbent)
 }
 
-// The greatest goes first, and no two stories tie. Of two with the same standing, the one that was
-// higher on the last page goes first, or else the higher own score, or else the greater id.
-pub fn Contender.turn(self) -> ((Bool, Score, Bool), Int, Score, StoryId) {
-  (@standing(), -(@place else 0), @own_score, @id)
-}
+// Of two stories with the same standing, the one with the higher place has priority. A story that's
+// swapped in gets just the priority of the one that it replaces, since they share a score.
+pub fn Contender.priority(self) -> Priority { (@standing(), -(@place else 0)) }
 
-// Returns true if this story's turn comes first, whatever their own scores and ids are.
-pub fn Contender.outranks(self, other: Contender) -> Bool {
-  (@standing(), -(@place else 0)) > (other.standing(), -(other.place else 0))
-}
+// The greatest goes first, and no two stories tie. Of two with the same priority, the higher own
+// score goes first, or else the greater id.
+pub fn Contender.turn(self) -> (Priority, Score, StoryId) { (@priority(), @own_score, @id) }
+
+// Returns true if this story's turn comes first, whatever their own scores and ids are. This finds
+// what's ahead of a swap before it's made, where `turn` might count the story that it replaces.
+pub fn Contender.outranks(self, other: Contender) -> Bool { @priority() > other.priority() }
 
 // A story competes for room in four groups: the whole page, its publisher, its topic and its event.
 pub type Group = page | publisher | topic | event

@@ -49,7 +49,7 @@ spec fn Contest.has_served_newcomers(self, chosen: [Contender], ranks: Ranks, se
   every story in chosen {
     every at in seen..ranks.size {
       ((score, own_score), id) = ranks[at].key
-      story.turn() >= ((false, score, false), 0, own_score, id)
+      story.turn() >= (((false, score, false), 0), own_score, id)
         and (story.id != id or not story.is_newcomer())
     }
   }
@@ -214,7 +214,7 @@ pub proof fn latecomers_are_left_off(
   spec ahead = top.filter(other => other.outranks(story))
   prove contest.could_choose(top) and contest.skips_no_turn(top)
   prove trial.has_started(ahead)
-  prove keeps_limits(ahead, trial.limits)
+  those_ahead_keep_limits(story, top, trial.limits)
   prove every other: Contender {
     if trial.is_current(other)
         and ahead.any(later => later.pin is none and other.turn() >= later.turn()) {
@@ -233,6 +233,12 @@ pub proof fn latecomers_are_left_off(
 
   prove is_settled(story, ahead, trial.limits)
   stopping_changes_nothing(trial, [story], ahead, page)
+}
+
+proof fn those_ahead_keep_limits(story: Contender, top: [Contender], limits: Limits) {
+  require keeps_limits(top, limits)
+
+  claim keeps_limits(top.filter(other => other.outranks(story)), limits)
 }
 
 proof fn later_turns_settle_nothing(
