@@ -195,17 +195,13 @@ fn Contest.winners(self, goal: Goal) -> List<Contender> {
     invariant identical(_rest.remaining(), ranks[seen..])
     invariant @has_settled_the_rest(remaining, goal, lineup.chosen)
 
-    if lineup.is_full() {
-      prove @has_served_newcomers(lineup.chosen, ranks, ranks.size)
-      break
-    }
+    if lineup.is_full() { break }
 
     prove entry.key == ranks[seen].key
     story = @contender(entry.key.1)
     if story.is_newcomer() {
       while next < incumbents.size and not story.beats(incumbents[next]) {
         invariant @is_under_way(lineup.chosen, incumbents, next, ranks, seen)
-        invariant @has_settled_the_rest(remaining, goal, lineup.chosen)
 
         lineup.offer(incumbents[next])
         next += 1

@@ -1,6 +1,6 @@
 // The stories that report one thing, and the votes that count for them together.
 
-import ./exact { scaled_compares, scaled_shifts }
+import ./exact { scaled_shifts }
 import ./fading { Weight }
 import ./story { Stories, StoryId, vote_in }
 import ./tally { ReaderId, Tally }
@@ -127,6 +127,4 @@ pub proof fn no_vote_outweighs_the_latest(latest: Weight, other: Weight) {
   claim latest.value() >= other.value()
 
   scaled_shifts(latest.units, latest.era, other.era)
-  if latest.era > other.era { pow2_grows(1, latest.era - other.era) }
-  scaled_compares(other.units, latest.units * pow2(latest.era - other.era), other.era)
 }

@@ -122,7 +122,6 @@ fn with_one_more(swaps: Swaps, due: Swaps, terms: Terms) -> Swaps? {
 
     more = with_swap(swaps, story, due[story])
     if first_to_lapse(more, terms) is none { return more }
-    prove cannot_join(story, due[story], swaps, terms)
   }
 
   none
