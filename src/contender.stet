@@ -19,7 +19,6 @@ pub data Contender {
 }
 
 pub type Standing = (Bool, Score, Bool)
-pub type Priority = (Standing, Int)
 
 pub fn Contender.is_newcomer(self) -> Bool { @pin is none and @place is none }
 
@@ -35,11 +34,14 @@ pub fn Contender.standing(self) -> Standing {
 
 // Of two stories with the same standing, the one with the higher place has priority. A story that's
 // swapped in gets just the priority of the one that it replaces, since they share a score.
-pub fn Contender.priority(self) -> Priority { (@standing(), -(@place else 0)) }
+pub fn Contender.priority(self) -> (Standing, Int) { (@standing(), -(@place else 0)) }
 
 // The greatest goes first, and no two stories tie. Of two with the same priority, the higher own
 // score goes first, or else the greater id.
-pub fn Contender.turn(self) -> (Priority, Score, StoryId) { (@priority(), @own_score, @id) }
+pub fn Contender.turn(self) -> (Standing, Int, Score, StoryId) {
+  (standing, height) = @priority()
+  (standing, height, @own_score, @id)  // A flat tuple is quicker to compare than a nested one.
+}
 
 // Returns true if this story's turn comes first, whatever their own scores and ids are. This finds
 // what's ahead of a swap before it's made, where `turn` might count the story that it replaces.

@@ -49,7 +49,7 @@ spec fn Contest.has_served_newcomers(self, chosen: [Contender], ranks: Ranks, se
   every story in chosen {
     every at in seen..ranks.size {
       ((score, own_score), id) = ranks[at].key
-      story.turn() >= (((false, score, false), 0), own_score, id)
+      story.turn() >= ((false, score, false), 0, own_score, id)
         and (story.id != id or not story.is_newcomer())
     }
   }
