@@ -46,7 +46,7 @@
 - A story is "covered by" another if a story of its event is shown, and the highest of those on the page is named. Otherwise it gets the first of these that's true: outscored, publisher at its limit, topic at its limit, crowded out by pins, within the margin.
 - The *plain page* is the one that a refresh would give if nothing were pinned and the margin were 0. It has the same stories, events, votes, limits and waiting swaps, breaks ties from the real last page, and isn't returned or remembered. If pins and stories that score at least as much fill every slot, a story is "crowded out by pins" when it's on the plain page, and "outscored" when it isn't.
 - Any other reason says what fills the room on this page. It doesn't promise that the story would be shown without that, since another might be ahead of it.
-- A story that's within the margin is told which story it has to beat, which is called the *holder*. If several are in its way, that's the hardest one to beat. A story that has just joined the page isn't named until the next refresh, when the margin starts to protect it, unless it was swapped in. So beating the holder may not be enough, if such a story is also in the way.
+- A story that's within the margin is told which story it has to beat, which is called the *holder*. If several are in its way, that's the hardest one to beat. A story that has just joined the page isn't named until the next refresh, when the margin starts to protect it, unless it was swapped in. So beating the holder may not be enough, if a story that has just joined is also in the way.
 
 ### Swaps
 - **Making one.** A swap is refused if its story is unknown, if no story of its event was on the last page, or if one is pinned, and the first of those that's true is given. Otherwise it cancels any swap that's waiting for that event, and waits itself, unless its story is the one that would be replaced. So it does nothing for a shown story that's in no event.
