@@ -30,7 +30,7 @@ pub spec fn are_among(swaps: Swaps, due: Swaps) -> Bool {
   every story, seat in swaps { due.get(story) == seat }
 }
 
-// Each swap gives its story the turn of the one that it replaces, which is no later than its own.
+// Each swap gives its story the priority of the one that it replaces, which is at least its own.
 pub spec fn are_sound(swaps: Swaps, terms: Terms) -> Bool {
   every id, seat in swaps {
     terms.ranking.stories.get(id) is some(story)
